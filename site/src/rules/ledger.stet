@@ -1,0 +1,157 @@
+// Draws work from granted hours in order of expiry, and accounts for every minute.
+import time { Date, YearMonth }
+
+// Where hours came from. A month's allowance is two grants: the part that ends with the month, and
+// the part that rolls over.
+pub type Source = monthly(YearMonth) | rollover(YearMonth) | block(id: Int, label: Text)
+
+// Minutes that can be used from one day through another, both included.
+pub data Grant { source: Source, minutes: Size, from: Date, through: Date } where from <= through
+
+pub fn Grant.is_valid_on(self, day: Date) -> Bool { @from <= day <= @through }
+
+pub data Pool { grant: Grant, left: Size } where left <= grant.minutes
+pub data Draw { grant: Grant, minutes: Size }
+
+// How one piece of work was paid for. `extra` is the part that no hours covered.
+pub data Charge { draws: List<Draw>, extra: Size }
+
+pub fn Charge.minutes(self) -> Int { @draws.sum(draw => draw.minutes) + @extra }
+
+// The totals since a contract began, or else the difference between two such totals.
+pub type Balance {
+  pub readonly granted: Int = 0,
+  pub readonly used: Int = 0,
+  pub readonly expired: Int = 0,
+  pub readonly remaining: Int = 0,
+  pub readonly extra: Int = 0,
+}
+  claim @granted == @used + @expired + @remaining
+
+pub fn Balance.since(self, earlier: Balance) -> Balance {
+  Balance {
+    granted: @granted - earlier.granted,
+    used: @used - earlier.used,
+    expired: @expired - earlier.expired,
+    remaining: @remaining - earlier.remaining,
+    extra: @extra - earlier.extra,
+  }
+}
+
+// The hours that are left on a day. A ledger only moves forward in time.
+pub type Ledger {
+  pub readonly pools: List<Pool>,
+  pub readonly day: Date,
+  pub readonly used: Int = 0,
+  pub readonly extra: Int = 0,
+}
+  claim every later in 0..@pools.size {
+    every earlier in 0..later { @pools[earlier].grant.through <= @pools[later].grant.through }
+  }
+  claim @used == @pools.sum(pool => pool.grant.minutes - pool.left)
+  // Hours can't be spent before they begin.
+  claim every pool in @pools { pool.grant.from <= @day or pool.left == pool.grant.minutes }
+
+// Of two grants that expire together, the older is used first.
+pub fn Ledger.new(grants: [Grant], day: Date) -> Ledger {
+  claim is_permutation(result.pools.map(pool => pool.grant), grants)
+  claim result.day == day and result.used == 0 and result.extra == 0
+
+  in_order = grants.sorted_by(grant => (grant.through, grant.from))
+  Ledger { pools: in_order.map(grant => Pool { grant, left: grant.minutes }), day }
+}
+
+pub fn Ledger.advance_to(edit self, day: Date) {
+  require day >= @day
+
+  @day = day
+}
+
+// Pays for work that was done on the ledger's day.
+pub fn Ledger.charge(edit self, minutes: Size) -> Charge {
+  claim result.minutes() == minutes
+  claim @used + @extra == old @used + old @extra + minutes
+  claim @extra == old @extra + result.extra and @day == old @day
+  claim only_shrinks(old @pools, @pools)
+  claim every i, pool in @pools {
+    pool.grant.is_valid_on(@day) or pool.left == (old @pools)[i].left
+  }
+
+  claim is_in_order_of_expiry(result, @day, @pools)
+
+  // What the charge says was drawn from a grant is what that grant lost.
+  claim every grant: Grant {
+    drawn_from(grant, result.draws) == left_of(grant, old @pools) - left_of(grant, @pools)
+  }
+
+  var draws = List<Draw>(), due = minutes
+  for at, edit pool in @pools {
+    invariant draws.sum(draw => draw.minutes) + due == minutes
+    invariant every draw in draws { draw.grant.is_valid_on(@day) }
+    invariant every draw in draws {
+      every i in at..@pools.size { draw.grant.through <= @pools[i].grant.through }
+    }
+
+    invariant every i in 0..at {
+      if @pools[i].left > 0 and @pools[i].grant.is_valid_on(@day) {
+        due == 0 and every draw in draws { draw.grant.through <= @pools[i].grant.through }
+      }
+    }
+
+    if due == 0 or pool.left == 0 or not pool.grant.is_valid_on(@day) { continue }
+    taken = min(due, pool.left)
+    pool.left -= taken
+    due -= taken
+    draws.push(Draw { grant: pool.grant, minutes: taken })
+  }
+
+  @used += minutes - due
+  @extra += due
+  Charge { draws, extra: due }
+}
+
+// The totals at the end of the ledger's day, when the hours that ran through that day have gone.
+pub fn Ledger.closing_balance(self) -> Balance {
+  claim result.used == @used and result.extra == @extra
+
+  begun = @pools.filter(pool => pool.grant.from <= @day)
+  Balance {
+    granted: begun.sum(pool => pool.grant.minutes),
+    used: @used,
+    expired: begun.sum(pool => if pool.grant.through <= @day { pool.left } else { 0 }),
+    remaining: begun.sum(pool => if pool.grant.through > @day { pool.left } else { 0 }),
+    extra: @extra,
+  }
+}
+
+// The hours that work on the ledger's day could draw on, in the order that it would.
+pub fn Ledger.available(self) -> List<Pool> {
+  @pools.filter(pool => pool.left > 0 and pool.grant.is_valid_on(@day))
+}
+
+spec fn drawn_from(grant: Grant, draws: [Draw]) -> Int {
+  draws.sum(draw => if draw.grant == grant { draw.minutes } else { 0 })
+}
+
+spec fn left_of(grant: Grant, pools: [Pool]) -> Int {
+  pools.sum(pool => if pool.grant == grant { pool.left } else { 0 })
+}
+
+pub spec fn only_shrinks(before: [Pool], after: [Pool]) -> Bool {
+  after.size == before.size and every i, pool in after {
+    pool.grant == before[i].grant and pool.left <= before[i].left
+  }
+}
+
+// The brief's first rule, for work on `day`, where `pools` is what's left at any later time.
+pub spec fn is_in_order_of_expiry(charge: Charge, day: Date, pools: [Pool]) -> Bool {
+  (every draw in charge.draws { draw.grant.from <= day <= draw.grant.through })
+    and every pool in pools {
+      if pool.left > 0 and pool.grant.from <= day <= pool.grant.through {
+        // Nothing is charged as extra while valid hours go unused, and none of those were due to
+        // expire before the ones that were drawn.
+        charge.extra == 0
+          and every draw in charge.draws { draw.grant.through <= pool.grant.through }
+      }
+    }
+}
