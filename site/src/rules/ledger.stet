@@ -28,6 +28,8 @@ pub type Balance {
 }
   claim @granted == @used + @expired + @remaining
 
+pub fn Balance.zero() -> Balance { Balance {} }
+
 pub fn Balance.since(self, earlier: Balance) -> Balance {
   Balance {
     granted: @granted - earlier.granted,

@@ -1,0 +1,51 @@
+// Works out a client's position on any day, from the contract and the time log.
+import time { Date, YearMonth }
+import ./contract { Contract }
+import ./ledger { Charge, Ledger }
+import ./replay { Work, replay }
+import ./terms { Grade, Money, Worked }
+
+// What a consultant says was done. The grade is the one that they held when it was logged.
+pub data Report { day: Date, consultant: Text, grade: Grade, worked: Worked, note: Text = "" }
+
+// `stated_in` is the month of the issued statement that lists this entry, if there is one.
+pub data Entry { id: Int, report: Report, stated_in: YearMonth? = none }
+
+pub data Line { entry: Entry, charge: Charge }
+pub data Books { lines: List<Line>, ledger: Ledger }
+
+// Work is counted by the terms of the month that it was done in.
+pub fn charged(contract: Contract, report: Report) -> Size {
+  contract.terms_in(report.day.year_month()).charged(report.worked, report.grade)
+}
+
+// The books at the end of `last_day`. Work on the same day is charged in the order it was logged.
+pub fn books_through(contract: Contract, entries: [Entry], last_day: Date) -> Books {
+  claim is_permutation(
+    result.lines.map(line => line.entry),
+    entries.filter(entry => entry.report.day <= last_day),
+  )
+  claim every line in result.lines {
+    line.charge.minutes() == charged(contract, line.entry.report)
+  }
+
+  done = entries
+    .filter(entry => entry.report.day <= last_day)
+    .sorted_by(entry => (entry.report.day, entry.id))
+  work = done.map(entry => Work { day: entry.report.day, minutes: charged(contract, entry.report) })
+  played = replay(contract.grants(last_day.year_month()), work, last_day)
+  Books {
+    lines: List.filled_by(done.size, i => Line { entry: done[i], charge: played.charges[i] }),
+    ledger: played.ledger,
+  }
+}
+
+// Each month's extra time is priced at that month's rate, and rounded once.
+pub fn cost_of_extra(contract: Contract, lines: [Line]) -> Money {
+  var extra = Map<YearMonth, Int>()
+  for line in lines {
+    extra.get_or_insert(line.entry.report.day.year_month(), 0) += line.charge.extra
+  }
+
+  extra.map((month, minutes) => contract.terms_in(month).price_of(minutes)).sum(price => price)
+}

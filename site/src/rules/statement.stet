@@ -1,0 +1,93 @@
+// A month's statement. It holds all that it shows, so nothing that changes later can reach it.
+import time { Date, YearMonth }
+import ./books { Entry, Line, books_through, charged, cost_of_extra }
+import ./calendar { days_after }
+import ./contract { Contract }
+import ./ledger { Balance, Pool }
+import ./terms { Money, Terms }
+
+// An entry that an earlier statement listed, and that has since been taken back.
+pub data Withdrawal { entry: Entry, minutes: Size }
+
+pub data Statement {
+  month: YearMonth,
+  terms: Terms,
+  // The totals at the start of the month as the last statement gave them, and as they're now known.
+  opening: Balance,
+  corrected: Balance,
+  closing: Balance,
+  work: List<Line>,
+  late: List<Line>,
+  withdrawn: List<Withdrawal>,
+  // The hours that go forward to next month, in order of expiry.
+  carried: List<Pool>,
+  month_cost: Money,
+  correction_cost: Money,
+}
+
+pub fn Statement.corrections(self) -> Balance { @corrected.since(@opening) }
+pub fn Statement.this_month(self) -> Balance { @closing.since(@corrected) }
+pub fn Statement.total(self) -> Balance { @closing.since(@opening) }
+pub fn Statement.cost(self) -> Money { @month_cost + @correction_cost }
+pub fn Statement.has_corrections(self) -> Bool { @late.size + @withdrawn.size > 0 }
+
+// What the statements so far have told the client.
+pub data Stated { balance: Balance, cost: Money }
+
+// A late entry can change more than its own month, as when it takes rollover hours that later work
+// had used. So the corrections are the whole difference between what was stated and what's true.
+pub fn draw_up(
+  month: YearMonth,
+  contract: Contract,
+  entries: [Entry],
+  withdrawn: [Entry],
+  stated: Stated,
+) -> Statement {
+  claim result.month == month and result.opening == stated.balance
+  claim result.withdrawn.map(it => it.entry) == withdrawn
+  claim every entry in entries {
+    if entry.report.day < month.first_day() and entry.stated_in is none {
+      any line in result.late { line.entry == entry }
+    }
+  }
+
+  claim every entry in entries {
+    if month.first_day() <= entry.report.day <= month.last_day() {
+      any line in result.work { line.entry == entry }
+    }
+  }
+
+  // Nothing is listed that isn't in the log, and a correction is never listed a second time.
+  claim every line in result.late {
+    entries.has(line.entry)
+      and line.entry.stated_in is none
+      and line.entry.report.day < month.first_day()
+  }
+
+  claim every line in result.work {
+    entries.has(line.entry) and month.first_day() <= line.entry.report.day <= month.last_day()
+  }
+
+  (first_day, last_day) = (month.first_day(), month.last_day())
+  before = books_through(contract, entries, days_after(first_day, -1))
+  after = books_through(contract, entries, last_day)
+  work = after.lines.filter(line => line.entry.report.day >= first_day)
+  Statement {
+    month,
+    terms: contract.terms_in(month),
+    opening: stated.balance,
+    corrected: before.ledger.closing_balance(),
+    closing: after.ledger.closing_balance(),
+    work,
+    late: after.lines.filter(
+      line => line.entry.report.day < first_day and line.entry.stated_in is none
+    ),
+    withdrawn: withdrawn.map(entry => Withdrawal {
+      entry,
+      minutes: charged(contract, entry.report),
+    }),
+    carried: after.ledger.available().filter(pool => pool.grant.through > last_day),
+    month_cost: cost_of_extra(contract, work),
+    correction_cost: cost_of_extra(contract, before.lines) - stated.cost,
+  }
+}
