@@ -1,4 +1,5 @@
 // Draws work from granted hours in order of expiry, and accounts for every minute.
+import json { Json }
 import time { Date, YearMonth }
 
 // Where hours came from. A month's allowance is two grants: the part that ends with the month, and
@@ -27,6 +28,8 @@ pub type Balance {
   pub readonly extra: Int = 0,
 }
   claim @granted == @used + @expired + @remaining
+
+pub Balance is Json
 
 pub fn Balance.zero() -> Balance { Balance {} }
 

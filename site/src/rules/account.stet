@@ -1,0 +1,177 @@
+// One client's contract, time log and issued statements. Other files can change an account only by
+// the methods here, and each of those has to keep the claims on the type.
+import json { Json }
+import time { Date, YearMonth }
+import ./books { Entry, Report }
+import ./calendar { months_after }
+import ./contract { Block, Contract, FirstMonth }
+import ./ledger { Balance }
+import ./statement { Stated, Statement, draw_up }
+import ./terms { Allowance, Terms }
+
+pub table Currency | code: Str {
+  usd              | "USD"
+  eur              | "EUR"
+  gbp              | "GBP"
+  cad              | "CAD"
+  aud              | "AUD"
+  chf              | "CHF"
+}
+
+// The client's name and currency are kept as they were on the day of issue.
+pub data Issued { statement: Statement, on: Date, client: Text, currency: Currency }
+
+pub type Refusal =
+  | in_the_future
+  | before_contract(YearMonth)
+  | already_stated(open_month: YearMonth)
+  | ends_before_it_begins
+  | month_not_over
+  // Someone else has already removed or changed what this was about, perhaps in another tab.
+  | out_of_date
+
+pub type Account {
+  pub readonly name: Text,
+  pub readonly currency: Currency,
+  pub readonly is_archived: Bool = false,
+  pub readonly contract: Contract,
+  pub readonly entries: List<Entry> = [],
+  // Entries that were stated and then taken back, which the next statement will credit.
+  pub readonly withdrawn: List<Entry> = [],
+  pub readonly issued: List<Issued> = [],
+  next_id: Int = 1,
+}
+  // Nothing alters an issued statement.
+  claim every method {
+    @issued.size >= old @issued.size and identical(@issued[..old @issued.size], old @issued)
+  }
+  // Each statement opens with the figures that the one before it closed with.
+  claim every i in 1..@issued.size {
+    @issued[i].statement.opening == @issued[i - 1].statement.closing
+  }
+
+pub Account is Json
+
+pub fn Account.new(name: Str, currency: Currency, start: FirstMonth, terms: Terms) -> Account {
+  Account { name, currency, contract: Contract { start, first_terms: terms } }
+}
+
+pub fn Account.rename(edit self, name: Str) { @name = name }
+pub fn Account.set_archived(edit self, is_archived: Bool) { @is_archived = is_archived }
+
+// The earliest month that has no statement yet.
+pub fn Account.open_month(self) -> YearMonth {
+  last = @issued.last() else return @contract.start
+  months_after(last.statement.month, 1)
+}
+
+pub fn Account.is_statement_due(self, today: Date) -> Bool { @open_month().last_day() < today }
+
+// Whether this day's statement has already gone out.
+pub fn Account.is_closed(self, day: Date) -> Bool { day < @open_month().first_day() }
+
+pub fn Account.log(edit self, report: Report, today: Date) -> ignorable Entry {
+  claim succeeds == (@contract.start.first_day() <= report.day <= today)
+  claim if fails {
+    identical(self, old self)
+  } else {
+    @entries == old @entries + [result] and result.report == report and result.stated_in is none
+  }
+
+  if report.day > today { fail Refusal.in_the_future }
+  if report.day < @contract.start.first_day() { fail Refusal.before_contract(@contract.start) }
+  entry = Entry { id: @next_id, report }
+  @next_id += 1
+  @entries.push(entry)
+  entry
+}
+
+pub fn Account.withdraw(edit self, id: Int) -> ignorable Entry {
+  claim if fails {
+    identical(self, old self)
+  } else {
+    @withdrawn == if result.stated_in is none { old @withdrawn } else { old @withdrawn + [result] }
+  }
+
+  position = @entries.find_where(entry => entry.id == id) else fail Refusal.out_of_date
+  entry = @entries.remove(position)
+  if entry.stated_in is not none { @withdrawn.push(entry) }
+  entry
+}
+
+// Undoes `withdraw`. If a statement has credited the entry since then, it comes back as late work.
+pub fn Account.restore(edit self, entry: Entry) {
+  if @entries.any(other => other.id == entry.id) { fail Refusal.out_of_date }
+  if @withdrawn.find_where(other => other.id == entry.id) is some(position) {
+    @entries.push(@withdrawn.remove(position))
+  } else {
+    @entries.push(Entry { ..entry, stated_in: none })
+  }
+}
+
+pub fn Account.add_block(edit self, label: Str, minutes: Allowance, from: Date, through: Date) {
+  if through < from { fail Refusal.ends_before_it_begins }
+  @refuse_unless_open(from)
+  @contract.blocks.push(Block { id: @next_id, label, minutes, from, through })
+  @next_id += 1
+}
+
+pub fn Account.remove_block(edit self, id: Int) {
+  position = @contract.blocks.find_where(block => block.id == id) else fail Refusal.out_of_date
+  @refuse_unless_open(@contract.blocks[position].from)
+  _ = @contract.blocks.remove(position)
+}
+
+pub fn Account.revise(edit self, from: YearMonth, terms: Terms) {
+  @refuse_unless_open(from.first_day())
+  @contract.revise(from, terms)
+}
+
+// What was bought for a month is settled once its statement is out.
+fn Account.refuse_unless_open(self, day: Date) {
+  if day < @contract.start.first_day() { fail Refusal.before_contract(@contract.start) }
+  if @is_closed(day) { fail Refusal.already_stated(@open_month()) }
+}
+
+// The statement for the open month, as it would be issued now.
+pub fn Account.next_statement(self) -> Statement {
+  // A late entry appears as a correction on the next statement.
+  claim every entry in @entries {
+    if @is_closed(entry.report.day) and entry.stated_in is none {
+      any line in result.late { line.entry == entry }
+    }
+  }
+
+  stated = Stated {
+    balance: @issued.last()?.statement.closing else Balance.zero(),
+    cost: @issued.sum(issued => issued.statement.cost()),
+  }
+
+  draw_up(@open_month(), @contract, @entries, @withdrawn, stated)
+}
+
+// Issues the statement that the person was shown, unless it has changed since then.
+pub fn Account.issue(edit self, shown: Statement, today: Date) {
+  claim if fails {
+    identical(self, old self)
+  } else {
+    @issued.size == old @issued.size + 1 and @issued[@issued.size - 1].statement == shown
+  }
+
+  // An entry is marked as stated only by a statement that lists it.
+  claim @entries.size == old @entries.size and every i, entry in old @entries {
+    @entries[i] == entry
+      or (any line in shown.work { line.entry == entry })
+      or (any line in shown.late { line.entry == entry })
+  }
+
+  if not @is_statement_due(today) { fail Refusal.month_not_over }
+  if shown != @next_statement() { fail Refusal.out_of_date }
+  month = @open_month()
+  for edit entry in @entries {
+    if entry.stated_in is none and entry.report.day <= month.last_day() { entry.stated_in = month }
+  }
+
+  @withdrawn.clear()
+  @issued.push(Issued { statement: shown, on: today, client: @name, currency: @currency })
+}

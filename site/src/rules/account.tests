@@ -1,0 +1,134 @@
+import ./calendar { days_after }
+import ./helpers { day, figures, month, report }
+import ./terms { Grade, Worked }
+
+fn ten_hours() -> Account {
+  Account("Acme", :usd, month("2026-01"), Terms { monthly: 600, rollover: 240, extra_rate: 120 })
+}
+
+fn issue_next(edit account: Account) {
+  account.issue(account.next_statement(), days_after(account.open_month().last_day(), 1))
+}
+
+test "work can't be dated in the future or before the contract" {
+  var account = ten_hours()
+  today = day("2026-01-15")
+  expect account.log(report("2026-01-16", 30), today) fails :in_the_future
+  expect account.log(report("2025-12-31", 30), today) fails :before_contract(_)
+  account.log(report("2026-01-01", 30), today)
+  account.log(report("2026-01-15", 30), today)
+}
+
+test "a statement is issued once, after its month, and only as it was shown" {
+  var account = ten_hours()
+  stale = account.next_statement()
+  account.log(report("2026-01-10", 30), day("2026-01-31"))
+  shown = account.next_statement()
+  expect account.issue(shown, day("2026-01-31")) fails :month_not_over
+  expect account.issue(stale, day("2026-02-01")) fails :out_of_date
+  account.issue(shown, day("2026-02-01"))
+  expect account.issue(shown, day("2026-03-01")) fails :out_of_date
+}
+
+test "a late entry is a correction on the next statement, and on no later one" {
+  var account = ten_hours()
+  issue_next(edit account)
+  account.log(report("2026-01-31", 420), day("2026-02-03"))
+  expect figures(account.issued[0].statement.total()) == [600, 0, 360, 240, 0]
+  expect figures(account.next_statement().corrections()) == [0, 420, -360, -60, 0]
+  issue_next(edit account)
+  expect not account.next_statement().has_corrections()
+  expect account.next_statement().corrections() == Balance.zero()
+}
+
+test "withdrawing stated work credits it, and restoring it cancels the credit" {
+  var account = ten_hours()
+  id = account.log(report("2026-01-10", 660), day("2026-02-01")).id
+  issue_next(edit account)
+  entry = account.withdraw(id)
+  expect figures(account.next_statement().corrections()) == [0, -600, 360, 240, -60]
+  expect account.next_statement().cost() == -120
+  account.restore(entry)
+  expect not account.next_statement().has_corrections()
+  expect account.restore(entry) fails :out_of_date
+}
+
+test "what was bought for a stated month can't change" {
+  var account = ten_hours()
+  account.add_block("Audit", 60, day("2026-01-31"), day("2026-01-31"))
+  issue_next(edit account)
+  expect account.remove_block(1) fails :already_stated(_)
+  expect account.add_block("", 60, day("2026-01-31"), day("2026-03-01")) fails :already_stated(_)
+  expect account.revise(month("2026-01"), Terms { monthly: 0 }) fails :already_stated(_)
+  expect account.add_block(
+    "",
+    60,
+    day("2026-02-02"),
+    day("2026-02-01"),
+  ) fails :ends_before_it_begins
+  account.revise(month("2026-02"), Terms { monthly: 0 })
+}
+
+type Offset = Int where 0 <= it <= 130
+type Few = Int where 0 <= it <= 5
+
+type Step =
+  | log(Offset, Worked, Grade)
+  | withdraw(Few)
+  | restore
+  | add_block(Offset, Offset, Worked)
+  | remove_block(Few)
+  | revise(Few, Terms)
+  | issue
+
+fn play(edit account: Account, edit bin: List<Entry>, step: Step) {
+  first = day("2026-01-01")
+  match step {
+    :log(offset, worked, grade) =>
+      account.log(report("{days_after(first, offset)}", worked, grade: grade), day("2030-01-01"))
+    :withdraw(id) => bin.push(account.withdraw(id))
+    :restore => if bin.pop() is some(entry) { account.restore(entry) }
+    :add_block(from, through, minutes) =>
+      account.add_block("", minutes, days_after(first, from), days_after(first, through))
+    :remove_block(id) => account.remove_block(id)
+    :revise(months, terms) => account.revise(months_after(first.year_month(), months), terms)
+    :issue => issue_next(edit account)
+  }
+}
+
+test "statements add up to what they would have if all work had been reported on time" (
+  steps: List<Step>,
+) {
+  var account = ten_hours(), bin = List<Entry>()
+  for step in steps {
+    play(edit account, edit bin, step) catch _ {}
+  }
+
+  issue_next(edit account)
+  while account.issued.size < 5 { issue_next(edit account) }
+
+  var punctual = Account { ..ten_hours(), contract: account.contract }
+  for entry in account.entries.reversed() { punctual.log(entry.report, day("2030-01-01")) }
+  for _ in account.issued { issue_next(edit punctual) }
+
+  (statements, expected) =
+    (account.issued.map(it => it.statement), punctual.issued.map(it => it.statement))
+  for i in 0..5 {
+    expect statements.sum(it => figures(it.total())[i])
+      == expected.sum(it => figures(it.this_month())[i])
+  }
+
+  expect statements.sum(it => it.cost()) == expected.sum(it => it.month_cost)
+  for statement in statements { expect_lines_explain_figures(statement) }
+  expect json.try_decode<Account>(json.encode(account)) == account
+}
+
+fn expect_lines_explain_figures(statement: Statement) {
+  (corrections, this_month) = (statement.corrections(), statement.this_month())
+  expect corrections.granted == 0
+  expect corrections.used + corrections.extra
+    == statement.late.sum(line => line.charge.minutes()) - statement.withdrawn.sum(it => it.minutes)
+  expect this_month.used + this_month.extra == statement.work.sum(line => line.charge.minutes())
+  expect this_month.extra == statement.work.sum(line => line.charge.extra)
+  expect statement.carried.sum(pool => pool.left) == statement.closing.remaining
+}
