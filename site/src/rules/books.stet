@@ -20,7 +20,13 @@ pub fn charged(contract: Contract, report: Report) -> Size {
 }
 
 // The books at the end of `last_day`. Work on the same day is charged in the order it was logged.
-pub fn books_through(contract: Contract, entries: [Entry], last_day: Date) -> Books {
+// To carry the ledger on into later months, name the last of them as `granted_through`.
+pub fn books_through(
+  contract: Contract,
+  entries: [Entry],
+  last_day: Date,
+  granted_through: YearMonth? = none,
+) -> Books {
   claim is_permutation(
     result.lines.map(line => line.entry),
     entries.filter(entry => entry.report.day <= last_day),
@@ -33,7 +39,7 @@ pub fn books_through(contract: Contract, entries: [Entry], last_day: Date) -> Bo
     .filter(entry => entry.report.day <= last_day)
     .sorted_by(entry => (entry.report.day, entry.id))
   work = done.map(entry => Work { day: entry.report.day, minutes: charged(contract, entry.report) })
-  played = replay(contract.grants(last_day.year_month()), work, last_day)
+  played = replay(contract.grants(granted_through else last_day.year_month()), work, last_day)
   Books {
     lines: List.filled_by(done.size, i => Line { entry: done[i], charge: played.charges[i] }),
     ledger: played.ledger,

@@ -8,3 +8,5 @@ pub fn days_after(day: Date, count: Int) -> Date {
 pub fn months_after(month: YearMonth, count: Int) -> YearMonth {
   month.plus_months(count) else panic("the calendar doesn't go that far")
 }
+
+pub fn is_working_day(day: Date) -> Bool { day.weekday() <= 5 }
