@@ -83,9 +83,13 @@ pub fn Forecast.now(self) -> DayOfWork {
   @days.first_where(it => it.day == @today) else panic("a forecast includes today")
 }
 
+pub fn Forecast.whole_month(self) -> List<DayOfWork> {
+  @days.filter(it => it.day.year_month() == @today.year_month())
+}
+
 // This month's days up to and including today.
 pub fn Forecast.month_so_far(self) -> List<DayOfWork> {
-  @days.filter(it => @today.with_day(1) <= it.day <= @today)
+  @whole_month().filter(it => it.day <= @today)
 }
 
 // An overrun has the first day that's short of hours, and all that month's extra time still to
@@ -117,8 +121,17 @@ fn add_overrun(edit events: List<Event>, day: Date, minutes: Int) {
 
 pub fn Forecast.next_overrun(self) -> Event? { @events().first_where(it => it.kind == :overrun) }
 
-// The cases are in order of urgency.
 pub type Outlook = dry | running_dry(Event) | going_unused(Event) | on_track
+
+// A key to sort by, which puts the most pressing first.
+pub fn Outlook.urgency(self) -> (Int, Int) {
+  match self {
+    :dry => (0, 0)
+    :running_dry(event) => (1, event.day.day_number())
+    :going_unused(event) => (2, event.day.day_number())
+    :on_track => (3, 0)
+  }
+}
 
 // The first thing that needs attention.
 pub fn Forecast.outlook(self) -> Outlook {

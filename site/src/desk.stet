@@ -1,0 +1,57 @@
+// The billing desk's records, which are saved in the browser. Other files can read them, and can
+// change them only by the functions here.
+import locale
+import storage
+import time { Date }
+import ./rules/account { Account }
+import ./rules/forecast { Forecast, forecast, recent_pace }
+import ./rules/team { Consultant }
+import ./sample
+
+const sample_prefix = "sample-"
+
+pub data Client { key id: Text, account: Account, pace: Int, forecast: Forecast }
+
+live accounts = storage.records<Account>("accounts")
+live consultants = storage.records<Consultant>("consultants")
+live has_visited = storage.slot("has-visited", false)
+
+pub var today = local_today()
+
+pub live is_loading = @accounts.is_loading or @consultants.is_loading
+pub live clients = by_name(@accounts.all.map((id, account) => client_of(id, account, @today)))
+pub live active_clients = @clients.filter(client => not client.account.is_archived)
+
+fn local_today() -> Date {
+  locale.local_date(Clock.now()) else panic("the clock has no date")
+}
+
+// The page may be left open overnight, or over the end of a month.
+task follow_the_date {
+  loop {
+    await sleep(1m)
+    if local_today() != @today { @today = local_today() }
+  }
+}
+
+fn client_of(id: Str, account: Account, today: Date) -> Client {
+  pace = recent_pace(account.contract, account.entries, today)
+  Client { id, account, pace, forecast: forecast(account.contract, account.entries, today, pace) }
+}
+
+fn by_name(take clients: List<Client>) -> List<Client> {
+  locale.sort_by(edit clients, client => client.account.name)
+  clients
+}
+
+task greet_first_visit {
+  run while not @is_loading
+
+  if not @has_visited.value and @accounts.all.is_empty() { load_sample() }
+  @has_visited.set(true)
+}
+
+pub fn load_sample() {
+  for i, account in sample.accounts(@today) { @accounts.set("{sample_prefix}{i + 1}", account) }
+  for i, consultant in sample.consultants { @consultants.set("{sample_prefix}{i + 1}", consultant) }
+}

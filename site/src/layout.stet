@@ -1,0 +1,23 @@
+// The frame around every screen.
+import icons { Icon }
+import router
+import ./desk
+
+pub view Layout(children: view()) {
+  live section = router.segments().first() else ""
+
+  <div class="shell side">
+    <header>
+      <a class="brand" href="/"><Icon name={icons.hourglass}/>"Burndown"</a>
+      <nav>
+        <a href="/" aria-current={if @section is "" | "clients" { "page" }}>
+          <Icon name={icons.layout_dashboard}/>"Overview"
+        </a>
+      </nav>
+      <small class="muted wide-only">"Saved in this browser"</small>
+    </header>
+    <main class="flow" aria-busy={desk.is_loading}>
+      if not desk.is_loading { children() }
+    </main>
+  </div>
+}

@@ -1,0 +1,54 @@
+// Every client at a glance, with those who need attention first.
+import locale
+import ../desk { Client }
+import ../layout { Layout }
+import ../parts/outlook { OutlookBadge }
+import ../rules/lengths { show }
+import ../words
+
+view Overview() at "/" in Layout {
+  live clients = desk.active_clients.sorted_by(client => client.forecast.outlook().urgency())
+
+  <title>"Overview · Burndown"</title>
+  <header>
+    <hgroup><h1>"Overview"</h1><p>{locale.date(desk.today, :full)}</p></hgroup>
+  </header>
+  <Totals clients={@clients}/>
+  <ul class="clients">
+    for client in @clients { <ClientCard client={client}/> }
+  </ul>
+}
+
+view Totals(clients: List<Client>) {
+  live month = words.month_name(desk.today.year_month())
+  live left = clients.sum(client => client.forecast.now().left())
+  live charged = clients.sum(client => client.forecast.month_so_far().sum(day => day.charged))
+  live extra = clients.sum(client => client.forecast.whole_month().sum(day => day.extra))
+  live expiring = clients.sum(client => client.forecast.whole_month().sum(day => day.expiring()))
+
+  <dl class="stats">
+    <div><dt>"Hours in hand"</dt><dd>{show(@left)}</dd></div>
+    <div><dt>"Charged so far in {@month}"</dt><dd>{show(@charged)}</dd></div>
+    <div>
+      <dt>"Extra forecast for {@month}"</dt><dd class.danger={@extra > 0}>{show(@extra)}</dd>
+    </div>
+    <div>
+      <dt>"Forecast to expire in {@month}"</dt>
+      <dd class.warning={@expiring > 0}>{show(@expiring)}</dd>
+    </div>
+  </dl>
+}
+
+view ClientCard(client: Client) {
+  <li class="card client">
+    <hgroup>
+      <h2>{client.account.name}</h2>
+      <p>{words.allowance(client.account.contract.terms_in(desk.today.year_month()))}</p>
+    </hgroup>
+    <p class="left"><strong>{show(client.forecast.now().left())}</strong>" left"</p>
+    <footer>
+      <OutlookBadge outlook={client.forecast.outlook()}/>
+      <small class="pace">"{show(client.pace)} a week"</small>
+    </footer>
+  </li>
+}

@@ -1,0 +1,22 @@
+// The words that several screens use for the same things.
+import locale
+import time { Date, YearMonth }
+import ./rules/lengths { show }
+import ./rules/terms { Terms }
+
+pub fn day(date: Date) -> Text { locale.date(date, :month_and_day) }
+pub fn month(it: YearMonth) -> Text { locale.date(it.first_day(), :month_and_year) }
+pub fn month_name(it: YearMonth) -> Text { locale.date(it.first_day(), :month) }
+
+pub fn allowance(terms: Terms) -> Text {
+  if terms.monthly == 0 { return "Prepaid hours only" }
+  rollover = if terms.rollover == 0 {
+    "no rollover"
+  } else if terms.rollover == terms.monthly {
+    "all of which can roll over"
+  } else {
+    "{show(terms.rollover)} can roll over"
+  }
+
+  "{show(terms.monthly)} a month, {rollover}"
+}
