@@ -22,6 +22,8 @@ pub live is_loading = @accounts.is_loading or @consultants.is_loading
 pub live clients = by_name(@accounts.all.map((id, account) => client_of(id, account, @today)))
 pub live active_clients = @clients.filter(client => not client.account.is_archived)
 
+pub fn find(id: Str) -> Client? { @clients.first_where(client => client.id == id) }
+
 fn local_today() -> Date {
   locale.local_date(Clock.now()) else panic("the clock has no date")
 }

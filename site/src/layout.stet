@@ -21,3 +21,8 @@ pub view Layout(children: view()) {
     </main>
   </div>
 }
+
+pub view Missing(what: Str) {
+  <title>"Not found · Burndown"</title>
+  <div class="empty"><h1>"There's no such {what}"</h1><a href="/">"Go to the overview"</a></div>
+}

@@ -1,12 +1,25 @@
 // The words that several screens use for the same things.
 import locale
 import time { Date, YearMonth }
+import ./rules/account { Currency }
+import ./rules/ledger { Source }
 import ./rules/lengths { show }
-import ./rules/terms { Terms }
+import ./rules/terms { Money, Terms }
 
 pub fn day(date: Date) -> Text { locale.date(date, :month_and_day) }
+pub fn full_day(date: Date) -> Text { locale.date(date) }
 pub fn month(it: YearMonth) -> Text { locale.date(it.first_day(), :month_and_year) }
 pub fn month_name(it: YearMonth) -> Text { locale.date(it.first_day(), :month) }
+
+pub fn money(amount: Money, currency: Currency) -> Text { locale.money(amount, currency.code) }
+
+pub fn source(it: Source) -> Text {
+  match it {
+    :monthly(granted_in) => "{month_name(granted_in)} allowance"
+    :rollover(granted_in) => "{month_name(granted_in)} rollover"
+    :block(_, label) => label
+  }
+}
 
 pub fn allowance(terms: Terms) -> Text {
   if terms.monthly == 0 { return "Prepaid hours only" }

@@ -14,8 +14,10 @@
 
   & h2 { font-size: 1.05rem; }
   & hgroup p { margin: 0; font-size: 0.85rem; }
-  & footer { display: flex; flex-wrap: wrap; gap: 0.5rem; align-items: center; justify-content: space-between; }
+  &:hover { border-color: var(--ring); }
 }
+
+.figures { display: flex; align-items: baseline; justify-content: space-between; }
 
 .left {
   margin: 0;

@@ -2,6 +2,7 @@
 import locale
 import ../desk { Client }
 import ../layout { Layout }
+import ../parts/chart { Legend, Sparkline }
 import ../parts/outlook { OutlookBadge }
 import ../rules/lengths { show }
 import ../words
@@ -17,6 +18,7 @@ view Overview() at "/" in Layout {
   <ul class="clients">
     for client in @clients { <ClientCard client={client}/> }
   </ul>
+  <Legend/>
 }
 
 view Totals(clients: List<Client>) {
@@ -42,13 +44,14 @@ view Totals(clients: List<Client>) {
 view ClientCard(client: Client) {
   <li class="card client">
     <hgroup>
-      <h2>{client.account.name}</h2>
+      <h2><a class="cover" href="/clients/{client.id}">{client.account.name}</a></h2>
       <p>{words.allowance(client.account.contract.terms_in(desk.today.year_month()))}</p>
     </hgroup>
-    <p class="left"><strong>{show(client.forecast.now().left())}</strong>" left"</p>
-    <footer>
-      <OutlookBadge outlook={client.forecast.outlook()}/>
+    <div class="figures">
+      <p class="left"><strong>{show(client.forecast.now().left())}</strong>" left"</p>
       <small class="pace">"{show(client.pace)} a week"</small>
-    </footer>
+    </div>
+    <Sparkline forecast={client.forecast}/>
+    <div><OutlookBadge outlook={client.forecast.outlook()}/></div>
   </li>
 }
