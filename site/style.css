@@ -37,3 +37,13 @@ a.cover {
 
   &::after { content: ""; position: absolute; inset: 0; z-index: 1; }
 }
+
+dialog.form-dialog { width: min(36rem, 100%); }
+
+/* Form fields, side by side where there's room. */
+.fields {
+  display: grid;
+  grid-template-columns: repeat(auto-fit, minmax(min(13rem, 100%), 1fr));
+  gap: 1rem;
+  align-items: start;
+}

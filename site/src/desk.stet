@@ -1,9 +1,12 @@
 // The billing desk's records, which are saved in the browser. Other files can read them, and can
 // change them only by the functions here.
 import locale
+import page
 import storage
 import time { Date }
-import ./rules/account { Account }
+import unicode
+import ./rules/account { Account, Refusal }
+import ./rules/books { Report }
 import ./rules/forecast { Forecast, forecast, recent_pace }
 import ./rules/team { Consultant }
 import ./sample
@@ -11,6 +14,7 @@ import ./sample
 const sample_prefix = "sample-"
 
 pub data Client { key id: Text, account: Account, pace: Int, forecast: Forecast }
+pub data Member { key id: Text, consultant: Consultant }
 
 live accounts = storage.records<Account>("accounts")
 live consultants = storage.records<Consultant>("consultants")
@@ -21,6 +25,16 @@ pub var today = local_today()
 pub live is_loading = @accounts.is_loading or @consultants.is_loading
 pub live clients = by_name(@accounts.all.map((id, account) => client_of(id, account, @today)))
 pub live active_clients = @clients.filter(client => not client.account.is_archived)
+
+pub live team = @consultants.all
+  .map((id, consultant) => Member { id, consultant })
+  .sorted_by(member => unicode.name_key(member.consultant.name))
+
+pub fn find_consultant(name: Str) -> Consultant? {
+  @team.first_where(
+    it => unicode.name_key(it.consultant.name) == unicode.name_key(name)
+  )?.consultant
+}
 
 pub fn find(id: Str) -> Client? { @clients.first_where(client => client.id == id) }
 
@@ -56,4 +70,18 @@ task greet_first_visit {
 pub fn load_sample() {
   for i, account in sample.accounts(@today) { @accounts.set("{sample_prefix}{i + 1}", account) }
   for i, consultant in sample.consultants { @consultants.set("{sample_prefix}{i + 1}", consultant) }
+}
+
+fn change(id: Str, make_change: fn(edit Account) fails Refusal) fails Refusal {
+  if not @accounts.change(id, make_change) { fail Refusal.out_of_date }
+}
+
+// A name that's new joins the team, and one that isn't is spelled as it was before.
+pub fn log(client_id: Str, report: Report) {
+  known = find_consultant(report.consultant)
+  spelled = Report { ..report, consultant: known?.name else report.consultant }
+  change(client_id, account => { account.log(spelled, @today) })
+  if known is none {
+    @consultants.set(page.uuid(), Consultant { name: report.consultant, grade: report.grade })
+  }
 }

@@ -68,3 +68,11 @@ pub fn open_desk(
   tab.visit(address)
   tab
 }
+
+// Opens the form on a client's screen and fills it in, without sending it.
+pub fn fill_in_work(tab: BrowserTab, consultant: Str, date: Str, length: Str) {
+  tab.click("Log work")
+  tab.type("Consultant", consultant)
+  tab.type("Day", date)
+  tab.type("Time worked", length)
+}

@@ -1,7 +1,9 @@
 // The frame around every screen.
 import icons { Icon }
 import router
+import widgets/toasts
 import ./desk
+import ./parts/work_form { WorkDialog }
 
 pub view Layout(children: view()) {
   live section = router.segments().first() else ""
@@ -19,6 +21,8 @@ pub view Layout(children: view()) {
     <main class="flow" aria-busy={desk.is_loading}>
       if not desk.is_loading { children() }
     </main>
+    <WorkDialog/>
+    <toasts.ToastList/>
   </div>
 }
 

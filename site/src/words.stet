@@ -1,7 +1,7 @@
 // The words that several screens use for the same things.
 import locale
 import time { Date, YearMonth }
-import ./rules/account { Currency }
+import ./rules/account { Currency, Refusal }
 import ./rules/ledger { Source }
 import ./rules/lengths { show }
 import ./rules/terms { Money, Terms }
@@ -32,4 +32,21 @@ pub fn allowance(terms: Terms) -> Text {
   }
 
   "{show(terms.monthly)} a month, {rollover}"
+}
+
+// Something that's wrong with what a person asked for, in words for them.
+pub data Problem { message: Text }
+
+pub fn refused(refusal: Refusal) -> Problem {
+  Problem {
+    message: match refusal {
+      :in_the_future => "That day hasn't come yet."
+      :before_contract(start) => "This contract only begins in {month(start)}."
+      :already_stated(open) =>
+        "Statements are out for the months before {month(open)}, so those can't change."
+      :ends_before_it_begins => "The last day can't be before the first."
+      :month_not_over => "A statement can be issued once its month is over."
+      :out_of_date => "That has just changed, perhaps in another tab. Take another look."
+    },
+  }
 }

@@ -2,6 +2,7 @@
 import ../desk
 import ../layout { Layout, Missing }
 import ../parts/outlook { OutlookBadge }
+import ../parts/work_form { LogWorkButton }
 import ../words
 import ./burndown { BurndownPanel }
 
@@ -15,6 +16,7 @@ view ClientScreen(id: Text) at "/clients/{id}" in Layout {
         </h1>
         <p>{words.allowance(client.account.contract.terms_in(desk.today.year_month()))}</p>
       </hgroup>
+      <LogWorkButton client_id={id}/>
     </header>
     <BurndownPanel client={client}/>
   } else {

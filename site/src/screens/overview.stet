@@ -4,6 +4,7 @@ import ../desk { Client }
 import ../layout { Layout }
 import ../parts/chart { Legend, Sparkline }
 import ../parts/outlook { OutlookBadge }
+import ../parts/work_form { LogWorkButton }
 import ../rules/lengths { show }
 import ../words
 
@@ -13,6 +14,7 @@ view Overview() at "/" in Layout {
   <title>"Overview · Burndown"</title>
   <header>
     <hgroup><h1>"Overview"</h1><p>{locale.date(desk.today, :full)}</p></hgroup>
+    <LogWorkButton/>
   </header>
   <Totals clients={@clients}/>
   <ul class="clients">

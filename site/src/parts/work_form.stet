@@ -1,0 +1,179 @@
+// The form that logs a piece of work, which any screen can open.
+import icons { Icon }
+import text_search
+import time { Date }
+import unicode
+import widgets/combobox
+import widgets/toasts
+import ../desk { Client }
+import ../rules/books { Report }
+import ../rules/lengths { show }
+import ../rules/preview { Preview, preview }
+import ../rules/terms { Grade, Worked }
+import ../words { Problem }
+import ./draws { Draws }
+import ./form_dialog { FormDialog }
+
+data Draft {
+  client_id: Text,
+  consultant: Text = "",
+  is_senior: Bool = false,
+  day: Date?,
+  length: Text = "",
+  note: Text = "",
+}
+
+var opened_with: Draft? = none
+
+pub fn open(client_id: Str = "") {
+  only_client = if desk.active_clients is [client] { client.id } else { "" }
+  @opened_with = Draft {
+    client_id: if client_id.is_empty() { only_client } else { client_id },
+    day: desk.today,
+  }
+}
+
+pub view WorkDialog() {
+  if @opened_with is some(first) { <WorkForm first={first}/> }
+}
+
+// The consultant's name may still be blank, since it makes no difference to the preview.
+fn Draft.report(self) -> Report {
+  if @client_id.is_empty() { fail Problem { message: "Choose a client." } }
+  day = @day else fail Problem { message: "Give the day that the work was done." }
+  minutes = lengths.parse(@length)
+    else fail Problem { message: "Give a time such as 45m, 1:30 or 1.5h." }
+  worked = Worked.of(minutes) else fail Problem { message: "The time has to be from 1m to 24h." }
+  grade = if @is_senior { Grade.senior } else { Grade.standard }
+  Report { day, consultant: unicode.trim(@consultant), grade, worked, note: unicode.trim(@note) }
+}
+
+fn Draft.preview(self, client: Client, today: Date) -> (Report, Preview)? {
+  report = @report() catch _ { return none }
+  (report, preview(client.account, report, today) catch _ { return none })
+}
+
+view WorkForm(first: Draft) {
+  var draft = first
+  var problem: Text? = none
+  var stays_open = false
+  live names = desk.team
+    .map(it => it.consultant.name)
+    .filter(name => text_search.contains(name, @draft.consultant))
+
+  fn set_consultant(name: Str) {
+    @draft.consultant = name
+    if desk.find_consultant(name) is some(known) { @draft.is_senior = known.grade == :senior }
+  }
+
+  fn save() {
+    report = @draft.report()
+    if report.consultant.is_empty() { fail Problem { message: "Say who did the work." } }
+    desk.log(@draft.client_id, report) catch refusal { fail words.refused(refusal) }
+    toasts.show(
+      "Logged {show(report.worked)} for {desk.find(@draft.client_id)?.account.name else ""}.",
+      kind: :success,
+    )
+  }
+
+  fn submit() {
+    save() catch problem {
+      @problem = problem.message
+      return
+    }
+
+    if not @stays_open { return close() }
+    (@draft.length, @draft.note, @problem) = ("", "", none)
+    Window.focus("length")
+  }
+
+  <FormDialog title="Log work" problem={@problem} on.submit={submit()} on.close={close()}>
+    <div class="fields">
+      <label>
+        "Client"
+        <select value={edit @draft.client_id} autofocus={first.client_id.is_empty()}>
+          <option value="">"Choose…"</option>
+          for client in desk.clients
+              if not client.account.is_archived or client.id == first.client_id {
+            <option value={client.id}>{client.account.name}</option>
+          }
+        </select>
+      </label>
+      <label>"Day" <input type="date" value={edit @draft.day}/></label>
+      <label>
+        "Consultant"
+        <combobox.Combobox
+          text={@draft.consultant}
+          options={@names}
+          mode={:suggest}
+          autofocus={not first.client_id.is_empty()}
+          on.input={set_consultant(value)}
+          on.pick={set_consultant(value)}
+        >
+          view row(name) { {name} }
+        </combobox.Combobox>
+      </label>
+      <label>
+        "Time worked"
+        <input
+          id="length"
+          autocomplete="off"
+          placeholder="45m, 1:30 or 1.5h"
+          value={edit @draft.length}
+        />
+      </label>
+    </div>
+    <label><input type="checkbox" checked={edit @draft.is_senior}/>"Senior time"</label>
+    <label>"What was done" <input autocomplete="off" value={edit @draft.note}/></label>
+    <div class="preview" role="status">
+      if desk.find(@draft.client_id) is some(client)
+          and @draft.preview(client, desk.today) is some((report, outcome)) {
+        <Outcome client={client} report={report} outcome={outcome}/>
+      } else {
+        <p class="muted">"Fill in a client, a day and a time to see how it'll be charged."</p>
+      }
+    </div>
+    view buttons() {
+      <label class="another">
+        <input type="checkbox" checked={edit @stays_open}/>"Then log another"
+      </label>
+      <button class="primary">"Log it"</button>
+    }
+  </FormDialog>
+}
+
+fn close() { @opened_with = none }
+
+view Outcome(client: Client, report: Report, outcome: Preview) {
+  <dl class="steps">
+    <div><dt>"Worked"</dt><dd>{show(report.worked)}</dd></div>
+    <div><dt>"Rounded"</dt><dd>{show(outcome.terms.rounded(report.worked))}</dd></div>
+    <div>
+      <dt>
+        if report.grade == :senior {
+          "Charged at {outcome.terms.senior_percent}%"
+        } else {
+          "Charged"
+        }
+      </dt>
+      <dd>{show(outcome.charge.minutes())}</dd>
+    </div>
+  </dl>
+  <Draws charge={outcome.charge}/>
+  if outcome.displaced > 0 {
+    <p class="danger">
+      "It takes hours that later work had used, so {show(outcome.displaced)} of that becomes extra."
+    </p>
+  }
+  if outcome.is_late {
+    <p class="warning">
+      "{words.month_name(report.day.year_month())}'s statement is out, so this will be a correction on {words.month_name(client.account.open_month())}'s."
+    </p>
+  }
+}
+
+pub view LogWorkButton(client_id: Str = "") {
+  <button class="primary" on.click={open(client_id: client_id)}>
+    <Icon name={icons.plus}/>"Log work"
+  </button>
+}

@@ -1,0 +1,77 @@
+import test_tabs { BrowserTab, css, role }
+import ../fixtures { fill_in_work, open_desk }
+
+with test_tabs
+
+fn preview_of(tab: BrowserTab) -> List<Text> { tab.texts(css(".preview :is(dd, li, p)")) }
+
+test "senior work is rounded, weighted and drawn in order, just as the preview says" {
+  tab = open_desk("/clients/acme")
+  fill_in_work(tab, "Sam", "2027-03-10", "5:50")
+  expect tab.is_checked("Senior time") and tab.is_visible("Charged at 150%")
+  expect preview_of(tab)
+    == ["5h 50m", "6h", "9h", "8h from March allowance", "1h from March rollover"]
+  tab.click("Log it")
+  expect tab.is_visible("Logged 5h 50m for Acme.") and not tab.is_visible("Log it")
+  tab.reload()
+  expect tab.texts(css(".queue .amount")) == ["4h of 5h", "4h of 4h"]
+}
+
+test "late work draws on the hours of its own day, and warns of what follows" {
+  tab = open_desk("/clients/acme")
+  fill_in_work(tab, "Ada", "2027-03-10", "17h")
+  tab.click("Log it")
+  fill_in_work(tab, "Ada", "2027-02-26", "4h")
+  expect preview_of(tab)[3..] == [
+    "3h from February allowance",
+    "1h from February rollover",
+    "It takes hours that later work had used, so 1h of that becomes extra.",
+    "February's statement is out, so this will be a correction on March's.",
+  ]
+}
+
+test "each mistake is explained, and nothing is logged" {
+  tab = open_desk("/")
+  tab.click("Log work")
+  for (field, typed, message) in [
+    ("Day", "", "Choose a client."),
+    ("Client", "Birch", "Give the day that the work was done."),
+    ("Day", "2027-03-11", "Give a time such as 45m, 1:30 or 1.5h."),
+    ("Time worked", "0", "The time has to be from 1m to 24h."),
+    ("Time worked", "30", "Say who did the work."),
+    ("Consultant", "Ada", "That day hasn't come yet."),
+    ("Day", "2027-01-31", "This contract only begins in February 2027."),
+  ] {
+    tab.type(field, typed)
+    tab.press_in("Time worked", "enter")
+    expect tab.texts(css("form .alert")) == [message]
+  }
+
+  tab.click("Cancel")
+  expect tab.texts(css(".client .left")) == ["17h left", "8h left"]
+}
+
+test "several pieces can be logged in a row, and a second Enter doesn't log one twice" {
+  tab = open_desk("/clients/birch")
+  fill_in_work(tab, "Ada", "2027-03-08", "10")
+  tab.click("Then log another")
+  tab.click("Log it")
+  expect tab.is_focused("Time worked")
+  tab.press("enter")
+  tab.type("Time worked", "40")
+  tab.press("enter")
+  tab.click("Cancel")
+  expect tab.texts(css(".queue h2")) == ["6h 30m in hand"]
+}
+
+test "a new consultant's grade is remembered" {
+  tab = open_desk("/clients/birch")
+  fill_in_work(tab, "Zoë", "2027-03-08", "10")
+  tab.click("Senior time")
+  tab.click("Log it")
+  fill_in_work(tab, "zoë ", "2027-03-08", "10")
+  expect tab.is_checked("Senior time")
+  tab.type("Consultant", "A")
+  tab.click(role(:option, "Ada"))
+  expect tab.value("Consultant") == "Ada" and not tab.is_checked("Senior time")
+}

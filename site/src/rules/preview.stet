@@ -1,0 +1,34 @@
+// What logging a piece of work would do, so that the desk can see it first.
+import time { Date }
+import ./account { Account }
+import ./books { Report, books_through }
+import ./ledger { Charge }
+import ./terms { Terms }
+
+pub data Preview {
+  terms: Terms,
+  charge: Charge,
+  // The minutes of later work that would become extra, because this takes the hours they had used.
+  displaced: Int,
+  is_late: Bool,
+}
+
+// `replacing` is the id of an entry in this account that the report would take the place of.
+pub fn preview(
+  take account: Account,
+  report: Report,
+  today: Date,
+  replacing: Int? = none,
+) -> Preview {
+  if replacing is some(id) { account.withdraw(id) }
+  before = books_through(account.contract, account.entries, today).ledger.extra
+  entry = account.log(report, today)
+  after = books_through(account.contract, account.entries, today)
+  line = after.lines.first_where(it => it.entry == entry) else panic("the entry was just logged")
+  Preview {
+    terms: account.contract.terms_in(report.day.year_month()),
+    charge: line.charge,
+    displaced: after.ledger.extra - before - line.charge.extra,
+    is_late: account.is_closed(report.day),
+  }
+}
