@@ -6,7 +6,7 @@ import storage
 import time { Date }
 import unicode
 import ./rules/account { Account, Refusal }
-import ./rules/books { Report }
+import ./rules/books { Entry, Report }
 import ./rules/forecast { Forecast, forecast, recent_pace }
 import ./rules/team { Consultant }
 import ./sample
@@ -84,4 +84,23 @@ pub fn log(client_id: Str, report: Report) {
   if known is none {
     @consultants.set(page.uuid(), Consultant { name: report.consultant, grade: report.grade })
   }
+}
+
+// The entry may move to another client. It's only withdrawn once its replacement has been accepted.
+pub fn amend(old_client_id: Str, entry: Entry, client_id: Str, report: Report) {
+  is_there = @accounts.all.get(old_client_id)?.entries.any(it => it.id == entry.id) else false
+  if not is_there { fail Refusal.out_of_date }
+  if client_id == old_client_id and report == entry.report { return }
+  log(client_id, report)
+  _ = withdraw(old_client_id, entry.id)
+}
+
+pub fn withdraw(client_id: Str, entry_id: Int) -> Entry {
+  var removed: Entry? = none
+  change(client_id, account => removed = account.withdraw(entry_id))
+  removed else panic("a change either runs or fails")
+}
+
+pub fn restore(client_id: Str, entry: Entry) {
+  change(client_id, account => account.restore(entry))
 }

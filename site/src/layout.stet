@@ -2,6 +2,7 @@
 import icons { Icon }
 import router
 import widgets/toasts
+import widgets/tooltips
 import ./desk
 import ./parts/work_form { WorkDialog }
 
@@ -15,6 +16,9 @@ pub view Layout(children: view()) {
         <a href="/" aria-current={if @section is "" | "clients" { "page" }}>
           <Icon name={icons.layout_dashboard}/>"Overview"
         </a>
+        <a href="/log" aria-current={if @section == "log" { "page" }}>
+          <Icon name={icons.clock}/>"Time log"
+        </a>
       </nav>
       <small class="muted wide-only">"Saved in this browser"</small>
     </header>
@@ -23,6 +27,7 @@ pub view Layout(children: view()) {
     </main>
     <WorkDialog/>
     <toasts.ToastList/>
+    <tooltips.Tooltips/>
   </div>
 }
 

@@ -1,6 +1,7 @@
 // The words that several screens use for the same things.
 import locale
 import time { Date, YearMonth }
+import widgets/toasts
 import ./rules/account { Currency, Refusal }
 import ./rules/ledger { Source }
 import ./rules/lengths { show }
@@ -50,3 +51,5 @@ pub fn refused(refusal: Refusal) -> Problem {
     },
   }
 }
+
+pub fn complain(refusal: Refusal) { toasts.show(refused(refusal).message, kind: :error) }

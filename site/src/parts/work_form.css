@@ -23,4 +23,4 @@
   & dd { margin: 0; font-size: 1.2rem; font-weight: 600; }
 }
 
-.another { order: -1; margin-right: auto; }
+.another { order: -1; align-self: center; margin-right: auto; }

@@ -1,4 +1,4 @@
-// The form that logs a piece of work, which any screen can open.
+// The form that logs or edits a piece of work, which any screen can open.
 import icons { Icon }
 import text_search
 import time { Date }
@@ -6,7 +6,7 @@ import unicode
 import widgets/combobox
 import widgets/toasts
 import ../desk { Client }
-import ../rules/books { Report }
+import ../rules/books { Entry, Report }
 import ../rules/lengths { show }
 import ../rules/preview { Preview, preview }
 import ../rules/terms { Grade, Worked }
@@ -14,7 +14,10 @@ import ../words { Problem }
 import ./draws { Draws }
 import ./form_dialog { FormDialog }
 
+data Original { client_id: Text, entry: Entry }
+
 data Draft {
+  original: Original? = none,
   client_id: Text,
   consultant: Text = "",
   is_senior: Bool = false,
@@ -30,6 +33,18 @@ pub fn open(client_id: Str = "") {
   @opened_with = Draft {
     client_id: if client_id.is_empty() { only_client } else { client_id },
     day: desk.today,
+  }
+}
+
+pub fn open_entry(client_id: Str, entry: Entry) {
+  @opened_with = Draft {
+    original: Original { client_id, entry },
+    client_id,
+    consultant: entry.report.consultant,
+    is_senior: entry.report.grade == :senior,
+    day: entry.report.day,
+    length: show(entry.report.worked),
+    note: entry.report.note,
   }
 }
 
@@ -50,7 +65,25 @@ fn Draft.report(self) -> Report {
 
 fn Draft.preview(self, client: Client, today: Date) -> (Report, Preview)? {
   report = @report() catch _ { return none }
-  (report, preview(client.account, report, today) catch _ { return none })
+  replacing = if @original is some(it) and it.client_id == client.id { it.entry.id } else { none }
+  (report, preview(client.account, report, today, replacing: replacing) catch _ { return none })
+}
+
+fn save(draft: Draft) {
+  report = draft.report()
+  if report.consultant.is_empty() { fail Problem { message: "Say who did the work." } }
+  {
+    if draft.original is some(it) {
+      desk.amend(it.client_id, it.entry, draft.client_id, report)
+    } else {
+      desk.log(draft.client_id, report)
+    }
+  } catch refusal {
+    fail words.refused(refusal)
+  }
+
+  client = desk.find(draft.client_id)?.account.name else ""
+  toasts.show("Logged {show(report.worked)} for {client}.", kind: :success)
 }
 
 view WorkForm(first: Draft) {
@@ -66,18 +99,8 @@ view WorkForm(first: Draft) {
     if desk.find_consultant(name) is some(known) { @draft.is_senior = known.grade == :senior }
   }
 
-  fn save() {
-    report = @draft.report()
-    if report.consultant.is_empty() { fail Problem { message: "Say who did the work." } }
-    desk.log(@draft.client_id, report) catch refusal { fail words.refused(refusal) }
-    toasts.show(
-      "Logged {show(report.worked)} for {desk.find(@draft.client_id)?.account.name else ""}.",
-      kind: :success,
-    )
-  }
-
   fn submit() {
-    save() catch problem {
+    save(@draft) catch problem {
       @problem = problem.message
       return
     }
@@ -87,7 +110,12 @@ view WorkForm(first: Draft) {
     Window.focus("length")
   }
 
-  <FormDialog title="Log work" problem={@problem} on.submit={submit()} on.close={close()}>
+  <FormDialog
+    title={if first.original is none { "Log work" } else { "Edit work" }}
+    problem={@problem}
+    on.submit={submit()}
+    on.close={close()}
+  >
     <div class="fields">
       <label>
         "Client"
@@ -125,6 +153,11 @@ view WorkForm(first: Draft) {
     </div>
     <label><input type="checkbox" checked={edit @draft.is_senior}/>"Senior time"</label>
     <label>"What was done" <input autocomplete="off" value={edit @draft.note}/></label>
+    if first.original?.entry.stated_in is some(month) {
+      <p class="muted">
+        "This is on {words.month_name(month)}'s statement, which won't change. The next one will take it back and list the new version."
+      </p>
+    }
     <div class="preview" role="status">
       if desk.find(@draft.client_id) is some(client)
           and @draft.preview(client, desk.today) is some((report, outcome)) {
@@ -134,10 +167,14 @@ view WorkForm(first: Draft) {
       }
     </div>
     view buttons() {
-      <label class="another">
-        <input type="checkbox" checked={edit @stays_open}/>"Then log another"
-      </label>
-      <button class="primary">"Log it"</button>
+      if first.original is none {
+        <label class="another">
+          <input type="checkbox" checked={edit @stays_open}/>"Then log another"
+        </label>
+      }
+      <button class="primary">
+        if first.original is none { "Log it" } else { "Save" }
+      </button>
     }
   </FormDialog>
 }

@@ -2,7 +2,7 @@
 // the methods here, and each of those has to keep the claims on the type.
 import json { Json }
 import time { Date, YearMonth }
-import ./books { Entry, Report }
+import ./books { Entry, Line, Report, books_through }
 import ./calendar { months_after }
 import ./contract { Block, Contract, FirstMonth }
 import ./ledger { Balance }
@@ -69,6 +69,12 @@ pub fn Account.is_statement_due(self, today: Date) -> Bool { @open_month().last_
 
 // Whether this day's statement has already gone out.
 pub fn Account.is_closed(self, day: Date) -> Bool { day < @open_month().first_day() }
+
+// Every entry as it's charged now, oldest first.
+pub fn Account.all_lines(self) -> List<Line> {
+  last_day = @entries.map(entry => entry.report.day).max() else return []
+  books_through(@contract, @entries, last_day).lines
+}
 
 pub fn Account.log(edit self, report: Report, today: Date) -> ignorable Entry {
   claim succeeds == (@contract.start.first_day() <= report.day <= today)

@@ -1,12 +1,19 @@
-// One client's screen.
+// One client's screen, whose open tab is kept in the address.
+import widgets/tabs
 import ../desk
 import ../layout { Layout, Missing }
+import ../parts/log_table { LogTable }
 import ../parts/outlook { OutlookBadge }
 import ../parts/work_form { LogWorkButton }
 import ../words
 import ./burndown { BurndownPanel }
 
-view ClientScreen(id: Text) at "/clients/{id}" in Layout {
+table Tab  | label: Str {
+  burndown | "Burndown"
+  work     | "Work"
+}
+
+view ClientScreen(id: Text, edit tab: Tab = :burndown) at "/clients/{id}" in Layout {
   if desk.find(id) is some(client) {
     <title>"{client.account.name} · Burndown"</title>
     <header>
@@ -18,7 +25,21 @@ view ClientScreen(id: Text) at "/clients/{id}" in Layout {
       </hgroup>
       <LogWorkButton client_id={id}/>
     </header>
-    <BurndownPanel client={client}/>
+    <tabs.Tabs
+      id="client"
+      aria-label="Client"
+      items={Tab.all}
+      selected={@tab}
+      on.select={@tab = value}
+    >
+      view label(it) { {it.label} }
+    </tabs.Tabs>
+    <tabs.Panel id="client" class="panel">
+      match @tab {
+        :burndown => <BurndownPanel client={client}/>
+        :work => <LogTable clients={[client]} names_clients={false}/>
+      }
+    </tabs.Panel>
   } else {
     <Missing what="client"/>
   }

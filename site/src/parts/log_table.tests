@@ -1,0 +1,72 @@
+import test_tabs { BrowserTab, css, open_tab, role }
+import ../fixtures { fill_in_work, open_desk }
+
+with test_tabs
+
+fn charges(tab: BrowserTab) -> List<Text> { tab.texts(css("tbody strong")) }
+
+test "the log shows how every entry was charged, newest first" {
+  tab = open_desk("/log")
+  expect tab.texts(css("tbody tr")) == [
+    "Mar 9, 2027 Acme Ada Reports 6h 6h 6h from March allowance Open",
+    "Mar 5, 2027 Birch Ada Follow-up 1h 40m 2h 2h from March allowance Open",
+    "Mar 2, 2027 Acme Sam Senior Strategy 3h 50m 6h 5h from February rollover 1h from March allowance Open",
+    "Feb 15, 2027 Acme Ada Migration 11h 50m 12h 12h from February allowance Stated",
+    "Feb 3, 2027 Birch Ada Workshop 11h 40m 12h 10h from February allowance 2h extra Open",
+  ]
+}
+
+test "the export holds the rows that match the search" {
+  tab = open_desk("/log")
+  tab.type(css("input[type=search]"), "workshop")
+  expect charges(tab) == ["12h"]
+  tab.click("Export")
+  expect tab.downloads()[0].text().lines()[1..]
+    == ["2027-02-03,Birch,Ada,standard,Workshop,700,720,120,Open"]
+}
+
+test "a removal can be undone" {
+  tab = open_desk("/clients/acme?tab=work")
+  tab.click("Remove 11h 50m by Ada on Feb 15")
+  expect charges(tab) == ["6h", "6h"]
+  expect tab.is_visible("Removed 11h 50m by Ada on Feb 15. The next statement will credit it.")
+  tab.click("Undo")
+  expect charges(tab) == ["6h", "6h", "12h"] and tab.is_visible("Stated")
+}
+
+test "an edit to stated work makes it late, and saving it unchanged doesn't" {
+  tab = open_desk("/clients/acme?tab=work")
+  tab.click("Edit 11h 50m by Ada on Feb 15")
+  tab.click("Save")
+  expect tab.is_visible("Stated")
+  tab.click("Edit 11h 50m by Ada on Feb 15")
+  tab.type("Time worked", "13h")
+  expect tab.texts(css(".preview li")) == ["13h from February allowance"]
+  tab.click("Save")
+  expect charges(tab) == ["6h", "6h", "13h"] and tab.is_visible("Late")
+}
+
+test "an entry can move to another client, and a refused edit leaves it alone" {
+  tab = open_desk("/log")
+  tab.click("Edit 1h 40m by Ada on Mar 5")
+  tab.type("Day", "2027-04-01")
+  tab.click("Save")
+  expect charges(tab) == ["6h", "2h", "6h", "12h", "12h"]
+  tab.type("Day", "2027-03-05")
+  tab.type(css("dialog select"), "Acme")
+  tab.click("Save")
+  expect charges(tab) == ["6h", "1h 45m", "6h", "12h", "12h"]
+}
+
+test "two tabs share the log, and one can't edit what the other has removed" {
+  first = open_desk("/clients/birch?tab=work")
+  second = open_tab("/clients/birch?tab=work")
+  first.click("Edit 1h 40m by Ada on Mar 5")
+  first.type("Time worked", "3h")
+  second.click("Remove 1h 40m by Ada on Mar 5")
+  fill_in_work(second, "Ada", "2027-03-09", "25")
+  second.click("Log it")
+  first.click("Save")
+  expect first.has_text(css("form .alert"), "That has just changed")
+  expect charges(first) == ["30m", "12h"] and charges(second) == charges(first)
+}

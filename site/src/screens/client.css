@@ -1,0 +1,1 @@
+.panel { display: grid; grid-template-columns: minmax(0, 1fr); gap: 2rem; padding-top: 0; }
