@@ -3,6 +3,7 @@ import calls { CallError }
 import ./layout { Layout, Missing }
 import ./screens/client
 import ./screens/overview
+import ./screens/statement
 import ./screens/time_log
 
 view NotFound(_error: CallError) at else in Layout {

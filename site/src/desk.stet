@@ -8,6 +8,7 @@ import unicode
 import ./rules/account { Account, Refusal }
 import ./rules/books { Entry, Report }
 import ./rules/forecast { Forecast, forecast, recent_pace }
+import ./rules/statement { Statement }
 import ./rules/team { Consultant }
 import ./sample
 
@@ -103,4 +104,8 @@ pub fn withdraw(client_id: Str, entry_id: Int) -> Entry {
 
 pub fn restore(client_id: Str, entry: Entry) {
   change(client_id, account => account.restore(entry))
+}
+
+pub fn issue(client_id: Str, shown: Statement) {
+  change(client_id, account => account.issue(shown, @today))
 }

@@ -1,6 +1,7 @@
 // The frame around every screen.
 import icons { Icon }
 import router
+import widgets/dialog
 import widgets/toasts
 import widgets/tooltips
 import ./desk
@@ -26,6 +27,7 @@ pub view Layout(children: view()) {
       if not desk.is_loading { children() }
     </main>
     <WorkDialog/>
+    <dialog.ConfirmDialog/>
     <toasts.ToastList/>
     <tooltips.Tooltips/>
   </div>

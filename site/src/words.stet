@@ -35,6 +35,15 @@ pub fn allowance(terms: Terms) -> Text {
   "{show(terms.monthly)} a month, {rollover}"
 }
 
+pub fn rounding(terms: Terms) -> Text {
+  rule = match terms.rounding {
+    :up => "Work is rounded up to the next {show(terms.step)}"
+    :nearest => "Work is rounded to the nearest {show(terms.step)}"
+  }
+
+  if terms.minimum == 0 { rule } else { "{rule}, with a minimum of {show(terms.minimum)}" }
+}
+
 // Something that's wrong with what a person asked for, in words for them.
 pub data Problem { message: Text }
 

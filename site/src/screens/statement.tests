@@ -1,0 +1,89 @@
+import test_tabs { BrowserTab, css, open_tab }
+import ../fixtures { fill_in_work, open_desk }
+
+with test_tabs
+
+fn summary(tab: BrowserTab) -> List<Text> { tab.texts(css(".summary tbody tr")) }
+
+test "a statement gives the hours used, expired and carried forward" {
+  tab = open_desk("/clients/acme/statements/2027-02")
+  expect summary(tab) == [
+    "Brought forward 0h", "Granted 20h", "Used 12h", "Expired 3h", "Carried forward 5h",
+    "Charged as extra 0h", "To pay for extra time $0.00",
+  ]
+  expect tab.texts(css(".work tbody tr"))
+    == ["Feb 15 Ada Migration 11h 50m 12h 12h from February allowance"]
+  expect tab.texts(css(".carried li")) == ["5h of February rollover, to use by Mar 31, 2027"]
+  expect tab.texts(css(".sheet footer")) == [
+    "Work is rounded up to the next 15m. Senior time counts at 150%. Extra time is $120.00 an hour.",
+  ]
+}
+
+test "a draft is issued only when that's confirmed, and extra time is priced" {
+  tab = open_desk("/clients/birch/statements/2027-02")
+  expect summary(tab)[5..] == ["Charged as extra 2h", "To pay for extra time €180.00"]
+  tab.click("Issue statement")
+  tab.click("Cancel")
+  expect tab.texts(css(".stamp")) == ["Draft"]
+  tab.click("Issue statement")
+  tab.click("Issue")
+  tab.reload()
+  expect tab.texts(css(".stamp")) == ["Issued Mar 10, 2027"]
+    and not tab.is_visible("Issue statement")
+}
+
+test "a month that isn't over can't be issued, and a later one has no draft" {
+  tab = open_desk("/clients/acme/statements/2027-03")
+  expect tab.is_disabled("Issue statement")
+  tab.visit("/clients/acme/statements/2027-04")
+  expect tab.is_visible("There's no such statement")
+}
+
+// The late 9h take February's 3h that expired and the 5h that rolled over, and 1h is extra. March's
+// 12h then all come from its own 15h.
+test "a late entry leaves the issued statement alone, and is a correction on the next" {
+  tab = open_desk("/clients/acme/statements/2027-02")
+  as_issued = tab.texts(css(".sheet"))
+  tab.visit("/clients/acme")
+  fill_in_work(tab, "Ada", "2027-02-26", "9h")
+  tab.click("Log it")
+  tab.visit("/clients/acme/statements/2027-02")
+  expect tab.texts(css(".sheet")) == as_issued
+  tab.visit("/clients/acme/statements/2027-03")
+  expect summary(tab) == [
+    "Brought forward 5h",
+    "Granted 24h 0h 24h",
+    "Used 12h +8h 20h",
+    "Expired 3h −3h 0h",
+    "Carried forward 9h",
+    "Charged as extra 0h +1h 1h",
+    "To pay for extra time $0.00 $120.00 $120.00",
+  ]
+  expect tab.texts(css(".tally"))
+    == ["5h brought forward + 24h granted = 20h used + 0h expired + 9h carried forward"]
+  expect tab.texts(css(".corrections tbody tr"))
+    == ["Feb 26 Ada 9h 9h 3h from February allowance 5h from February rollover 1h extra"]
+}
+
+test "removing stated work credits it on the next statement" {
+  tab = open_desk("/clients/birch/statements/2027-02")
+  tab.click("Issue statement")
+  tab.click("Issue")
+  tab.click("Time log")
+  tab.click("Remove 11h 40m by Ada on Feb 3")
+  tab.visit("/clients/birch/statements/2027-03")
+  expect tab.texts(css(".corrections tbody tr")) == ["Feb 3 Ada Workshop 11h 40m −12h Taken back"]
+  expect summary(tab)[5..]
+    == ["Charged as extra 0h −2h −2h", "Credit for extra time €0.00 -€180.00 -€180.00"]
+}
+
+test "a statement isn't issued if another tab changes it during the question" {
+  first = open_desk("/clients/birch/statements/2027-02")
+  second = open_tab("/clients/birch")
+  first.click("Issue statement")
+  fill_in_work(second, "Ada", "2027-02-26", "1h")
+  second.click("Log it")
+  first.click("Issue")
+  expect first.has_text(css(".toast"), "That has just changed")
+  expect first.texts(css(".stamp")) == ["Draft"] and summary(first)[5] == "Charged as extra 3h"
+}
