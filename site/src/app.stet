@@ -4,6 +4,7 @@ import ./layout { Layout, Missing }
 import ./screens/client
 import ./screens/overview
 import ./screens/statement
+import ./screens/statements
 import ./screens/time_log
 
 view NotFound(_error: CallError) at else in Layout {

@@ -27,6 +27,8 @@ pub live is_loading = @accounts.is_loading or @consultants.is_loading
 pub live clients = by_name(@accounts.all.map((id, account) => client_of(id, account, @today)))
 pub live active_clients = @clients.filter(client => not client.account.is_archived)
 
+pub live due_a_statement = @active_clients.filter(client => client.account.is_statement_due(@today))
+
 pub live team = @consultants.all
   .map((id, consultant) => Member { id, consultant })
   .sorted_by(member => unicode.name_key(member.consultant.name))

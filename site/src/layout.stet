@@ -20,6 +20,12 @@ pub view Layout(children: view()) {
         <a href="/log" aria-current={if @section == "log" { "page" }}>
           <Icon name={icons.clock}/>"Time log"
         </a>
+        <a href="/statements" aria-current={if @section == "statements" { "page" }}>
+          <Icon name={icons.file_text}/>"Statements"
+          if desk.due_a_statement.size > 0 {
+            <span class="badge warning" data-tip="Ready to issue">{desk.due_a_statement.size}</span>
+          }
+        </a>
       </nav>
       <small class="muted wide-only">"Saved in this browser"</small>
     </header>

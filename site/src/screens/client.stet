@@ -4,13 +4,15 @@ import ../desk
 import ../layout { Layout, Missing }
 import ../parts/log_table { LogTable }
 import ../parts/outlook { OutlookBadge }
+import ../parts/statement_table { StatementTable }
 import ../parts/work_form { LogWorkButton }
 import ../words
 import ./burndown { BurndownPanel }
 
-table Tab  | label: Str {
-  burndown | "Burndown"
-  work     | "Work"
+table Tab    | label: Str {
+  burndown   | "Burndown"
+  work       | "Work"
+  statements | "Statements"
 }
 
 view ClientScreen(id: Text, edit tab: Tab = :burndown) at "/clients/{id}" in Layout {
@@ -38,6 +40,7 @@ view ClientScreen(id: Text, edit tab: Tab = :burndown) at "/clients/{id}" in Lay
       match @tab {
         :burndown => <BurndownPanel client={client}/>
         :work => <LogTable clients={[client]} names_clients={false}/>
+        :statements => <StatementTable clients={[client]} names_clients={false}/>
       }
     </tabs.Panel>
   } else {

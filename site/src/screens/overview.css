@@ -27,3 +27,4 @@
 }
 
 .pace { color: var(--muted-foreground); }
+.due { max-width: none; }

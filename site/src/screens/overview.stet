@@ -1,4 +1,5 @@
 // Every client at a glance, with those who need attention first.
+import icons { Icon }
 import locale
 import ../desk { Client }
 import ../layout { Layout }
@@ -17,6 +18,7 @@ view Overview() at "/" in Layout {
     <LogWorkButton/>
   </header>
   <Totals clients={@clients}/>
+  if not desk.due_a_statement.is_empty() { <DueStatements/> }
   <ul class="clients">
     for client in @clients { <ClientCard client={client}/> }
   </ul>
@@ -41,6 +43,18 @@ view Totals(clients: List<Client>) {
       <dd class.warning={@expiring > 0}>{show(@expiring)}</dd>
     </div>
   </dl>
+}
+
+view DueStatements() {
+  <p class="row due">
+    <span class="muted">"Statements ready to issue"</span>
+    for client in desk.due_a_statement {
+      <a class="button small" href="/clients/{client.id}/statements/{client.account.open_month()}">
+        <Icon name={icons.file_text}/>
+        "{client.account.name}, {words.month_name(client.account.open_month())}"
+      </a>
+    }
+  </p>
 }
 
 view ClientCard(client: Client) {

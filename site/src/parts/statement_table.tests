@@ -1,0 +1,33 @@
+import test_tabs { css }
+import ../fixtures { fill_in_work, open_desk }
+
+with test_tabs
+
+test "every statement is listed with its figures" {
+  tab = open_desk("/statements")
+  expect tab.texts(css("tbody tr")) == [
+    "March 2027 Acme Draft 12h 8h 9h 0h $0.00",
+    "February 2027 Acme Issued 12h 3h 5h 0h $0.00",
+    "February 2027 Birch Ready 10h 0h 0h 2h €180.00",
+  ]
+}
+
+test "a client's list counts the corrections, and includes them in its figures" {
+  tab = open_desk("/clients/acme")
+  fill_in_work(tab, "Ada", "2027-02-26", "9h")
+  tab.click("Log it")
+  tab.click(css("[role=tab]", text: "Statements"))
+  expect tab.texts(css("tbody tr"))[0] == "March 2027 1 correction Draft 20h 0h 9h 1h $120.00"
+  tab.click("March 2027 for Acme")
+  expect tab.address() == "/clients/acme/statements/2027-03"
+}
+
+test "the overview points to a statement that's due, until it's issued" {
+  tab = open_desk("/")
+  expect tab.texts(css("nav .badge")) == ["1"]
+  tab.click("Birch, February")
+  tab.click("Issue statement")
+  tab.click("Issue")
+  tab.click("Overview")
+  expect tab.count(css("nav .badge")) == 0 and not tab.is_visible("Birch, February")
+}
