@@ -47,3 +47,5 @@ dialog.form-dialog { width: min(36rem, 100%); }
   gap: 1rem;
   align-items: start;
 }
+
+.fields.three { grid-template-columns: repeat(auto-fill, minmax(min(9rem, 45%), 1fr)); align-items: end; }

@@ -111,3 +111,10 @@ pub fn restore(client_id: Str, entry: Entry) {
 pub fn issue(client_id: Str, shown: Statement) {
   change(client_id, account => account.issue(shown, @today))
 }
+
+// Returns the new client's id.
+pub fn add_client(account: Account) -> Text {
+  id = page.uuid()
+  @accounts.set(id, account)
+  id
+}

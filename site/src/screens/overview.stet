@@ -4,6 +4,7 @@ import locale
 import ../desk { Client }
 import ../layout { Layout }
 import ../parts/chart { Legend, Sparkline }
+import ../parts/client_form { AddClientButton }
 import ../parts/outlook { OutlookBadge }
 import ../parts/work_form { LogWorkButton }
 import ../rules/lengths { show }
@@ -15,14 +16,27 @@ view Overview() at "/" in Layout {
   <title>"Overview · Burndown"</title>
   <header>
     <hgroup><h1>"Overview"</h1><p>{locale.date(desk.today, :full)}</p></hgroup>
-    <LogWorkButton/>
+    if not @clients.is_empty() { <div class="row"><AddClientButton/><LogWorkButton/></div> }
   </header>
-  <Totals clients={@clients}/>
-  if not desk.due_a_statement.is_empty() { <DueStatements/> }
-  <ul class="clients">
-    for client in @clients { <ClientCard client={client}/> }
-  </ul>
-  <Legend/>
+  if @clients.is_empty() {
+    <Welcome/>
+  } else {
+    <Totals clients={@clients}/>
+    if not desk.due_a_statement.is_empty() { <DueStatements/> }
+    <ul class="clients">
+      for client in @clients { <ClientCard client={client}/> }
+    </ul>
+    <Legend/>
+  }
+}
+
+view Welcome() {
+  <div class="empty">
+    <Icon name={icons.hourglass}/>
+    <h2>"No clients yet"</h2>
+    <p>"Add a client and their monthly hours, and then log work as it's reported."</p>
+    <div class="row"><AddClientButton is_primary={true}/></div>
+  </div>
 }
 
 view Totals(clients: List<Client>) {
