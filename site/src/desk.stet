@@ -3,13 +3,14 @@
 import locale
 import page
 import storage
-import time { Date }
+import time { Date, YearMonth }
 import unicode
 import ./rules/account { Account, Refusal }
 import ./rules/books { Entry, Report }
 import ./rules/forecast { Forecast, forecast, recent_pace }
 import ./rules/statement { Statement }
 import ./rules/team { Consultant }
+import ./rules/terms { Allowance, Terms }
 import ./sample
 
 const sample_prefix = "sample-"
@@ -117,4 +118,16 @@ pub fn add_client(account: Account) -> Text {
   id = page.uuid()
   @accounts.set(id, account)
   id
+}
+
+pub fn revise(client_id: Str, from: YearMonth, terms: Terms) {
+  change(client_id, account => account.revise(from, terms))
+}
+
+pub fn add_block(client_id: Str, label: Str, minutes: Allowance, from: Date, through: Date) {
+  change(client_id, account => account.add_block(label, minutes, from, through))
+}
+
+pub fn remove_block(client_id: Str, block_id: Int) {
+  change(client_id, account => account.remove_block(block_id))
 }

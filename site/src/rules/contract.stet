@@ -23,6 +23,11 @@ pub fn Contract.terms_in(self, month: YearMonth) -> Terms {
   @revisions.last_where(revision => revision.from <= month)?.terms else @first_terms
 }
 
+// Each set of terms that holds in some month, oldest first.
+pub fn Contract.history(self) -> List<Revision> {
+  [Revision { from: @start, terms: @terms_in(@start) }] + @revisions.filter(it => it.from > @start)
+}
+
 // The new terms replace any that were due to begin in that month or later.
 pub fn Contract.revise(edit self, from: YearMonth, terms: Terms) {
   @revisions.retain(revision => revision.from < from)

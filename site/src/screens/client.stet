@@ -8,11 +8,13 @@ import ../parts/statement_table { StatementTable }
 import ../parts/work_form { LogWorkButton }
 import ../words
 import ./burndown { BurndownPanel }
+import ./contract { ContractPanel }
 
 table Tab    | label: Str {
   burndown   | "Burndown"
   work       | "Work"
   statements | "Statements"
+  contract   | "Contract"
 }
 
 view ClientScreen(id: Text, edit tab: Tab = :burndown) at "/clients/{id}" in Layout {
@@ -41,6 +43,7 @@ view ClientScreen(id: Text, edit tab: Tab = :burndown) at "/clients/{id}" in Lay
         :burndown => <BurndownPanel client={client}/>
         :work => <LogTable clients={[client]} names_clients={false}/>
         :statements => <StatementTable clients={[client]} names_clients={false}/>
+        :contract => <ContractPanel key={id} client={client}/>
       }
     </tabs.Panel>
   } else {

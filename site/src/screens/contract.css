@@ -1,0 +1,2 @@
+.period { display: grid; gap: 0.2rem; }
+section > header { display: flex; gap: 1rem; align-items: center; justify-content: space-between; }

@@ -1,0 +1,181 @@
+// A client's terms over time and their prepaid blocks, with the forms that change them.
+import icons { Icon }
+import time { Date, YearMonth }
+import unicode
+import widgets/dialog
+import ../desk { Client }
+import ../parts/form_dialog { FormDialog }
+import ../parts/terms_fields { Hours, MonthField, TermsDraft, TermsFields, minutes_in }
+import ../rules/account { Currency }
+import ../rules/calendar { months_after }
+import ../rules/contract { Block, Revision }
+import ../rules/lengths { show }
+import ../words { Problem }
+
+pub view ContractPanel(client: Client) {
+  <div class="columns"><TermsHistory client={client}/><Blocks client={client}/></div>
+}
+
+view TermsHistory(client: Client) {
+  var is_revising = false
+
+  <section class="terms">
+    <header><h2>"Terms"</h2><button on.click={@is_revising = true}>"Change terms"</button></header>
+    <ul class="list">
+      for revision in client.account.contract.history().reversed() key "{revision.from}" {
+        <Period revision={revision} currency={client.account.currency}/>
+      }
+    </ul>
+  </section>
+  if @is_revising {
+    <TermsForm client={client} on.close={@is_revising = false}/>
+  }
+}
+
+view Period(revision: Revision, currency: Currency) {
+  live terms = revision.terms
+
+  <li>
+    <div class="period">
+      <strong>"From {words.month(revision.from)}"</strong>
+      <span>
+        {words.allowance(@terms)}
+        if @terms.rollover > 0 { " for {@terms.rollover_months.with_noun("month", "months")}" }
+      </span>
+      <span>{words.rounding(@terms)}</span>
+      <span>"Senior time counts at {@terms.senior_percent}%"</span>
+      <span>"Extra time is {words.money(@terms.extra_rate, currency)} an hour"</span>
+    </div>
+  </li>
+}
+
+view TermsForm(client: Client, on.close) {
+  var from = max(client.account.open_month(), desk.today.year_month())
+  var terms = TermsDraft.of(client.account.contract.terms_in(@from))
+  var problem: Text? = none
+  live last = months_after(max(client.account.open_month(), desk.today.year_month()), 12)
+
+  fn save() {
+    checked = @terms.terms()
+    desk.revise(client.id, @from, checked) catch refusal { fail words.refused(refusal) }
+  }
+
+  fn submit() {
+    save() catch found {
+      @problem = found.message
+      return
+    }
+
+    on.close()
+  }
+
+  <FormDialog title="Change terms" problem={@problem} on.submit={submit()} on.close={on.close()}>
+    <MonthField label="From" month={edit @from} first={client.account.open_month()} last={@last}/>
+    <TermsFields draft={edit @terms}/>
+    <p class="muted">
+      "These apply to all work from the start of {words.month(@from)}, including what's already "
+      "logged, and replace any later terms."
+    </p>
+    view buttons() { <button class="primary">"Save terms"</button> }
+  </FormDialog>
+}
+
+view Blocks(client: Client) {
+  var is_adding = false
+  live blocks = client.account.contract.blocks
+
+  <section class="blocks">
+    <header>
+      <h2>"Prepaid blocks"</h2><button on.click={@is_adding = true}>"Add block"</button>
+    </header>
+    <ul class="list">
+      for block in @blocks.reversed() key block.id {
+        <li>
+          <div>
+            {block.label}
+            <small>"{words.full_day(block.from)} to {words.full_day(block.through)}"</small>
+          </div>
+          <strong>{show(block.minutes)}</strong>
+          if not client.account.is_closed(block.from) {
+            <button
+              class="ghost icon small"
+              aria-label="Remove {block.label}"
+              data-tip="Remove"
+              on.click={remove(client.id, block)}
+            >
+              <Icon name={icons.trash_2}/>
+            </button>
+          }
+        </li>
+      }
+    </ul>
+    if @blocks.is_empty() {
+      <p class="muted">"None yet. A block adds hours that last until a day you choose."</p>
+    }
+  </section>
+  if @is_adding {
+    <BlockForm client={client} on.close={@is_adding = false}/>
+  }
+}
+
+action remove(client_id: Text, block: Block) {
+  skip if running
+
+  detail = "Any work that drew on it will draw on other hours, or be charged as extra."
+  if await dialog.confirm(
+    "Remove {block.label}?",
+    detail: detail,
+    accept: "Remove",
+    is_destructive: true,
+  ) {
+    desk.remove_block(client_id, block.id) catch refusal { words.complain(refusal) }
+  }
+}
+
+view BlockForm(client: Client, on.close) {
+  var label = ""
+  var hours: Hours? = none
+  var from: Date? = max(desk.today, client.account.open_month().first_day())
+  var through: Date? = months_after((@from else desk.today).year_month(), 6).last_day()
+  var problem: Text? = none
+
+  fn save() {
+    minutes = minutes_in(@hours) else 0
+    if minutes == 0 {
+      fail Problem { message: "Give the block's hours, up to 10,000." }
+    }
+
+    (some(first), some(last)) = (@from, @through)
+      else fail Problem { message: "Give the block's first and last days." }
+    name = if @label.is_blank() { "Prepaid block" } else { unicode.trim(@label) }
+    desk.add_block(client.id, name, minutes, first, last) catch refusal {
+      fail words.refused(refusal)
+    }
+  }
+
+  fn submit() {
+    save() catch found {
+      @problem = found.message
+      return
+    }
+
+    on.close()
+  }
+
+  <FormDialog
+    title="Add a prepaid block"
+    problem={@problem}
+    on.submit={submit()}
+    on.close={on.close()}
+  >
+    <div class="fields">
+      <label>"Hours" <input inputmode="decimal" value={edit @hours}/></label>
+      <label>
+        "Label" <input autocomplete="off" placeholder="Prepaid block" value={edit @label}/>
+      </label>
+      <label>"First day" <input type="date" value={edit @from}/></label>
+      <label>"Last day" <input type="date" value={edit @through}/></label>
+    </div>
+    view buttons() { <button class="primary">"Save block"</button> }
+  </FormDialog>
+}
