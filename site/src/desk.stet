@@ -28,7 +28,9 @@ pub live is_loading = @accounts.is_loading or @consultants.is_loading
 pub live clients = by_name(@accounts.all.map((id, account) => client_of(id, account, @today)))
 pub live active_clients = @clients.filter(client => not client.account.is_archived)
 
-pub live due_a_statement = @active_clients.filter(client => client.account.is_statement_due(@today))
+pub live due_a_statement = @clients.filter(
+  client => client.account.needs_statements() and client.account.is_statement_due(@today)
+)
 
 pub live team = @consultants.all
   .map((id, consultant) => Member { id, consultant })
@@ -131,3 +133,11 @@ pub fn add_block(client_id: Str, label: Str, minutes: Allowance, from: Date, thr
 pub fn remove_block(client_id: Str, block_id: Int) {
   change(client_id, account => account.remove_block(block_id))
 }
+
+pub fn rename(client_id: Str, name: Str) { change(client_id, account => account.rename(name)) }
+
+pub fn set_archived(client_id: Str, is_archived: Bool) {
+  change(client_id, account => account.set_archived(is_archived))
+}
+
+pub fn delete_client(id: Str) { @accounts.remove(id) }

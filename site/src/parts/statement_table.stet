@@ -26,10 +26,9 @@ data StatementRow {
 
 StatementRow is fields.Fields
 
-// An archived client has no draft, since no more statements are expected.
 fn rows_of(client: Client, today: Date) -> List<StatementRow> {
   var rows = client.account.issued.map(it => row_of(client, it.statement, "Issued"))
-  if not client.account.is_archived {
+  if client.account.needs_statements() {
     status = if client.account.is_statement_due(today) { "Ready" } else { "Draft" }
     rows.push(row_of(client, client.account.next_statement(), status))
   }

@@ -65,6 +65,11 @@ pub fn Account.open_month(self) -> YearMonth {
   months_after(last.statement.month, 1)
 }
 
+// An archived client needs no more statements, once all their work has been stated.
+pub fn Account.needs_statements(self) -> Bool {
+  not @is_archived or not @withdrawn.is_empty() or @entries.any(entry => entry.stated_in is none)
+}
+
 pub fn Account.is_statement_due(self, today: Date) -> Bool { @open_month().last_day() < today }
 
 // Whether this day's statement has already gone out.

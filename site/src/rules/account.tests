@@ -69,6 +69,17 @@ test "what was bought for a stated month can't change" {
   account.revise(month("2026-02"), Terms { monthly: 0 })
 }
 
+test "an archived client needs statements until all their work is stated" {
+  var account = ten_hours()
+  account.set_archived(true)
+  account.log(report("2026-01-10", 30), day("2026-01-31"))
+  expect account.needs_statements()
+  issue_next(edit account)
+  expect not account.needs_statements()
+  account.withdraw(1)
+  expect account.needs_statements()
+}
+
 type Offset = Int where 0 <= it <= 130
 type Few = Int where 0 <= it <= 5
 

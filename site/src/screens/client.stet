@@ -2,6 +2,7 @@
 import widgets/tabs
 import ../desk
 import ../layout { Layout, Missing }
+import ../parts/client_menu { ClientMenu }
 import ../parts/log_table { LogTable }
 import ../parts/outlook { OutlookBadge }
 import ../parts/statement_table { StatementTable }
@@ -23,11 +24,16 @@ view ClientScreen(id: Text, edit tab: Tab = :burndown) at "/clients/{id}" in Lay
     <header>
       <hgroup>
         <h1 class="row">
-          {client.account.name}<OutlookBadge outlook={client.forecast.outlook()}/>
+          {client.account.name}
+          if client.account.is_archived {
+            <span class="badge">"Archived"</span>
+          } else {
+            <OutlookBadge outlook={client.forecast.outlook()}/>
+          }
         </h1>
         <p>{words.allowance(client.account.contract.terms_in(desk.today.year_month()))}</p>
       </hgroup>
-      <LogWorkButton client_id={id}/>
+      <div class="row"><ClientMenu key={id} client={client}/><LogWorkButton client_id={id}/></div>
     </header>
     <tabs.Tabs
       id="client"

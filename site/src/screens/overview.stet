@@ -28,6 +28,7 @@ view Overview() at "/" in Layout {
     </ul>
     <Legend/>
   }
+  if desk.clients.size > @clients.size { <Archived/> }
 }
 
 view Welcome() {
@@ -67,6 +68,15 @@ view DueStatements() {
         <Icon name={icons.file_text}/>
         "{client.account.name}, {words.month_name(client.account.open_month())}"
       </a>
+    }
+  </p>
+}
+
+view Archived() {
+  <p class="row">
+    <span class="muted">"Archived"</span>
+    for client in desk.clients if client.account.is_archived {
+      <a href="/clients/{client.id}">{client.account.name}</a>
     }
   </p>
 }

@@ -1,0 +1,45 @@
+import test_tabs { BrowserTab, css }
+import ../fixtures { open_desk }
+
+with test_tabs
+
+fn choose(tab: BrowserTab, item: Str) {
+  tab.click("More")
+  tab.click(item)
+}
+
+test "a new name doesn't reach an issued statement" {
+  tab = open_desk("/clients/acme")
+  choose(tab, "Rename")
+  tab.type("Name", "Birch")
+  tab.click("Save name")
+  expect tab.is_visible("There's already a client called Birch.")
+  tab.type("Name", "Apex")
+  tab.click("Save name")
+  tab.visit("/clients/acme/statements/2027-02")
+  expect tab.texts(css(".sheet h2")) == ["Acme"]
+  tab.visit("/clients/acme/statements/2027-03")
+  expect tab.texts(css(".sheet h2")) == ["Apex"]
+}
+
+test "an archived client leaves the overview, but their unstated work is still due" {
+  tab = open_desk("/clients/birch")
+  choose(tab, "Archive")
+  tab.click("Overview")
+  expect tab.texts(css(".client h2")) == ["Acme"] and tab.is_visible("Birch, February")
+  tab.click("Birch")
+  choose(tab, "Unarchive")
+  tab.click("Overview")
+  expect tab.texts(css(".client h2")) == ["Acme", "Birch"]
+}
+
+test "a client is deleted only after a question that says what's lost" {
+  tab = open_desk("/clients/acme")
+  choose(tab, "Delete")
+  expect tab.has_text(css("dialog"), "This erases 3 entries and 1 issued statement for good.")
+  tab.click("Cancel")
+  choose(tab, "Delete")
+  tab.click("Delete client")
+  tab.reload()
+  expect tab.texts(css(".client h2")) == ["Birch"]
+}
