@@ -3,6 +3,7 @@ import calls { CallError }
 import ./layout { Layout, Missing }
 import ./screens/client
 import ./screens/overview
+import ./screens/settings
 import ./screens/statement
 import ./screens/statements
 import ./screens/time_log

@@ -28,3 +28,33 @@ test "a page that's left open follows the date into the next month" {
   expect tab.is_visible("Thursday, April 1, 2027")
   expect tab.texts(css(".client .left")).sorted() == ["10h left", "29h left"]
 }
+
+test "clearing the sample keeps a client that was added, and the sample stays gone" {
+  tab = open_tab("/")
+  tab.click("Add client")
+  for field in ["Name", "Hours a month", "Price of an extra hour"] { tab.type(field, "7") }
+  tab.click("Create client")
+  tab.click("Overview")
+  tab.click("Clear the sample")
+  tab.click("Clear")
+  tab.reload()
+  expect tab.texts(css(".client h2")) == ["7"] and not tab.is_visible("Clear the sample")
+}
+
+test "an emptied desk stays empty until the sample is asked for" {
+  tab = open_tab("/")
+  tab.click("Clear the sample")
+  tab.click("Clear")
+  tab.reload()
+  tab.click("Look at a sample")
+  expect tab.count(css(".client")) == 6
+}
+
+test "a saved client that can't be read is reported, and isn't overwritten" {
+  tab = open_desk("/")
+  tab.store_file("accounts/acme", "damaged".bytes)
+  tab.reload()
+  expect tab.has_text(css(".alert"), "1 client's saved records can't be read")
+  expect tab.texts(css(".client h2")) == ["Birch"]
+  expect tab.stored_file("accounts/acme")?.text() == "damaged"
+}

@@ -1,5 +1,6 @@
 // The billing desk's records, which are saved in the browser. Other files can read them, and can
 // change them only by the functions here.
+import json { Json }
 import locale
 import page
 import storage
@@ -10,13 +11,15 @@ import ./rules/books { Entry, Report }
 import ./rules/forecast { Forecast, forecast, recent_pace }
 import ./rules/statement { Statement }
 import ./rules/team { Consultant }
-import ./rules/terms { Allowance, Terms }
+import ./rules/terms { Allowance, Grade, Terms }
 import ./sample
 
 const sample_prefix = "sample-"
 
 pub data Client { key id: Text, account: Account, pace: Int, forecast: Forecast }
 pub data Member { key id: Text, consultant: Consultant }
+pub data Backup { accounts: Map<Text, Account>, consultants: Map<Text, Consultant> }
+pub Backup is Json { is_saved = true }
 
 live accounts = storage.records<Account>("accounts")
 live consultants = storage.records<Consultant>("consultants")
@@ -25,6 +28,10 @@ live has_visited = storage.slot("has-visited", false)
 pub var today = local_today()
 
 pub live is_loading = @accounts.is_loading or @consultants.is_loading
+pub live is_unavailable = @accounts.is_unavailable
+pub live unreadable = @accounts.unreadable.size
+pub live has_sample = @accounts.all.any((id, _) => is_sample(id))
+
 pub live clients = by_name(@accounts.all.map((id, account) => client_of(id, account, @today)))
 pub live active_clients = @clients.filter(client => not client.account.is_archived)
 
@@ -77,6 +84,13 @@ pub fn load_sample() {
   for i, account in sample.accounts(@today) { @accounts.set("{sample_prefix}{i + 1}", account) }
   for i, consultant in sample.consultants { @consultants.set("{sample_prefix}{i + 1}", consultant) }
 }
+
+pub fn clear_sample() {
+  for id in @accounts.all.keys().filter(is_sample) { @accounts.remove(id) }
+  for id in @consultants.all.keys().filter(is_sample) { @consultants.remove(id) }
+}
+
+fn is_sample(id: Str) -> Bool { id.starts_with(sample_prefix) }
 
 fn change(id: Str, make_change: fn(edit Account) fails Refusal) fails Refusal {
   if not @accounts.change(id, make_change) { fail Refusal.out_of_date }
@@ -141,3 +155,20 @@ pub fn set_archived(client_id: Str, is_archived: Bool) {
 }
 
 pub fn delete_client(id: Str) { @accounts.remove(id) }
+
+pub fn set_grade(member_id: Str, grade: Grade) {
+  @consultants.change(member_id, consultant => consultant.grade = grade)
+}
+
+pub fn remove_member(id: Str) { @consultants.remove(id) }
+
+pub fn backup() -> Backup {
+  Backup { accounts: @accounts.all, consultants: @consultants.all }
+}
+
+pub fn restore_backup(saved: Backup) {
+  for id in @accounts.all.keys() + @accounts.unreadable { @accounts.remove(id) }
+  for id in @consultants.all.keys() + @consultants.unreadable { @consultants.remove(id) }
+  for id, account in saved.accounts { @accounts.set(id, account) }
+  for id, consultant in saved.consultants { @consultants.set(id, consultant) }
+}

@@ -5,6 +5,7 @@ import widgets/dialog
 import widgets/toasts
 import widgets/tooltips
 import ./desk
+import ./parts/notices { StorageNotice }
 import ./parts/work_form { WorkDialog }
 
 pub view Layout(children: view()) {
@@ -26,10 +27,14 @@ pub view Layout(children: view()) {
             <span class="badge warning" data-tip="Ready to issue">{desk.due_a_statement.size}</span>
           }
         </a>
+        <a href="/settings" aria-current={if @section == "settings" { "page" }}>
+          <Icon name={icons.settings}/>"Settings"
+        </a>
       </nav>
       <small class="muted wide-only">"Saved in this browser"</small>
     </header>
     <main class="flow" aria-busy={desk.is_loading}>
+      <StorageNotice/>
       if not desk.is_loading { children() }
     </main>
     <WorkDialog/>

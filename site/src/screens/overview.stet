@@ -5,6 +5,7 @@ import ../desk { Client }
 import ../layout { Layout }
 import ../parts/chart { Legend, Sparkline }
 import ../parts/client_form { AddClientButton }
+import ../parts/notices { SampleNotice }
 import ../parts/outlook { OutlookBadge }
 import ../parts/work_form { LogWorkButton }
 import ../rules/lengths { show }
@@ -18,6 +19,7 @@ view Overview() at "/" in Layout {
     <hgroup><h1>"Overview"</h1><p>{locale.date(desk.today, :full)}</p></hgroup>
     if not @clients.is_empty() { <div class="row"><AddClientButton/><LogWorkButton/></div> }
   </header>
+  <SampleNotice/>
   if @clients.is_empty() {
     <Welcome/>
   } else {
@@ -36,7 +38,12 @@ view Welcome() {
     <Icon name={icons.hourglass}/>
     <h2>"No clients yet"</h2>
     <p>"Add a client and their monthly hours, and then log work as it's reported."</p>
-    <div class="row"><AddClientButton is_primary={true}/></div>
+    <div class="row">
+      <AddClientButton is_primary={true}/>
+      if not desk.has_sample {
+        <button on.click={desk.load_sample()}>"Look at a sample"</button>
+      }
+    </div>
   </div>
 }
 

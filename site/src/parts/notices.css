@@ -1,0 +1,7 @@
+.sample {
+  padding: 0.5rem 0.6rem 0.5rem 1rem;
+  border-radius: var(--radius);
+  background: var(--selected);
+
+  & span { flex: 1 1 14rem; }
+}

@@ -1,0 +1,40 @@
+// What a person should know about the data that they're looking at.
+import icons { Icon }
+import widgets/dialog
+import ../desk
+
+pub view StorageNotice() {
+  if desk.is_unavailable {
+    <p class="alert danger" role="alert">
+      "This browser won't let the page save, so changes will be lost when it closes."
+    </p>
+  } else if desk.unreadable > 0 {
+    <p class="alert danger" role="alert">
+      "{desk.unreadable.with_noun("client's", "clients'")} saved records can't be read, and are left out of every figure. Restoring a backup will replace them."
+    </p>
+  }
+}
+
+pub view SampleNotice() {
+  if desk.has_sample {
+    <div class="row sample">
+      <Icon name={icons.sparkles}/>
+      <span>"These clients are made up. Open one, log some late work, or issue a statement."</span>
+      <button class="small end" on.click={ask_to_clear()}>"Clear the sample"</button>
+    </div>
+  }
+}
+
+action ask_to_clear() {
+  skip if running
+
+  detail = "The made-up clients will be erased, with any work that you've logged for them. Clients that you added will stay."
+  if await dialog.confirm(
+    "Clear the sample?",
+    detail: detail,
+    accept: "Clear",
+    is_destructive: true,
+  ) {
+    desk.clear_sample()
+  }
+}

@@ -1,0 +1,48 @@
+import test_tabs { BrowserTab, css }
+import ../fixtures { fill_in_work, open_desk }
+
+with test_tabs
+
+fn offer(tab: BrowserTab, contents: Str) {
+  tab.add_file("backup.json", "application/json", contents.bytes)
+  tab.drop_files(css(".drop-zone"), ["backup.json"])
+}
+
+test "a promotion weights new work, and not what's already logged" {
+  tab = open_desk("/settings")
+  tab.click("Ada is senior")
+  tab.click("Remove Sam")
+  expect tab.texts(css(".team .name")) == ["Ada"]
+  tab.visit("/clients/acme")
+  expect tab.texts(css(".queue h2")) == ["17h in hand"]
+  fill_in_work(tab, "Ada", "2027-03-10", "1h")
+  expect tab.texts(css(".preview dd")) == ["1h", "1h", "1h 30m"]
+}
+
+test "a backup brings back what was there, and nothing else" {
+  tab = open_desk("/settings")
+  tab.click("Download a backup")
+  backup = tab.downloads()[0].text()
+  tab.click("Remove Sam")
+  tab.click("Overview")
+  tab.click("Add client")
+  for field in ["Name", "Hours a month", "Price of an extra hour"] { tab.type(field, "1") }
+  tab.click("Create client")
+  tab.click("Settings")
+  offer(tab, backup)
+  tab.click("Restore")
+  expect tab.texts(css(".team .name")) == ["Ada", "Sam"]
+  tab.visit("/")
+  expect tab.texts(css(".client .left")) == ["17h left", "8h left"]
+}
+
+test "a file that isn't a backup, or whose statement doesn't balance, changes nothing" {
+  tab = open_desk("/settings")
+  tab.click("Download a backup")
+  unbalanced = tab.downloads()[0].text().replace(`"expired":180`, `"expired":0`)
+  for contents in ["", `{}`, unbalanced] {
+    offer(tab, contents)
+    expect tab.has_text(css(".toast"), "isn't a backup") and not tab.is_visible("Restore")
+    tab.reload()
+  }
+}
