@@ -95,8 +95,13 @@ view WorkForm(first: Draft) {
     .filter(name => text_search.contains(name, @draft.consultant))
 
   fn set_consultant(name: Str) {
+    // On the way to "Samira" the field says "Sam", whose grade mustn't be left behind.
+    known = desk.find_consultant(name)
+    if known != desk.find_consultant(@draft.consultant) {
+      @draft.is_senior = known?.grade == :senior
+    }
+
     @draft.consultant = name
-    if desk.find_consultant(name) is some(known) { @draft.is_senior = known.grade == :senior }
   }
 
   fn submit() {

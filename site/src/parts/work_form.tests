@@ -75,3 +75,11 @@ test "a new consultant's grade is remembered" {
   tab.click(role(:option, "Ada"))
   expect tab.value("Consultant") == "Ada" and not tab.is_checked("Senior time")
 }
+
+test "a name that begins with a senior's doesn't keep their grade" {
+  tab = open_desk("/clients/birch")
+  fill_in_work(tab, "Sam", "2027-03-08", "10")
+  expect tab.is_checked("Senior time")
+  tab.type("Consultant", "Samira")
+  expect not tab.is_checked("Senior time")
+}
