@@ -1,4 +1,4 @@
-import test_tabs { css, open_tab, wait }
+import test_tabs { becomes_true, css, open_tab, wait }
 import ./fixtures { open_desk }
 
 with test_tabs
@@ -57,4 +57,26 @@ test "a saved client that can't be read is reported, and isn't overwritten" {
   expect tab.has_text(css(".alert"), "1 client's saved records can't be read")
   expect tab.texts(css(".client h2")) == ["Birch"]
   expect tab.stored_file("accounts/acme")?.text() == "damaged"
+}
+
+test "no screen spills over the edge of a phone" {
+  set_time_limit(2m)
+  tab = open_tab("/")
+  tab.resize(360, 740)
+  for address in [
+    "/", "/log", "/statements", "/settings", "/clients/sample-1", "/clients/sample-1?tab=contract",
+    "/clients/sample-1/statements/2027-03",
+  ] {
+    tab.visit(address)
+    expect becomes_true(5s, () => tab.count(css("h1")) == 1)
+    expect not tab.overflows_horizontally(css("html"))
+  }
+}
+
+test "random use never breaks the page" {
+  set_time_limit(3m)
+  tab = open_desk(
+    each("/", "/log", "/clients/acme?tab=contract", "/clients/birch/statements/2027-02")
+  )
+  tab.run_random_steps(40)
 }

@@ -4,6 +4,7 @@ import router
 import widgets/dialog
 import widgets/toasts
 import widgets/tooltips
+import ./commands
 import ./desk
 import ./parts/notices { StorageNotice }
 import ./parts/work_form { WorkDialog }
@@ -11,7 +12,7 @@ import ./parts/work_form { WorkDialog }
 pub view Layout(children: view()) {
   live section = router.segments().first() else ""
 
-  <div class="shell side">
+  <div class="shell side" on.keydown={commands.press(event)}>
     <header>
       <a class="brand" href="/"><Icon name={icons.hourglass}/>"Burndown"</a>
       <nav>
@@ -31,13 +32,14 @@ pub view Layout(children: view()) {
           <Icon name={icons.settings}/>"Settings"
         </a>
       </nav>
-      <small class="muted wide-only">"Saved in this browser"</small>
+      <div><commands.SearchButton/></div>
     </header>
     <main class="flow" aria-busy={desk.is_loading}>
       <StorageNotice/>
       if not desk.is_loading { children() }
     </main>
     <WorkDialog/>
+    <commands.Palette/>
     <dialog.ConfirmDialog/>
     <toasts.ToastList/>
     <tooltips.Tooltips/>

@@ -30,10 +30,7 @@ var opened_with: Draft? = none
 
 pub fn open(client_id: Str = "") {
   only_client = if desk.active_clients is [client] { client.id } else { "" }
-  @opened_with = Draft {
-    client_id: if client_id.is_empty() { only_client } else { client_id },
-    day: desk.today,
-  }
+  @opened_with = Draft { client_id: desk.find(client_id)?.id else only_client, day: desk.today }
 }
 
 pub fn open_entry(client_id: Str, entry: Entry) {
@@ -215,7 +212,12 @@ view Outcome(client: Client, report: Report, outcome: Preview) {
 }
 
 pub view LogWorkButton(client_id: Str = "") {
-  <button class="primary" on.click={open(client_id: client_id)}>
+  <button
+    class="primary"
+    data-tip="Log work"
+    data-tip-keys="L"
+    on.click={open(client_id: client_id)}
+  >
     <Icon name={icons.plus}/>"Log work"
   </button>
 }
