@@ -7,6 +7,7 @@
   font-variant-numeric: tabular-nums;
 }
 
+.columns { --gap: 2.5rem; }
 .badge { letter-spacing: 0; }
 
 /* Each kind of hours has one color, in the charts and everywhere else. */
@@ -49,3 +50,8 @@ dialog.form-dialog { width: min(36rem, 100%); }
 }
 
 .fields.three { grid-template-columns: repeat(auto-fill, minmax(min(9rem, 45%), 1fr)); align-items: end; }
+
+/* A printed statement goes to a client, so it has none of the page's own frame. */
+@media print {
+  .shell > header { display: none; }
+}

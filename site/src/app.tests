@@ -1,5 +1,6 @@
 import test_tabs { becomes_true, css, open_tab, wait }
-import ./fixtures { open_desk }
+import ./fixtures { acme, open_desk }
+import ./rules/helpers { day }
 
 with test_tabs
 
@@ -19,7 +20,16 @@ test "the overview gives each client's hours and outlook, and the totals" {
   expect tab.texts(css(".client .left")) == ["17h left", "8h left"]
   expect tab.texts(css(".client .pace")) == ["6h a week", "30m a week"]
   expect tab.texts(css(".outlook")) == ["Runs dry Mar 31", "6h 30m unused by Mar 31"]
+  expect tab.texts(css(".lasts")) == ["1h more needed in March", "Enough through May"]
   expect tab.texts(css(".stats dd")) == ["25h", "14h", "1h", "6h 30m"]
+}
+
+// The new 10h cover March's 1h and April's 6h 24m. That gives May 22h 36m, for 18 of its 21 days.
+test "a client who's on track for now is still told when the hours will run dry" {
+  var account = acme()
+  account.add_block("More", 600, day("2027-03-01"), day("2027-12-31"))
+  tab = open_desk("/", accounts: [account])
+  expect tab.texts(css(".outlook, .lasts")) == ["On track", "Runs dry May 27"]
 }
 
 test "a page that's left open follows the date into the next month" {

@@ -10,9 +10,13 @@ import ./parts/notices { StorageNotice }
 import ./parts/work_form { WorkDialog }
 
 pub view Layout(children: view()) {
-  live section = router.segments().first() else ""
+  live section = if router.segments().has("statements") {
+    "statements"
+  } else {
+    router.segments().first() else ""
+  }
 
-  <div class="shell side" on.keydown={commands.press(event)}>
+  <div class="shell" on.keydown={commands.press(event)}>
     <header>
       <a class="brand" href="/"><Icon name={icons.hourglass}/>"Burndown"</a>
       <nav>

@@ -11,7 +11,7 @@
   & section { display: grid; grid-template-columns: minmax(0, 1fr); gap: 0.5rem; }
   & section p { margin: 0; }
 
-  @media print { padding: 0; border: 0; box-shadow: none; }
+  @media print { padding: 0; border: 0; background: none; box-shadow: none; }
 }
 
 .stamp {

@@ -120,6 +120,9 @@ view Corrections(statement: Statement) {
     <p class="muted">
       "Earlier statements stand as they were issued. The corrections above bring them to what they "
       "would have said, including any change to the hours that later work drew on."
+      if statement.corrections().expired < 0 {
+        " Hours that had expired are given back where late work could use them."
+      }
     </p>
     <WorkTable>
       for it in statement.withdrawn key it.entry.id {

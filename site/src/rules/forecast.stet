@@ -83,6 +83,8 @@ pub fn Forecast.now(self) -> DayOfWork {
   @days.first_where(it => it.day == @today) else panic("a forecast includes today")
 }
 
+pub fn Forecast.last_day(self) -> Date { @days[@days.size - 1].day }
+
 pub fn Forecast.whole_month(self) -> List<DayOfWork> {
   @days.filter(it => it.day.year_month() == @today.year_month())
 }

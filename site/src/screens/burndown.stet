@@ -51,7 +51,7 @@ view Queue(pools: List<Pool>) {
   <section class="queue">
     <hgroup>
       <h2>"{show(pools.sum(pool => pool.left))} in hand"</h2>
-      <p>"Work draws on these from the top."</p>
+      <p>"Work draws on the top one first, since it expires soonest."</p>
     </hgroup>
     <ol class="list">
       for i, pool in pools key i {
@@ -82,7 +82,7 @@ view Events(account: Account, ahead: Forecast) {
   <section class="events">
     <hgroup>
       <h2>"What's coming"</h2>
-      <p>"At this pace, up to {words.full_day(ahead.days[ahead.days.size - 1].day)}."</p>
+      <p>"At this pace, up to {words.full_day(ahead.last_day())}."</p>
     </hgroup>
     <ol class="list">
       for i, event in @events key i { <EventRow account={account} event={event}/> }

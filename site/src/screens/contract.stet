@@ -13,13 +13,13 @@ import ../rules/lengths { show }
 import ../words { Problem }
 
 pub view ContractPanel(client: Client) {
-  <div class="columns"><TermsHistory client={client}/><Blocks client={client}/></div>
+  <div class="columns cards"><TermsHistory client={client}/><Blocks client={client}/></div>
 }
 
 view TermsHistory(client: Client) {
   var is_revising = false
 
-  <section class="terms">
+  <section class="card stack terms">
     <header><h2>"Terms"</h2><button on.click={@is_revising = true}>"Change terms"</button></header>
     <ul class="list">
       for revision in client.account.contract.history().reversed() key "{revision.from}" {
@@ -84,7 +84,7 @@ view Blocks(client: Client) {
   var is_adding = false
   live blocks = client.account.contract.blocks
 
-  <section class="blocks">
+  <section class="card stack blocks">
     <header>
       <h2>"Prepaid blocks"</h2><button on.click={@is_adding = true}>"Add block"</button>
     </header>

@@ -1,6 +1,6 @@
 .clients {
   display: grid;
-  grid-template-columns: repeat(auto-fill, minmax(min(19rem, 100%), 1fr));
+  grid-template-columns: repeat(auto-fill, minmax(min(21rem, 100%), 1fr));
   gap: 1rem;
   padding: 0;
   list-style: none;
@@ -10,14 +10,15 @@
   position: relative;
   display: grid;
   gap: 0.6rem;
+  align-content: start;
   margin: 0;
 
-  & h2 { font-size: 1.05rem; }
+  & h2 { font-size: 1.05rem; overflow-wrap: anywhere; }
   & hgroup p { margin: 0; font-size: 0.85rem; }
   &:hover { border-color: var(--ring); }
 }
 
-.figures { display: flex; align-items: baseline; justify-content: space-between; }
+.figures { display: flex; flex-wrap: wrap; gap: 0.3rem 0.5rem; align-items: baseline; justify-content: space-between; }
 
 .left {
   margin: 0;
@@ -26,5 +27,5 @@
   & strong { color: var(--foreground); font-size: 1.6rem; font-weight: 600; letter-spacing: -0.02em; }
 }
 
-.pace { color: var(--muted-foreground); }
-.due { max-width: none; }
+.pace, .lasts { color: var(--muted-foreground); }
+.due { max-width: none; margin-block: 1.5rem 1rem; }

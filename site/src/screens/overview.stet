@@ -8,6 +8,7 @@ import ../parts/client_form { AddClientButton }
 import ../parts/notices { SampleNotice }
 import ../parts/outlook { OutlookBadge }
 import ../parts/work_form { LogWorkButton }
+import ../rules/forecast { Forecast }
 import ../rules/lengths { show }
 import ../words
 
@@ -58,10 +59,10 @@ view Totals(clients: List<Client>) {
     <div><dt>"Hours in hand"</dt><dd>{show(@left)}</dd></div>
     <div><dt>"Charged so far in {@month}"</dt><dd>{show(@charged)}</dd></div>
     <div>
-      <dt>"Extra forecast for {@month}"</dt><dd class.danger={@extra > 0}>{show(@extra)}</dd>
+      <dt>"Likely extra in {@month}"</dt><dd class.danger={@extra > 0}>{show(@extra)}</dd>
     </div>
     <div>
-      <dt>"Forecast to expire in {@month}"</dt>
+      <dt>"Likely unused in {@month}"</dt>
       <dd class.warning={@expiring > 0}>{show(@expiring)}</dd>
     </div>
   </dl>
@@ -99,6 +100,20 @@ view ClientCard(client: Client) {
       <small class="pace">"{show(client.pace)} a week"</small>
     </div>
     <Sparkline forecast={client.forecast}/>
-    <div><OutlookBadge outlook={client.forecast.outlook()}/></div>
+    <div class="figures">
+      <OutlookBadge outlook={client.forecast.outlook()}/>
+      <small class="lasts">{how_long_hours_last(client.forecast)}</small>
+    </div>
   </li>
+}
+
+// The badge has only the most pressing thing, so this says when the hours run dry if it doesn't.
+fn how_long_hours_last(ahead: Forecast) -> Text {
+  overrun = ahead.next_overrun()
+    else return "Enough through {words.month_name(ahead.last_day().year_month())}"
+  if ahead.outlook() is :dry | :running_dry(_) {
+    "{show(overrun.minutes)} more needed in {words.month_name(overrun.day.year_month())}"
+  } else {
+    "Runs dry {words.day(overrun.day)}"
+  }
 }
