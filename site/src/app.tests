@@ -1,6 +1,8 @@
 import test_tabs { becomes_true, css, open_tab, wait }
 import ./fixtures { acme, open_desk }
-import ./rules/helpers { day }
+import ./rules/account { Account }
+import ./rules/helpers { day, month }
+import ./rules/terms { Terms }
 
 with test_tabs
 
@@ -30,6 +32,17 @@ test "a client who's on track for now is still told when the hours will run dry"
   account.add_block("More", 600, day("2027-03-01"), day("2027-12-31"))
   tab = open_desk("/", accounts: [account])
   expect tab.texts(css(".outlook, .lasts")) == ["On track", "Runs dry May 27"]
+}
+
+test "a client with no hours isn't called on track, and nor is one who hasn't begun" {
+  tab = open_desk("/", accounts: [
+    Account("Later", :usd, month("2027-09"), Terms { monthly: 600 }),
+    Account("Prepaid", :usd, month("2027-03"), Terms { monthly: 0 }),
+  ])
+  expect tab.texts(css(".outlook")) == ["Out of hours", "Begins Sep 1"]
+  expect not tab.screen().contains("Enough through")
+  tab.click("Later")
+  expect tab.texts(css(".reading, .queue h2")) == ["Today: 0h left", "0h in hand"]
 }
 
 test "a page that's left open follows the date into the next month" {

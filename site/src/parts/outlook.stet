@@ -14,6 +14,7 @@ pub view OutlookBadge(outlook: Outlook) {
     :going_unused(event) => <span class="badge warning outlook">
       <Icon name={icons.hourglass}/>"{show(event.minutes)} unused by {words.day(event.day)}"
     </span>
+    :not_begun(start) => <span class="badge outlook">"Begins {words.day(start)}"</span>
     :on_track => <span class="badge success outlook"><Icon name={icons.check}/>"On track"</span>
   }
 }

@@ -32,7 +32,7 @@ pub fn DayOfWork.expiring(self) -> Int {
 }
 
 // `days` has an item for every day of some whole months, one of which is today's.
-pub data Forecast { today: Date, days: List<DayOfWork> }
+pub data Forecast { today: Date, contract_start: Date, days: List<DayOfWork> }
 
 // The minutes charged in an average week of the last four. A contract that's younger is averaged
 // over the working days that it has had, but never fewer than five, so one long day isn't a trend.
@@ -61,7 +61,7 @@ pub fn forecast(contract: Contract, entries: [Entry], today: Date, pace: Int) ->
     days.push(DayOfWork { day, morning, evening: ledger.available(), charged: minutes, extra })
   }
 
-  Forecast { today, days }
+  Forecast { today, contract_start: contract.start.first_day(), days }
 }
 
 fn charged_by_day(contract: Contract, entries: [Entry]) -> Map<Date, Int> {
@@ -123,7 +123,7 @@ fn add_overrun(edit events: List<Event>, day: Date, minutes: Int) {
 
 pub fn Forecast.next_overrun(self) -> Event? { @events().first_where(it => it.kind == :overrun) }
 
-pub type Outlook = dry | running_dry(Event) | going_unused(Event) | on_track
+pub type Outlook = dry | running_dry(Event) | going_unused(Event) | on_track | not_begun(Date)
 
 // A key to sort by, which puts the most pressing first.
 pub fn Outlook.urgency(self) -> (Int, Int) {
@@ -132,12 +132,14 @@ pub fn Outlook.urgency(self) -> (Int, Int) {
     :running_dry(event) => (1, event.day.day_number())
     :going_unused(event) => (2, event.day.day_number())
     :on_track => (3, 0)
+    :not_begun(start) => (4, start.day_number())
   }
 }
 
 // The first thing that needs attention.
 pub fn Forecast.outlook(self) -> Outlook {
-  if @now().left() == 0 and @days.any(it => it.day <= @today and it.charged > 0) { return :dry }
+  if @today < @contract_start { return :not_begun(@contract_start) }
+  if @now().left() == 0 { return :dry }
   last_day = days_after(@today, outlook_days - 1)
   for event in @events() {
     if event.day > last_day { break }

@@ -59,7 +59,8 @@ test "a block puts off the overrun, and its own expiry is foreseen" {
 test "a client whose hours have gone is dry, and one that hasn't begun isn't" {
   work = entries([("2026-01-05", 1200), ("2026-01-06", 1200)])
   expect forecast(forty_hours(), work, day("2026-01-09"), 0).outlook() == :dry
-  expect forecast(forty_hours(), [], day("2025-06-09"), 0).outlook() == :on_track
+  expect forecast(forty_hours(), [], day("2025-06-09"), 0).outlook()
+    == :not_begun(day("2026-01-01"))
 }
 
 test "trouble that's over a month away, or under an hour of waste, leaves a client on track" {

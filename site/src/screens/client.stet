@@ -47,8 +47,8 @@ view ClientScreen(id: Text, edit tab: Tab = :burndown) at "/clients/{id}" in Lay
     <tabs.Panel id="client" class="panel">
       match @tab {
         :burndown => <BurndownPanel client={client}/>
-        :work => <LogTable clients={[client]} names_clients={false}/>
-        :statements => <StatementTable clients={[client]} names_clients={false}/>
+        :work => <LogTable clients={[copy client]} names_clients={false}/>
+        :statements => <StatementTable clients={[copy client]} names_clients={false}/>
         :contract => <ContractPanel key={id} client={client}/>
       }
     </tabs.Panel>

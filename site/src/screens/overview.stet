@@ -109,11 +109,11 @@ view ClientCard(client: Client) {
 
 // The badge has only the most pressing thing, so this says when the hours run dry if it doesn't.
 fn how_long_hours_last(ahead: Forecast) -> Text {
-  overrun = ahead.next_overrun()
-    else return "Enough through {words.month_name(ahead.last_day().year_month())}"
-  if ahead.outlook() is :dry | :running_dry(_) {
-    "{show(overrun.minutes)} more needed in {words.month_name(overrun.day.year_month())}"
-  } else {
-    "Runs dry {words.day(overrun.day)}"
+  match (ahead.outlook(), ahead.next_overrun()) {
+    (:dry | :running_dry(_), some(overrun)) =>
+      "{show(overrun.minutes)} more needed in {words.month_name(overrun.day.year_month())}"
+    (_, some(overrun)) => "Runs dry {words.day(overrun.day)}"
+    (:dry | :not_begun(_), none) => ""
+    (_, none) => "Enough through {words.month_name(ahead.last_day().year_month())}"
   }
 }
