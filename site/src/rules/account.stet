@@ -112,7 +112,11 @@ pub fn Account.withdraw(edit self, id: Int) -> ignorable Entry {
 
 // Undoes `withdraw`. If a statement has credited the entry since then, it comes back as late work.
 pub fn Account.restore(edit self, entry: Entry) {
-  if @entries.any(other => other.id == entry.id) { fail Refusal.out_of_date }
+  // An id that hasn't been given out yet means that an older backup has been restored meanwhile.
+  if entry.id >= @next_id or @entries.any(other => other.id == entry.id) {
+    fail Refusal.out_of_date
+  }
+
   if @withdrawn.find_where(other => other.id == entry.id) is some(position) {
     @entries.push(@withdrawn.remove(position))
   } else {
@@ -167,6 +171,12 @@ pub fn Account.issue(edit self, shown: Statement, today: Date) {
     identical(self, old self)
   } else {
     @issued.size == old @issued.size + 1 and @issued[@issued.size - 1].statement == shown
+  }
+
+  claim if succeeds {
+    @withdrawn.is_empty() and every entry in @entries {
+      entry.report.day > shown.month.last_day() or entry.stated_in is not none
+    }
   }
 
   // An entry is marked as stated only by a statement that lists it.

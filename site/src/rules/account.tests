@@ -51,6 +51,8 @@ test "withdrawing stated work credits it, and restoring it cancels the credit" {
   account.restore(entry)
   expect not account.next_statement().has_corrections()
   expect account.restore(entry) fails :out_of_date
+  account = ten_hours()
+  expect account.restore(entry) fails :out_of_date
 }
 
 test "what was bought for a stated month can't change" {
@@ -137,6 +139,8 @@ test "statements add up to what they would have if all work had been reported on
 fn expect_lines_explain_figures(statement: Statement) {
   (corrections, this_month) = (statement.corrections(), statement.this_month())
   expect corrections.granted == 0
+  expect statement.has_corrections()
+    or (corrections == Balance.zero() and statement.correction_cost == 0)
   expect corrections.used + corrections.extra
     == statement.late.sum(line => line.charge.minutes()) - statement.withdrawn.sum(it => it.minutes)
   expect this_month.used + this_month.extra == statement.work.sum(line => line.charge.minutes())

@@ -1,7 +1,7 @@
 // Works out a client's position on any day, from the contract and the time log.
 import time { Date, YearMonth }
 import ./contract { Contract }
-import ./ledger { Charge, Ledger }
+import ./ledger { Charge, Ledger, is_in_order_of_expiry }
 import ./replay { Work, replay }
 import ./terms { Grade, Money, Worked }
 
@@ -19,6 +19,12 @@ pub fn charged(contract: Contract, report: Report) -> Size {
   contract.terms_in(report.day.year_month()).charged(report.worked, report.grade)
 }
 
+pub spec fn charged_through(contract: Contract, entries: [Entry], last_day: Date) -> Int {
+  entries
+    .filter(entry => entry.report.day <= last_day)
+    .sum(entry => charged(contract, entry.report))
+}
+
 // The books at the end of `last_day`. Work on the same day is charged in the order it was logged.
 // To carry the ledger on into later months, name the last of them as `granted_through`.
 pub fn books_through(
@@ -34,6 +40,13 @@ pub fn books_through(
   claim every line in result.lines {
     line.charge.minutes() == charged(contract, line.entry.report)
   }
+
+  claim every line in result.lines {
+    is_in_order_of_expiry(line.charge, line.entry.report.day, result.ledger.pools)
+  }
+
+  claim result.ledger.day == last_day
+  claim result.ledger.used + result.ledger.extra == charged_through(contract, entries, last_day)
 
   done = entries
     .filter(entry => entry.report.day <= last_day)

@@ -118,6 +118,10 @@ pub fn Ledger.charge(edit self, minutes: Size) -> Charge {
 // The totals at the end of the ledger's day, when the hours that ran through that day have gone.
 pub fn Ledger.closing_balance(self) -> Balance {
   claim result.used == @used and result.extra == @extra
+  claim result.granted
+    == @pools.sum(pool => if pool.grant.from <= @day { pool.grant.minutes } else { 0 })
+  claim result.expired == @pools.sum(pool => if pool.grant.through <= @day { pool.left } else { 0 })
+  claim result.expired >= 0 and result.remaining >= 0
 
   begun = @pools.filter(pool => pool.grant.from <= @day)
   Balance {

@@ -1,6 +1,6 @@
 // A month's statement. It holds all that it shows, so nothing that changes later can reach it.
 import time { Date, YearMonth }
-import ./books { Entry, Line, books_through, charged, cost_of_extra }
+import ./books { Entry, Line, books_through, charged, charged_through, cost_of_extra }
 import ./calendar { days_after }
 import ./contract { Contract }
 import ./ledger { Balance, Pool }
@@ -27,7 +27,13 @@ pub data Statement {
 
 pub fn Statement.corrections(self) -> Balance { @corrected.since(@opening) }
 pub fn Statement.this_month(self) -> Balance { @closing.since(@corrected) }
-pub fn Statement.total(self) -> Balance { @closing.since(@opening) }
+
+pub fn Statement.total(self) -> Balance {
+  claim @opening.remaining + result.granted == result.used + result.expired + @closing.remaining
+
+  @closing.since(@opening)
+}
+
 pub fn Statement.cost(self) -> Money { @month_cost + @correction_cost }
 pub fn Statement.has_corrections(self) -> Bool { @late.size + @withdrawn.size > 0 }
 
@@ -44,6 +50,10 @@ pub fn draw_up(
   stated: Stated,
 ) -> Statement {
   claim result.month == month and result.opening == stated.balance
+
+  // However late work was logged, the client has been charged for each piece exactly once.
+  claim result.closing.used + result.closing.extra
+    == charged_through(contract, entries, month.last_day())
   claim result.withdrawn.map(it => it.entry) == withdrawn
   claim every entry in entries {
     if entry.report.day < month.first_day() and entry.stated_in is none {
