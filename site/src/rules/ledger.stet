@@ -10,6 +10,7 @@ pub type Source = monthly(YearMonth) | rollover(YearMonth) | block(id: Int, labe
 pub data Grant { source: Source, minutes: Size, from: Date, through: Date } where from <= through
 
 pub fn Grant.is_valid_on(self, day: Date) -> Bool { @from <= day <= @through }
+fn Grant.runs_past(self, day: Date) -> Bool { @from <= day < @through }
 
 pub data Pool { grant: Grant, left: Size } where left <= grant.minutes
 pub data Draw { grant: Grant, minutes: Size }
@@ -118,17 +119,13 @@ pub fn Ledger.charge(edit self, minutes: Size) -> Charge {
 // The totals at the end of the ledger's day, when the hours that ran through that day have gone.
 pub fn Ledger.closing_balance(self) -> Balance {
   claim result.used == @used and result.extra == @extra
-  claim result.granted
-    == @pools.sum(pool => if pool.grant.from <= @day { pool.grant.minutes } else { 0 })
-  claim result.expired == @pools.sum(pool => if pool.grant.through <= @day { pool.left } else { 0 })
   claim result.expired >= 0 and result.remaining >= 0
 
-  begun = @pools.filter(pool => pool.grant.from <= @day)
   Balance {
-    granted: begun.sum(pool => pool.grant.minutes),
+    granted: @pools.sum(pool => if pool.grant.from <= @day { pool.grant.minutes } else { 0 }),
     used: @used,
-    expired: begun.sum(pool => if pool.grant.through <= @day { pool.left } else { 0 }),
-    remaining: begun.sum(pool => if pool.grant.through > @day { pool.left } else { 0 }),
+    expired: @pools.sum(pool => if pool.grant.through <= @day { pool.left } else { 0 }),
+    remaining: @pools.sum(pool => if pool.grant.runs_past(@day) { pool.left } else { 0 }),
     extra: @extra,
   }
 }
