@@ -70,3 +70,16 @@ test "two tabs share the log, and one can't edit what the other has removed" {
   expect first.has_text(css("form .alert"), "That has just changed")
   expect charges(first) == ["30m", "12h"] and charges(second) == charges(first)
 }
+
+test "work on one day is charged in the order it's logged, under the name's usual spelling" {
+  tab = open_desk("/clients/birch?tab=work")
+  for length in ["7h", "3h"] {
+    fill_in_work(tab, "ADA", "2027-03-10", length)
+    tab.click("Log it")
+  }
+
+  expect tab.texts(css("tbody tr"))[..2] == [
+    "Mar 10, 2027 Ada 3h 3h 1h from March allowance 2h extra Open",
+    "Mar 10, 2027 Ada 7h 7h 7h from March allowance Open",
+  ]
+}

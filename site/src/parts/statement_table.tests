@@ -31,3 +31,10 @@ test "the overview points to a statement that's due, until it's issued" {
   tab.click("Overview")
   expect tab.count(css("nav .badge")) == 0 and not tab.is_visible("Birch, February")
 }
+
+test "work that's taken back counts as a correction" {
+  tab = open_desk("/log")
+  tab.click("Remove 11h 50m by Ada on Feb 15")
+  tab.visit("/statements")
+  expect tab.texts(css("tbody tr"))[0] == "March 2027 1 correction Acme Draft 0h 20h 9h 0h $0.00"
+}

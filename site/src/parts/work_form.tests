@@ -1,5 +1,7 @@
 import test_tabs { BrowserTab, css, role }
-import ../fixtures { fill_in_work, open_desk }
+import ../fixtures { acme, fill_in_work, open_desk }
+import ../rules/helpers { month }
+import ../rules/terms { Terms }
 
 with test_tabs
 
@@ -82,4 +84,14 @@ test "a name that begins with a senior's doesn't keep their grade" {
   expect tab.is_checked("Senior time")
   tab.type("Consultant", "Samira")
   expect not tab.is_checked("Senior time")
+}
+
+test "the preview uses the terms of the work's own month" {
+  var account = acme()
+  account.revise(month("2027-03"), Terms { monthly: 1200, step: 60 })
+  tab = open_desk("/clients/acme", accounts: [account])
+  fill_in_work(tab, "Ada", "2027-03-01", "20")
+  expect preview_of(tab)[..3] == ["20m", "1h", "1h"]
+  tab.type("Day", "2027-02-28")
+  expect preview_of(tab)[..3] == ["20m", "30m", "30m"]
 }

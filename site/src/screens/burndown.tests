@@ -1,5 +1,7 @@
 import test_tabs { BrowserTab, css }
-import ../fixtures { open_desk }
+import ../fixtures { acme, open_desk }
+import ../rules/helpers { month }
+import ../rules/terms { Terms }
 
 with test_tabs
 
@@ -68,4 +70,34 @@ test "a day on the chart can be read with the keys or the pointer" {
 
 test "a link to a client who has gone says so" {
   expect open_desk("/clients/nobody").is_visible("There's no such client")
+}
+
+test "an overrun is priced at the rate of its own month" {
+  var account = acme()
+  account.revise(month("2027-04"), Terms { monthly: 1200, rollover: 300, extra_rate: 150 })
+  tab = open_desk("/clients/acme", accounts: [account])
+  expect tab.texts(css(".events small"))[..2]
+    == ["$120.00 of extra time to come in March", "$960.00 of extra time to come in April"]
+}
+
+fn is_near(pixels: F64, expected: F64) -> Bool { (pixels - expected).abs() < 2.0 }
+
+test "the chart's labels line up with what they name, and a gauge shows what's left" {
+  tab = open_desk("/clients/acme")
+  (today, now) = (tab.bounding_box(css(".plot .today")), tab.bounding_box(css(".plot .now")))
+  expect is_near(today.x + today.width / 2.0, now.x)
+
+  // The hours peak at 29h, and the grid lines are 30h, 20h, 10h and 0h.
+  (hours, grid) = (tab.bounding_box(css(".plot .layer-monthly")), tab.bounding_boxes(css(".hours")))
+  expect is_near(hours.y + hours.height, grid[3].y)
+  expect is_near(hours.y, grid[0].y + (grid[1].y - grid[0].y) / 10.0)
+
+  (whole, part) = (tab.bounding_boxes(css(".gauge"))[0], tab.bounding_boxes(css(".gauge span"))[0])
+  expect is_near(part.width, whole.width * 8.0 / 15.0)
+}
+
+test "a card's small chart runs from last month through the next" {
+  tab = open_desk("/", accounts: [acme()])
+  points = (tab.attribute(css(".spark .layer-monthly"), "points") else "").words().list()
+  expect points[1] == "0,-1200" and points.has("38,-1020") and points.last() == "89,0"
 }
