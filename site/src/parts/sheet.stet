@@ -91,9 +91,16 @@ view Summary(statement: Statement, currency: Currency) {
   </table>
   <p class="tally">
     "{show(statement.opening.remaining)} brought forward + {show(@total.granted)} granted = "
-    "{show(@total.used)} used + {show(@total.expired)} expired + {show(statement.closing.remaining)} carried forward"
+    "{show(@total.used)} used {plus(@total.expired)} expired + {show(statement.closing.remaining)} carried forward"
   </p>
 }
+
+// Corrections can make a figure negative, and "+ −45m" is hard to read.
+fn plus(minutes: Int) -> Text {
+  "{if minutes < 0 { "−" } else { "+" }} {show(minutes.abs())}"
+}
+
+expect [plus(45), plus(0), plus(-45)] == ["+ 45m", "+ 0h", "− 45m"]
 
 view Held(label: Str, minutes: Int, is_split: Bool) {
   <tr class="held">

@@ -29,3 +29,5 @@
 
 .pace, .lasts { color: var(--muted-foreground); }
 .due { max-width: none; margin-block: 1.5rem 1rem; }
+.lasts { align-self: center; }
+.empty .row { margin-top: 1rem; }
