@@ -20,6 +20,8 @@ pub data Contract {
 }
 
 pub fn Contract.terms_in(self, month: YearMonth) -> Terms {
+  claim if @revisions.is_empty() { result == @first_terms }
+
   @revisions.last_where(revision => revision.from <= month)?.terms else @first_terms
 }
 
@@ -30,6 +32,12 @@ pub fn Contract.history(self) -> List<Revision> {
 
 // The new terms replace any that were due to begin in that month or later.
 pub fn Contract.revise(edit self, from: YearMonth, terms: Terms) {
+  claim every month: YearMonth {
+    @terms_in(month) == if month >= from { terms } else { (old self).terms_in(month) }
+  }
+
+  claim self == Contract { ..old self, revisions: @revisions }
+
   @revisions.retain(revision => revision.from < from)
   if @terms_in(from) != terms { @revisions.push(Revision { from, terms }) }
 }

@@ -50,10 +50,17 @@ pub fn draw_up(
   stated: Stated,
 ) -> Statement {
   claim result.month == month and result.opening == stated.balance
+  claim result.terms == contract.terms_in(month)
 
   // However late work was logged, the client has been charged for each piece exactly once.
   claim result.closing.used + result.closing.extra
     == charged_through(contract, entries, month.last_day())
+  claim every line in result.work {
+    line.charge.minutes() == result.terms.charged(line.entry.report.worked, line.entry.report.grade)
+  }
+
+  claim every line in result.late { line.charge.minutes() == charged(contract, line.entry.report) }
+  claim every it in result.withdrawn { it.minutes == charged(contract, it.entry.report) }
   claim result.withdrawn.map(it => it.entry) == withdrawn
   claim every entry in entries {
     if entry.report.day < month.first_day() and entry.stated_in is none {

@@ -1,5 +1,7 @@
 import test_tabs { BrowserTab, css, open_tab }
-import ../fixtures { fill_in_work, open_desk }
+import ../fixtures { acme, fill_in_work, open_desk, work }
+import ../rules/helpers { day, month }
+import ../rules/terms { Terms }
 
 with test_tabs
 
@@ -14,6 +16,34 @@ test "a statement gives the hours used, expired and carried forward" {
   expect tab.texts(css(".work tbody tr"))
     == ["Feb 15 Ada Migration 11h 50m 12h 12h from February allowance"]
   expect tab.texts(css(".carried li")) == ["5h of February rollover, to use by Mar 31, 2027"]
+  expect tab.texts(css(".sheet footer")) == [
+    "Work is rounded up to the next 15m. Senior time counts at 150%. Extra time is $120.00 an hour.",
+  ]
+}
+
+// March's senior 3h 50m round to 4h and count double. The late senior 50m are still counted by
+// February's terms, so they round to 1h and count as 1h 30m.
+test "after a change of terms, each statement gives and charges by those of its own month" {
+  var account = acme()
+  terms = Terms {
+    monthly: 1200,
+    rounding: :nearest,
+    step: 30,
+    minimum: 60,
+    senior_percent: 200,
+    extra_rate: 150,
+  }
+
+  account.revise(month("2027-03"), terms)
+  account.revise(month("2027-04"), Terms { monthly: 60, step: 6, extra_rate: 999 })
+  account.log(work("2027-02-20", 50, "Review", is_senior: true), day("2027-03-10"))
+  tab = open_desk("/clients/acme/statements/2027-03", accounts: [account])
+  expect tab.texts(css(".sheet footer")) == [
+    "Work is rounded to the nearest 30m, with a minimum of 1h. Senior time counts at 200%. Extra time is $150.00 an hour.",
+  ]
+  expect tab.texts(css(".work strong")) == ["8h", "6h"]
+  expect tab.texts(css(".corrections strong")) == ["1h 30m"]
+  tab.visit("/clients/acme/statements/2027-02")
   expect tab.texts(css(".sheet footer")) == [
     "Work is rounded up to the next 15m. Senior time counts at 150%. Extra time is $120.00 an hour.",
   ]
