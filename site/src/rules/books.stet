@@ -1,7 +1,9 @@
 // Works out a client's position on any day, from the contract and the time log.
 import time { Date, YearMonth }
 import ./contract { Contract }
-import ./ledger { Charge, Ledger, is_in_order_of_expiry }
+import ./ledger {
+  Charge, Ledger, Grant, drew_soonest_first, is_in_order_of_expiry, left_of, unspent,
+}
 import ./replay { Work, replay }
 import ./terms { Grade, Money, Worked }
 
@@ -25,6 +27,18 @@ pub spec fn charged_through(contract: Contract, entries: [Entry], last_day: Date
     .sum(entry => charged(contract, entry.report))
 }
 
+spec fn turn_of(entry: Entry) -> (Date, Int) { (entry.report.day, entry.id) }
+
+// The lines are in the order that the work was done, and each drew on the soonest-expiring hours
+// that the ones before it had left.
+pub spec fn is_drawn_in_order(lines: [Line], grants: [Grant]) -> Bool {
+  charges = lines.map(line => line.charge)
+  every i, line in lines {
+    (every earlier in 0..i { turn_of(lines[earlier].entry) <= turn_of(line.entry) })
+      and drew_soonest_first(line.charge, line.entry.report.day, grants, charges[..i])
+  }
+}
+
 // The books at the end of `last_day`. Work on the same day is charged in the order it was logged.
 // To carry the ledger on into later months, name the last of them as `granted_through`.
 pub fn books_through(
@@ -33,6 +47,7 @@ pub fn books_through(
   last_day: Date,
   granted_through: YearMonth? = none,
 ) -> Books {
+  spec grants = contract.grants(granted_through else last_day.year_month())
   claim is_permutation(
     result.lines.map(line => line.entry),
     entries.filter(entry => entry.report.day <= last_day),
@@ -43,6 +58,12 @@ pub fn books_through(
 
   claim every line in result.lines {
     is_in_order_of_expiry(line.charge, line.entry.report.day, result.ledger.pools)
+  }
+
+  claim is_drawn_in_order(result.lines, grants)
+  claim every grant: Grant {
+    left_of(grant, result.ledger.pools)
+      == unspent(grant, grants, result.lines.map(line => line.charge))
   }
 
   claim result.ledger.day == last_day

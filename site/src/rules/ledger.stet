@@ -62,6 +62,7 @@ pub type Ledger {
 pub fn Ledger.new(grants: [Grant], day: Date) -> Ledger {
   claim is_permutation(result.pools.map(pool => pool.grant), grants)
   claim result.day == day and result.used == 0 and result.extra == 0
+  claim every grant: Grant { left_of(grant, result.pools) == unspent(grant, grants, []) }
 
   in_order = grants.sorted_by(grant => (grant.through, grant.from))
   Ledger { pools: in_order.map(grant => Pool { grant, left: grant.minutes }), day }
@@ -84,6 +85,9 @@ pub fn Ledger.charge(edit self, minutes: Size) -> Charge {
   }
 
   claim is_in_order_of_expiry(result, @day, @pools)
+  claim every draw in result.draws {
+    any pool in @pools { pool.grant == draw.grant }
+  }
 
   // What the charge says was drawn from a grant is what that grant lost.
   claim every grant: Grant {
@@ -135,12 +139,18 @@ pub fn Ledger.available(self) -> List<Pool> {
   @pools.filter(pool => pool.left > 0 and pool.grant.is_valid_on(@day))
 }
 
-spec fn drawn_from(grant: Grant, draws: [Draw]) -> Int {
+pub spec fn drawn_from(grant: Grant, draws: [Draw]) -> Int {
   draws.sum(draw => if draw.grant == grant { draw.minutes } else { 0 })
 }
 
-spec fn left_of(grant: Grant, pools: [Pool]) -> Int {
+pub spec fn left_of(grant: Grant, pools: [Pool]) -> Int {
   pools.sum(pool => if pool.grant == grant { pool.left } else { 0 })
+}
+
+// What's left of a grant once these charges have been paid. Equal grants count as one.
+pub spec fn unspent(grant: Grant, grants: [Grant], charges: [Charge]) -> Int {
+  grants.sum(it => if it == grant { it.minutes } else { 0 })
+    - charges.sum(charge => drawn_from(grant, charge.draws))
 }
 
 pub spec fn only_shrinks(before: [Pool], after: [Pool]) -> Bool {
@@ -159,5 +169,25 @@ pub spec fn is_in_order_of_expiry(charge: Charge, day: Date, pools: [Pool]) -> B
         charge.extra == 0
           and every draw in charge.draws { draw.grant.through <= pool.grant.through }
       }
+    }
+}
+
+// The same rule at the moment that the work was charged, when only the `earlier` charges had been
+// paid. So it's no excuse for skipping some hours that later work went on to use them.
+pub spec fn drew_soonest_first(
+  charge: Charge,
+  day: Date,
+  grants: [Grant],
+  earlier: [Charge],
+) -> Bool {
+  (every draw in charge.draws {
+    grants.has(draw.grant) and draw.grant.from <= day <= draw.grant.through
+  })
+    and every grant in grants {
+      left = unspent(grant, grants, earlier) - drawn_from(grant, charge.draws)
+      left >= 0
+        and if left > 0 and grant.from <= day <= grant.through {
+          charge.extra == 0 and every draw in charge.draws { draw.grant.through <= grant.through }
+        }
     }
 }

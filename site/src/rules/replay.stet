@@ -1,7 +1,10 @@
 // Charges a whole history of work, in the order that it was done. The order that it was reported in
 // plays no part, so a late report never costs a client anything.
 import time { Date }
-import ./ledger { Charge, Grant, Ledger, is_in_order_of_expiry }
+import ./ledger {
+  Charge, Grant, Ledger, Pool, drawn_from, drew_soonest_first, is_in_order_of_expiry, left_of,
+  unspent,
+}
 
 // A piece of work that has been rounded and weighted.
 pub data Work { day: Date, minutes: Size }
@@ -23,15 +26,54 @@ pub fn replay(grants: [Grant], work: [Work], last_day: Date) -> Replay {
     is_in_order_of_expiry(charge, work[i].day, result.ledger.pools)
   }
 
+  claim every i, charge in result.charges {
+    drew_soonest_first(charge, work[i].day, grants, result.charges[..i])
+  }
+
+  claim every grant: Grant {
+    left_of(grant, result.ledger.pools) == unspent(grant, grants, result.charges)
+  }
+
   claim result.ledger.used + result.ledger.extra == work.sum(piece => piece.minutes)
   claim result.ledger.extra == result.charges.sum(charge => charge.extra)
 
   var ledger = Ledger(grants, work.first()?.day else last_day), charges = List<Charge>()
   for piece in work {
+    invariant every grant: Grant {
+      left_of(grant, ledger.pools) == unspent(grant, grants, charges)
+    }
+
+    invariant every i, charge in charges {
+      drew_soonest_first(charge, work[i].day, grants, charges[..i])
+    }
+
     ledger.advance_to(piece.day)
-    charges.push(ledger.charge(piece.minutes))
+    charge = ledger.charge(piece.minutes)
+    proof order_holds_of_grants(charge, piece.day, ledger.pools, grants, charges)
+    charges.push(charge)
   }
 
   ledger.advance_to(last_day)
   Replay { ledger, charges }
+}
+
+// Just after a charge, the pools hold what the charges so far have left of the grants.
+proof fn order_holds_of_grants(
+  charge: Charge,
+  day: Date,
+  pools: [Pool],
+  grants: [Grant],
+  earlier: [Charge],
+) {
+  require is_in_order_of_expiry(charge, day, pools)
+  require is_permutation(pools.map(pool => pool.grant), grants)
+  require every draw in charge.draws {
+    any pool in pools { pool.grant == draw.grant }
+  }
+
+  require every grant: Grant {
+    left_of(grant, pools) == unspent(grant, grants, earlier) - drawn_from(grant, charge.draws)
+  }
+
+  claim drew_soonest_first(charge, day, grants, earlier)
 }

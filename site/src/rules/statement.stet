@@ -1,6 +1,8 @@
 // A month's statement. It holds all that it shows, so nothing that changes later can reach it.
 import time { Date, YearMonth }
-import ./books { Entry, Line, books_through, charged, charged_through, cost_of_extra }
+import ./books {
+  Entry, Line, books_through, charged, charged_through, cost_of_extra, is_drawn_in_order,
+}
 import ./calendar { days_after }
 import ./contract { Contract }
 import ./ledger { Balance, Pool }
@@ -49,8 +51,21 @@ pub fn draw_up(
   withdrawn: [Entry],
   stated: Stated,
 ) -> Statement {
+  spec history = books_through(contract, entries, month.last_day()).lines
   claim result.month == month and result.opening == stated.balance
   claim result.terms == contract.terms_in(month)
+
+  // The lines are part of one history of all the work so far, in which each piece drew on the
+  // contract's soonest-expiring hours.
+  claim is_permutation(
+    history.map(line => line.entry),
+    entries.filter(entry => entry.report.day <= month.last_day()),
+  )
+  claim is_drawn_in_order(history, contract.grants(month))
+  claim result.work == history.filter(line => line.entry.report.day >= month.first_day())
+  claim result.late == history.filter(
+    line => line.entry.report.day < month.first_day() and line.entry.stated_in is none
+  )
 
   // However late work was logged, the client has been charged for each piece exactly once.
   claim result.closing.used + result.closing.extra
@@ -59,7 +74,10 @@ pub fn draw_up(
     line.charge.minutes() == result.terms.charged(line.entry.report.worked, line.entry.report.grade)
   }
 
-  claim every line in result.late { line.charge.minutes() == charged(contract, line.entry.report) }
+  claim every line in result.late {
+    line.charge.minutes() == charged(contract, line.entry.report)
+  }
+
   claim every it in result.withdrawn { it.minutes == charged(contract, it.entry.report) }
   claim result.withdrawn.map(it => it.entry) == withdrawn
   claim every entry in entries {

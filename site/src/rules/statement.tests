@@ -1,4 +1,5 @@
 import ./helpers { figures, month, report }
+import ./ledger { Source }
 
 // Ten hours a month, of which four roll over. Extra time costs 120 an hour, and 180 from February.
 fn ten_hours() -> Contract {
@@ -39,6 +40,20 @@ test "a late entry takes back expired hours, and pushes later work into extra" {
   expect figures(march.corrections()) == [0, 360, -360, 0, 60]
   expect figures(march.this_month()) == [600, 0, 360, 240, 0]
   expect (march.correction_cost, march.month_cost) == (180, 0)
+}
+
+// Both grants end up empty, so the totals would be the same if the first piece had skipped ahead.
+test "early work takes the hours that expire first, even if later work would have emptied them" {
+  entries = [
+    Entry { id: 1, report: report("2026-01-20", 540) },
+    Entry { id: 3, report: report("2026-01-05", 60) },
+    Entry { id: 2, report: report("2026-01-05", 30) },
+  ]
+  january = draw_up(month("2026-01"), ten_hours(), entries, [], nothing_stated())
+  (monthly, rollover) = (Source.monthly(month("2026-01")), Source.rollover(month("2026-01")))
+  expect january.work.map(line => (line.entry.id, line.charge.extra)) == [(2, 0), (3, 0), (1, 30)]
+  expect january.work.flat_map(line => line.charge.draws.map(it => (it.grant.source, it.minutes)))
+    == [(monthly, 30), (monthly, 60), (monthly, 270), (rollover, 240)]
 }
 
 test "late extra time is priced at the rate of the month that it was done in" {
