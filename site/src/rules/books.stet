@@ -2,7 +2,7 @@
 import time { Date, YearMonth }
 import ./contract { Contract }
 import ./ledger {
-  Charge, Ledger, Grant, drew_soonest_first, is_in_order_of_expiry, left_of, unspent,
+  is_balance_of, Charge, Ledger, Grant, drew_soonest_first, is_in_order_of_expiry, left_of, unspent,
 }
 import ./replay { Work, replay }
 import ./terms { Grade, Money, Worked }
@@ -66,6 +66,12 @@ pub fn books_through(
       == unspent(grant, grants, result.lines.map(line => line.charge))
   }
 
+  claim is_balance_of(
+    result.ledger.closing_balance(),
+    last_day,
+    grants,
+    result.lines.map(line => line.charge),
+  )
   claim result.ledger.day == last_day
   claim result.ledger.used + result.ledger.extra == charged_through(contract, entries, last_day)
 

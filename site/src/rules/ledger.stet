@@ -63,6 +63,7 @@ pub fn Ledger.new(grants: [Grant], day: Date) -> Ledger {
   claim is_permutation(result.pools.map(pool => pool.grant), grants)
   claim result.day == day and result.used == 0 and result.extra == 0
   claim every grant: Grant { left_of(grant, result.pools) == unspent(grant, grants, []) }
+  claim every pool in result.pools { pool.left == pool.grant.minutes }
 
   in_order = grants.sorted_by(grant => (grant.through, grant.from))
   Ledger { pools: in_order.map(grant => Pool { grant, left: grant.minutes }), day }
@@ -78,6 +79,7 @@ pub fn Ledger.advance_to(edit self, day: Date) {
 pub fn Ledger.charge(edit self, minutes: Size) -> Charge {
   claim result.minutes() == minutes
   claim @used + @extra == old @used + old @extra + minutes
+  claim @used == old @used + result.draws.sum(draw => draw.minutes)
   claim @extra == old @extra + result.extra and @day == old @day
   claim only_shrinks(old @pools, @pools)
   claim every i, pool in @pools {
@@ -92,6 +94,10 @@ pub fn Ledger.charge(edit self, minutes: Size) -> Charge {
   // What the charge says was drawn from a grant is what that grant lost.
   claim every grant: Grant {
     drawn_from(grant, result.draws) == left_of(grant, old @pools) - left_of(grant, @pools)
+  }
+
+  claim every deadline: Date {
+    drawn_by(deadline, result.draws) == left_by(deadline, old @pools) - left_by(deadline, @pools)
   }
 
   var draws = List<Draw>(), due = minutes
@@ -124,6 +130,9 @@ pub fn Ledger.charge(edit self, minutes: Size) -> Charge {
 pub fn Ledger.closing_balance(self) -> Balance {
   claim result.used == @used and result.extra == @extra
   claim result.expired >= 0 and result.remaining >= 0
+  claim result.granted == begun_by(@day, @pools.map(pool => pool.grant))
+  claim result.expired == left_by(@day, @pools)
+  claim result.remaining == @carried().sum(pool => pool.left)
 
   Balance {
     granted: @pools.sum(pool => if pool.grant.from <= @day { pool.grant.minutes } else { 0 }),
@@ -137,6 +146,47 @@ pub fn Ledger.closing_balance(self) -> Balance {
 // The hours that work on the ledger's day could draw on, in the order that it would.
 pub fn Ledger.available(self) -> List<Pool> {
   @pools.filter(pool => pool.left > 0 and pool.grant.is_valid_on(@day))
+}
+
+// The hours that outlast the ledger's day, in order of expiry.
+pub fn Ledger.carried(self) -> List<Pool> {
+  claim every pool in result {
+    pool.left > 0 and pool.grant.from <= @day < pool.grant.through
+  }
+
+  claim every i in 1..result.size { result[i - 1].grant.through <= result[i].grant.through }
+  claim every grant: Grant {
+    if grant.from <= @day < grant.through { left_of(grant, result) == left_of(grant, @pools) }
+  }
+
+  @pools.filter(pool => pool.left > 0 and pool.grant.runs_past(@day))
+}
+
+pub spec fn begun_by(day: Date, grants: [Grant]) -> Int {
+  grants.sum(grant => if grant.from <= day { grant.minutes } else { 0 })
+}
+
+// These three count only the hours that expire by the end of `deadline`.
+pub spec fn granted_by(deadline: Date, grants: [Grant]) -> Int {
+  grants.sum(grant => if grant.through <= deadline { grant.minutes } else { 0 })
+}
+
+pub spec fn drawn_by(deadline: Date, draws: [Draw]) -> Int {
+  draws.sum(draw => if draw.grant.through <= deadline { draw.minutes } else { 0 })
+}
+
+pub spec fn left_by(deadline: Date, pools: [Pool]) -> Int {
+  pools.sum(pool => if pool.grant.through <= deadline { pool.left } else { 0 })
+}
+
+// What each figure means at the end of `day`. Minutes have expired if their last day is over and no
+// charge drew on them. A Balance always adds up, so that settles the remaining minutes too.
+pub spec fn is_balance_of(balance: Balance, day: Date, grants: [Grant], charges: [Charge]) -> Bool {
+  balance.granted == begun_by(day, grants)
+    and balance.used == charges.sum(charge => charge.draws.sum(draw => draw.minutes))
+    and balance.extra == charges.sum(charge => charge.extra)
+    and balance.expired
+      == granted_by(day, grants) - charges.sum(charge => drawn_by(day, charge.draws))
 }
 
 pub spec fn drawn_from(grant: Grant, draws: [Draw]) -> Int {

@@ -2,8 +2,8 @@
 // plays no part, so a late report never costs a client anything.
 import time { Date }
 import ./ledger {
-  Charge, Grant, Ledger, Pool, drawn_from, drew_soonest_first, is_in_order_of_expiry, left_of,
-  unspent,
+  begun_by, is_balance_of, left_by, granted_by, drawn_by, Charge, Grant, Ledger, Pool, drawn_from,
+  drew_soonest_first, is_in_order_of_expiry, left_of, unspent,
 }
 
 // A piece of work that has been rounded and weighted.
@@ -34,6 +34,7 @@ pub fn replay(grants: [Grant], work: [Work], last_day: Date) -> Replay {
     left_of(grant, result.ledger.pools) == unspent(grant, grants, result.charges)
   }
 
+  claim is_balance_of(result.ledger.closing_balance(), last_day, grants, result.charges)
   claim result.ledger.used + result.ledger.extra == work.sum(piece => piece.minutes)
   claim result.ledger.extra == result.charges.sum(charge => charge.extra)
 
@@ -43,6 +44,12 @@ pub fn replay(grants: [Grant], work: [Work], last_day: Date) -> Replay {
       left_of(grant, ledger.pools) == unspent(grant, grants, charges)
     }
 
+    invariant every deadline: Date {
+      left_by(deadline, ledger.pools)
+        == granted_by(deadline, grants) - charges.sum(charge => drawn_by(deadline, charge.draws))
+    }
+
+    invariant ledger.used == charges.sum(charge => charge.draws.sum(draw => draw.minutes))
     invariant every i, charge in charges {
       drew_soonest_first(charge, work[i].day, grants, charges[..i])
     }
@@ -54,6 +61,10 @@ pub fn replay(grants: [Grant], work: [Work], last_day: Date) -> Replay {
   }
 
   ledger.advance_to(last_day)
+  prove begun_by(last_day, ledger.pools.map(pool => pool.grant)) == begun_by(last_day, grants)
+  prove left_by(last_day, ledger.pools)
+    == granted_by(last_day, grants) - charges.sum(charge => drawn_by(last_day, charge.draws))
+  prove ledger.extra == charges.sum(charge => charge.extra)
   Replay { ledger, charges }
 }
 

@@ -5,7 +5,7 @@ import ./books {
 }
 import ./calendar { days_after }
 import ./contract { Contract }
-import ./ledger { Balance, Pool }
+import ./ledger { Balance, Pool, is_balance_of, left_of, unspent }
 import ./terms { Money, Terms }
 
 // An entry that an earlier statement listed, and that has since been taken back.
@@ -52,6 +52,7 @@ pub fn draw_up(
   stated: Stated,
 ) -> Statement {
   spec history = books_through(contract, entries, month.last_day()).lines
+  spec charges = history.map(line => line.charge)
   claim result.month == month and result.opening == stated.balance
   claim result.terms == contract.terms_in(month)
 
@@ -66,6 +67,18 @@ pub fn draw_up(
   claim result.late == history.filter(
     line => line.entry.report.day < month.first_day() and line.entry.stated_in is none
   )
+
+  // The closing figures are those of that history and the contract's hours.
+  claim is_balance_of(result.closing, month.last_day(), contract.grants(month), charges)
+
+  // The list of hours carried forward has what's left of each grant that runs on, and adds up.
+  claim result.carried.sum(pool => pool.left) == result.closing.remaining
+  claim every pool in result.carried { pool.grant.from <= month.last_day() < pool.grant.through }
+  claim every grant in contract.grants(month) {
+    if grant.from <= month.last_day() < grant.through {
+      left_of(grant, result.carried) == unspent(grant, contract.grants(month), charges)
+    }
+  }
 
   // However late work was logged, the client has been charged for each piece exactly once.
   claim result.closing.used + result.closing.extra
@@ -121,7 +134,7 @@ pub fn draw_up(
       entry,
       minutes: charged(contract, entry.report),
     }),
-    carried: after.ledger.available().filter(pool => pool.grant.through > last_day),
+    carried: after.ledger.carried(),
     month_cost: cost_of_extra(contract, work),
     correction_cost: cost_of_extra(contract, before.lines) - stated.cost,
   }
