@@ -1,5 +1,6 @@
 // Works out a client's position on any day, from the contract and the time log.
 import time { Date, YearMonth }
+import ./calendar { end_of_time }
 import ./contract { Contract }
 import ./ledger {
   is_balance_of, Charge, Ledger, Grant, drew_soonest_first, is_in_order_of_expiry, left_of, unspent,
@@ -32,6 +33,8 @@ spec fn turn_of(entry: Entry) -> (Date, Int) { (entry.report.day, entry.id) }
 // The lines are in the order that the work was done, and each drew on the soonest-expiring hours
 // that the ones before it had left.
 pub spec fn is_drawn_in_order(lines: [Line], grants: [Grant]) -> Bool {
+  opaque
+
   charges = lines.map(line => line.charge)
   every i, line in lines {
     (every earlier in 0..i { turn_of(lines[earlier].entry) <= turn_of(line.entry) })
@@ -72,6 +75,10 @@ pub fn books_through(
     grants,
     result.lines.map(line => line.charge),
   )
+  claim if granted_through is none {
+    result.ledger.closing_balance().granted == contract.bought(last_day, end_of_time)
+  }
+
   claim result.ledger.day == last_day
   claim result.ledger.used + result.ledger.extra == charged_through(contract, entries, last_day)
 

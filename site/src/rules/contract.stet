@@ -1,8 +1,10 @@
 // What a client has bought: an allowance for each month, and blocks of prepaid hours.
 import time { Date, YearMonth }
-import ./calendar { months_after }
-import ./ledger { Grant }
+import ./calendar { end_of_time, list_months, months, months_after, sum_of_months }
+import ./ledger { Grant, granted_within }
 import ./terms { Allowance, Terms }
+
+part proofs/contract
 
 pub type FirstMonth = YearMonth where 2000 <= it.year <= 2199
 
@@ -42,9 +44,72 @@ pub fn Contract.revise(edit self, from: YearMonth, terms: Terms) {
   if @terms_in(from) != terms { @revisions.push(Revision { from, terms }) }
 }
 
+// The minutes that the client has bought which have begun by `day`, and expire by `deadline`.
+pub spec fn Contract.bought(self, day: Date, deadline: Date) -> Int {
+  opaque
+
+  months(@start, day.year_month()).sum(month => allowed_by(deadline, month, @terms_in(month)))
+    + @blocks.sum(block => if block.from <= day and block.through <= deadline {
+      block.minutes
+    } else {
+      0
+    })
+}
+
+// A month's hours last to its end, except that the rollover lasts to the end of a later month.
+spec fn allowed_by(deadline: Date, month: YearMonth, terms: Terms) -> Int {
+  is_last_day = deadline == deadline.year_month().last_day()
+  months_over = month.months_until(deadline.year_month()) + if is_last_day { 1 } else { 0 }
+  if months_over > terms.rollover_months or deadline == end_of_time {
+    terms.monthly
+  } else if months_over > 0 {
+    terms.monthly - terms.rollover
+  } else {
+    0
+  }
+}
+
+// A month's allowance, and the blocks that begin in it.
+pub spec fn Contract.bought_in(self, month: YearMonth) -> Int {
+  opaque
+
+  (if month >= @start { @terms_in(month).monthly } else { 0 })
+    + @blocks.sum(block => if block.from.year_month() == month { block.minutes } else { 0 })
+}
+
 // Every block, and the allowance of each month up to and including `last`.
 pub fn Contract.grants(self, last: YearMonth) -> List<Grant> {
-  @start.through(last).flat_map(month => allowance(month, @terms_in(month))) + @blocks.map(grant_of)
+  claim every day: Date, deadline: Date {
+    if day <= last.last_day() {
+      granted_within(day, deadline, result) == @bought(day, deadline)
+    }
+  }
+
+  spec all = months(@start, last)
+  var grants = List<Grant>()
+  for done, month in list_months(@start, last) {
+    invariant every day: Date, deadline: Date {
+      granted_within(day, deadline, grants) == all[..done].sum(it => if it <= day.year_month() {
+        allowed_by(deadline, it, @terms_in(it))
+      } else {
+        0
+      })
+    }
+
+    grants.append(allowance(month, @terms_in(month)))
+  }
+
+  grants.append(@blocks.map(grant_of))
+  prove every day: Date, deadline: Date {
+    if day <= last.last_day() {
+      granted_within(day, deadline, grants) == @bought(day, deadline)
+    }
+  } by {
+    unfold @bought(day, deadline)
+    sum_of_months(@start, day.year_month(), last, it => allowed_by(deadline, it, @terms_in(it)))
+  }
+
+  grants
 }
 
 // The part that rolls over expires later, so it's drawn last. That makes it the part that's left
@@ -54,6 +119,10 @@ fn allowance(month: YearMonth, terms: Terms) -> List<Grant> {
   claim every grant in result { grant.from == month.first_day() }
   claim result.sum(grant => if grant.through > month.last_day() { grant.minutes } else { 0 })
     == terms.rollover
+  claim every day: Date, deadline: Date {
+    granted_within(day, deadline, result)
+      == if month <= day.year_month() { allowed_by(deadline, month, terms) } else { 0 }
+  }
 
   from = month.first_day()
   [

@@ -1,6 +1,7 @@
 // Draws work from granted hours in order of expiry, and accounts for every minute.
 import json { Json }
 import time { Date, YearMonth }
+import ./calendar { end_of_time }
 
 // Where hours came from. A month's allowance is two grants: the part that ends with the month, and
 // the part that rolls over.
@@ -130,7 +131,7 @@ pub fn Ledger.charge(edit self, minutes: Size) -> Charge {
 pub fn Ledger.closing_balance(self) -> Balance {
   claim result.used == @used and result.extra == @extra
   claim result.expired >= 0 and result.remaining >= 0
-  claim result.granted == begun_by(@day, @pools.map(pool => pool.grant))
+  claim result.granted == granted_within(@day, end_of_time, @pools.map(pool => pool.grant))
   claim result.expired == left_by(@day, @pools)
   claim result.remaining == @carried().sum(pool => pool.left)
 
@@ -162,8 +163,13 @@ pub fn Ledger.carried(self) -> List<Pool> {
   @pools.filter(pool => pool.left > 0 and pool.grant.runs_past(@day))
 }
 
-pub spec fn begun_by(day: Date, grants: [Grant]) -> Int {
-  grants.sum(grant => if grant.from <= day { grant.minutes } else { 0 })
+// The minutes that have begun by `day`, and expire by the end of `deadline`.
+pub spec fn granted_within(day: Date, deadline: Date, grants: [Grant]) -> Int {
+  grants.sum(grant => if grant.from <= day and grant.through <= deadline {
+    grant.minutes
+  } else {
+    0
+  })
 }
 
 // These three count only the hours that expire by the end of `deadline`.
@@ -182,7 +188,9 @@ pub spec fn left_by(deadline: Date, pools: [Pool]) -> Int {
 // What each figure means at the end of `day`. Minutes have expired if their last day is over and no
 // charge drew on them. A Balance always adds up, so that settles the remaining minutes too.
 pub spec fn is_balance_of(balance: Balance, day: Date, grants: [Grant], charges: [Charge]) -> Bool {
-  balance.granted == begun_by(day, grants)
+  opaque
+
+  balance.granted == granted_within(day, end_of_time, grants)
     and balance.used == charges.sum(charge => charge.draws.sum(draw => draw.minutes))
     and balance.extra == charges.sum(charge => charge.extra)
     and balance.expired
@@ -199,6 +207,8 @@ pub spec fn left_of(grant: Grant, pools: [Pool]) -> Int {
 
 // What's left of a grant once these charges have been paid. Equal grants count as one.
 pub spec fn unspent(grant: Grant, grants: [Grant], charges: [Charge]) -> Int {
+  opaque
+
   grants.sum(it => if it == grant { it.minutes } else { 0 })
     - charges.sum(charge => drawn_from(grant, charge.draws))
 }

@@ -1,9 +1,10 @@
 // Charges a whole history of work, in the order that it was done. The order that it was reported in
 // plays no part, so a late report never costs a client anything.
 import time { Date }
+import ./calendar { end_of_time }
 import ./ledger {
-  begun_by, is_balance_of, left_by, granted_by, drawn_by, Charge, Grant, Ledger, Pool, drawn_from,
-  drew_soonest_first, is_in_order_of_expiry, left_of, unspent,
+  granted_within, is_balance_of, left_by, granted_by, drawn_by, Charge, Grant, Ledger, Pool,
+  drawn_from, drew_soonest_first, is_in_order_of_expiry, left_of, unspent,
 }
 
 // A piece of work that has been rounded and weighted.
@@ -61,7 +62,8 @@ pub fn replay(grants: [Grant], work: [Work], last_day: Date) -> Replay {
   }
 
   ledger.advance_to(last_day)
-  prove begun_by(last_day, ledger.pools.map(pool => pool.grant)) == begun_by(last_day, grants)
+  prove granted_within(last_day, end_of_time, ledger.pools.map(pool => pool.grant))
+    == granted_within(last_day, end_of_time, grants)
   prove left_by(last_day, ledger.pools)
     == granted_by(last_day, grants) - charges.sum(charge => drawn_by(last_day, charge.draws))
   prove ledger.extra == charges.sum(charge => charge.extra)

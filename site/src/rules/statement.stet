@@ -3,8 +3,8 @@ import time { Date, YearMonth }
 import ./books {
   Entry, Line, books_through, charged, charged_through, cost_of_extra, is_drawn_in_order,
 }
-import ./calendar { days_after }
-import ./contract { Contract }
+import ./calendar { months_after }
+import ./contract { Contract, month_adds_its_hours }
 import ./ledger { Balance, Pool, is_balance_of, left_of, unspent }
 import ./terms { Money, Terms }
 
@@ -70,6 +70,7 @@ pub fn draw_up(
 
   // The closing figures are those of that history and the contract's hours.
   claim is_balance_of(result.closing, month.last_day(), contract.grants(month), charges)
+  claim result.closing.granted == result.corrected.granted + contract.bought_in(month)
 
   // The list of hours carried forward has what's left of each grant that runs on, and adds up.
   claim result.carried.sum(pool => pool.left) == result.closing.remaining
@@ -117,9 +118,12 @@ pub fn draw_up(
   }
 
   (first_day, last_day) = (month.first_day(), month.last_day())
-  before = books_through(contract, entries, days_after(first_day, -1))
+  eve = months_after(month, -1).last_day()
+  proof month_adds_its_hours(contract, month, eve)
+  before = books_through(contract, entries, eve)
   after = books_through(contract, entries, last_day)
   work = after.lines.filter(line => line.entry.report.day >= first_day)
+  prove every line in work { line.entry.report.day.year_month() == month }
   Statement {
     month,
     terms: contract.terms_in(month),
