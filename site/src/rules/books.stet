@@ -5,6 +5,7 @@ import ./contract { Contract }
 import ./ledger {
   is_balance_of, Charge, Ledger, Grant, drew_soonest_first, is_in_order_of_expiry, left_of, unspent,
 }
+import ./reckoning
 import ./replay { Work, replay }
 import ./terms { Grade, Money, Worked }
 
@@ -56,7 +57,7 @@ pub fn books_through(
     entries.filter(entry => entry.report.day <= last_day),
   )
   claim every line in result.lines {
-    line.charge.minutes() == charged(contract, line.entry.report)
+    line.charge.exact_minutes() == charged(contract, line.entry.report)
   }
 
   claim every line in result.lines {
@@ -79,6 +80,11 @@ pub fn books_through(
     result.ledger.closing_balance().granted == contract.bought(last_day, end_of_time)
   }
 
+  claim if granted_through is none and reckoning.is_within(contract, entries) {
+    reckoning.agrees(result.lines, contract, entries, last_day)
+      and reckoning.are_totals(result.ledger.closing_balance(), contract, entries, last_day)
+  }
+
   claim result.ledger.day == last_day
   claim result.ledger.used + result.ledger.extra == charged_through(contract, entries, last_day)
 
@@ -86,11 +92,17 @@ pub fn books_through(
     .filter(entry => entry.report.day <= last_day)
     .sorted_by(entry => (entry.report.day, entry.id))
   work = done.map(entry => Work { day: entry.report.day, minutes: charged(contract, entry.report) })
-  played = replay(contract.grants(granted_through else last_day.year_month()), work, last_day)
-  Books {
-    lines: List.filled_by(done.size, i => Line { entry: done[i], charge: played.charges[i] }),
-    ledger: played.ledger,
+  bought = contract.grants(granted_through else last_day.year_month())
+  played = replay(bought, work, last_day)
+  lines = List.filled_by(done.size, i => Line { entry: done[i], charge: played.charges[i] })
+  prove lines.map(line => line.entry) == done
+  prove lines.map(line => line.charge) == played.charges
+  proof if granted_through is none and reckoning.is_within(contract, entries) {
+    reckoning.replay_is_history(lines, work, contract, bought)
+    reckoning.books_agree(lines, contract, entries, bought, last_day)
   }
+
+  Books { lines, ledger: played.ledger }
 }
 
 // Each month's extra time is priced at that month's rate, and rounded once.

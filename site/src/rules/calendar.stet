@@ -46,6 +46,16 @@ pub spec fn month_before(month: YearMonth) -> YearMonth {
   }
 }
 
+pub spec fn day_before(day: Date) -> Date {
+  require day.year > 0
+
+  if day.day > 1 {
+    Date { ..day, day: time.Day(day.day - 1) }
+  } else {
+    month_before(day.year_month()).last_day()
+  }
+}
+
 // A sum that leaves out the months after `cut` is the sum that stops there.
 pub proof fn sum_of_months(
   first: YearMonth,

@@ -3,6 +3,8 @@ import json { Json }
 import time { Date, YearMonth }
 import ./calendar { end_of_time }
 
+part proofs/ledger
+
 // Where hours came from. A month's allowance is two grants: the part that ends with the month, and
 // the part that rolls over.
 pub type Source = monthly(YearMonth) | rollover(YearMonth) | block(id: Int, label: Text)
@@ -19,7 +21,14 @@ pub data Draw { grant: Grant, minutes: Size }
 // How one piece of work was paid for. `extra` is the part that no hours covered.
 pub data Charge { draws: List<Draw>, extra: Size }
 
-pub fn Charge.minutes(self) -> Int { @draws.sum(draw => draw.minutes) + @extra }
+pub fn Charge.minutes(self) -> Int {
+  claim result == @exact_minutes()
+
+  @draws.sum(draw => draw.minutes) + @extra
+}
+
+// Claims use this in place of `minutes`, since a spec function's sum can't overflow.
+pub spec fn Charge.exact_minutes(self) -> Int { @draws.sum(draw => draw.minutes) + @extra }
 
 // The totals since a contract began, or else the difference between two such totals.
 pub type Balance {
@@ -78,7 +87,7 @@ pub fn Ledger.advance_to(edit self, day: Date) {
 
 // Pays for work that was done on the ledger's day.
 pub fn Ledger.charge(edit self, minutes: Size) -> Charge {
-  claim result.minutes() == minutes
+  claim result.exact_minutes() == minutes
   claim @used + @extra == old @used + old @extra + minutes
   claim @used == old @used + result.draws.sum(draw => draw.minutes)
   claim @extra == old @extra + result.extra and @day == old @day
@@ -97,10 +106,16 @@ pub fn Ledger.charge(edit self, minutes: Size) -> Charge {
     drawn_from(grant, result.draws) == left_of(grant, old @pools) - left_of(grant, @pools)
   }
 
+  // Whatever the deadline, the work takes all that it can of the hours that expire by then.
+  claim every deadline: Date {
+    drawn_by(deadline, result.draws) == min(minutes, in_hand(@day, deadline, old @pools))
+  }
+
   claim every deadline: Date {
     drawn_by(deadline, result.draws) == left_by(deadline, old @pools) - left_by(deadline, @pools)
   }
 
+  spec before = @pools
   var draws = List<Draw>(), due = minutes
   for at, edit pool in @pools {
     invariant draws.sum(draw => draw.minutes) + due == minutes
@@ -120,6 +135,12 @@ pub fn Ledger.charge(edit self, minutes: Size) -> Charge {
     pool.left -= taken
     due -= taken
     draws.push(Draw { grant: pool.grant, minutes: taken })
+  }
+
+  prove every deadline: Date {
+    drawn_by(deadline, draws) == min(minutes, in_hand(@day, deadline, before))
+  } by {
+    takes_what_is_in_hand(Charge { draws, extra: due }, @day, deadline, before, @pools)
   }
 
   @used += minutes - due
@@ -172,7 +193,7 @@ pub spec fn granted_within(day: Date, deadline: Date, grants: [Grant]) -> Int {
   })
 }
 
-// These three count only the hours that expire by the end of `deadline`.
+// These four count only the hours that expire by the end of `deadline`.
 pub spec fn granted_by(deadline: Date, grants: [Grant]) -> Int {
   grants.sum(grant => if grant.through <= deadline { grant.minutes } else { 0 })
 }
@@ -183,6 +204,14 @@ pub spec fn drawn_by(deadline: Date, draws: [Draw]) -> Int {
 
 pub spec fn left_by(deadline: Date, pools: [Pool]) -> Int {
   pools.sum(pool => if pool.grant.through <= deadline { pool.left } else { 0 })
+}
+
+pub spec fn in_hand(day: Date, deadline: Date, pools: [Pool]) -> Int {
+  pools.sum(pool => if pool.grant.from <= day <= pool.grant.through <= deadline {
+    pool.left
+  } else {
+    0
+  })
 }
 
 // What each figure means at the end of `day`. Minutes have expired if their last day is over and no

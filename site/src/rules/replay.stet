@@ -1,11 +1,13 @@
 // Charges a whole history of work, in the order that it was done. The order that it was reported in
 // plays no part, so a late report never costs a client anything.
 import time { Date }
-import ./calendar { end_of_time }
+import ./calendar { day_before, end_of_time }
 import ./ledger {
-  granted_within, is_balance_of, left_by, granted_by, drawn_by, Charge, Grant, Ledger, Pool,
-  drawn_from, drew_soonest_first, is_in_order_of_expiry, left_of, unspent,
+  Charge, Grant, Ledger, Pool, drawn_by, drawn_from, drew_soonest_first, granted_by, granted_within,
+  in_hand, is_balance_of, is_in_order_of_expiry, left_by, left_of, unspent,
 }
+
+part proofs/replay
 
 // A piece of work that has been rounded and weighted.
 pub data Work { day: Date, minutes: Size }
@@ -22,13 +24,17 @@ pub fn replay(grants: [Grant], work: [Work], last_day: Date) -> Replay {
   claim result.ledger.day == last_day
   claim is_permutation(result.ledger.pools.map(pool => pool.grant), grants)
   claim result.charges.size == work.size
-  claim every i, charge in result.charges { charge.minutes() == work[i].minutes }
+  claim every i, charge in result.charges { charge.exact_minutes() == work[i].minutes }
   claim every i, charge in result.charges {
     is_in_order_of_expiry(charge, work[i].day, result.ledger.pools)
   }
 
   claim every i, charge in result.charges {
     drew_soonest_first(charge, work[i].day, grants, result.charges[..i])
+  }
+
+  claim every i, charge in result.charges {
+    takes_all_it_can(charge, work[i], grants, result.charges[..i])
   }
 
   claim every grant: Grant {
@@ -55,8 +61,12 @@ pub fn replay(grants: [Grant], work: [Work], last_day: Date) -> Replay {
       drew_soonest_first(charge, work[i].day, grants, charges[..i])
     }
 
+    invariant every i, charge in charges { takes_all_it_can(charge, work[i], grants, charges[..i]) }
+
     ledger.advance_to(piece.day)
+    spec before = ledger.pools
     charge = ledger.charge(piece.minutes)
+    proof in_hand_is_the_rest(charge, piece, before, grants, charges)
     proof order_holds_of_grants(charge, piece.day, ledger.pools, grants, charges)
     charges.push(charge)
   }
@@ -70,23 +80,24 @@ pub fn replay(grants: [Grant], work: [Work], last_day: Date) -> Replay {
   Replay { ledger, charges }
 }
 
-// Just after a charge, the pools hold what the charges so far have left of the grants.
-proof fn order_holds_of_grants(
+// Whatever the deadline, the work took all that it could of the hours that expire by then: those
+// that had begun, less what earlier work had used, less what had expired.
+pub spec fn takes_all_it_can(
   charge: Charge,
-  day: Date,
-  pools: [Pool],
+  piece: Work,
   grants: [Grant],
   earlier: [Charge],
-) {
-  require is_in_order_of_expiry(charge, day, pools)
-  require is_permutation(pools.map(pool => pool.grant), grants)
-  require every draw in charge.draws {
-    any pool in pools { pool.grant == draw.grant }
-  }
+) -> Bool {
+  opaque
 
-  require every grant: Grant {
-    left_of(grant, pools) == unspent(grant, grants, earlier) - drawn_from(grant, charge.draws)
+  if piece.day.year == 0 { return true }
+  eve = day_before(piece.day)
+  expired = granted_within(eve, eve, grants) - earlier.sum(it => drawn_by(eve, it.draws))
+  every deadline: Date {
+    left = granted_within(piece.day, deadline, grants)
+      - earlier.sum(it => drawn_by(deadline, it.draws))
+      - expired
+    drawn_by(deadline, charge.draws)
+      == if deadline < piece.day { 0 } else { min(piece.minutes, max(0, left)) }
   }
-
-  claim drew_soonest_first(charge, day, grants, earlier)
 }

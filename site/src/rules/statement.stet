@@ -85,11 +85,12 @@ pub fn draw_up(
   claim result.closing.used + result.closing.extra
     == charged_through(contract, entries, month.last_day())
   claim every line in result.work {
-    line.charge.minutes() == result.terms.charged(line.entry.report.worked, line.entry.report.grade)
+    line.charge.exact_minutes()
+      == result.terms.charged(line.entry.report.worked, line.entry.report.grade)
   }
 
   claim every line in result.late {
-    line.charge.minutes() == charged(contract, line.entry.report)
+    line.charge.exact_minutes() == charged(contract, line.entry.report)
   }
 
   claim every it in result.withdrawn { it.minutes == charged(contract, it.entry.report) }

@@ -1,0 +1,258 @@
+// Lemmas that the books agree with the reckoning, and about what the reckoning depends on.
+part of reckoning
+
+spec fn drawn_through(lines: [Line], day: Date, deadline: Date) -> Int {
+  lines.sum(line => if line.entry.report.day <= day {
+    drawn_by(deadline, line.charge.draws)
+  } else {
+    0
+  })
+}
+
+spec fn minutes_through(contract: Contract, lines: [Line], day: Date) -> Int {
+  lines.sum(line => if line.entry.report.day <= day {
+    charged(contract, line.entry.report)
+  } else {
+    0
+  })
+}
+
+// What `replay` claims of its charges.
+pub spec fn is_replayed(lines: [Line], contract: Contract, grants: [Grant]) -> Bool {
+  every i, line in lines {
+    report = line.entry.report
+    (every earlier in 0..i { lines[earlier].entry.report.day <= report.day })
+      and takes_all_it_can(
+        line.charge,
+        Work { day: report.day, minutes: charged(contract, report) },
+        grants,
+        lines[..i].map(it => it.charge),
+      )
+  }
+}
+
+// A day's pieces of work take between them what one piece of their total length would.
+proof fn one_day(lines: [Line], contract: Contract, grants: [Grant], day: Date, deadline: Date) {
+  require day.year > 0, is_replayed(lines, contract, grants)
+  decreases lines.size
+
+  spec eve = day_before(day)
+  spec so_far = drawn_through(lines, eve, deadline)
+  spec gone = granted_within(eve, eve, grants) - drawn_through(lines, eve, eve)
+  spec worked = minutes_through(contract, lines, day) - minutes_through(contract, lines, eve)
+  claim drawn_through(lines, day, deadline)
+    == if deadline < day {
+      so_far
+    } else {
+      so_far + min(worked, max(0, granted_within(day, deadline, grants) - so_far - gone))
+    }
+
+  if lines.size == 0 { return }
+  rest = lines[..lines.size - 1]
+  line = lines[lines.size - 1]
+  report = line.entry.report
+  prove every i in 0..rest.size { rest[..i] == lines[..i] }
+  prove is_replayed(rest, contract, grants)
+  one_day(rest, contract, grants, day, deadline)
+  prove every x: Date { (x <= eve) == (x < day) }
+  prove lines == rest + [line]
+  if report.day < day {
+    prove every it in lines { it.entry.report.day <= eve }
+    prove drawn_through(lines, day, deadline) == so_far
+    prove worked == 0
+  }
+
+  if report.day == day {
+    earlier = rest.map(it => it.charge)
+    unfold takes_all_it_can(
+      line.charge,
+      Work { day, minutes: charged(contract, report) },
+      grants,
+      earlier,
+    )
+    one_day(rest, contract, grants, day, eve)
+    prove every it in rest { it.entry.report.day <= day }
+    prove earlier.sum(it => drawn_by(eve, it.draws)) == drawn_through(rest, day, eve)
+    prove earlier.sum(it => drawn_by(deadline, it.draws)) == drawn_through(rest, day, deadline)
+    prove drawn_through(rest, eve, deadline) == so_far
+    prove drawn_through(rest, eve, eve) == drawn_through(lines, eve, eve)
+    prove drawn_through(lines, day, deadline)
+      == drawn_through(rest, day, deadline) + drawn_by(deadline, line.charge.draws)
+    prove worked
+      == minutes_through(contract, rest, day)
+        - minutes_through(contract, rest, eve)
+        + charged(contract, report)
+    prove minutes_through(contract, rest, day) >= minutes_through(contract, rest, eve)
+    prove takes_all_it_can(
+      line.charge,
+      Work { day, minutes: charged(contract, report) },
+      grants,
+      earlier,
+    )
+    prove drawn_by(deadline, line.charge.draws)
+      == if deadline < day {
+        0
+      } else {
+        min(
+          charged(contract, report),
+          max(0, granted_within(day, deadline, grants) - drawn_through(rest, day, deadline) - gone),
+        )
+      }
+  }
+}
+
+// The lines are those of the entries through `last_day`, and drew on the contract's grants.
+pub spec fn is_history(
+  lines: [Line],
+  contract: Contract,
+  entries: [Entry],
+  grants: [Grant],
+  last_day: Date,
+) -> Bool {
+  is_within(contract, entries)
+    and is_replayed(lines, contract, grants)
+    and is_permutation(
+      lines.map(line => line.entry),
+      entries.filter(entry => entry.report.day <= last_day),
+    )
+    and (every line in lines {
+      line.charge.exact_minutes() == charged(contract, line.entry.report)
+    })
+    and every day: Date, deadline: Date {
+      if day <= last_day {
+        granted_within(day, deadline, grants) == contract.bought(day, deadline)
+      }
+    }
+}
+
+proof fn same_minutes(
+  lines: [Line],
+  contract: Contract,
+  entries: [Entry],
+  last_day: Date,
+  day: Date,
+) {
+  require is_permutation(
+    lines.map(line => line.entry),
+    entries.filter(entry => entry.report.day <= last_day),
+  )
+  require day <= last_day
+
+  claim minutes_through(contract, lines, day) == charged_through(contract, entries, day)
+
+  permutation_sum(
+    lines.map(line => line.entry),
+    entries.filter(entry => entry.report.day <= last_day),
+    entry => if entry.report.day <= day { charged(contract, entry.report) } else { 0 },
+  )
+  prove charged_through(contract, entries, day) == entries.sum(entry => if entry.report.day <= day {
+    charged(contract, entry.report)
+  } else {
+    0
+  })
+}
+
+proof fn every_day(
+  lines: [Line],
+  contract: Contract,
+  entries: [Entry],
+  grants: [Grant],
+  last_day: Date,
+  day: Date,
+  deadline: Date,
+) {
+  require is_history(lines, contract, entries, grants, last_day), day <= last_day
+  decreases day.year * 372 + day.month * 31 + day.day
+
+  claim drawn_through(lines, day, deadline) == used(contract, entries, day, deadline)
+
+  unfold used(contract, entries, day, deadline)
+  if day < contract.start.first_day() {
+    prove every line in lines { line.entry.report.day > day }
+    return
+  }
+
+  eve = day_before(day)
+  every_day(lines, contract, entries, grants, last_day, eve, deadline)
+  every_day(lines, contract, entries, grants, last_day, eve, eve)
+  one_day(lines, contract, grants, day, deadline)
+  same_minutes(lines, contract, entries, last_day, day)
+  same_minutes(lines, contract, entries, last_day, eve)
+}
+
+pub proof fn replay_is_history(lines: [Line], work: [Work], contract: Contract, grants: [Grant]) {
+  spec charges = lines.map(line => line.charge)
+
+  require work.size == lines.size
+  require every i, line in lines {
+    work[i] == Work { day: line.entry.report.day, minutes: charged(contract, line.entry.report) }
+  }
+
+  require every later in 0..work.size {
+    every earlier in 0..later { work[earlier].day <= work[later].day }
+  }
+
+  require every i, charge in charges { takes_all_it_can(charge, work[i], grants, charges[..i]) }
+
+  claim is_replayed(lines, contract, grants)
+
+  prove every i in 0..lines.size { lines[..i].map(line => line.charge) == charges[..i] }
+}
+
+pub proof fn books_agree(
+  lines: [Line],
+  contract: Contract,
+  entries: [Entry],
+  grants: [Grant],
+  last_day: Date,
+) {
+  spec charges = lines.map(line => line.charge)
+
+  require is_history(lines, contract, entries, grants, last_day)
+
+  claim agrees(lines, contract, entries, last_day)
+  claim every balance: Balance {
+    if ledger.is_balance_of(balance, last_day, grants, charges) {
+      are_totals(balance, contract, entries, last_day)
+    }
+  } by {
+    unfold ledger.is_balance_of(balance, last_day, grants, charges)
+  }
+
+  prove every day: Date {
+    if day <= last_day { extra_through(lines, day) == extra(contract, entries, day) }
+  } by {
+    every_day(lines, contract, entries, grants, last_day, day, end_of_time)
+    same_minutes(lines, contract, entries, last_day, day)
+    drawn_or_extra(lines, contract, day)
+  }
+
+  unfold agrees(lines, contract, entries, last_day)
+  every_day(lines, contract, entries, grants, last_day, last_day, end_of_time)
+  every_day(lines, contract, entries, grants, last_day, last_day, last_day)
+  prove every line in lines { line.entry.report.day <= last_day }
+  prove every line in lines {
+    drawn_by(end_of_time, line.charge.draws) == line.charge.draws.sum(draw => draw.minutes)
+  }
+
+  prove ledger.granted_by(last_day, grants) == granted_within(last_day, last_day, grants)
+  prove charges.sum(charge => charge.draws.sum(draw => draw.minutes))
+    == drawn_through(lines, last_day, end_of_time)
+  prove charges.sum(charge => charge.extra) == extra_through(lines, last_day)
+  prove charges.sum(charge => drawn_by(last_day, charge.draws))
+    == drawn_through(lines, last_day, last_day)
+}
+
+proof fn drawn_or_extra(lines: [Line], contract: Contract, day: Date) {
+  require every line in lines {
+    line.charge.exact_minutes() == charged(contract, line.entry.report)
+  }
+
+  claim minutes_through(contract, lines, day)
+    == drawn_through(lines, day, end_of_time) + extra_through(lines, day)
+
+  prove every line in lines {
+    drawn_by(end_of_time, line.charge.draws) + line.charge.extra
+      == charged(contract, line.entry.report)
+  }
+}
