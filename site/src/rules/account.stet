@@ -49,8 +49,28 @@ pub type Account {
   claim every i in 1..@issued.size {
     @issued[i].statement.opening == @issued[i - 1].statement.closing
   }
+  // There's a statement for each month from the first, with none skipped or issued twice.
+  claim every i, it in @issued { @contract.start.months_until(it.statement.month) == i }
+  // Nothing is dated before the contract, and only work from a stated month has been stated.
+  claim every block in @contract.blocks { block.from >= @contract.start.first_day() }
+  claim every entry in @entries {
+    0 <= month_number(@contract, entry)
+      and (entry.stated_in is none or month_number(@contract, entry) < @issued.size)
+  }
+  claim every entry in @withdrawn {
+    0 <= month_number(@contract, entry) < @issued.size and entry.stated_in is not none
+  }
+  // What was bought for a month is settled once its statement is out.
+  claim every method {
+    every it in old @issued { @contract.is_same_through(old @contract, it.statement.month) }
+  }
 
 pub Account is Json
+
+// The contract's first month is number 0.
+fn month_number(contract: Contract, entry: Entry) -> Int {
+  contract.start.months_until(entry.report.day.year_month())
+}
 
 pub fn Account.new(name: Str, currency: Currency, start: FirstMonth, terms: Terms) -> Account {
   Account { name, currency, contract: Contract { start, first_terms: terms } }
@@ -61,6 +81,8 @@ pub fn Account.set_archived(edit self, is_archived: Bool) { @is_archived = is_ar
 
 // The earliest month that has no statement yet.
 pub fn Account.open_month(self) -> YearMonth {
+  claim @contract.start.months_until(result) == @issued.size
+
   last = @issued.last() else return @contract.start
   months_after(last.statement.month, 1)
 }
@@ -104,6 +126,10 @@ pub fn Account.withdraw(edit self, id: Int) -> ignorable Entry {
     @withdrawn == if result.stated_in is none { old @withdrawn } else { old @withdrawn + [result] }
   }
 
+  claim if succeeds {
+    result.id == id and is_permutation(@entries + [result], old @entries)
+  }
+
   position = @entries.find_where(entry => entry.id == id) else fail Refusal.out_of_date
   entry = @entries.remove(position)
   if entry.stated_in is not none { @withdrawn.push(entry) }
@@ -112,9 +138,21 @@ pub fn Account.withdraw(edit self, id: Int) -> ignorable Entry {
 
 // Undoes `withdraw`. If a statement has credited the entry since then, it comes back as late work.
 pub fn Account.restore(edit self, entry: Entry) {
+  claim if fails {
+    identical(self, old self)
+  } else {
+    @entries[..old @entries.size] == old @entries
+      and @entries.size == old @entries.size + 1
+      and @entries[@entries.size - 1].id == entry.id
+  }
+
   // An id that hasn't been given out yet means that an older backup has been restored meanwhile.
   if entry.id >= @next_id or @entries.any(other => other.id == entry.id) {
     fail Refusal.out_of_date
+  }
+
+  if entry.report.day < @contract.start.first_day() {
+    fail Refusal.before_contract(@contract.start)
   }
 
   if @withdrawn.find_where(other => other.id == entry.id) is some(position) {

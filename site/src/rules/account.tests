@@ -55,6 +55,15 @@ test "withdrawing stated work credits it, and restoring it cancels the credit" {
   expect account.restore(entry) fails :out_of_date
 }
 
+// A backup can put another contract under the same id, while Undo is still on offer.
+test "work from before the contract isn't restored" {
+  var earlier = Account("Acme", :usd, month("2025-12"), Terms { monthly: 600 })
+  entry = earlier.log(report("2025-12-31", 30), day("2026-01-15"))
+  var account = ten_hours()
+  account.withdraw(account.log(report("2026-01-01", 30), day("2026-01-15")).id)
+  expect account.restore(entry) fails :before_contract(_)
+}
+
 test "what was bought for a stated month can't change" {
   var account = ten_hours()
   account.add_block("Audit", 60, day("2026-01-31"), day("2026-01-31"))
@@ -80,6 +89,15 @@ test "an archived client needs statements until all their work is stated" {
   expect not account.needs_statements()
   account.withdraw(1)
   expect account.needs_statements()
+}
+
+// The page's first version saved this, after a change of terms, late work and a withdrawal.
+const first_saved: [u8] = embed "golden/first_account.json"
+
+test "an account that an earlier version saved is read, and is saved again as it was" {
+  account = json.decode<Account>(first_saved)
+  expect json.encode(account).bytes == first_saved.trim()
+  expect account.next_statement().late.size == 1 and account.next_statement().withdrawn.size == 1
 }
 
 type Offset = Int where 0 <= it <= 130

@@ -77,6 +77,14 @@ pub spec fn Contract.bought_in(self, month: YearMonth) -> Int {
     + @blocks.sum(block => if block.from.year_month() == month { block.minutes } else { 0 })
 }
 
+// Whether two contracts have the same terms and blocks, up to the end of `last`.
+pub spec fn Contract.is_same_through(self, other: Contract, last: YearMonth) -> Bool {
+  @start == other.start
+    and (every month: YearMonth { month > last or @terms_in(month) == other.terms_in(month) })
+    and @blocks.filter(block => block.from <= last.last_day())
+      == other.blocks.filter(block => block.from <= last.last_day())
+}
+
 // Every block, and the allowance of each month up to and including `last`.
 pub fn Contract.grants(self, last: YearMonth) -> List<Grant> {
   claim every day: Date, deadline: Date {
