@@ -1,9 +1,9 @@
 // Works out a client's position on any day, from the contract and the time log.
 import time { Date, YearMonth }
-import ./calendar { end_of_time }
+import ./calendar { end_of_time, list_months, months }
 import ./contract { Contract }
 import ./ledger {
-  is_balance_of, Charge, Ledger, Grant, drew_soonest_first, is_in_order_of_expiry, left_of, unspent,
+  Charge, Grant, Ledger, drew_soonest_first, is_balance_of, is_in_order_of_expiry, left_of, unspent,
 }
 import ./reckoning
 import ./replay { Work, replay }
@@ -106,11 +106,31 @@ pub fn books_through(
 }
 
 // Each month's extra time is priced at that month's rate, and rounded once.
-pub fn cost_of_extra(contract: Contract, lines: [Line]) -> Money {
-  var extra = Map<YearMonth, Int>()
-  for line in lines {
-    extra.get_or_insert(line.entry.report.day.year_month(), 0) += line.charge.extra
+pub fn cost_of_extra(contract: Contract, lines: [Line], last: YearMonth) -> Money {
+  claim result.units == priced(contract, lines, months(contract.start, last))
+
+  overruns = lines.filter(line => line.charge.extra > 0)
+  var total: Money = 0
+  for done, month in list_months(contract.start, last) {
+    invariant total.units == priced(contract, lines, months(contract.start, last)[..done])
+
+    minutes = overruns.sum(line => if line.entry.report.day.year_month() == month {
+      line.charge.extra
+    } else {
+      0
+    })
+
+    prove minutes == extra_in(month, lines)
+    total += contract.terms_in(month).price_of(minutes)
   }
 
-  extra.map((month, minutes) => contract.terms_in(month).price_of(minutes)).sum(price => price)
+  total
+}
+
+pub spec fn priced(contract: Contract, lines: [Line], in_months: [YearMonth]) -> Int {
+  in_months.sum(month => contract.terms_in(month).cents_for(extra_in(month, lines)))
+}
+
+pub spec fn extra_in(month: YearMonth, lines: [Line]) -> Int {
+  lines.sum(line => if line.entry.report.day.year_month() == month { line.charge.extra } else { 0 })
 }

@@ -2,9 +2,9 @@
 // for claims, and never runs. It knows just what was bought and how much was charged on each day,
 // so totals that agree with it can't depend on when the work was reported, or on anything that's
 // later.
-import time { Date }
-import ./books { Entry, Line, charged, charged_through }
-import ./calendar { day_before, end_of_time }
+import time { Date, YearMonth }
+import ./books { Entry, Line, charged, charged_through, extra_in, priced }
+import ./calendar { day_before, end_of_time, month_before, months }
 import ./contract { Contract }
 import ./ledger { Balance, Grant, drawn_by, granted_within }
 import ./replay { Work, takes_all_it_can }
@@ -29,6 +29,19 @@ pub spec fn used(contract: Contract, entries: [Entry], day: Date, deadline: Date
 
 pub spec fn extra(contract: Contract, entries: [Entry], day: Date) -> Int {
   charged_through(contract, entries, day) - used(contract, entries, day, end_of_time)
+}
+
+// The price in cents of all the extra time through a month, with each month's at its own rate.
+pub spec fn cost(contract: Contract, entries: [Entry], month: YearMonth) -> Int {
+  opaque
+
+  decreases month.year * 12 + month.month
+
+  if month < contract.start { return 0 }
+  previous = month_before(month)
+  in_month =
+    extra(contract, entries, month.last_day()) - extra(contract, entries, previous.last_day())
+  cost(contract, entries, previous) + contract.terms_in(month).cents_for(in_month)
 }
 
 // Whether these are the totals at the end of `day`.

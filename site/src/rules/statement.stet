@@ -3,9 +3,10 @@ import time { Date, YearMonth }
 import ./books {
   Entry, Line, books_through, charged, charged_through, cost_of_extra, is_drawn_in_order,
 }
-import ./calendar { months_after }
+import ./calendar { month_before, months_after }
 import ./contract { Contract, month_adds_its_hours }
 import ./ledger { Balance, Pool, is_balance_of, left_of, unspent }
+import ./reckoning
 import ./terms { Money, Terms }
 
 // An entry that an earlier statement listed, and that has since been taken back.
@@ -42,6 +43,31 @@ pub fn Statement.has_corrections(self) -> Bool { @late.size + @withdrawn.size > 
 // What the statements so far have told the client.
 pub data Stated { balance: Balance, cost: Money }
 
+// Whether these are the right totals for the end of `month`.
+pub spec fn Stated.is_true_to(
+  self,
+  contract: Contract,
+  entries: [Entry],
+  month: YearMonth,
+) -> Bool {
+  reckoning.are_totals(@balance, contract, entries, month.last_day())
+    and @cost.units == reckoning.cost(contract, entries, month)
+}
+
+// What statements through `month` would have come to, if all these entries had been on time.
+pub fn totals_through(contract: Contract, entries: [Entry], month: YearMonth) -> Stated {
+  proved require reckoning.is_within(contract, entries)
+
+  claim result.is_true_to(contract, entries, month)
+
+  so_far = books_through(contract, entries, month.last_day())
+  proof reckoning.costs_agree(so_far.lines, contract, entries, month.last_day(), month)
+  Stated {
+    balance: so_far.ledger.closing_balance(),
+    cost: cost_of_extra(contract, so_far.lines, month),
+  }
+}
+
 // A late entry can change more than its own month, as when it takes rollover hours that later work
 // had used. So the corrections are the whole difference between what was stated and what's true.
 pub fn draw_up(
@@ -51,6 +77,8 @@ pub fn draw_up(
   withdrawn: [Entry],
   stated: Stated,
 ) -> Statement {
+  proved require reckoning.is_within(contract, entries) and month >= contract.start
+
   spec history = books_through(contract, entries, month.last_day()).lines
   spec charges = history.map(line => line.charge)
   claim result.month == month and result.opening == stated.balance
@@ -80,6 +108,17 @@ pub fn draw_up(
       left_of(grant, result.carried) == unspent(grant, contract.grants(month), charges)
     }
   }
+
+  // The corrections bring what was stated to the truth, and the month's work takes it from there.
+  claim reckoning.are_totals(result.corrected, contract, entries, month_before(month).last_day())
+  claim reckoning.are_totals(result.closing, contract, entries, month.last_day())
+  claim result.closing.extra == result.corrected.extra + result.work.sum(line => line.charge.extra)
+  claim result.month_cost.units
+    == result.terms.cents_for(result.work.sum(line => line.charge.extra))
+  claim stated.cost.units + result.correction_cost.units
+    == reckoning.cost(contract, entries, month_before(month))
+  claim stated.cost.units + result.correction_cost.units + result.month_cost.units
+    == reckoning.cost(contract, entries, month)
 
   // However late work was logged, the client has been charged for each piece exactly once.
   claim result.closing.used + result.closing.extra
@@ -119,17 +158,22 @@ pub fn draw_up(
   }
 
   (first_day, last_day) = (month.first_day(), month.last_day())
-  eve = months_after(month, -1).last_day()
-  proof month_adds_its_hours(contract, month, eve)
-  before = books_through(contract, entries, eve)
+  previous = months_after(month, -1)
+  prove previous == month_before(month)
+  before = totals_through(contract, entries, previous)
   after = books_through(contract, entries, last_day)
   work = after.lines.filter(line => line.entry.report.day >= first_day)
+  terms = contract.terms_in(month)
+  proof month_adds_its_hours(contract, month, previous.last_day())
+  proof reckoning.one_month(after.lines, contract, entries, last_day, month)
+  prove every line in after.lines { line.entry.report.day <= last_day }
+  prove work.sum(line => line.charge.extra) == books.extra_in(month, after.lines)
   prove every line in work { line.entry.report.day.year_month() == month }
   Statement {
     month,
-    terms: contract.terms_in(month),
+    terms,
     opening: stated.balance,
-    corrected: before.ledger.closing_balance(),
+    corrected: before.balance,
     closing: after.ledger.closing_balance(),
     work,
     late: after.lines.filter(
@@ -140,7 +184,7 @@ pub fn draw_up(
       minutes: charged(contract, entry.report),
     }),
     carried: after.ledger.carried(),
-    month_cost: cost_of_extra(contract, work),
-    correction_cost: cost_of_extra(contract, before.lines) - stated.cost,
+    month_cost: terms.price_of(work.sum(line => line.charge.extra)),
+    correction_cost: before.cost - stated.cost,
   }
 }

@@ -66,6 +66,13 @@ pub fn Terms.charged(self, worked: Worked, grade: Grade) -> Size {
 // What these extra minutes cost, to the nearest cent.
 pub fn Terms.price_of(self, minutes: Int) -> Money {
   claim if minutes >= 0 { -30 < 60 * result.units - minutes * @extra_rate.units <= 30 }
+  claim result.units == @cents_for(minutes)
 
   Money.units((minutes * @extra_rate.units + 30) / 60)
+}
+
+pub spec fn Terms.cents_for(self, minutes: Int) -> Int {
+  opaque
+
+  (minutes * @extra_rate.units + 30) / 60
 }

@@ -256,3 +256,55 @@ proof fn drawn_or_extra(lines: [Line], contract: Contract, day: Date) {
       == charged(contract, line.entry.report)
   }
 }
+
+pub proof fn one_month(
+  lines: [Line],
+  contract: Contract,
+  entries: [Entry],
+  last_day: Date,
+  month: YearMonth,
+) {
+  require agrees(lines, contract, entries, last_day),
+    contract.start <= month,
+    month.last_day() <= last_day
+
+  spec previous = month_before(month)
+
+  claim extra_in(month, lines)
+    == extra(contract, entries, month.last_day()) - extra(contract, entries, previous.last_day())
+  claim cost(contract, entries, month)
+    == cost(contract, entries, previous)
+      + contract.terms_in(month).cents_for(extra_in(month, lines))
+
+  unfold agrees(lines, contract, entries, last_day)
+  unfold cost(contract, entries, month)
+  prove every line in lines {
+    day = line.entry.report.day
+    (day.year_month() == month) == (previous.last_day() < day <= month.last_day())
+  }
+
+  prove extra_in(month, lines)
+    == extra_through(lines, month.last_day()) - extra_through(lines, previous.last_day())
+}
+
+pub proof fn costs_agree(
+  lines: [Line],
+  contract: Contract,
+  entries: [Entry],
+  last_day: Date,
+  month: YearMonth,
+) {
+  require agrees(lines, contract, entries, last_day), month.last_day() <= last_day
+  decreases month.year * 12 + month.month
+
+  claim priced(contract, lines, months(contract.start, month)) == cost(contract, entries, month)
+
+  if month < contract.start {
+    unfold cost(contract, entries, month)
+    return
+  }
+
+  one_month(lines, contract, entries, last_day, month)
+  costs_agree(lines, contract, entries, last_day, month_before(month))
+  prove months(contract.start, month) == months(contract.start, month_before(month)) + [month]
+}
