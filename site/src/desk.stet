@@ -166,7 +166,20 @@ pub fn backup() -> Backup {
   Backup { accounts: @accounts.all, consultants: @consultants.all }
 }
 
+// The name of a client whose records don't agree with their statements.
+pub fn Backup.altered_client(self) -> Text? {
+  claim (result is none) == every _, account in @accounts { account.is_reconciled() }
+
+  for _, account in @accounts {
+    if not account.agrees_with_statements() { return account.name }
+  }
+
+  none
+}
+
 pub fn restore_backup(saved: Backup) {
+  proved require every _, account in saved.accounts { account.is_reconciled() }
+
   for id in @accounts.all.keys() + @accounts.unreadable { @accounts.remove(id) }
   for id in @consultants.all.keys() + @consultants.unreadable { @consultants.remove(id) }
   for id, account in saved.accounts { @accounts.set(id, account) }

@@ -56,6 +56,7 @@ pub fn refused(refusal: Refusal) -> Problem {
         "Statements are out for the months before {month(open)}, so those can't change."
       :ends_before_it_begins => "The last day can't be before the first."
       :month_not_over => "A statement can be issued once its month is over."
+      :unreconciled => "This client's records have been altered, and don't agree with the statements that are out. Restore a backup before you issue another."
       :out_of_date => "That has just changed, perhaps in another tab. Take another look."
     },
   }

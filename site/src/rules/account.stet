@@ -2,12 +2,15 @@
 // the methods here, and each of those has to keep the claims on the type.
 import json { Json }
 import time { Date, YearMonth }
-import ./books { Entry, Line, Report, books_through }
-import ./calendar { months_after }
+import ./books { Entry, Line, Report, books_through, charged, charged_through }
+import ./calendar { end_of_time, month_before, months_after }
 import ./contract { Block, Contract, FirstMonth }
 import ./ledger { Balance }
-import ./statement { Stated, Statement, draw_up }
-import ./terms { Allowance, Terms }
+import ./reckoning
+import ./statement { Stated, Statement, draw_up, late_minutes, totals_through }
+import ./terms { Allowance, Money, Terms }
+
+part proofs/account
 
 pub table Currency | code: Str {
   usd              | "USD"
@@ -27,6 +30,7 @@ pub type Refusal =
   | already_stated(open_month: YearMonth)
   | ends_before_it_begins
   | month_not_over
+  | unreconciled
   // Someone else has already removed or changed what this was about, perhaps in another tab.
   | out_of_date
 
@@ -51,6 +55,7 @@ pub type Account {
   }
   // There's a statement for each month from the first, with none skipped or issued twice.
   claim every i, it in @issued { @contract.start.months_until(it.statement.month) == i }
+  claim every it in @issued { it.statement.terms == @contract.terms_in(it.statement.month) }
   // Nothing is dated before the contract, and only work from a stated month has been stated.
   claim every block in @contract.blocks { block.from >= @contract.start.first_day() }
   claim every entry in @entries {
@@ -64,6 +69,11 @@ pub type Account {
   claim every method {
     every it in old @issued { @contract.is_same_through(old @contract, it.statement.month) }
   }
+  // Only an account that was altered outside the page can be unreconciled. This isn't a claim of
+  // every account, so that such a one can still be read and looked at.
+  claim every method {
+    if (old self).is_reconciled() { @is_reconciled() }
+  }
 
 pub Account is Json
 
@@ -72,7 +82,55 @@ fn month_number(contract: Contract, entry: Entry) -> Int {
   contract.start.months_until(entry.report.day.year_month())
 }
 
+// What the statements have told the client, in hours and in money, is just what the contract and
+// the stated work come to.
+pub spec fn Account.is_reconciled(self) -> Bool {
+  is_told_truly(@contract, @entries, @withdrawn, @issued)
+}
+
+spec fn is_told_truly(
+  contract: Contract,
+  entries: [Entry],
+  withdrawn: [Entry],
+  issued: [Issued],
+) -> Bool {
+  opaque
+
+  last = issued.last()?.statement else return true
+  work = stated_work(entries, withdrawn)
+  reckoning.are_totals(last.closing, contract, work, last.month.last_day())
+    and cents_billed(issued) == reckoning.cost(contract, work, last.month)
+}
+
+// The work that the client has been told of, some of which may have been taken back since.
+spec fn stated_work(entries: [Entry], withdrawn: [Entry]) -> [Entry] {
+  entries.filter(entry => entry.stated_in is not none) + withdrawn
+}
+
+spec fn cents_billed(issued: [Issued]) -> Int {
+  issued.sum(it => it.statement.month_cost.units + it.statement.correction_cost.units)
+}
+
+fn total_billed(issued: [Issued]) -> Money {
+  claim result.units == cents_billed(issued)
+
+  issued.sum(it => it.statement.cost())
+}
+
+pub fn Account.agrees_with_statements(self) -> Bool {
+  claim result == @is_reconciled()
+
+  proof unfold is_told_truly(@contract, @entries, @withdrawn, @issued)
+  last = @issued.last()?.statement else return true
+  work = @entries.filter(entry => entry.stated_in is not none) + @withdrawn
+  prove work == stated_work(@entries, @withdrawn)
+  totals = totals_through(@contract, work, last.month)
+  totals.balance == last.closing and totals.cost == total_billed(@issued)
+}
+
 pub fn Account.new(name: Str, currency: Currency, start: FirstMonth, terms: Terms) -> Account {
+  claim result.is_reconciled() and result.issued.is_empty()
+
   Account { name, currency, contract: Contract { start, first_terms: terms } }
 }
 
@@ -116,6 +174,7 @@ pub fn Account.log(edit self, report: Report, today: Date) -> ignorable Entry {
   entry = Entry { id: @next_id, report }
   @next_id += 1
   @entries.push(entry)
+  proof same_stated_work(@contract, old @entries, @withdrawn, @entries, @withdrawn, @issued)
   entry
 }
 
@@ -133,6 +192,7 @@ pub fn Account.withdraw(edit self, id: Int) -> ignorable Entry {
   position = @entries.find_where(entry => entry.id == id) else fail Refusal.out_of_date
   entry = @entries.remove(position)
   if entry.stated_in is not none { @withdrawn.push(entry) }
+  proof same_stated_work(@contract, old @entries, old @withdrawn, @entries, @withdrawn, @issued)
   entry
 }
 
@@ -160,6 +220,8 @@ pub fn Account.restore(edit self, entry: Entry) {
   } else {
     @entries.push(Entry { ..entry, stated_in: none })
   }
+
+  proof same_stated_work(@contract, old @entries, old @withdrawn, @entries, @withdrawn, @issued)
 }
 
 pub fn Account.add_block(edit self, label: Str, minutes: Allowance, from: Date, through: Date) {
@@ -167,17 +229,20 @@ pub fn Account.add_block(edit self, label: Str, minutes: Allowance, from: Date, 
   @refuse_unless_open(from)
   @contract.blocks.push(Block { id: @next_id, label, minutes, from, through })
   @next_id += 1
+  proof same_stated_months(old @contract, @contract, @entries, @withdrawn, @issued)
 }
 
 pub fn Account.remove_block(edit self, id: Int) {
   position = @contract.blocks.find_where(block => block.id == id) else fail Refusal.out_of_date
   @refuse_unless_open(@contract.blocks[position].from)
   _ = @contract.blocks.remove(position)
+  proof same_stated_months(old @contract, @contract, @entries, @withdrawn, @issued)
 }
 
 pub fn Account.revise(edit self, from: YearMonth, terms: Terms) {
   @refuse_unless_open(from.first_day())
   @contract.revise(from, terms)
+  proof same_stated_months(old @contract, @contract, @entries, @withdrawn, @issued)
 }
 
 // What was bought for a month is settled once its statement is out.
@@ -195,12 +260,24 @@ pub fn Account.next_statement(self) -> Statement {
     }
   }
 
+  claim result.month == @open_month()
+    and result.opening == (@issued.last()?.statement.closing else Balance.zero())
+  claim result.terms == @contract.terms_in(result.month)
+  claim if @is_reconciled() { result.explains_corrections() }
+
+  // With this one, the statements come to what they would have if all work had been on time.
+  claim reckoning.are_totals(result.closing, @contract, @entries, result.month.last_day())
+  claim cents_billed(@issued) + result.month_cost.units + result.correction_cost.units
+    == reckoning.cost(@contract, @entries, result.month)
+
   stated = Stated {
     balance: @issued.last()?.statement.closing else Balance.zero(),
-    cost: @issued.sum(issued => issued.statement.cost()),
+    cost: total_billed(@issued),
   }
 
-  draw_up(@open_month(), @contract, @entries, @withdrawn, stated)
+  next = draw_up(@open_month(), @contract, @entries, @withdrawn, stated)
+  proof if @is_reconciled() { corrections_are_explained(self, next) }
+  next
 }
 
 // Issues the statement that the person was shown, unless it has changed since then.
@@ -211,6 +288,11 @@ pub fn Account.issue(edit self, shown: Statement, today: Date) {
     @issued.size == old @issued.size + 1 and @issued[@issued.size - 1].statement == shown
   }
 
+  claim succeeds
+    == ((old self).is_statement_due(today)
+      and (old self).is_reconciled()
+      and shown == (old self).next_statement())
+  claim if succeeds { shown.explains_corrections() }
   claim if succeeds {
     @withdrawn.is_empty() and every entry in @entries {
       entry.report.day > shown.month.last_day() or entry.stated_in is not none
@@ -225,6 +307,7 @@ pub fn Account.issue(edit self, shown: Statement, today: Date) {
   }
 
   if not @is_statement_due(today) { fail Refusal.month_not_over }
+  if not @agrees_with_statements() { fail Refusal.unreconciled }
   if shown != @next_statement() { fail Refusal.out_of_date }
   month = @open_month()
   for edit entry in @entries {
@@ -233,4 +316,5 @@ pub fn Account.issue(edit self, shown: Statement, today: Date) {
 
   @withdrawn.clear()
   @issued.push(Issued { statement: shown, on: today, client: @name, currency: @currency })
+  proof all_work_is_stated(@contract, old @entries, @entries, @issued)
 }

@@ -100,6 +100,48 @@ test "an account that an earlier version saved is read, and is saved again as it
   expect account.next_statement().late.size == 1 and account.next_statement().withdrawn.size == 1
 }
 
+// Reads that account, with the first `text` in it changed.
+fn read_altered(text: Str, altered: Str) -> Account? {
+  (before, some(after)) = first_saved.utf8_lossy().cut_text(text) else panic("that isn't in it")
+  json.try_decode<Account>("{before}{altered}{after}")
+}
+
+test "no statement is issued if the log or the contract disagrees with those that are out" {
+  (text, altered) = each(
+    // Stated work is shorter, senior, unstated, or moved to a day that other hours cover.
+    (`"worked":710`, `"worked":110`),
+    (`"standard","worked":710`, `"senior","worked":710`),
+    (`,"stated_in":"2026-01"`, ""),
+    (`"day":"2026-01-10"`, `"day":"2026-01-16"`),
+    // Withdrawn work is shorter, or late work is passed off as stated.
+    (`"worked":250`, `"worked":25`),
+    (`"worked":40,"note":""}`, `"worked":40,"note":""},"stated_in":"2026-02"`),
+    // A stated month has a larger block, or was billed for less.
+    (`"minutes":120`, `"minutes":180`),
+    (`"month_cost":240.00`, `"month_cost":24.00`),
+  )
+  var account = read_altered(text, altered) else panic("it can still be read")
+  expect not account.agrees_with_statements()
+  expect issue_next(edit account) fails :unreconciled
+}
+
+test "an account isn't read if its dates or its terms don't fit its statements" {
+  (text, altered) = each(
+    (`"worked":20,"note":""}`, `"worked":20,"note":""},"stated_in":"2026-03"`),
+    (`"day":"2026-02-02"`, `"day":"2025-12-31"`),
+    (`"start":"2026-01"`, `"start":"2025-12"`),
+    (`"monthly":600`, `"monthly":660`),
+    (`"rollover":60`, `"rollover":0`),
+    (`"extra_rate":120.00`, `"extra_rate":100.00`),
+  )
+  expect read_altered(text, altered) is none
+}
+
+test "an account still agrees if only what hasn't been stated differs" {
+  (text, altered) = each((`"worked":40`, `"worked":400`), (`"name":"Acme"`, `"name":"Apex"`))
+  expect read_altered(text, altered)?.agrees_with_statements() == true
+}
+
 type Offset = Int where 0 <= it <= 130
 type Few = Int where 0 <= it <= 5
 

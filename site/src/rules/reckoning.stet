@@ -5,7 +5,7 @@
 import time { Date, YearMonth }
 import ./books { Entry, Line, charged, charged_through, extra_in, priced }
 import ./calendar { day_before, end_of_time, month_before, months }
-import ./contract { Contract }
+import ./contract { Contract, same_hours }
 import ./ledger { Balance, Grant, drawn_by, granted_within }
 import ./replay { Work, takes_all_it_can }
 

@@ -9,6 +9,8 @@ import ./ledger { Balance, Pool, is_balance_of, left_of, unspent }
 import ./reckoning
 import ./terms { Money, Terms }
 
+part proofs/statement
+
 // An entry that an earlier statement listed, and that has since been taken back.
 pub data Withdrawal { entry: Entry, minutes: Size }
 
@@ -40,6 +42,15 @@ pub fn Statement.total(self) -> Balance {
 pub fn Statement.cost(self) -> Money { @month_cost + @correction_cost }
 pub fn Statement.has_corrections(self) -> Bool { @late.size + @withdrawn.size > 0 }
 
+// The corrections are the late lines less the withdrawn ones, and grant nothing. If none is listed,
+// there's none in the figures or the money.
+pub spec fn Statement.explains_corrections(self) -> Bool {
+  moved = @corrected.used + @corrected.extra - @opening.used - @opening.extra
+  moved == @late.sum(line => line.charge.exact_minutes()) - @withdrawn.sum(it => it.minutes)
+    and @corrected.granted == @opening.granted
+    and (@late.size + @withdrawn.size > 0 or (@corrected == @opening and @correction_cost == 0))
+}
+
 // What the statements so far have told the client.
 pub data Stated { balance: Balance, cost: Money }
 
@@ -52,6 +63,14 @@ pub spec fn Stated.is_true_to(
 ) -> Bool {
   reckoning.are_totals(@balance, contract, entries, month.last_day())
     and @cost.units == reckoning.cost(contract, entries, month)
+}
+
+pub spec fn late_minutes(contract: Contract, entries: [Entry], month: YearMonth) -> Int {
+  entries.sum(entry => if entry.report.day < month.first_day() and entry.stated_in is none {
+    charged(contract, entry.report)
+  } else {
+    0
+  })
 }
 
 // What statements through `month` would have come to, if all these entries had been on time.
@@ -134,6 +153,8 @@ pub fn draw_up(
 
   claim every it in result.withdrawn { it.minutes == charged(contract, it.entry.report) }
   claim result.withdrawn.map(it => it.entry) == withdrawn
+  claim result.late.sum(line => line.charge.exact_minutes())
+    == late_minutes(contract, entries, month)
   claim every entry in entries {
     if entry.report.day < month.first_day() and entry.stated_in is none {
       any line in result.late { line.entry == entry }
@@ -164,6 +185,7 @@ pub fn draw_up(
   after = books_through(contract, entries, last_day)
   work = after.lines.filter(line => line.entry.report.day >= first_day)
   terms = contract.terms_in(month)
+  proof late_lines_add_up(after.lines, contract, entries, month)
   proof month_adds_its_hours(contract, month, previous.last_day())
   proof reckoning.one_month(after.lines, contract, entries, last_day, month)
   prove every line in after.lines { line.entry.report.day <= last_day }

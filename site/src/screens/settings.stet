@@ -91,6 +91,13 @@ action restore(file: File) {
     kind: :error,
   )
 
+  if backup.altered_client() is some(name) {
+    return toasts.show(
+      "In that backup, {name}'s records have been altered and don't agree with their statements, so nothing has changed.",
+      kind: :error,
+    )
+  }
+
   clients = backup.accounts.size.with_noun("client", "clients")
   detail = "The backup has {clients}. All that's here now will be erased, including any statements issued since."
   if await dialog.confirm(

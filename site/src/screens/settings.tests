@@ -36,6 +36,16 @@ test "a backup brings back what was there, and nothing else" {
   expect tab.texts(css(".client .left")) == ["17h left", "8h left"]
 }
 
+test "a backup in which stated work has been changed is refused" {
+  tab = open_desk("/settings")
+  tab.click("Download a backup")
+  offer(tab, tab.downloads()[0].text().replace(`"worked":710`, `"worked":110`))
+  expect tab.has_text(css(".toast"), "Acme's records have been altered")
+    and not tab.is_visible("Restore")
+  tab.visit("/clients/acme/statements/2027-03")
+  expect tab.texts(css(".summary tbody tr"))[2] == "Used 12h"
+}
+
 test "a file that isn't a backup, or whose statement doesn't balance, changes nothing" {
   tab = open_desk("/settings")
   tab.click("Download a backup")

@@ -38,6 +38,7 @@ view MonthOf(client: Client, month: YearMonth) {
 view Draft(client: Client) {
   live statement = client.account.next_statement()
   live is_due = client.account.is_statement_due(desk.today)
+  live is_reconciled = client.account.agrees_with_statements()
   live note = if @is_due {
     "Check it over, and issue it once the month's work is in."
   } else {
@@ -45,10 +46,17 @@ view Draft(client: Client) {
   }
 
   <Toolbar client={client} month={@statement.month} note={@note}>
-    <button class="primary" disabled={not @is_due} on.click={issue(client.id, @statement)}>
+    <button
+      class="primary"
+      disabled={not @is_due or not @is_reconciled}
+      on.click={issue(client.id, @statement)}
+    >
       <Icon name={icons.stamp}/>"Issue statement"
     </button>
   </Toolbar>
+  if not @is_reconciled {
+    <p class="alert danger" role="alert">{words.refused(:unreconciled).message}</p>
+  }
   <Sheet
     statement={@statement}
     client={client.account.name}

@@ -1,3 +1,4 @@
+import json
 import test_tabs { BrowserTab, css, open_tab }
 import ../fixtures { acme, fill_in_work, open_desk, work }
 import ../rules/helpers { day, month }
@@ -93,6 +94,15 @@ test "a late entry leaves the issued statement alone, and is a correction on the
     == ["5h brought forward + 24h granted = 20h used + 0h expired + 9h carried forward"]
   expect tab.texts(css(".corrections tbody tr"))
     == ["Feb 26 Ada 9h 9h 3h from February allowance 5h from February rollover 1h extra"]
+}
+
+test "a draft says so, and can't be issued, if the saved log has been altered" {
+  tab = open_desk("/clients/acme/statements/2027-03", today: "2027-04-01")
+  expect not tab.is_disabled("Issue statement") and tab.count(css(".alert")) == 0
+  tab.store_file("accounts/acme", json.encode(acme()).replace(`"worked":710`, `"worked":110`).bytes)
+  tab.reload()
+  expect tab.has_text(css(".alert"), "records have been altered")
+  expect tab.is_disabled("Issue statement")
 }
 
 test "removing stated work credits it on the next statement" {

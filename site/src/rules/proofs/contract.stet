@@ -12,3 +12,23 @@ pub proof fn month_adds_its_hours(contract: Contract, month: YearMonth, eve: Dat
   prove eve.year_month() == calendar.month_before(month)
   prove every block in contract.blocks { (block.from <= eve) == (block.from.year_month() < month) }
 }
+
+pub proof fn same_hours(a: Contract, b: Contract, last: YearMonth, day: Date, deadline: Date) {
+  require a.is_same_through(b, last), day <= last.last_day()
+
+  claim a.bought(day, deadline) == b.bought(day, deadline)
+
+  unfold a.bought(day, deadline)
+  unfold b.bought(day, deadline)
+  prove every month in months(a.start, day.year_month()) { a.terms_in(month) == b.terms_in(month) }
+  filter_sum(
+    a.blocks,
+    block => block.from <= last.last_day(),
+    block => if block.from <= day and block.through <= deadline { block.minutes } else { 0 },
+  )
+  filter_sum(
+    b.blocks,
+    block => block.from <= last.last_day(),
+    block => if block.from <= day and block.through <= deadline { block.minutes } else { 0 },
+  )
+}

@@ -308,3 +308,104 @@ pub proof fn costs_agree(
   costs_agree(lines, contract, entries, last_day, month_before(month))
   prove months(contract.start, month) == months(contract.start, month_before(month)) + [month]
 }
+
+// Two sets of records with the same work and the same contract, up to the end of a month.
+pub spec fn have_same_past(
+  a: Contract,
+  in_a: [Entry],
+  b: Contract,
+  in_b: [Entry],
+  last: YearMonth,
+) -> Bool {
+  a.is_same_through(b, last) and every day: Date {
+    if day <= last.last_day() {
+      charged_through(a, in_a, day) == charged_through(a, in_b, day)
+    }
+  }
+}
+
+proof fn same_inputs(
+  a: Contract,
+  in_a: [Entry],
+  b: Contract,
+  in_b: [Entry],
+  last: YearMonth,
+  day: Date,
+  deadline: Date,
+) {
+  require have_same_past(a, in_a, b, in_b, last), day <= last.last_day()
+
+  claim charged_through(a, in_a, day) == charged_through(b, in_b, day)
+  claim a.bought(day, deadline) == b.bought(day, deadline)
+
+  same_hours(a, b, last, day, deadline)
+  prove every entry in in_b {
+    if entry.report.day <= day { charged(a, entry.report) == charged(b, entry.report) }
+  }
+}
+
+proof fn same_use(
+  a: Contract,
+  in_a: [Entry],
+  b: Contract,
+  in_b: [Entry],
+  last: YearMonth,
+  day: Date,
+  deadline: Date,
+) {
+  require have_same_past(a, in_a, b, in_b, last), day <= last.last_day()
+  decreases day.year * 372 + day.month * 31 + day.day
+
+  claim used(a, in_a, day, deadline) == used(b, in_b, day, deadline)
+
+  unfold used(a, in_a, day, deadline)
+  unfold used(b, in_b, day, deadline)
+  if day < a.start.first_day() { return }
+  eve = day_before(day)
+  same_use(a, in_a, b, in_b, last, eve, deadline)
+  same_use(a, in_a, b, in_b, last, eve, eve)
+  same_inputs(a, in_a, b, in_b, last, day, deadline)
+  same_inputs(a, in_a, b, in_b, last, eve, eve)
+}
+
+proof fn same_cost(
+  a: Contract,
+  in_a: [Entry],
+  b: Contract,
+  in_b: [Entry],
+  last: YearMonth,
+  month: YearMonth,
+) {
+  require have_same_past(a, in_a, b, in_b, last), month <= last
+  decreases month.year * 12 + month.month
+
+  claim cost(a, in_a, month) == cost(b, in_b, month)
+
+  unfold cost(a, in_a, month)
+  unfold cost(b, in_b, month)
+  if month < a.start { return }
+  previous = month_before(month)
+  same_cost(a, in_a, b, in_b, last, previous)
+  same_use(a, in_a, b, in_b, last, month.last_day(), end_of_time)
+  same_use(a, in_a, b, in_b, last, previous.last_day(), end_of_time)
+  same_inputs(a, in_a, b, in_b, last, month.last_day(), end_of_time)
+  same_inputs(a, in_a, b, in_b, last, previous.last_day(), end_of_time)
+}
+
+// The totals at the end of a month depend on nothing else.
+pub proof fn same_totals(a: Contract, in_a: [Entry], b: Contract, in_b: [Entry], last: YearMonth) {
+  require have_same_past(a, in_a, b, in_b, last)
+
+  claim every balance: Balance {
+    are_totals(balance, a, in_a, last.last_day()) == are_totals(balance, b, in_b, last.last_day())
+  }
+
+  claim cost(a, in_a, last) == cost(b, in_b, last)
+
+  day = last.last_day()
+  same_cost(a, in_a, b, in_b, last, last)
+  same_use(a, in_a, b, in_b, last, day, end_of_time)
+  same_use(a, in_a, b, in_b, last, day, day)
+  same_inputs(a, in_a, b, in_b, last, day, end_of_time)
+  same_inputs(a, in_a, b, in_b, last, day, day)
+}
