@@ -83,9 +83,10 @@ fn month_number(contract: Contract, entry: Entry) -> Int {
 }
 
 // What the statements have told the client, in hours and in money, is just what the contract and
-// the stated work come to.
+// the stated work come to, and each of them adds up.
 pub spec fn Account.is_reconciled(self) -> Bool {
   is_told_truly(@contract, @entries, @withdrawn, @issued)
+    and every it in @issued { it.statement.explains_month() }
 }
 
 spec fn is_told_truly(
@@ -121,6 +122,7 @@ pub fn Account.agrees_with_statements(self) -> Bool {
   claim result == @is_reconciled()
 
   proof unfold is_told_truly(@contract, @entries, @withdrawn, @issued)
+  if not @issued.all(it => it.statement.adds_up()) { return false }
   last = @issued.last()?.statement else return true
   work = @entries.filter(entry => entry.stated_in is not none) + @withdrawn
   prove work == stated_work(@entries, @withdrawn)
@@ -263,6 +265,7 @@ pub fn Account.next_statement(self) -> Statement {
   claim result.month == @open_month()
     and result.opening == (@issued.last()?.statement.closing else Balance.zero())
   claim result.terms == @contract.terms_in(result.month)
+  claim result.explains_month()
   claim if @is_reconciled() { result.explains_corrections() }
 
   // With this one, the statements come to what they would have if all work had been on time.

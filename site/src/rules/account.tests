@@ -119,6 +119,10 @@ test "no statement is issued if the log or the contract disagrees with those tha
     // A stated month has a larger block, or was billed for less.
     (`"minutes":120`, `"minutes":180`),
     (`"month_cost":240.00`, `"month_cost":24.00`),
+    (`"correction_cost":0.00`, `"correction_cost":-9.00`),
+    // A statement's own line is shorter, or it carries forward less than it says.
+    (`"worked":710,"note":""}},"charge"`, `"worked":110,"note":""}},"charge"`),
+    (`"left":120`, `"left":60`),
   )
   var account = read_altered(text, altered) else panic("it can still be read")
   expect not account.agrees_with_statements()
@@ -193,6 +197,7 @@ test "statements add up to what they would have if all work had been reported on
 
   expect statements.sum(it => it.cost()) == expected.sum(it => it.month_cost)
   for statement in statements { expect_lines_explain_figures(statement) }
+  expect account.agrees_with_statements()
   expect json.try_decode<Account>(json.encode(account)) == account
 }
 

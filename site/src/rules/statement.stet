@@ -51,6 +51,33 @@ pub spec fn Statement.explains_corrections(self) -> Bool {
     and (@late.size + @withdrawn.size > 0 or (@corrected == @opening and @correction_cost == 0))
 }
 
+// The month's figures are those of the work and the hours that it lists, counted by its own terms.
+pub spec fn Statement.explains_month(self) -> Bool {
+  extra = @work.sum(line => line.charge.extra)
+  (every line in @work {
+    line.charge.exact_minutes() == @terms.charged(line.entry.report.worked, line.entry.report.grade)
+  })
+    and @closing.used - @corrected.used + extra == @work.sum(line => line.charge.exact_minutes())
+    and @closing.extra - @corrected.extra == extra
+    and @month_cost.units == @terms.cents_for(extra)
+    and @closing.remaining == @carried.sum(pool => pool.left)
+}
+
+// Tests that of a statement that comes from outside.
+pub fn Statement.adds_up(self) -> Bool {
+  claim result == @explains_month()
+
+  extra = @work.sum(line => line.charge.extra)
+  @work.all(
+    line => line.charge.minutes()
+      == @terms.charged(line.entry.report.worked, line.entry.report.grade)
+  )
+    and @this_month().used + extra == @work.sum(line => line.charge.minutes())
+    and @this_month().extra == extra
+    and @month_cost == @terms.price_of(extra)
+    and @closing.remaining == @carried.sum(pool => pool.left)
+}
+
 // What the statements so far have told the client.
 pub data Stated { balance: Balance, cost: Money }
 
@@ -139,6 +166,9 @@ pub fn draw_up(
   claim stated.cost.units + result.correction_cost.units + result.month_cost.units
     == reckoning.cost(contract, entries, month)
 
+  claim result.closing.used + result.closing.extra - result.corrected.used - result.corrected.extra
+    == result.work.sum(line => line.charge.exact_minutes())
+
   // However late work was logged, the client has been charged for each piece exactly once.
   claim result.closing.used + result.closing.extra
     == charged_through(contract, entries, month.last_day())
@@ -185,7 +215,7 @@ pub fn draw_up(
   after = books_through(contract, entries, last_day)
   work = after.lines.filter(line => line.entry.report.day >= first_day)
   terms = contract.terms_in(month)
-  proof late_lines_add_up(after.lines, contract, entries, month)
+  proof lines_add_up(after.lines, contract, entries, month)
   proof month_adds_its_hours(contract, month, previous.last_day())
   proof reckoning.one_month(after.lines, contract, entries, last_day, month)
   prove every line in after.lines { line.entry.report.day <= last_day }

@@ -9,7 +9,7 @@ spec fn drawn_through(lines: [Line], day: Date, deadline: Date) -> Int {
   })
 }
 
-spec fn minutes_through(contract: Contract, lines: [Line], day: Date) -> Int {
+pub spec fn minutes_through(contract: Contract, lines: [Line], day: Date) -> Int {
   lines.sum(line => if line.entry.report.day <= day {
     charged(contract, line.entry.report)
   } else {
@@ -125,7 +125,7 @@ pub spec fn is_history(
     }
 }
 
-proof fn same_minutes(
+pub proof fn same_minutes(
   lines: [Line],
   contract: Contract,
   entries: [Entry],
