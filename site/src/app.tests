@@ -82,6 +82,15 @@ test "a saved client that can't be read is reported, and isn't overwritten" {
   expect tab.stored_file("accounts/acme")?.text() == "damaged"
 }
 
+test "the sample doesn't take the place of a saved client that can't be read" {
+  tab = open_desk("/", accounts: [])
+  tab.store_file("accounts/sample-1", "damaged".bytes)
+  tab.reload()
+  tab.click("Look at a sample")
+  expect tab.count(css(".client")) == 5
+  expect tab.stored_file("accounts/sample-1")?.text() == "damaged"
+}
+
 test "no screen spills over the edge of a phone" {
   set_time_limit(2m)
   tab = open_tab("/")

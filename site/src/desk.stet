@@ -1,9 +1,7 @@
-// The billing desk's records, which are saved in the browser. Other files can read them, and can
-// change them only by the functions here.
+// The billing desk's records as the screens see them, and the changes that the screens can make.
 import json { Json }
 import locale
 import page
-import storage
 import time { Date, YearMonth }
 import unicode
 import ./rules/account { Account, Refusal }
@@ -13,6 +11,7 @@ import ./rules/statement { Statement }
 import ./rules/team { Consultant }
 import ./rules/terms { Allowance, Grade, Terms }
 import ./sample
+import ./vault { change }
 
 const sample_prefix = "sample-"
 
@@ -21,25 +20,21 @@ pub data Member { key id: Text, consultant: Consultant }
 pub data Backup { accounts: Map<Text, Account>, consultants: Map<Text, Consultant> }
 pub Backup is Json { is_saved = true }
 
-live accounts = storage.records<Account>("accounts")
-live consultants = storage.records<Consultant>("consultants")
-live has_visited = storage.slot("has-visited", false)
-
 pub var today = local_today()
 
-pub live is_loading = @accounts.is_loading or @consultants.is_loading
-pub live is_unavailable = @accounts.is_unavailable
-pub live unreadable = @accounts.unreadable.size
-pub live has_sample = @accounts.all.any((id, _) => is_sample(id))
+pub live is_loading = vault.is_loading
+pub live is_unavailable = vault.is_unavailable
+pub live unreadable = vault.unreadable_accounts.size
+pub live has_sample = vault.accounts.any((id, _) => is_sample(id))
 
-pub live clients = by_name(@accounts.all.map((id, account) => client_of(id, account, @today)))
+pub live clients = by_name(vault.accounts.map((id, account) => client_of(id, account, @today)))
 pub live active_clients = @clients.filter(client => not client.account.is_archived)
 
 pub live due_a_statement = @clients.filter(
   client => client.account.needs_statements() and client.account.is_statement_due(@today)
 )
 
-pub live team = @consultants.all
+pub live team = vault.consultants
   .map((id, consultant) => Member { id, consultant })
   .sorted_by(member => unicode.name_key(member.consultant.name))
 
@@ -76,25 +71,23 @@ fn by_name(take clients: List<Client>) -> List<Client> {
 task greet_first_visit {
   run while not @is_loading
 
-  if not @has_visited.value and @accounts.all.is_empty() { load_sample() }
-  @has_visited.set(true)
+  if not vault.has_visited and vault.accounts.is_empty() { load_sample() }
+  vault.note_visit()
 }
 
 pub fn load_sample() {
-  for i, account in sample.accounts(@today) { @accounts.set("{sample_prefix}{i + 1}", account) }
-  for i, consultant in sample.consultants { @consultants.set("{sample_prefix}{i + 1}", consultant) }
+  for i, account in sample.accounts(@today) { vault.add("{sample_prefix}{i + 1}", account) }
+  for i, consultant in sample.consultants {
+    vault.set_consultant("{sample_prefix}{i + 1}", consultant)
+  }
 }
 
 pub fn clear_sample() {
-  for id in @accounts.all.keys().filter(is_sample) { @accounts.remove(id) }
-  for id in @consultants.all.keys().filter(is_sample) { @consultants.remove(id) }
+  for id in vault.accounts.keys().filter(is_sample) { vault.erase(id) }
+  for id in vault.consultants.keys().filter(is_sample) { vault.remove_consultant(id) }
 }
 
 fn is_sample(id: Str) -> Bool { id.starts_with(sample_prefix) }
-
-fn change(id: Str, make_change: fn(edit Account) fails Refusal) fails Refusal {
-  if not @accounts.change(id, make_change) { fail Refusal.out_of_date }
-}
 
 // A name that's new joins the team, and one that isn't is spelled as it was before.
 pub fn log(client_id: Str, report: Report) {
@@ -102,13 +95,13 @@ pub fn log(client_id: Str, report: Report) {
   spelled = Report { ..report, consultant: known?.name else report.consultant }
   change(client_id, account => { account.log(spelled, @today) })
   if known is none {
-    @consultants.set(page.uuid(), Consultant { name: report.consultant, grade: report.grade })
+    vault.set_consultant(page.uuid(), Consultant { name: report.consultant, grade: report.grade })
   }
 }
 
 // The entry may move to another client. It's only withdrawn once its replacement has been accepted.
 pub fn amend(old_client_id: Str, entry: Entry, client_id: Str, report: Report) {
-  is_there = @accounts.all.get(old_client_id)?.entries.any(it => it.id == entry.id) else false
+  is_there = vault.accounts.get(old_client_id)?.entries.any(it => it.id == entry.id) else false
   if not is_there { fail Refusal.out_of_date }
   if client_id == old_client_id and report == entry.report { return }
   log(client_id, report)
@@ -132,7 +125,7 @@ pub fn issue(client_id: Str, shown: Statement) {
 // Returns the new client's id.
 pub fn add_client(account: Account) -> Text {
   id = page.uuid()
-  @accounts.set(id, account)
+  vault.add(id, account)
   id
 }
 
@@ -154,16 +147,14 @@ pub fn set_archived(client_id: Str, is_archived: Bool) {
   change(client_id, account => account.set_archived(is_archived))
 }
 
-pub fn delete_client(id: Str) { @accounts.remove(id) }
+pub fn delete_client(id: Str) { vault.erase(id) }
 
-pub fn set_grade(member_id: Str, grade: Grade) {
-  @consultants.change(member_id, consultant => consultant.grade = grade)
-}
+pub fn set_grade(member_id: Str, grade: Grade) { vault.set_grade(member_id, grade) }
 
-pub fn remove_member(id: Str) { @consultants.remove(id) }
+pub fn remove_member(id: Str) { vault.remove_consultant(id) }
 
 pub fn backup() -> Backup {
-  Backup { accounts: @accounts.all, consultants: @consultants.all }
+  Backup { accounts: vault.accounts, consultants: vault.consultants }
 }
 
 // The name of a client whose records don't agree with their statements.
@@ -180,8 +171,8 @@ pub fn Backup.altered_client(self) -> Text? {
 pub fn restore_backup(saved: Backup) {
   proved require every _, account in saved.accounts { account.is_reconciled() }
 
-  for id in @accounts.all.keys() + @accounts.unreadable { @accounts.remove(id) }
-  for id in @consultants.all.keys() + @consultants.unreadable { @consultants.remove(id) }
-  for id, account in saved.accounts { @accounts.set(id, account) }
-  for id, consultant in saved.consultants { @consultants.set(id, consultant) }
+  for id in vault.accounts.keys() + vault.unreadable_accounts { vault.erase(id) }
+  for id in vault.consultants.keys() + vault.unreadable_consultants { vault.remove_consultant(id) }
+  for id, account in saved.accounts { vault.add(id, account) }
+  for id, consultant in saved.consultants { vault.set_consultant(id, consultant) }
 }

@@ -36,6 +36,23 @@ test "a backup brings back what was there, and nothing else" {
   expect tab.texts(css(".client .left")) == ["17h left", "8h left"]
 }
 
+test "a backup replaces a client who has changed or can't be read, but only after a yes" {
+  tab = open_desk("/settings")
+  tab.click("Download a backup")
+  backup = tab.downloads()[0].text()
+  tab.store_file("accounts/birch", "damaged".bytes)
+  tab.visit("/clients/acme")
+  fill_in_work(tab, "Ada", "2027-03-10", "1h")
+  tab.click("Log it")
+  tab.click("Settings")
+  offer(tab, backup)
+  answer = each("Cancel", "Restore")
+  tab.click(answer)
+  tab.click("Overview")
+  expect tab.texts(css(".client .left"))
+    == if answer == "Restore" { ["17h left", "8h left"] } else { ["16h left"] }
+}
+
 test "a backup in which stated work has been changed is refused" {
   tab = open_desk("/settings")
   tab.click("Download a backup")
