@@ -119,6 +119,7 @@ pub fn restore(client_id: Str, entry: Entry) {
 }
 
 pub fn issue(client_id: Str, shown: Statement) {
+  if @is_unavailable { fail Refusal.cant_save }
   change(client_id, account => account.issue(shown, @today))
 }
 

@@ -6,8 +6,9 @@ import widgets/toasts
 import widgets/tooltips
 import ./commands
 import ./desk
-import ./parts/notices { StorageNotice }
+import ./parts/notices { SaveFailed, StorageNotice }
 import ./parts/work_form { WorkDialog }
+import ./vault
 
 pub view Layout(children: view()) {
   live section = if router.segments().has("statements") {
@@ -40,7 +41,7 @@ pub view Layout(children: view()) {
     </header>
     <main class="flow" aria-busy={desk.is_loading}>
       <StorageNotice/>
-      if not desk.is_loading { children() }
+      if vault.has_failed { <SaveFailed/> } else if not desk.is_loading { children() }
     </main>
     <WorkDialog/>
     <commands.Palette/>

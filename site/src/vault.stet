@@ -5,8 +5,8 @@ import ./rules/account { Account, Issued, Refusal }
 import ./rules/team { Consultant }
 import ./rules/terms { Grade }
 
-live saved_accounts = storage.records<Account>("accounts")
-live saved_consultants = storage.records<Consultant>("consultants")
+live saved_accounts = storage.records<Account>("accounts", shows_notice: false)
+live saved_consultants = storage.records<Consultant>("consultants", shows_notice: false)
 live visit = storage.slot("has-visited", false)
 
 pub live accounts = @saved_accounts.all
@@ -17,17 +17,32 @@ pub live has_visited = @visit.value
 pub live is_loading = @saved_accounts.is_loading or @saved_consultants.is_loading
 pub live is_unavailable = @saved_accounts.is_unavailable
 
+// A change that couldn't be saved stays in this tab's copy of its account, and the next write would
+// store that copy over whatever other tabs had issued since. So nothing more is written until the
+// page is reloaded. Where the browser allows no storage at all, there's nothing to write over.
+pub live has_failed =
+  (@saved_accounts.has_failed or @saved_consultants.has_failed) and not @is_unavailable
+
+// Waits for the changes so far to reach the disk, and returns false if they couldn't.
+pub fn settle() -> Bool {
+  await until (@saved_accounts.is_saved and @saved_consultants.is_saved)
+    or @has_failed
+    or @is_unavailable
+  not @has_failed
+}
+
 // Does nothing if the id is taken, even by a record that can't be read.
 pub fn add(id: Str, account: Account) {
   claim before put(_, _) { last is_taken(id) returned false }
 
-  if not is_taken(id) { put(id, account) }
+  if not @has_failed and not is_taken(id) { put(id, account) }
 }
 
 fn is_taken(id: Str) -> Bool { @accounts.has(id) or @unreadable_accounts.has(id) }
 fn put(id: Str, account: Account) { @saved_accounts.set(id, account) }
 
 pub fn change(id: Str, make_change: fn(edit Account) fails Refusal) fails Refusal {
+  if @has_failed { fail Refusal.cant_save }
   if not @saved_accounts.change(id, account => apply(edit account, make_change)) {
     fail Refusal.out_of_date
   }
@@ -45,13 +60,22 @@ fn keeps_statements(_before: ProofOnly<List<Issued>>, _after: Account) {
     and identical(_after.issued[.._before.size], _before)
 }
 
-pub fn erase(id: Str) { @saved_accounts.remove(id) }
+pub fn erase(id: Str) {
+  if not @has_failed { @saved_accounts.remove(id) }
+}
 
-pub fn set_consultant(id: Str, consultant: Consultant) { @saved_consultants.set(id, consultant) }
-pub fn remove_consultant(id: Str) { @saved_consultants.remove(id) }
+pub fn set_consultant(id: Str, consultant: Consultant) {
+  if not @has_failed { @saved_consultants.set(id, consultant) }
+}
+
+pub fn remove_consultant(id: Str) {
+  if not @has_failed { @saved_consultants.remove(id) }
+}
 
 pub fn set_grade(id: Str, grade: Grade) {
-  @saved_consultants.change(id, consultant => consultant.grade = grade)
+  if not @has_failed {
+    @saved_consultants.change(id, consultant => consultant.grade = grade)
+  }
 }
 
 pub fn note_visit() { @visit.set(true) }

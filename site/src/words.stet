@@ -6,6 +6,7 @@ import ./rules/account { Currency, Refusal }
 import ./rules/ledger { Source }
 import ./rules/lengths { show }
 import ./rules/terms { Money, Terms }
+import ./vault
 
 pub fn day(date: Date) -> Text { locale.date(date, :month_and_day) }
 pub fn full_day(date: Date) -> Text { locale.date(date) }
@@ -57,9 +58,17 @@ pub fn refused(refusal: Refusal) -> Problem {
       :ends_before_it_begins => "The last day can't be before the first."
       :month_not_over => "A statement can be issued once its month is over."
       :unreconciled => "This client's records have been altered, and don't agree with the statements that are out. Restore a backup before you issue another."
+      :cant_save => "This browser can't save that, so it hasn't been done."
       :out_of_date => "That has just changed, perhaps in another tab. Take another look."
     },
   }
 }
 
 pub fn complain(refusal: Refusal) { toasts.show(refused(refusal).message, kind: :error) }
+
+// Says that a change has been made, but only once it's been saved.
+pub action announce(message: Text) {
+  overlap if running
+
+  if await vault.settle() { toasts.show(message, kind: :success) }
+}

@@ -9,6 +9,7 @@ import widgets/toasts
 import ../desk { Client }
 import ../rules/books { Line }
 import ../rules/lengths { show }
+import ../vault
 import ../words
 import ./draws { Draws }
 import ./work_form
@@ -135,6 +136,7 @@ action remove(row: LogRow) {
     return words.complain(refusal)
   }
 
+  if not await vault.settle() { return }
   credit = if entry.stated_in is none { "" } else { " The next statement will credit it." }
   if await toasts.show_with_button("Removed {row.title()}.{credit}", "Undo") {
     desk.restore(row.client_id, entry) catch refusal { words.complain(refusal) }

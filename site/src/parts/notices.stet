@@ -15,6 +15,19 @@ pub view StorageNotice() {
   }
 }
 
+// This takes the place of every screen, since they would show the change as if it had been made.
+pub view SaveFailed() {
+  <title>"Not saved · Burndown"</title>
+  <div class="empty" role="alert">
+    <Icon name={icons.triangle_alert}/>
+    <h1>"Your last change wasn't saved"</h1>
+    <p>
+      "This browser's storage may be full. All that came before is safe. Free some space, reload, and make the change again."
+    </p>
+    <button class="primary" on.click={Nav.reload()}>"Reload"</button>
+  </div>
+}
+
 pub view SampleNotice() {
   if desk.has_sample {
     <div class="row sample">

@@ -4,7 +4,6 @@ import text_search
 import time { Date }
 import unicode
 import widgets/combobox
-import widgets/toasts
 import ../desk { Client }
 import ../rules/books { Entry, Report }
 import ../rules/lengths { show }
@@ -80,7 +79,7 @@ fn save(draft: Draft) {
   }
 
   client = desk.find(draft.client_id)?.account.name else ""
-  toasts.show("Logged {show(report.worked)} for {client}.", kind: :success)
+  words.announce("Logged {show(report.worked)} for {client}.")
 }
 
 view WorkForm(first: Draft) {

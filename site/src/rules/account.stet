@@ -31,6 +31,7 @@ pub type Refusal =
   | ends_before_it_begins
   | month_not_over
   | unreconciled
+  | cant_save
   // Someone else has already removed or changed what this was about, perhaps in another tab.
   | out_of_date
 

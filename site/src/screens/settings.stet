@@ -8,6 +8,7 @@ import widgets/dialog
 import widgets/toasts
 import ../desk { Backup, Member }
 import ../layout { Layout }
+import ../words
 
 view Settings() at "/settings" in Layout {
   <title>"Settings · Burndown"</title>
@@ -107,6 +108,6 @@ action restore(file: File) {
     is_destructive: true,
   ) {
     desk.restore_backup(backup)
-    toasts.show("Restored {clients}.", kind: :success)
+    words.announce("Restored {clients}.")
   }
 }

@@ -1,4 +1,4 @@
-import test_tabs { BrowserTab, css }
+import test_tabs { BrowserTab, becomes_true, css }
 import ../fixtures { fill_in_work, open_desk }
 
 with test_tabs
@@ -51,6 +51,21 @@ test "a backup replaces a client who has changed or can't be read, but only afte
   tab.click("Overview")
   expect tab.texts(css(".client .left"))
     == if answer == "Restore" { ["17h left", "8h left"] } else { ["16h left"] }
+}
+
+test "a backup that can't be saved isn't said to be restored, and erases nothing" {
+  tab = open_desk("/settings")
+  tab.click("Download a backup")
+  offer(tab, tab.downloads()[0].text().replace(`"acme":`, `"other":`))
+  is_full = each(false, true)
+  tab.set_storage_full(is_full)
+  tab.click("Restore")
+  expect becomes_true(
+    5s,
+    () => tab.screen().contains(if is_full { "wasn't saved" } else { "Restored" }),
+  )
+  expect tab.screen().contains("Restored") != is_full
+  expect (tab.stored_file("accounts/acme") is none) != is_full
 }
 
 test "a backup in which stated work has been changed is refused" {

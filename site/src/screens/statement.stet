@@ -8,7 +8,11 @@ import ../layout { Layout, Missing }
 import ../parts/sheet { Sheet }
 import ../rules/calendar { days_after }
 import ../rules/statement { Statement }
+import ../vault
 import ../words
+
+// The client and month of a statement that isn't stamped yet, since it may still fail to be saved.
+var saving: (Text, YearMonth)? = none
 
 view StatementScreen(id: Text, month: YearMonth) at "/clients/{id}/statements/{month}" in Layout {
   if desk.find(id) is some(client) {
@@ -21,12 +25,17 @@ view StatementScreen(id: Text, month: YearMonth) at "/clients/{id}/statements/{m
 view MonthOf(client: Client, month: YearMonth) {
   <title>"{client.account.name}, {words.month(month)} · Burndown"</title>
   if client.account.issued.first_where(it => it.statement.month == month) is some(issued) {
-    <Toolbar client={client} month={month} note="This statement is issued, and will never change."/>
+    is_saved = @saving != (client.id, month)
+    <Toolbar
+      client={client}
+      month={month}
+      note={if is_saved { "This statement is issued, and will never change." } else { "Saving…" }}
+    />
     <Sheet
       statement={issued.statement}
       client={issued.client}
       currency={issued.currency}
-      issued_on={issued.on}
+      issued_on={if is_saved { issued.on } else { none }}
     />
   } else if month == client.account.open_month() {
     <Draft client={client}/>
@@ -91,5 +100,8 @@ action issue(client_id: Text, shown: Statement) {
   }
 
   desk.issue(client_id, shown) catch refusal { return words.complain(refusal) }
+  @saving = (client_id, shown.month)
+  if not await vault.settle() { return }
+  @saving = none
   toasts.show("{month}'s statement is issued.", kind: :success)
 }
