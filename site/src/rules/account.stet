@@ -50,6 +50,13 @@ pub type Account {
   claim every method {
     @issued.size >= old @issued.size and identical(@issued[..old @issued.size], old @issued)
   }
+  claim every method except [issue] { @issued.size == old @issued.size }
+  // No work is lost or changed along the way.
+  claim every method except [log, withdraw, restore] {
+    @entries.size == old @entries.size
+      and every i, entry in old @entries { @entries[i].report == entry.report }
+  }
+  claim every method except [withdraw, restore, issue] { @withdrawn == old @withdrawn }
   // Each statement opens with the figures that the one before it closed with.
   claim every i in 1..@issued.size {
     @issued[i].statement.opening == @issued[i - 1].statement.closing
@@ -153,10 +160,18 @@ pub fn Account.needs_statements(self) -> Bool {
   not @is_archived or not @withdrawn.is_empty() or @entries.any(entry => entry.stated_in is none)
 }
 
-pub fn Account.is_statement_due(self, today: Date) -> Bool { @open_month().last_day() < today }
+pub fn Account.is_statement_due(self, today: Date) -> Bool {
+  claim result == (@contract.start.months_until(today.year_month()) > @issued.size)
+
+  @open_month().last_day() < today
+}
 
 // Whether this day's statement has already gone out.
-pub fn Account.is_closed(self, day: Date) -> Bool { day < @open_month().first_day() }
+pub fn Account.is_closed(self, day: Date) -> Bool {
+  claim result == (@contract.start.months_until(day.year_month()) < @issued.size)
+
+  day < @open_month().first_day()
+}
 
 // Every entry as it's charged now, oldest first.
 pub fn Account.all_lines(self) -> List<Line> {
@@ -243,12 +258,16 @@ pub fn Account.remove_block(edit self, id: Int) {
 }
 
 pub fn Account.revise(edit self, from: YearMonth, terms: Terms) {
+  claim succeeds == (@contract.start.months_until(from) >= @issued.size)
+  claim if succeeds {
+    every month: YearMonth { month < from or @contract.terms_in(month) == terms }
+  }
+
   @refuse_unless_open(from.first_day())
   @contract.revise(from, terms)
   proof same_stated_months(old @contract, @contract, @entries, @withdrawn, @issued)
 }
 
-// What was bought for a month is settled once its statement is out.
 fn Account.refuse_unless_open(self, day: Date) {
   if day < @contract.start.first_day() { fail Refusal.before_contract(@contract.start) }
   if @is_closed(day) { fail Refusal.already_stated(@open_month()) }
@@ -266,6 +285,7 @@ pub fn Account.next_statement(self) -> Statement {
   claim result.month == @open_month()
     and result.opening == (@issued.last()?.statement.closing else Balance.zero())
   claim result.terms == @contract.terms_in(result.month)
+  claim result.withdrawn.map(it => it.entry) == @withdrawn
   claim result.explains_month()
   claim if @is_reconciled() { result.explains_corrections() }
 

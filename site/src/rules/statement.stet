@@ -30,11 +30,30 @@ pub data Statement {
   correction_cost: Money,
 }
 
-pub fn Statement.corrections(self) -> Balance { @corrected.since(@opening) }
-pub fn Statement.this_month(self) -> Balance { @closing.since(@corrected) }
+pub fn Statement.corrections(self) -> Balance {
+  claim is_change(result, @opening, @corrected)
+
+  @corrected.since(@opening)
+}
+
+pub fn Statement.this_month(self) -> Balance {
+  claim is_change(result, @corrected, @closing)
+
+  @closing.since(@corrected)
+}
+
+spec fn is_change(change: Balance, from: Balance, to: Balance) -> Bool {
+  (
+    from.granted + change.granted,
+    from.used + change.used,
+    from.expired + change.expired,
+    from.extra + change.extra,
+  ) == (to.granted, to.used, to.expired, to.extra)
+}
 
 pub fn Statement.total(self) -> Balance {
   claim @opening.remaining + result.granted == result.used + result.expired + @closing.remaining
+  claim is_change(result, @opening, @closing)
 
   @closing.since(@opening)
 }
