@@ -129,11 +129,9 @@ fn total_billed(issued: [Issued]) -> Money {
 pub fn Account.agrees_with_statements(self) -> Bool {
   claim result == @is_reconciled()
 
-  proof unfold is_told_truly(@contract, @entries, @withdrawn, @issued)
   if not @issued.all(it => it.statement.adds_up()) { return false }
   last = @issued.last()?.statement else return true
   work = @entries.filter(entry => entry.stated_in is not none) + @withdrawn
-  prove work == stated_work(@entries, @withdrawn)
   totals = totals_through(@contract, work, last.month)
   totals.balance == last.closing and totals.cost == total_billed(@issued)
 }
@@ -192,7 +190,6 @@ pub fn Account.log(edit self, report: Report, today: Date) -> ignorable Entry {
   entry = Entry { id: @next_id, report }
   @next_id += 1
   @entries.push(entry)
-  proof same_stated_work(@contract, old @entries, @withdrawn, @entries, @withdrawn, @issued)
   entry
 }
 

@@ -16,11 +16,7 @@ pub fn list_months(first: YearMonth, last: YearMonth) -> List<YearMonth> {
   claim result == months(first, last)
 
   var found = List<YearMonth>()
-  for count in 0..first.months_until(last) + 1 {
-    invariant found.size == count
-
-    found.push(months_after(first, count))
-  }
+  for count in 0..first.months_until(last) + 1 { found.push(months_after(first, count)) }
 
   found
 }

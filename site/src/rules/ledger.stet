@@ -130,6 +130,11 @@ pub fn Ledger.charge(edit self, minutes: Size) -> Charge {
       }
     }
 
+    // What has been drawn so far is what the pools have lost.
+    invariant every deadline: Date {
+      drawn_by(deadline, draws) == left_by(deadline, before) - left_by(deadline, @pools)
+    }
+
     if due == 0 or pool.left == 0 or not pool.grant.is_valid_on(@day) { continue }
     taken = min(due, pool.left)
     pool.left -= taken
@@ -137,6 +142,9 @@ pub fn Ledger.charge(edit self, minutes: Size) -> Charge {
     draws.push(Draw { grant: pool.grant, minutes: taken })
   }
 
+  // The order of expiry is what makes it take all that it can.
+  prove is_in_order_of_expiry(Charge { draws, extra: due }, @day, @pools)
+    and only_shrinks(before, @pools)
   prove every deadline: Date {
     drawn_by(deadline, draws) == min(minutes, in_hand(@day, deadline, before))
   } by {

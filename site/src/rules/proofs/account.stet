@@ -20,12 +20,12 @@ proof fn same_stated_work(
   claim is_told_truly(contract, entries, withdrawn, issued)
     == is_told_truly(contract, old_entries, old_withdrawn, issued)
 
-  unfold is_told_truly(contract, old_entries, old_withdrawn, issued)
-  unfold is_told_truly(contract, entries, withdrawn, issued)
   prove every day: Date {
     charged_through(contract, before, day) == charged_through(contract, after, day)
   } by {
     stated_work_adds_up(contract, old_entries, old_withdrawn, day)
+
+    // And the same for the work as it's now.
     stated_work_adds_up(contract, entries, withdrawn, day)
   }
 
@@ -66,8 +66,6 @@ proof fn same_stated_months(
   claim is_told_truly(contract, entries, withdrawn, issued)
     == is_told_truly(old_contract, entries, withdrawn, issued)
 
-  unfold is_told_truly(old_contract, entries, withdrawn, issued)
-  unfold is_told_truly(contract, entries, withdrawn, issued)
   work = stated_work(entries, withdrawn)
   if issued.last() is some(last) {
     reckoning.same_totals(contract, work, old_contract, work, last.statement.month)
@@ -125,18 +123,6 @@ proof fn opens_reconciled(account: Account, previous: YearMonth) {
   claim cents_billed(account.issued) == reckoning.cost(account.contract, work, previous)
 
   unfold is_told_truly(account.contract, account.entries, account.withdrawn, account.issued)
-  if account.issued.size == 0 {
-    day = previous.last_day()
-    prove work.size == 0
-    unfold account.contract.bought(day, end_of_time)
-    unfold account.contract.bought(day, day)
-    unfold reckoning.used(account.contract, work, day, end_of_time)
-    unfold reckoning.used(account.contract, work, day, day)
-    unfold reckoning.cost(account.contract, work, previous)
-    prove every block in account.contract.blocks { block.from > day }
-  } else {
-    prove account.issued[account.issued.size - 1].statement.month == previous
-  }
 }
 
 // The corrections are the difference between the whole log's totals and the stated work's.
@@ -172,16 +158,17 @@ proof fn corrections_are_explained(account: Account, next: Statement) {
   late_or_stated(contract, entries, account.withdrawn, eve)
   prove unstated_minutes(contract, entries, eve) == late_minutes(contract, entries, next.month)
   prove charged_through(contract, account.withdrawn, eve) == next.withdrawn.sum(it => it.minutes)
+
+  // With nothing listed, the log and the stated work charge the same on every day.
   if next.late.size + next.withdrawn.size == 0 {
+    prove account.withdrawn.size == 0 and unstated_minutes(contract, entries, eve) == 0
     prove every day: Date {
       if day <= eve {
         charged_through(contract, entries, day) == charged_through(contract, work, day)
       }
     } by {
       late_or_stated(contract, entries, account.withdrawn, day)
-      prove 0
-        <= unstated_minutes(contract, entries, day)
-        <= unstated_minutes(contract, entries, eve)
+      unstated_grows(contract, entries, day, eve)
     }
 
     reckoning.same_totals(contract, entries, contract, work, previous)
@@ -202,4 +189,10 @@ proof fn late_or_stated(contract: Contract, entries: [Entry], withdrawn: [Entry]
       + unstated_minutes(contract, entries, day)
 
   stated_work_adds_up(contract, entries, withdrawn, day)
+}
+
+proof fn unstated_grows(contract: Contract, entries: [Entry], day: Date, later: Date) {
+  claim if day <= later {
+    0 <= unstated_minutes(contract, entries, day) <= unstated_minutes(contract, entries, later)
+  }
 }

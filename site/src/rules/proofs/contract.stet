@@ -18,16 +18,10 @@ pub proof fn same_hours(a: Contract, b: Contract, last: YearMonth, day: Date, de
 
   claim a.bought(day, deadline) == b.bought(day, deadline)
 
-  unfold a.bought(day, deadline)
-  unfold b.bought(day, deadline)
   prove every month in months(a.start, day.year_month()) { a.terms_in(month) == b.terms_in(month) }
+
   filter_sum(
     a.blocks,
-    block => block.from <= last.last_day(),
-    block => if block.from <= day and block.through <= deadline { block.minutes } else { 0 },
-  )
-  filter_sum(
-    b.blocks,
     block => block.from <= last.last_day(),
     block => if block.from <= day and block.through <= deadline { block.minutes } else { 0 },
   )

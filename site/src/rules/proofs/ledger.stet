@@ -16,9 +16,11 @@ proof fn takes_what_is_in_hand(
   claim drawn_by(deadline, charge.draws)
     == min(charge.exact_minutes(), in_hand(day, deadline, before))
 
+  // Only valid hours were touched.
   prove left_by(deadline, before) - in_hand(day, deadline, before)
     == left_by(deadline, after) - in_hand(day, deadline, after)
-  prove drawn_by(deadline, charge.draws) <= charge.draws.sum(draw => draw.minutes)
+
+  // If some are left, nothing went further.
   prove if in_hand(day, deadline, after) > 0 {
     charge.extra == 0 and every draw in charge.draws { draw.grant.through <= deadline }
   }

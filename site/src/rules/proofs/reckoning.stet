@@ -51,17 +51,15 @@ proof fn one_day(lines: [Line], contract: Contract, grants: [Grant], day: Date, 
   rest = lines[..lines.size - 1]
   line = lines[lines.size - 1]
   report = line.entry.report
-  prove every i in 0..rest.size { rest[..i] == lines[..i] }
-  prove is_replayed(rest, contract, grants)
   one_day(rest, contract, grants, day, deadline)
-  prove every x: Date { (x <= eve) == (x < day) }
-  prove lines == rest + [line]
+
+  // The lines are in order, so none is on this day.
   if report.day < day {
     prove every it in lines { it.entry.report.day <= eve }
     prove drawn_through(lines, day, deadline) == so_far
-    prove worked == 0
   }
 
+  // The last line takes all it can of what the day's earlier lines have left.
   if report.day == day {
     earlier = rest.map(it => it.charge)
     unfold takes_all_it_can(
@@ -71,33 +69,13 @@ proof fn one_day(lines: [Line], contract: Contract, grants: [Grant], day: Date, 
       earlier,
     )
     one_day(rest, contract, grants, day, eve)
-    prove every it in rest { it.entry.report.day <= day }
-    prove earlier.sum(it => drawn_by(eve, it.draws)) == drawn_through(rest, day, eve)
     prove earlier.sum(it => drawn_by(deadline, it.draws)) == drawn_through(rest, day, deadline)
-    prove drawn_through(rest, eve, deadline) == so_far
     prove drawn_through(rest, eve, eve) == drawn_through(lines, eve, eve)
-    prove drawn_through(lines, day, deadline)
-      == drawn_through(rest, day, deadline) + drawn_by(deadline, line.charge.draws)
     prove worked
       == minutes_through(contract, rest, day)
         - minutes_through(contract, rest, eve)
         + charged(contract, report)
     prove minutes_through(contract, rest, day) >= minutes_through(contract, rest, eve)
-    prove takes_all_it_can(
-      line.charge,
-      Work { day, minutes: charged(contract, report) },
-      grants,
-      earlier,
-    )
-    prove drawn_by(deadline, line.charge.draws)
-      == if deadline < day {
-        0
-      } else {
-        min(
-          charged(contract, report),
-          max(0, granted_within(day, deadline, grants) - drawn_through(rest, day, deadline) - gone),
-        )
-      }
   }
 }
 
@@ -166,7 +144,6 @@ proof fn every_day(
 
   claim drawn_through(lines, day, deadline) == used(contract, entries, day, deadline)
 
-  unfold used(contract, entries, day, deadline)
   if day < contract.start.first_day() {
     prove every line in lines { line.entry.report.day > day }
     return
@@ -177,7 +154,6 @@ proof fn every_day(
   every_day(lines, contract, entries, grants, last_day, eve, eve)
   one_day(lines, contract, grants, day, deadline)
   same_minutes(lines, contract, entries, last_day, day)
-  same_minutes(lines, contract, entries, last_day, eve)
 }
 
 pub proof fn replay_is_history(lines: [Line], work: [Work], contract: Contract, grants: [Grant]) {
@@ -195,8 +171,6 @@ pub proof fn replay_is_history(lines: [Line], work: [Work], contract: Contract, 
   require every i, charge in charges { takes_all_it_can(charge, work[i], grants, charges[..i]) }
 
   claim is_replayed(lines, contract, grants)
-
-  prove every i in 0..lines.size { lines[..i].map(line => line.charge) == charges[..i] }
 }
 
 pub proof fn books_agree(
@@ -215,8 +189,6 @@ pub proof fn books_agree(
     if ledger.is_balance_of(balance, last_day, grants, charges) {
       are_totals(balance, contract, entries, last_day)
     }
-  } by {
-    unfold ledger.is_balance_of(balance, last_day, grants, charges)
   }
 
   prove every day: Date {
@@ -227,18 +199,13 @@ pub proof fn books_agree(
     drawn_or_extra(lines, contract, day)
   }
 
-  unfold agrees(lines, contract, entries, last_day)
   every_day(lines, contract, entries, grants, last_day, last_day, end_of_time)
   every_day(lines, contract, entries, grants, last_day, last_day, last_day)
   prove every line in lines { line.entry.report.day <= last_day }
-  prove every line in lines {
-    drawn_by(end_of_time, line.charge.draws) == line.charge.draws.sum(draw => draw.minutes)
-  }
 
   prove ledger.granted_by(last_day, grants) == granted_within(last_day, last_day, grants)
   prove charges.sum(charge => charge.draws.sum(draw => draw.minutes))
     == drawn_through(lines, last_day, end_of_time)
-  prove charges.sum(charge => charge.extra) == extra_through(lines, last_day)
   prove charges.sum(charge => drawn_by(last_day, charge.draws))
     == drawn_through(lines, last_day, last_day)
 }
@@ -250,11 +217,6 @@ proof fn drawn_or_extra(lines: [Line], contract: Contract, day: Date) {
 
   claim minutes_through(contract, lines, day)
     == drawn_through(lines, day, end_of_time) + extra_through(lines, day)
-
-  prove every line in lines {
-    drawn_by(end_of_time, line.charge.draws) + line.charge.extra
-      == charged(contract, line.entry.report)
-  }
 }
 
 pub proof fn one_month(
@@ -277,14 +239,10 @@ pub proof fn one_month(
       + contract.terms_in(month).cents_for(extra_in(month, lines))
 
   unfold agrees(lines, contract, entries, last_day)
-  unfold cost(contract, entries, month)
   prove every line in lines {
     day = line.entry.report.day
     (day.year_month() == month) == (previous.last_day() < day <= month.last_day())
   }
-
-  prove extra_in(month, lines)
-    == extra_through(lines, month.last_day()) - extra_through(lines, previous.last_day())
 }
 
 pub proof fn costs_agree(
@@ -299,14 +257,10 @@ pub proof fn costs_agree(
 
   claim priced(contract, lines, months(contract.start, month)) == cost(contract, entries, month)
 
-  if month < contract.start {
-    unfold cost(contract, entries, month)
-    return
-  }
+  if month < contract.start { return }
 
   one_month(lines, contract, entries, last_day, month)
   costs_agree(lines, contract, entries, last_day, month_before(month))
-  prove months(contract.start, month) == months(contract.start, month_before(month)) + [month]
 }
 
 // Two sets of records with the same work and the same contract, up to the end of a month.
@@ -358,8 +312,6 @@ proof fn same_use(
 
   claim used(a, in_a, day, deadline) == used(b, in_b, day, deadline)
 
-  unfold used(a, in_a, day, deadline)
-  unfold used(b, in_b, day, deadline)
   if day < a.start.first_day() { return }
   eve = day_before(day)
   same_use(a, in_a, b, in_b, last, eve, deadline)
@@ -381,8 +333,6 @@ proof fn same_cost(
 
   claim cost(a, in_a, month) == cost(b, in_b, month)
 
-  unfold cost(a, in_a, month)
-  unfold cost(b, in_b, month)
   if month < a.start { return }
   previous = month_before(month)
   same_cost(a, in_a, b, in_b, last, previous)
@@ -407,5 +357,4 @@ pub proof fn same_totals(a: Contract, in_a: [Entry], b: Contract, in_b: [Entry],
   same_use(a, in_a, b, in_b, last, day, end_of_time)
   same_use(a, in_a, b, in_b, last, day, day)
   same_inputs(a, in_a, b, in_b, last, day, end_of_time)
-  same_inputs(a, in_a, b, in_b, last, day, day)
 }

@@ -45,10 +45,8 @@ proof fn in_hand_is_the_rest(
 
   claim takes_all_it_can(charge, piece, grants, earlier)
 
-  unfold takes_all_it_can(charge, piece, grants, earlier)
   if piece.day.year == 0 { return }
   eve = day_before(piece.day)
-  prove granted_within(eve, eve, grants) == granted_by(eve, grants)
   prove every deadline: Date {
     in_hand(piece.day, deadline, pools)
       == if deadline < piece.day {
