@@ -1,7 +1,7 @@
 // What's saved in the browser. package.stet lets no other file write there, so `add`, `change` and
 // `erase` are all that can happen to an account, and none of them replaces one.
 import storage
-import ./rules/account { Account, Issued, Refusal }
+import ./rules/account { Account, Refusal }
 import ./rules/team { Consultant }
 import ./rules/terms { Grade }
 
@@ -49,15 +49,19 @@ pub fn change(id: Str, make_change: fn(edit Account) fails Refusal) fails Refusa
 }
 
 fn apply(edit account: Account, make_change: fn(edit Account) fails Refusal) fails Refusal {
-  spec before = account.issued
+  spec before = account
   make_change(edit account)
-  keeps_statements(proof_only(before), account)
+  require_same_account(proof_only(before), account)
 }
 
-// A caller's closure could put another account in this one's place, so each has to prove this.
-fn keeps_statements(_before: ProofOnly<List<Issued>>, _after: Account) {
-  proved require _after.issued.size >= _before.size
-    and identical(_after.issued[.._before.size], _before)
+// A caller's closure could put another account in this one's place, so each has to prove that it
+// keeps every statement, and loses at most the one entry that it withdraws.
+fn require_same_account(_before: ProofOnly<Account>, _after: Account) {
+  proved require _after.issued.size >= _before.issued.size
+    and identical(_after.issued[.._before.issued.size], _before.issued)
+  proved require _after.entries.size >= _before.entries.size - 1
+  proved require _after.contract.start == _before.contract.start
+    and _after.currency == _before.currency
 }
 
 pub fn erase(id: Str) {

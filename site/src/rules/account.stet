@@ -173,6 +173,11 @@ pub fn Account.is_closed(self, day: Date) -> Bool {
 
 // Every entry as it's charged now, oldest first.
 pub fn Account.all_lines(self) -> List<Line> {
+  claim is_permutation(result.map(line => line.entry), @entries)
+  claim if @entries.map(entry => entry.report.day).max() is some(last_day) {
+    books.is_drawn_in_order(result, @contract.grants(last_day.year_month()))
+  }
+
   last_day = @entries.map(entry => entry.report.day).max() else return []
   books_through(@contract, @entries, last_day).lines
 }
@@ -272,6 +277,10 @@ fn Account.refuse_unless_open(self, day: Date) {
 
 // The statement for the open month, as it would be issued now.
 pub fn Account.next_statement(self) -> Statement {
+  // Its lines are charged as the whole log is.
+  spec history = books_through(@contract, @entries, @open_month().last_day()).lines
+  claim every line in result.work + result.late { history.has(line) }
+
   // A late entry appears as a correction on the next statement.
   claim every entry in @entries {
     if @is_closed(entry.report.day) and entry.stated_in is none {

@@ -256,7 +256,7 @@ pub spec fn only_shrinks(before: [Pool], after: [Pool]) -> Bool {
   }
 }
 
-// The brief's first rule, for work on `day`, where `pools` is what's left at any later time.
+// The brief's first rule, for work on `day`, judged by the `pools` that are left at a later time.
 pub spec fn is_in_order_of_expiry(charge: Charge, day: Date, pools: [Pool]) -> Bool {
   (every draw in charge.draws { draw.grant.from <= day <= draw.grant.through })
     and every pool in pools {
