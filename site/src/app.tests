@@ -45,6 +45,15 @@ test "a client with no hours isn't called on track, and nor is one who hasn't be
   expect tab.texts(css(".reading, .queue h2")) == ["Today: 0h left", "0h in hand"]
 }
 
+test "a client who hasn't begun is shown with the terms that they'll begin on" {
+  var later = Account("Later", :usd, month("2027-09"), Terms { monthly: 600 })
+  later.revise(month("2027-09"), Terms { monthly: 1800 })
+  tab = open_desk("/", accounts: [later])
+  expect tab.texts(css(".client hgroup p")) == ["30h a month, no rollover"]
+  tab.click("Later")
+  expect tab.texts(css("main > header p")) == ["30h a month, no rollover"]
+}
+
 test "a page that's left open follows the date into the next month" {
   tab = open_desk("/", today: "2027-03-31")
   wait(13h)
