@@ -29,6 +29,11 @@ pub fn Contract.terms_in(self, month: YearMonth) -> Terms {
 
 // Each set of terms that holds in some month, oldest first.
 pub fn Contract.history(self) -> List<Revision> {
+  // Whatever month is asked about, nobody is given terms that have been replaced.
+  claim every month: YearMonth {
+    any it in result { it.terms == @terms_in(month) }
+  }
+
   [Revision { from: @start, terms: @terms_in(@start) }] + @revisions.filter(it => it.from > @start)
 }
 
