@@ -21,10 +21,11 @@ pub data Contract {
   blocks: List<Block> = [],
 }
 
+// Until the contract begins, its terms are those that it will begin on.
 pub fn Contract.terms_in(self, month: YearMonth) -> Terms {
   claim if @revisions.is_empty() { result == @first_terms }
 
-  @revisions.last_where(revision => revision.from <= month)?.terms else @first_terms
+  @revisions.last_where(revision => revision.from <= max(month, @start))?.terms else @first_terms
 }
 
 // Each set of terms that holds in some month, oldest first.
@@ -40,7 +41,7 @@ pub fn Contract.history(self) -> List<Revision> {
 // The new terms replace any that were due to begin in that month or later.
 pub fn Contract.revise(edit self, from: YearMonth, terms: Terms) {
   claim every month: YearMonth {
-    @terms_in(month) == if month >= from { terms } else { (old self).terms_in(month) }
+    @terms_in(month) == if max(month, @start) >= from { terms } else { (old self).terms_in(month) }
   }
 
   claim self == Contract { ..old self, revisions: @revisions }
