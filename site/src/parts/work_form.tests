@@ -1,6 +1,6 @@
 import test_tabs { BrowserTab, css, role }
-import ../fixtures { acme, fill_in_work, open_desk }
-import ../rules/helpers { month }
+import ../fixtures { acme, birch, fill_in_work, open_desk, work }
+import ../rules/helpers { day, month }
 import ../rules/terms { Terms }
 
 with test_tabs
@@ -29,6 +29,21 @@ test "late work draws on the hours of its own day, and warns of what follows" {
     "1h from February rollover",
     "It takes hours that later work had used, so 1h of that becomes extra.",
     "February's statement is out, so this will be a correction on March's.",
+  ]
+}
+
+// Of Birch's 10h, March 5 has 2h, so March 8's 10h are already 2h over.
+test "an edit warns only of the extra time that it adds to later work" {
+  var account = birch()
+  account.log(work("2027-03-08", 600, "Rollout"), day("2027-03-10"))
+  tab = open_desk("/log", accounts: [account])
+  tab.click("Edit 1h 40m by Ada on Mar 5")
+  tab.type("Time worked", "1h")
+  expect preview_of(tab)[3..] == ["1h from March allowance"]
+  tab.type("Time worked", "3h")
+  expect preview_of(tab)[3..] == [
+    "3h from March allowance",
+    "It takes hours that later work had used, so 1h of that becomes extra.",
   ]
 }
 
