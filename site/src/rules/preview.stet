@@ -20,8 +20,9 @@ pub fn preview(
   today: Date,
   replacing: Int? = none,
 ) -> Preview {
+  before = books_through(account.contract, account.entries, today).lines
+    .sum(line => if line.entry.id == replacing { 0 } else { line.charge.extra })
   if replacing is some(id) { account.withdraw(id) }
-  before = books_through(account.contract, account.entries, today).ledger.extra
   entry = account.log(report, today)
   after = books_through(account.contract, account.entries, today)
   line = after.lines.first_where(it => it.entry == entry) else panic("the entry was just logged")
