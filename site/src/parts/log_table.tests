@@ -1,5 +1,7 @@
+import json
 import test_tabs { BrowserTab, css, open_tab, role }
-import ../fixtures { fill_in_work, open_desk }
+import ../fixtures { birch, fill_in_work, open_desk, work }
+import ../rules/helpers { day }
 
 with test_tabs
 
@@ -69,6 +71,22 @@ test "two tabs share the log, and one can't edit what the other has removed" {
   first.click("Save")
   expect first.has_text(css("form .alert"), "That has just changed")
   expect charges(first) == ["30m", "12h"] and charges(second) == charges(first)
+}
+
+// A backup takes the count of ids back, so the next work to be logged gets one that has been used.
+test "an edit that was begun before a backup was restored doesn't erase work logged since" {
+  tab = open_desk("/clients/birch?tab=work")
+  fill_in_work(tab, "Ada", "2027-03-08", "30")
+  tab.click("Log it")
+  tab.click("Edit 30m by Ada on Mar 8")
+  tab.type("Time worked", "1h")
+
+  var restored = birch()
+  restored.log(work("2027-03-09", 240, "Training"), day("2027-03-10"))
+  tab.store_file("accounts/birch", json.encode(restored).bytes)
+  tab.click("Save")
+  expect charges(tab) == ["4h", "2h", "12h"]
+  expect tab.has_text(css("form .alert"), "That has just changed")
 }
 
 test "work on one day is charged in the order it's logged, under the name's usual spelling" {
