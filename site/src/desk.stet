@@ -6,6 +6,7 @@ import time { Date, YearMonth }
 import unicode
 import ./rules/account { Account, Refusal }
 import ./rules/books { Entry, Report }
+import ./rules/contract { Block }
 import ./rules/forecast { Forecast, forecast, recent_pace }
 import ./rules/statement { Statement }
 import ./rules/team { Consultant }
@@ -105,12 +106,12 @@ pub fn amend(old_client_id: Str, entry: Entry, client_id: Str, report: Report) {
   if not is_there { fail Refusal.out_of_date }
   if client_id == old_client_id and report == entry.report { return }
   log(client_id, report)
-  _ = withdraw(old_client_id, entry.id)
+  _ = withdraw(old_client_id, entry)
 }
 
-pub fn withdraw(client_id: Str, entry_id: Int) -> Entry {
+pub fn withdraw(client_id: Str, seen: Entry) -> Entry {
   var removed: Entry? = none
-  change(client_id, account => removed = account.withdraw(entry_id))
+  change(client_id, account => removed = account.withdraw(seen))
   removed else panic("a change either runs or fails")
 }
 
@@ -138,8 +139,8 @@ pub fn add_block(client_id: Str, label: Str, minutes: Allowance, from: Date, thr
   change(client_id, account => account.add_block(label, minutes, from, through))
 }
 
-pub fn remove_block(client_id: Str, block_id: Int) {
-  change(client_id, account => account.remove_block(block_id))
+pub fn remove_block(client_id: Str, seen: Block) {
+  change(client_id, account => account.remove_block(seen))
 }
 
 pub fn rename(client_id: Str, name: Str) { change(client_id, account => account.rename(name)) }

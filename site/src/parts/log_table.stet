@@ -132,7 +132,7 @@ view RowButtons(row: LogRow) {
 action remove(row: LogRow) {
   overlap if running
 
-  entry = desk.withdraw(row.client_id, row.line.entry.id) catch refusal {
+  entry = desk.withdraw(row.client_id, row.line.entry) catch refusal {
     return words.complain(refusal)
   }
 

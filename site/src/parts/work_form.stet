@@ -61,7 +61,7 @@ fn Draft.report(self) -> Report {
 
 fn Draft.preview(self, client: Client, today: Date) -> (Report, Preview)? {
   report = @report() catch _ { return none }
-  replacing = if @original is some(it) and it.client_id == client.id { it.entry.id } else { none }
+  replacing = if @original is some(it) and it.client_id == client.id { it.entry } else { none }
   (report, preview(client.account, report, today, replacing: replacing) catch _ { return none })
 }
 

@@ -198,7 +198,10 @@ pub fn Account.log(edit self, report: Report, today: Date) -> ignorable Entry {
   entry
 }
 
-pub fn Account.withdraw(edit self, id: Int) -> ignorable Entry {
+// An id alone doesn't say which entry is meant, since ids are given out again after a backup is
+// restored. The entry may have been stated since the person saw it.
+pub fn Account.withdraw(edit self, seen: Entry) -> ignorable Entry {
+  claim succeeds == any it in old @entries { it.id == seen.id and it.report == seen.report }
   claim if fails {
     identical(self, old self)
   } else {
@@ -206,10 +209,12 @@ pub fn Account.withdraw(edit self, id: Int) -> ignorable Entry {
   }
 
   claim if succeeds {
-    result.id == id and is_permutation(@entries + [result], old @entries)
+    result.id == seen.id
+      and result.report == seen.report
+      and is_permutation(@entries + [result], old @entries)
   }
 
-  position = @entries.find_where(entry => entry.id == id) else fail Refusal.out_of_date
+  position = @entries.find_where(entry => entry.id == seen.id) else fail Refusal.out_of_date
   entry = @entries.remove(position)
   if entry.stated_in is not none { @withdrawn.push(entry) }
   proof same_stated_work(@contract, old @entries, old @withdrawn, @entries, @withdrawn, @issued)
@@ -224,6 +229,7 @@ pub fn Account.restore(edit self, entry: Entry) {
     @entries[..old @entries.size] == old @entries
       and @entries.size == old @entries.size + 1
       and @entries[@entries.size - 1].id == entry.id
+      and @entries[@entries.size - 1].report == entry.report
   }
 
   // An id that hasn't been given out yet means that an older backup has been restored meanwhile.
@@ -252,8 +258,15 @@ pub fn Account.add_block(edit self, label: Str, minutes: Allowance, from: Date, 
   proof same_stated_months(old @contract, @contract, @entries, @withdrawn, @issued)
 }
 
-pub fn Account.remove_block(edit self, id: Int) {
-  position = @contract.blocks.find_where(block => block.id == id) else fail Refusal.out_of_date
+pub fn Account.remove_block(edit self, seen: Block) {
+  claim succeeds == ((old @contract.blocks).has(seen) and not (old self).is_closed(seen.from))
+  claim if fails {
+    identical(self, old self)
+  } else {
+    is_permutation(@contract.blocks + [seen], old @contract.blocks)
+  }
+
+  position = @contract.blocks.find_where(block => block.id == seen.id) else fail Refusal.out_of_date
   @refuse_unless_open(@contract.blocks[position].from)
   _ = @contract.blocks.remove(position)
   proof same_stated_months(old @contract, @contract, @entries, @withdrawn, @issued)

@@ -43,9 +43,9 @@ test "a late entry is a correction on the next statement, and on no later one" {
 
 test "withdrawing stated work credits it, and restoring it cancels the credit" {
   var account = ten_hours()
-  id = account.log(report("2026-01-10", 660), day("2026-02-01")).id
+  logged = account.log(report("2026-01-10", 660), day("2026-02-01"))
   issue_next(edit account)
-  entry = account.withdraw(id)
+  entry = account.withdraw(logged)
   expect figures(account.next_statement().corrections()) == [0, -600, 360, 240, -60]
   expect account.next_statement().cost() == -120
   account.restore(entry)
@@ -60,15 +60,16 @@ test "work from before the contract isn't restored" {
   var earlier = Account("Acme", :usd, month("2025-12"), Terms { monthly: 600 })
   entry = earlier.log(report("2025-12-31", 30), day("2026-01-15"))
   var account = ten_hours()
-  account.withdraw(account.log(report("2026-01-01", 30), day("2026-01-15")).id)
+  account.withdraw(account.log(report("2026-01-01", 30), day("2026-01-15")))
   expect account.restore(entry) fails :before_contract(_)
 }
 
 test "what was bought for a stated month can't change" {
   var account = ten_hours()
   account.add_block("Audit", 60, day("2026-01-31"), day("2026-01-31"))
+  audit = account.contract.blocks[0]
   issue_next(edit account)
-  expect account.remove_block(1) fails :already_stated(_)
+  expect account.remove_block(audit) fails :already_stated(_)
   expect account.add_block("", 60, day("2026-01-31"), day("2026-03-01")) fails :already_stated(_)
   expect account.revise(month("2026-01"), Terms { monthly: 0 }) fails :already_stated(_)
   expect account.add_block(
@@ -83,11 +84,11 @@ test "what was bought for a stated month can't change" {
 test "an archived client needs statements until all their work is stated" {
   var account = ten_hours()
   account.set_archived(true)
-  account.log(report("2026-01-10", 30), day("2026-01-31"))
+  entry = account.log(report("2026-01-10", 30), day("2026-01-31"))
   expect account.needs_statements()
   issue_next(edit account)
   expect not account.needs_statements()
-  account.withdraw(1)
+  account.withdraw(entry)
   expect account.needs_statements()
 }
 
@@ -163,11 +164,15 @@ fn play(edit account: Account, edit bin: List<Entry>, step: Step) {
   match step {
     :log(offset, worked, grade) =>
       account.log(report("{days_after(first, offset)}", worked, grade: grade), day("2030-01-01"))
-    :withdraw(id) => bin.push(account.withdraw(id))
+    :withdraw(id) => if account.entries.first_where(it => it.id == id) is some(entry) {
+      bin.push(account.withdraw(entry))
+    }
     :restore => if bin.pop() is some(entry) { account.restore(entry) }
     :add_block(from, through, minutes) =>
       account.add_block("", minutes, days_after(first, from), days_after(first, through))
-    :remove_block(id) => account.remove_block(id)
+    :remove_block(id) => if account.contract.blocks.first_where(it => it.id == id) is some(block) {
+      account.remove_block(block)
+    }
     :revise(months, terms) => account.revise(months_after(first.year_month(), months), terms)
     :issue => issue_next(edit account)
   }

@@ -1,7 +1,7 @@
 // What logging a piece of work would do, so that the desk can see it first.
 import time { Date }
 import ./account { Account }
-import ./books { Report, books_through }
+import ./books { Entry, Report, books_through }
 import ./ledger { Charge }
 import ./terms { Terms }
 
@@ -13,16 +13,16 @@ pub data Preview {
   is_late: Bool,
 }
 
-// `replacing` is the id of an entry in this account that the report would take the place of.
+// `replacing` is an entry in this account that the report would take the place of.
 pub fn preview(
   take account: Account,
   report: Report,
   today: Date,
-  replacing: Int? = none,
+  replacing: Entry? = none,
 ) -> Preview {
   before = books_through(account.contract, account.entries, today).lines
-    .sum(line => if line.entry.id == replacing { 0 } else { line.charge.extra })
-  if replacing is some(id) { account.withdraw(id) }
+    .sum(line => if line.entry.id == replacing?.id { 0 } else { line.charge.extra })
+  if replacing is some(seen) { account.withdraw(seen) }
   entry = account.log(report, today)
   after = books_through(account.contract, account.entries, today)
   line = after.lines.first_where(it => it.entry == entry) else panic("the entry was just logged")

@@ -128,7 +128,7 @@ action remove(client_id: Text, block: Block) {
     accept: "Remove",
     is_destructive: true,
   ) {
-    desk.remove_block(client_id, block.id) catch refusal { words.complain(refusal) }
+    desk.remove_block(client_id, block) catch refusal { words.complain(refusal) }
   }
 }
 
