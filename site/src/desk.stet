@@ -102,7 +102,9 @@ pub fn log(client_id: Str, report: Report) {
 
 // The entry may move to another client. It's only withdrawn once its replacement has been accepted.
 pub fn amend(old_client_id: Str, entry: Entry, client_id: Str, report: Report) {
-  is_there = vault.accounts.get(old_client_id)?.entries.any(it => it.id == entry.id) else false
+  is_there = vault.accounts.get(old_client_id)?.entries
+      .any(it => it.id == entry.id and it.report == entry.report)
+    else false
   if not is_there { fail Refusal.out_of_date }
   if client_id == old_client_id and report == entry.report { return }
   log(client_id, report)

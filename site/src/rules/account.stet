@@ -214,7 +214,8 @@ pub fn Account.withdraw(edit self, seen: Entry) -> ignorable Entry {
       and is_permutation(@entries + [result], old @entries)
   }
 
-  position = @entries.find_where(entry => entry.id == seen.id) else fail Refusal.out_of_date
+  position = @entries.find_where(entry => entry.id == seen.id and entry.report == seen.report)
+    else fail Refusal.out_of_date
   entry = @entries.remove(position)
   if entry.stated_in is not none { @withdrawn.push(entry) }
   proof same_stated_work(@contract, old @entries, old @withdrawn, @entries, @withdrawn, @issued)
@@ -242,6 +243,7 @@ pub fn Account.restore(edit self, entry: Entry) {
   }
 
   if @withdrawn.find_where(other => other.id == entry.id) is some(position) {
+    if @withdrawn[position].report != entry.report { fail Refusal.out_of_date }
     @entries.push(@withdrawn.remove(position))
   } else {
     @entries.push(Entry { ..entry, stated_in: none })
@@ -266,8 +268,8 @@ pub fn Account.remove_block(edit self, seen: Block) {
     is_permutation(@contract.blocks + [seen], old @contract.blocks)
   }
 
-  position = @contract.blocks.find_where(block => block.id == seen.id) else fail Refusal.out_of_date
-  @refuse_unless_open(@contract.blocks[position].from)
+  position = @contract.blocks.find(seen) else fail Refusal.out_of_date
+  @refuse_unless_open(seen.from)
   _ = @contract.blocks.remove(position)
   proof same_stated_months(old @contract, @contract, @entries, @withdrawn, @issued)
 }
