@@ -61,6 +61,15 @@ test "a page that's left open follows the date into the next month" {
   expect tab.texts(css(".client .left")).sorted() == ["10h left", "29h left"]
 }
 
+test "work that's logged just after the date changes is dated the new day" {
+  open_desk("/", today: "2027-03-31").close()
+  wait(12h - 10s)
+  tab = open_tab("/clients/acme")
+  wait(12s)
+  tab.click("Log work")
+  expect tab.value("Day") == "2027-04-01"
+}
+
 test "clearing the sample keeps a client that was added, and the sample stays gone" {
   tab = open_tab("/")
   tab.click("Add client")
