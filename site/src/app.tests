@@ -61,11 +61,14 @@ test "a page that's left open follows the date into the next month" {
   expect tab.texts(css(".client .left")).sorted() == ["10h left", "29h left"]
 }
 
-test "work that's logged just after the date changes is dated the new day" {
+test "the page has the new date within two seconds, whenever it was opened" {
   open_desk("/", today: "2027-03-31").close()
-  wait(12h - 10s)
-  tab = open_tab("/clients/acme")
-  wait(12s)
+  lead = each(1s, 10s, 59s, 61s, 200s)
+  wait(12h - lead)
+  tab = open_tab("/")
+  expect tab.is_visible("Wednesday, March 31, 2027")
+  wait(lead + 2s)
+  expect tab.is_visible("Thursday, April 1, 2027") and tab.is_visible("Acme, March")
   tab.click("Log work")
   expect tab.value("Day") == "2027-04-01"
 }
