@@ -55,6 +55,7 @@ test "a client who hasn't begun is shown with the terms that they'll begin on" {
 }
 
 test "a page that's left open follows the date into the next month" {
+  set_time_limit(2m)
   tab = open_desk("/", today: "2027-03-31")
   wait(13h)
   expect tab.is_visible("Thursday, April 1, 2027")

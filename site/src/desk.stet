@@ -51,10 +51,10 @@ fn local_today() -> Date {
   locale.local_date(Clock.now()) else panic("the clock has no date")
 }
 
-// The page may be left open overnight, or over the end of a month.
+// The page may be left open overnight. It looks often, since a timer stops while a laptop sleeps.
 task follow_the_date {
   loop {
-    await sleep(1m)
+    await sleep(1s)
     if local_today() != @today { @today = local_today() }
   }
 }
