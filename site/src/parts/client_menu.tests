@@ -1,5 +1,5 @@
 import test_tabs { BrowserTab, css }
-import ../fixtures { open_desk }
+import ../fixtures { birch, open_desk }
 
 with test_tabs
 
@@ -31,6 +31,14 @@ test "an archived client leaves the overview, but their unstated work is still d
   choose(tab, "Unarchive")
   tab.click("Overview")
   expect tab.texts(css(".client h2")) == ["Acme", "Birch"]
+}
+
+test "the last client to be archived still has their statement pointed out" {
+  tab = open_desk("/clients/birch", accounts: [birch()])
+  choose(tab, "Archive")
+  tab.click("Overview")
+  expect tab.texts(css(".due a")) == ["Birch, February"]
+  expect tab.texts(css(".empty h2")) == ["No active clients"]
 }
 
 test "a client is deleted only after a question that says what's lost" {
