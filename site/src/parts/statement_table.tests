@@ -1,5 +1,6 @@
 import test_tabs { css }
-import ../fixtures { fill_in_work, open_desk }
+import ../fixtures { acme, birch, fill_in_work, open_desk }
+import ../rules/account { Account }
 
 with test_tabs
 
@@ -30,6 +31,17 @@ test "the overview points to a statement that's due, until it's issued" {
   tab.click("Issue")
   tab.click("Overview")
   expect tab.count(css("nav .badge")) == 0 and not tab.is_visible("Birch, February")
+}
+
+// Acme's March and Birch's February are over, and each has work that isn't stated.
+test "the overview, the badge and the list agree on what's due, whoever is archived" {
+  var accounts: List<Account> = [acme(), birch()]
+  for edit account in accounts { account.set_archived(each(false, true)) }
+  tab = open_desk("/", accounts: accounts, today: "2027-04-01")
+  expect tab.texts(css(".due a")) == ["Acme, March", "Birch, February"]
+  expect tab.texts(css("nav .badge")) == ["2"]
+  tab.visit("/statements")
+  expect tab.count(css("tbody tr"), showing: "Ready") == 2
 }
 
 test "work that's taken back counts as a correction" {
