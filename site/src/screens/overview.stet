@@ -21,11 +21,11 @@ view Overview() at "/" in Layout {
     if not @clients.is_empty() { <div class="row"><AddClientButton/><LogWorkButton/></div> }
   </header>
   <SampleNotice/>
+  if not @clients.is_empty() { <Totals clients={@clients}/> }
+  if not desk.due_a_statement.is_empty() { <DueStatements/> }
   if @clients.is_empty() {
     <Welcome/>
   } else {
-    <Totals clients={@clients}/>
-    if not desk.due_a_statement.is_empty() { <DueStatements/> }
     <ul class="clients">
       for client in @clients { <ClientCard client={client}/> }
     </ul>
@@ -37,7 +37,7 @@ view Overview() at "/" in Layout {
 view Welcome() {
   <div class="empty">
     <Icon name={icons.hourglass}/>
-    <h2>"No clients yet"</h2>
+    <h2>if desk.clients.is_empty() { "No clients yet" } else { "No active clients" }</h2>
     <p>"Add a client and their monthly hours, and then log work as it's reported."</p>
     <div class="row">
       <AddClientButton is_primary={true}/>
