@@ -101,6 +101,14 @@ test "a name that begins with a senior's doesn't keep their grade" {
   expect not tab.is_checked("Senior time")
 }
 
+test "a tick for a new senior outlasts typing their name past a teammate's" {
+  tab = open_desk("/clients/birch")
+  tab.click("Log work")
+  tab.click("Senior time")
+  tab.type("Consultant", "Adam")
+  expect tab.is_checked("Senior time")
+}
+
 test "the preview uses the terms of the work's own month" {
   var account = acme()
   account.revise(month("2027-03"), Terms { monthly: 1200, step: 60 })
