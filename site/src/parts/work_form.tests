@@ -101,12 +101,25 @@ test "a name that begins with a senior's doesn't keep their grade" {
   expect not tab.is_checked("Senior time")
 }
 
-test "a tick for a new senior outlasts typing their name past a teammate's" {
+test "a teammate has their own grade and a newcomer the one ticked, whatever is typed on the way" {
   tab = open_desk("/clients/birch")
   tab.click("Log work")
+  is_ticked = each(false, true)
+  if is_ticked { tab.click("Senior time") }
+  name = each("Ada", "Sam", "Adam", "Samira", "Zoë")
+  tab.type("Consultant", name)
+  expect tab.is_checked("Senior time") == (name == "Sam" or (name != "Ada" and is_ticked))
+}
+
+test "a tick isn't passed on to the next newcomer to be logged" {
+  tab = open_desk("/clients/birch")
+  fill_in_work(tab, "Zoë", "2027-03-08", "10")
   tab.click("Senior time")
-  tab.type("Consultant", "Adam")
+  tab.click("Then log another")
+  tab.click("Log it")
   expect tab.is_checked("Senior time")
+  tab.type("Consultant", "Yusuf")
+  expect not tab.is_checked("Senior time")
 }
 
 test "the preview uses the terms of the work's own month" {
