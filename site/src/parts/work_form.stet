@@ -86,6 +86,9 @@ view WorkForm(first: Draft) {
   var draft = first
   var problem: Text? = none
   var stays_open = false
+
+  // What was ticked while the name was nobody's on the team.
+  var is_newcomer_senior = false
   live names = desk.team
     .map(it => it.consultant.name)
     .filter(name => text_search.contains(name, @draft.consultant))
@@ -94,10 +97,15 @@ view WorkForm(first: Draft) {
     // On the way to "Samira" the field says "Sam", whose grade mustn't be left behind.
     known = desk.find_consultant(name)
     if known != desk.find_consultant(@draft.consultant) {
-      @draft.is_senior = known?.grade == :senior
+      @draft.is_senior = known.map(it => it.grade == :senior) else @is_newcomer_senior
     }
 
     @draft.consultant = name
+  }
+
+  fn set_senior(is_senior: Bool) {
+    @draft.is_senior = is_senior
+    if desk.find_consultant(@draft.consultant) is none { @is_newcomer_senior = is_senior }
   }
 
   fn submit() {
@@ -107,7 +115,7 @@ view WorkForm(first: Draft) {
     }
 
     if not @stays_open { return close() }
-    (@draft.length, @draft.note, @problem) = ("", "", none)
+    (@draft.length, @draft.note, @problem, @is_newcomer_senior) = ("", "", none, false)
     Window.focus("length")
   }
 
@@ -152,7 +160,10 @@ view WorkForm(first: Draft) {
         />
       </label>
     </div>
-    <label><input type="checkbox" checked={edit @draft.is_senior}/>"Senior time"</label>
+    <label>
+      <input type="checkbox" checked={@draft.is_senior} on.change={set_senior(checked)}/>
+      "Senior time"
+    </label>
     <label>"What was done" <input autocomplete="off" value={edit @draft.note}/></label>
     if first.original?.entry.stated_in is some(month) {
       <p class="muted">

@@ -106,9 +106,10 @@ test "a teammate has their own grade and a newcomer the one ticked, whatever is 
   tab.click("Log work")
   is_ticked = each(false, true)
   if is_ticked { tab.click("Senior time") }
-  name = each("Ada", "Sam", "Adam", "Samira", "Zoë")
-  tab.type("Consultant", name)
-  expect tab.is_checked("Senior time") == (name == "Sam" or (name != "Ada" and is_ticked))
+  for name in ["Adam", "Ada", "Samira", "Sam", "Zoë"] {
+    tab.type("Consultant", name)
+    expect tab.is_checked("Senior time") == (name == "Sam" or (name != "Ada" and is_ticked))
+  }
 }
 
 test "a tick isn't passed on to the next newcomer to be logged" {
