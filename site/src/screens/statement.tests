@@ -127,3 +127,12 @@ test "a statement isn't issued if another tab changes it during the question" {
   expect first.has_text(css(".toast"), "That has just changed")
   expect first.texts(css(".stamp")) == ["Draft"] and summary(first)[5] == "Charged as extra 3h"
 }
+
+test "a notice about another client isn't printed on a statement" {
+  tab = open_desk("/clients/acme/statements/2027-02")
+  tab.store_file("accounts/birch", "damaged".bytes)
+  tab.reload()
+  expect tab.screen().contains("can't be read")
+  tab.set_printing(true)
+  expect not tab.screen().contains("can't be read")
+}
