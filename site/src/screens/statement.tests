@@ -1,5 +1,5 @@
 import json
-import test_tabs { BrowserTab, css, open_tab }
+import test_tabs { BrowserTab, becomes_true, css, open_tab }
 import ../fixtures { acme, fill_in_work, open_desk, work }
 import ../rules/helpers { day, month }
 import ../rules/terms { Terms }
@@ -128,11 +128,20 @@ test "a statement isn't issued if another tab changes it during the question" {
   expect first.texts(css(".stamp")) == ["Draft"] and summary(first)[5] == "Charged as extra 3h"
 }
 
-test "a notice about another client isn't printed on a statement" {
-  tab = open_desk("/clients/acme/statements/2027-02")
+test "the whole sheet is printed, and nothing else that the desk can see" {
+  var account = acme()
+  account.add_block("PO".repeat(60), 600, day("2027-03-01"), day("2027-04-15"))
+  account.log(work("2027-03-10", 720, "x".repeat(200)), day("2027-03-10"))
+  tab = open_desk("/clients/acme/statements/2027-03", accounts: [account], today: "2027-04-01")
   tab.store_file("accounts/birch", "damaged".bytes)
   tab.reload()
-  expect tab.screen().contains("can't be read")
+  tab.click("Issue statement")
+  tab.click("Issue")
+  expect becomes_true(5s, () => tab.is_visible("March's statement is issued."))
+  expect tab.has_text(css(".alert"), "can't be read")
+
+  tab.resize(720, 1000)
   tab.set_printing(true)
-  expect not tab.screen().contains("can't be read")
+  expect tab.texts(css("body")) == tab.texts(css(".sheet"))
+  expect not tab.overflows_horizontally(css("html"))
 }
