@@ -4,5 +4,5 @@
   margin: 0;
   padding: 0;
 
-  & li { display: flex; gap: 0.4rem; align-items: baseline; margin: 0; }
+  & li { display: flex; gap: 0.4rem; align-items: baseline; margin: 0; overflow-wrap: anywhere; }
 }

@@ -5,3 +5,6 @@
 
   & span { flex: 1 1 14rem; }
 }
+
+/* A printed statement goes to a client, and these are for the desk. */
+@media print { .storage { display: none; } }

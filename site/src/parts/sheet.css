@@ -53,7 +53,7 @@ tr { break-inside: avoid; }
 .source { width: 33%; color: var(--muted-foreground); font-size: 0.85rem; }
 
 .carried ul { display: grid; gap: 0.3rem; margin: 0; padding: 0; }
-.carried li { display: flex; gap: 0.5rem; align-items: baseline; margin: 0; }
+.carried li { display: flex; gap: 0.5rem; align-items: baseline; margin: 0; overflow-wrap: anywhere; }
 
 /* On a phone, each piece of work is a few lines in place of a row. */
 @media screen and (width < 40rem) {
