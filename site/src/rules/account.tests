@@ -130,6 +130,29 @@ test "no statement is issued if the log or the contract disagrees with those tha
   expect issue_next(edit account) fails :unreconciled
 }
 
+test "an account doesn't agree if an issued statement's corrections don't add up" {
+  var account = ten_hours()
+  withdrawn = account.log(report("2026-01-10", 45), day("2026-01-31"))
+  issue_next(edit account)
+  account.withdraw(withdrawn)
+  account.log(report("2026-01-20", 690), day("2026-02-03"))
+  for _ in 0..2 { issue_next(edit account) }
+  expect account.agrees_with_statements()
+
+  edit february = account.issued[1].statement
+  match each("late line", "late extra", "withdrawal", "charge") {
+    "late line" => february.late.clear()
+    "late extra" => february.late[0].charge.extra = 0
+    "withdrawal" => february.withdrawn[0].minutes = 450
+    else => {
+      february.correction_cost = 0
+      account.issued[2].statement.correction_cost = 180
+    }
+  }
+
+  expect not account.agrees_with_statements()
+}
+
 test "an account isn't read if its dates or its terms don't fit its statements" {
   (text, altered) = each(
     (`"worked":20,"note":""}`, `"worked":20,"note":""},"stated_in":"2026-03"`),
