@@ -93,8 +93,9 @@ fn month_number(contract: Contract, entry: Entry) -> Int {
 // What the statements have told the client, in hours and in money, is just what the contract and
 // the stated work come to, and each of them adds up.
 pub spec fn Account.is_reconciled(self) -> Bool {
-  is_told_truly(@contract, @entries, @withdrawn, @issued)
-    and every it in @issued { it.statement.explains_month() }
+  is_told_truly(@contract, @entries, @withdrawn, @issued) and every it in @issued {
+    it.statement.explains_month() and it.statement.explains_corrections()
+  }
 }
 
 spec fn is_told_truly(

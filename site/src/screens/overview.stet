@@ -37,7 +37,9 @@ view Overview() at "/" in Layout {
 view Welcome() {
   <div class="empty">
     <Icon name={icons.hourglass}/>
-    <h2>if desk.clients.is_empty() { "No clients yet" } else { "No active clients" }</h2>
+    <h2>
+      if desk.clients.is_empty() { "No clients yet" } else { "No active clients" }
+    </h2>
     <p>"Add a client and their monthly hours, and then log work as it's reported."</p>
     <div class="row">
       <AddClientButton is_primary={true}/>
