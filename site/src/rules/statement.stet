@@ -82,8 +82,20 @@ pub spec fn Statement.explains_month(self) -> Bool {
     and @closing.remaining == @carried.sum(pool => pool.left)
 }
 
-// Tests that of a statement that comes from outside.
-pub fn Statement.adds_up(self) -> Bool {
+// Tests both of those of a statement that comes from outside.
+pub fn Statement.adds_up(self) -> Bool { @month_adds_up() and @corrections_add_up() }
+
+fn Statement.corrections_add_up(self) -> Bool {
+  claim result == @explains_corrections()
+
+  fixes = @corrections()
+  listed = @late.sum(line => line.charge.minutes()) - @withdrawn.sum(it => it.minutes)
+  fixes.used + fixes.extra == listed
+    and fixes.granted == 0
+    and (@has_corrections() or (@corrected == @opening and @correction_cost == 0))
+}
+
+fn Statement.month_adds_up(self) -> Bool {
   claim result == @explains_month()
 
   extra = @work.sum(line => line.charge.extra)
