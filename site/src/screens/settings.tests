@@ -1,5 +1,6 @@
+import json
 import test_tabs { BrowserTab, becomes_true, css }
-import ../fixtures { fill_in_work, open_desk }
+import ../fixtures { acme, fill_in_work, open_desk }
 
 with test_tabs
 
@@ -87,4 +88,12 @@ test "a file that isn't a backup, or whose statement doesn't balance, changes no
     expect tab.has_text(css(".toast"), "isn't a backup") and not tab.is_visible("Restore")
     tab.reload()
   }
+}
+
+test "a backup that can't be restored says so as it's downloaded" {
+  tab = open_desk("/settings")
+  tab.store_file("accounts/acme", json.encode(acme()).replace(`"worked":710`, `"worked":110`).bytes)
+  tab.reload()
+  tab.click("Download a backup")
+  expect tab.screen().contains("This backup can't be restored, because Acme's records")
 }
