@@ -1,5 +1,5 @@
 import json
-import test_tabs { BrowserTab, becomes_true, css }
+import test_tabs { BrowserTab, becomes_true, css, open_tab }
 import ../fixtures { acme, fill_in_work, open_desk }
 
 with test_tabs
@@ -90,10 +90,23 @@ test "a file that isn't a backup, or whose statement doesn't balance, changes no
   }
 }
 
-test "a backup that can't be restored says so as it's downloaded" {
+test "a backup brings back every client in another browser, or else warns as it's downloaded" {
+  sound = json.encode(acme())
+  (saved, warning) = each<(Text, Text?)>(
+    (sound, none),
+    (sound.replace(`"worked":710`, `"worked":110`), "can't be restored, because Acme's records"),
+    ("damaged", "leaves out 1 client"),
+  )
   tab = open_desk("/settings")
-  tab.store_file("accounts/acme", json.encode(acme()).replace(`"worked":710`, `"worked":110`).bytes)
+  tab.store_file("accounts/acme", saved.bytes)
   tab.reload()
   tab.click("Download a backup")
-  expect tab.screen().contains("This backup can't be restored, because Acme's records")
+
+  other = open_tab("/settings", browser: "new laptop")
+  offer(other, tab.downloads()[0].text())
+  if other.is_visible("Restore") { other.click("Restore") }
+  other.click("Overview")
+  is_whole = other.texts(css(".client h2")) == ["Acme", "Birch"]
+  expect is_whole == (warning is none) and is_whole == (tab.count(css(".toast")) == 0)
+  if warning is some(words) { expect tab.has_text(css(".toast"), words) }
 }
