@@ -58,10 +58,6 @@ view MemberRow(member: Member) {
 }
 
 view Backups() {
-  fn download() {
-    Files.download(File([json.encode(desk.backup())], "burndown-{desk.today}.json"))
-  }
-
   <section class="stack">
     <hgroup>
       <h2>"Backups"</h2>
@@ -81,6 +77,21 @@ view Backups() {
       </uploads.FileButton>
     </uploads.DropZone>
   </section>
+}
+
+fn download() {
+  backup = desk.backup()
+  Files.download(File([json.encode(backup)], "burndown-{desk.today}.json"))
+  if backup.altered_client() is some(name) {
+    warn("This backup can't be restored, because {name}'s records have been altered.")
+  } else if desk.unreadable > 0 {
+    clients = desk.unreadable.with_noun("client", "clients")
+    warn("This backup leaves out {clients} whose records can't be read.")
+  }
+}
+
+fn warn(flaw: Str) {
+  toasts.show("{flaw} Keep your older backups.", kind: :warning, duration: 0s)
 }
 
 action restore(file: File) {
