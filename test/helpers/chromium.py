@@ -1,0 +1,131 @@
+"""Drives the built site in a real Chromium, for what Stet's test tabs can't arrange."""
+import contextlib
+import functools
+import http.server
+import json
+import os
+import shutil
+import subprocess
+import sys
+import tempfile
+import threading
+
+# A step waits for its control, so that no test depends on a delay. A script has `tab` for its own
+# page, and gets the steps for another window from `steps`.
+STEPS = """
+function steps(page) {
+  const all = selector =>
+    [...(page.document.querySelector("dialog[open]") ?? page.document).querySelectorAll(selector)]
+  const name_of = it => (it.getAttribute("aria-label") ?? it.textContent).trim()
+  const text = () => page.document.body?.innerText ?? ""
+  async function until(question) {
+    for (const end = Date.now() + 20000; Date.now() < end; ) {
+      const answer = question()
+      if (answer) return answer
+      await new Promise(done => setTimeout(done, 10))
+    }
+    throw Error(`waited in vain for ${question}, and the page shows: ${text()}`)
+  }
+  const find = (selector, name) => until(() => all(selector).find(it => name_of(it).startsWith(name)))
+  return {
+    until,
+    shows: words => text().includes(words),
+    control: name => find("a, button", name),
+    click: async name => (await find("a, button", name)).click(),
+    in_dialog: name => find("dialog button", name),
+    async type(name, typed) {
+      const field = (await find("label", name)).control
+      field.value = typed
+      field.dispatchEvent(new page.Event("input", { bubbles: true }))
+    },
+  }
+}
+const tab = steps(window)
+"""
+
+
+class Site(http.server.SimpleHTTPRequestHandler):
+    def do_GET(self):
+        if not os.path.isfile(self.translate_path(self.path)):
+            self.path = "/index.html"
+        super().do_GET()
+
+    def log_message(self, *_):
+        pass
+
+
+class Tab:
+    """The browser's first tab, which is reached through a pair of pipes."""
+
+    def __init__(self, requests, replies, origin):
+        self.requests, self.replies, self.origin = requests, replies, origin
+        self.unread, self.last_id, self.session = b"", 0, {}
+        target = self.call("Target.createTarget", url="about:blank")
+        self.session = self.call("Target.attachToTarget", flatten=True, **target)
+        self.call("Page.enable")
+        self.before_each_page(STEPS)
+
+    def call(self, method, **params):
+        self.last_id += 1
+        request = {"id": self.last_id, "method": method, "params": params, **self.session}
+        os.write(self.requests, json.dumps(request).encode() + b"\0")
+        return self.wait_for(lambda message: message.get("id") == self.last_id)["result"]
+
+    def wait_for(self, is_wanted):
+        while True:
+            while b"\0" not in self.unread:
+                self.unread += os.read(self.replies, 1 << 16) or sys.exit("Chromium has gone")
+            text, self.unread = self.unread.split(b"\0", 1)
+            if is_wanted(message := json.loads(text)):
+                return message
+
+    def before_each_page(self, script):
+        self.call("Page.addScriptToEvaluateOnNewDocument", source=script)
+
+    def visit(self, path):
+        self.call("Page.navigate", url=self.origin + path)
+        self.wait_for(lambda message: message.get("method") == "Page.loadEventFired")
+        self.run("await tab.until(() => document.querySelector('h1'))")
+
+    def run(self, script):
+        reply = self.call(
+            "Runtime.evaluate",
+            expression=f"(async () => {{ {script} }})()",
+            awaitPromise=True,
+            returnByValue=True,
+            userGesture=True,
+        )
+        if "exceptionDetails" in reply:
+            sys.exit(json.dumps(reply["exceptionDetails"]))
+        return reply["result"].get("value")
+
+
+@contextlib.contextmanager
+def open_tab(preferences=None):
+    """Serves the site, and starts a browser with a new profile."""
+    program = os.environ.get("CHROME_PATH") or shutil.which("chromium") or sys.exit("no Chromium")
+    handler = functools.partial(Site, directory=os.environ["SITE"])
+    with (
+        http.server.ThreadingHTTPServer(("127.0.0.1", 0), handler) as server,
+        tempfile.TemporaryDirectory(ignore_cleanup_errors=True) as profile,
+    ):
+        threading.Thread(target=server.serve_forever, daemon=True).start()
+        os.mkdir(f"{profile}/Default")
+        with open(f"{profile}/Default/Preferences", "w") as file:
+            json.dump(preferences or {}, file)
+
+        # Chromium reads requests from descriptor 3, and replies on 4.
+        browser = subprocess.Popen(
+            ["sh", "-c", 'exec "$@" 3<&0 4>&1 <&- >/dev/null 2>&1', "sh", program, "--headless"]
+            + ["--no-sandbox", "--remote-debugging-pipe", f"--user-data-dir={profile}"]
+            + ["--disable-background-timer-throttling", "--lang=en-US"],
+            stdin=subprocess.PIPE,
+            stdout=subprocess.PIPE,
+        )
+        try:
+            origin = f"http://127.0.0.1:{server.server_port}"
+            yield Tab(browser.stdin.fileno(), browser.stdout.fileno(), origin)
+        finally:
+            browser.terminate()
+            browser.wait()
+            server.shutdown()
