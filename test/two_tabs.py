@@ -1,22 +1,139 @@
 #!/usr/bin/env -S python3 -B
-"""Two tabs change one client in the same instant. Stet's test tabs take turns, so can't."""
+"""Two tabs change one client in the same instant. Stet's test tabs take turns, so can't.
+
+Each change has to be saved, unless its tab says that it was refused or the other erased the client.
+"""
+from collections import namedtuple
+
 from helpers.chromium import open_tab
 
+# `steps` get as far as the last button, and return it. `is_made` looks at the saved account.
+Change = namedtuple("Change", "name path steps is_made erases", defaults=[False])
+
+CLIENT = "/clients/sample-5"  # This is Bluebell Foods, who has a statement due.
+
+
+def has_note(note):
+    return lambda account: any(it["report"]["note"] == note for it in account["entries"])
+
+
+def log(note, day="new Date()"):
+    steps = f"""
+        await page.click("Log work")
+        await page.type("Consultant", "Ada")
+        await page.type("Day", {day}.toLocaleDateString("sv"))
+        await page.type("Time worked", "1h")
+        await page.type("What was done", "{note}")
+        return page.in_dialog("Log it")"""
+    return Change(f"log {note}", CLIENT, steps, has_note(note))
+
+
+WORK = log("work")
+LATE_WORK = log("late work", day="new Date(new Date().setDate(0))")
+ISSUE = Change(
+    "issue",
+    "/",
+    """await page.click("Bluebell Foods,")
+    await page.click("Issue statement")
+    return page.in_dialog("Issue")""",
+    lambda account: len(account["issued"]) == 3,
+)
+OTHERS = [
+    log("more work"),
+    Change(
+        "edit",
+        f"{CLIENT}?tab=work",
+        """await page.click("Edit ")
+        await page.type("What was done", "mended")
+        return page.in_dialog("Save")""",
+        has_note("mended"),
+    ),
+    Change(
+        "remove",
+        f"{CLIENT}?tab=work",
+        "return page.control('Remove ')",
+        lambda account: len(account["entries"]) + 1 < account["next_id"],
+    ),
+    Change(
+        "block",
+        f"{CLIENT}?tab=contract",
+        """await page.click("Add block")
+        await page.type("Hours", "5")
+        return page.in_dialog("Save block")""",
+        lambda account: account["contract"]["blocks"],
+    ),
+    Change(
+        "terms",
+        f"{CLIENT}?tab=contract",
+        """await page.click("Change terms")
+        await page.type("Hours a month", "99")
+        return page.in_dialog("Save terms")""",
+        lambda account: account["contract"]["revisions"],
+    ),
+    Change(
+        "rename",
+        CLIENT,
+        """await page.click("More")
+        await page.click("Rename")
+        await page.type("Name", "Harebell")
+        return page.in_dialog("Save name")""",
+        lambda account: account["name"] == "Harebell",
+    ),
+    Change(
+        "archive",
+        CLIENT,
+        """await page.click("More")
+        return page.control("Archive")""",
+        lambda account: account["is_archived"],
+    ),
+    Change(
+        "delete",
+        CLIENT,
+        """await page.click("More")
+        await page.click("Delete")
+        return page.in_dialog("Delete client")""",
+        lambda account: account is None,
+        erases=True,
+    ),
+    Change(
+        "restore",
+        "/settings",
+        """const backup = await page.download("Download a backup")
+        await page.drop("Choose a backup", backup.replaceAll("Bluebell", "Restored"))
+        return page.in_dialog("Restore")""",
+        lambda account: account["name"] == "Restored Foods",
+        erases=True,
+    ),
+]
+
+
+def race(tab, changes):
+    """Returns what went wrong, if anything."""
+    tab.start_afresh()
+    openings = ", ".join(f"['{it.path}', async page => {{ {it.steps} }}]" for it in changes)
+    refused = tab.run(f"""
+        const windows = [], buttons = []
+        for (const [path, get_ready] of [{openings}]) {{
+          windows.push(window.open(path))
+          buttons.push(await get_ready(steps(windows.at(-1))))
+        }}
+        buttons.forEach(press)
+        await tab.until_saved()
+        const refused = windows.map(it => steps(it).shows("That has just changed"))
+        for (const it of windows) it.close()
+        return refused""")
+    tab.visit("/settings")
+    backup = tab.run("return JSON.parse(await tab.download('Download a backup'))")
+    account = backup["accounts"].get("sample-5")
+
+    # Late work changes the statement, so that can be refused if the work gets in first.
+    excused = [ISSUE] if LATE_WORK in changes and refused[changes.index(ISSUE)] else []
+    for change in [it for it in changes if it.erases] or changes:
+        if bool(change.is_made(account)) == (change in excused):
+            return f"{changes[0].name}, then {changes[1].name}: \"{change.name}\" went wrong"
+
+
 with open_tab() as tab:
-    tab.visit("/")
-    tab.run("""
-        await tab.click("Bluebell Foods,")
-        await tab.click("Issue statement")
-        const other = steps(window.open("/clients/sample-5"))
-        await other.click("Log work")
-        await other.type("Consultant", "Newcomer")
-        await other.type("Time worked", "1h")
-        for (const button of [await tab.in_dialog("Issue"), await other.in_dialog("Log it")]) {
-          button.click()
-        }
-        await tab.until(() => tab.shows("statement is issued.") && other.shows("Logged 1h"))
-    """)
-    tab.visit(tab.run("return location.pathname"))
-    assert tab.run("return tab.shows('This statement is issued')"), "the statement is lost"
-    tab.visit("/clients/sample-5?tab=work")
-    assert tab.run("return tab.shows('Newcomer')"), "the work is lost"
+    pairs = [(ISSUE, LATE_WORK)] + [(it, WORK) for it in [ISSUE] + OTHERS]
+    faults = [race(tab, order) for pair in pairs for order in (pair, pair[::-1])]
+    assert not any(faults), "\n".join(filter(None, faults))

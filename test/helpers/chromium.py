@@ -13,30 +13,52 @@ import threading
 # A step waits for its control, so that no test depends on a delay. A script has `tab` for its own
 # page, and gets the steps for another window from `steps`.
 STEPS = """
+function press(control) {
+  control.dispatchEvent(new PointerEvent("pointerdown", { bubbles: true }))
+  control.click()
+}
 function steps(page) {
   const all = selector =>
     [...(page.document.querySelector("dialog[open]") ?? page.document).querySelectorAll(selector)]
   const name_of = it => (it.getAttribute("aria-label") ?? it.textContent).trim()
   const text = () => page.document.body?.innerText ?? ""
-  async function until(question) {
+  async function until(question, subject = question) {
     for (const end = Date.now() + 20000; Date.now() < end; ) {
       const answer = question()
       if (answer) return answer
       await new Promise(done => setTimeout(done, 10))
     }
-    throw Error(`waited in vain for ${question}, and the page shows: ${text()}`)
+    throw Error(`waited in vain for ${subject}, and the page shows: ${text()}`)
   }
-  const find = (selector, name) => until(() => all(selector).find(it => name_of(it).startsWith(name)))
+  const find = (selector, name) =>
+    until(() => all(selector).find(it => name_of(it).startsWith(name)), name)
   return {
     until,
     shows: words => text().includes(words),
-    control: name => find("a, button", name),
-    click: async name => (await find("a, button", name)).click(),
+    control: name => find("a, button, [role=menuitem]", name),
+    async click(name) { press(await this.control(name)) },
     in_dialog: name => find("dialog button", name),
     async type(name, typed) {
       const field = (await find("label", name)).control
       field.value = typed
       field.dispatchEvent(new page.Event("input", { bubbles: true }))
+    },
+    async download(name) {
+      let file
+      page.URL.createObjectURL = it => { file = it; return "javascript:void 0" }
+      await this.click(name)
+      return (await until(() => file)).text()
+    },
+    async drop(name, contents) {
+      const dataTransfer = new page.DataTransfer()
+      dataTransfer.items.add(new page.File([contents], "dropped.json"))
+      const event = new page.DragEvent("drop", { bubbles: true, cancelable: true, dataTransfer })
+      const target = await this.control(name)
+      target.dispatchEvent(event)
+    },
+    async until_saved() {
+      do await new Promise(done => setTimeout(done, 250))
+      while ((await page.navigator.locks.query()).held.length > 0)
     },
   }
 }
@@ -82,10 +104,20 @@ class Tab:
     def before_each_page(self, script):
         self.call("Page.addScriptToEvaluateOnNewDocument", source=script)
 
-    def visit(self, path):
-        self.call("Page.navigate", url=self.origin + path)
+    def load(self, url):
+        self.call("Page.navigate", url=url)
         self.wait_for(lambda message: message.get("method") == "Page.loadEventFired")
+
+    def visit(self, path):
+        self.load(self.origin + path)
         self.run("await tab.until(() => document.querySelector('h1'))")
+
+    def start_afresh(self):
+        """Makes this the site's first visit, and waits until the sample has been saved."""
+        self.load("about:blank")
+        self.call("Storage.clearDataForOrigin", origin=self.origin, storageTypes="all")
+        self.visit("/")
+        self.run("await tab.control('Bluebell Foods'); await tab.until_saved()")
 
     def run(self, script):
         reply = self.call(
@@ -118,7 +150,7 @@ def open_tab(preferences=None):
         browser = subprocess.Popen(
             ["sh", "-c", 'exec "$@" 3<&0 4>&1 <&- >/dev/null 2>&1', "sh", program, "--headless"]
             + ["--no-sandbox", "--remote-debugging-pipe", f"--user-data-dir={profile}"]
-            + ["--disable-background-timer-throttling", "--lang=en-US"],
+            + ["--disable-background-timer-throttling", "--disable-popup-blocking", "--lang=en-US"],
             stdin=subprocess.PIPE,
             stdout=subprocess.PIPE,
         )
