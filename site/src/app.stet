@@ -11,7 +11,7 @@ import ./screens/time_log
 import ./vault
 
 // An account is erased only after a yes, and is never written over.
-claim before vault.erase(_) { dialog.confirm returned true }
+claim before vault.erase(_, _) { dialog.confirm returned true }
 claim never uses vault.put except [vault.add]
 
 view NotFound(_error: CallError) at else in Layout {

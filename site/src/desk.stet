@@ -12,7 +12,7 @@ import ./rules/statement { Statement }
 import ./rules/team { Consultant }
 import ./rules/terms { Allowance, Grade, Terms }
 import ./sample
-import ./vault { change }
+import ./vault { Turn, in_turn }
 
 const sample_prefix = "sample-"
 
@@ -84,46 +84,56 @@ pub fn load_sample() {
 }
 
 pub fn clear_sample() {
-  for id in vault.accounts.keys().filter(is_sample) { vault.erase(id) }
-  for id in vault.consultants.keys().filter(is_sample) { vault.remove_consultant(id) }
+  await in_turn([], turn => {
+    for id in vault.accounts.keys().filter(is_sample) { vault.erase(turn, id) }
+    for id in vault.consultants.keys().filter(is_sample) { vault.remove_consultant(id) }
+  })
 }
 
 fn is_sample(id: Str) -> Bool { id.starts_with(sample_prefix) }
 
+fn change(client_id: Text, make_change: fn(edit Account) fails Refusal) {
+  await in_turn([client_id], turn => vault.change(turn, client_id, make_change))
+}
+
+pub fn log(client_id: Text, report: Report) {
+  await in_turn([client_id], turn => add_entry(turn, client_id, report))
+}
+
 // A name that's new joins the team, and one that isn't is spelled as it was before.
-pub fn log(client_id: Str, report: Report) {
+fn add_entry(turn: Turn, client_id: Str, report: Report) {
   known = find_consultant(report.consultant)
   spelled = Report { ..report, consultant: known?.name else report.consultant }
-  change(client_id, account => { account.log(spelled, @today) })
+  vault.change(turn, client_id, account => { account.log(spelled, @today) })
   if known is none {
     vault.set_consultant(page.uuid(), Consultant { name: report.consultant, grade: report.grade })
   }
 }
 
 // The entry may move to another client. It's only withdrawn once its replacement has been accepted.
-pub fn amend(old_client_id: Str, entry: Entry, client_id: Str, report: Report) {
-  is_there = vault.accounts.get(old_client_id)?.entries
-      .any(it => it.id == entry.id and it.report == entry.report)
-    else false
-  if not is_there { fail Refusal.out_of_date }
-  if client_id == old_client_id and report == entry.report { return }
-  log(client_id, report)
-  _ = withdraw(old_client_id, entry)
+pub fn amend(old_client_id: Text, entry: Entry, client_id: Text, report: Report) {
+  await in_turn([old_client_id, client_id], turn => {
+    is_there = vault.accounts.get(old_client_id)?.entries
+        .any(it => it.id == entry.id and it.report == entry.report)
+      else false
+    if not is_there { fail Refusal.out_of_date }
+    if client_id == old_client_id and report == entry.report { return }
+    add_entry(turn, client_id, report)
+    vault.change(turn, old_client_id, account => { account.withdraw(entry) })
+  })
 }
 
-pub fn withdraw(client_id: Str, seen: Entry) -> Entry {
-  var removed: Entry? = none
-  change(client_id, account => removed = account.withdraw(seen))
-  removed else panic("a change either runs or fails")
+pub fn withdraw(client_id: Text, seen: Entry) {
+  await change(client_id, account => { account.withdraw(seen) })
 }
 
-pub fn restore(client_id: Str, entry: Entry) {
-  change(client_id, account => account.restore(entry))
+pub fn restore(client_id: Text, entry: Entry) {
+  await change(client_id, account => account.restore(entry))
 }
 
-pub fn issue(client_id: Str, shown: Statement) {
+pub fn issue(client_id: Text, shown: Statement) {
   if @is_unavailable { fail Refusal.cant_save }
-  change(client_id, account => account.issue(shown, @today))
+  await change(client_id, account => account.issue(shown, @today))
 }
 
 // Returns the new client's id.
@@ -133,25 +143,27 @@ pub fn add_client(account: Account) -> Text {
   id
 }
 
-pub fn revise(client_id: Str, from: YearMonth, terms: Terms) {
-  change(client_id, account => account.revise(from, terms))
+pub fn revise(client_id: Text, from: YearMonth, terms: Terms) {
+  await change(client_id, account => account.revise(from, terms))
 }
 
-pub fn add_block(client_id: Str, label: Str, minutes: Allowance, from: Date, through: Date) {
-  change(client_id, account => account.add_block(label, minutes, from, through))
+pub fn add_block(client_id: Text, label: Text, minutes: Allowance, from: Date, through: Date) {
+  await change(client_id, account => account.add_block(label, minutes, from, through))
 }
 
-pub fn remove_block(client_id: Str, seen: Block) {
-  change(client_id, account => account.remove_block(seen))
+pub fn remove_block(client_id: Text, seen: Block) {
+  await change(client_id, account => account.remove_block(seen))
 }
 
-pub fn rename(client_id: Str, name: Str) { change(client_id, account => account.rename(name)) }
-
-pub fn set_archived(client_id: Str, is_archived: Bool) {
-  change(client_id, account => account.set_archived(is_archived))
+pub fn rename(client_id: Text, name: Text) {
+  await change(client_id, account => account.rename(name))
 }
 
-pub fn delete_client(id: Str) { vault.erase(id) }
+pub fn set_archived(client_id: Text, is_archived: Bool) {
+  await change(client_id, account => account.set_archived(is_archived))
+}
+
+pub fn delete_client(id: Text) { await in_turn([], turn => vault.erase(turn, id)) }
 
 pub fn set_grade(member_id: Str, grade: Grade) { vault.set_grade(member_id, grade) }
 
@@ -175,8 +187,13 @@ pub fn Backup.altered_client(self) -> Text? {
 pub fn restore_backup(saved: Backup) {
   proved require every _, account in saved.accounts { account.is_reconciled() }
 
-  for id in vault.accounts.keys() + vault.unreadable_accounts { vault.erase(id) }
-  for id in vault.consultants.keys() + vault.unreadable_consultants { vault.remove_consultant(id) }
-  for id, account in saved.accounts { vault.add(id, account) }
-  for id, consultant in saved.consultants { vault.set_consultant(id, consultant) }
+  await in_turn([], turn => {
+    for id in vault.accounts.keys() + vault.unreadable_accounts { vault.erase(turn, id) }
+    for id in vault.consultants.keys() + vault.unreadable_consultants {
+      vault.remove_consultant(id)
+    }
+
+    for id, account in saved.accounts { vault.add(id, account) }
+    for id, consultant in saved.consultants { vault.set_consultant(id, consultant) }
+  })
 }

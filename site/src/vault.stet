@@ -1,5 +1,8 @@
 // What's saved in the browser. package.stet lets no other file write there, so `add`, `change` and
 // `erase` are all that can happen to an account, and none of them replaces one.
+import browser
+import json
+import page
 import storage
 import ./rules/account { Account, Refusal }
 import ./rules/team { Consultant }
@@ -23,12 +26,54 @@ pub live is_unavailable = @saved_accounts.is_unavailable
 pub live has_failed =
   (@saved_accounts.has_failed or @saved_consultants.has_failed) and not @is_unavailable
 
-// Waits for the changes so far to reach the disk, and returns false if they couldn't.
-pub fn settle() -> Bool {
+// An account is saved whole, so a tab that changed an old copy would undo another tab's work. Only
+// `in_turn` makes one of these, and there's no changing or erasing an account without it.
+pub check Turn { pub ids: List<Text> }
+
+// A lock's callback can't hand a refusal to its caller, so it leaves it here.
+var refusals = Map<Text, Refusal>()
+
+// Does `work` while no other tab can, on these accounts as they were last saved by any tab. It
+// returns once the changes are on disk.
+pub fn in_turn(ids: List<Text>, work: fn(Turn) fails Refusal) fails Refusal {
+  if @is_unavailable { return work(Turn { ids }) }
+
+  // A browser has locks only for a site that's served over https, or from its own machine.
+  if not navigator.supports("locks") { return await save_on_latest(ids, work) }
+  ticket = page.uuid()
+  _ = await navigator.locks.request("vault", _ => {
+    await save_on_latest(ids, work) catch refusal { @refusals[ticket] = refusal }
+  }) catch _ {
+    fail Refusal.cant_save
+  }
+
+  if @refusals.swap_remove(ticket) is some(refusal) { fail refusal }
+}
+
+fn save_on_latest(ids: List<Text>, work: fn(Turn) fails Refusal) fails Refusal {
+  await settle()
+  for id in ids { await catch_up(id) }
+  work(Turn { ids })
+  await settle()
+}
+
+// A tab hears of another's save a moment after it's made.
+fn catch_up(id: Text) fails Refusal {
+  latest = match await Storage.get_file("accounts/{id}") {
+    :found(file) => json.try_decode<Account>((await Files.read_text(file)) else "")
+    :missing => none
+    :failed(_) => fail Refusal.cant_save
+  }
+
+  await race(() => await until @accounts.get(id) == latest, () => await sleep(5s))
+  if @accounts.get(id) != latest { fail Refusal.out_of_date }
+}
+
+fn settle() fails Refusal {
   await until (@saved_accounts.is_saved and @saved_consultants.is_saved)
     or @has_failed
     or @is_unavailable
-  not @has_failed
+  if @has_failed { fail Refusal.cant_save }
 }
 
 // Does nothing if the id is taken, even by a record that can't be read.
@@ -41,8 +86,9 @@ pub fn add(id: Str, account: Account) {
 fn is_taken(id: Str) -> Bool { @accounts.has(id) or @unreadable_accounts.has(id) }
 fn put(id: Str, account: Account) { @saved_accounts.set(id, account) }
 
-pub fn change(id: Str, make_change: fn(edit Account) fails Refusal) fails Refusal {
-  if @has_failed { fail Refusal.cant_save }
+pub fn change(turn: Turn, id: Str, make_change: fn(edit Account) fails Refusal) fails Refusal {
+  require turn.ids.has(id)
+
   if not @saved_accounts.change(id, account => apply(edit account, make_change)) {
     fail Refusal.out_of_date
   }
@@ -64,9 +110,7 @@ fn require_same_account(_before: ProofOnly<Account>, _after: Account) {
     and _after.currency == _before.currency
 }
 
-pub fn erase(id: Str) {
-  if not @has_failed { @saved_accounts.remove(id) }
-}
+pub fn erase(_turn: Turn, id: Str) { @saved_accounts.remove(id) }
 
 pub fn set_consultant(id: Str, consultant: Consultant) {
   if not @has_failed { @saved_consultants.set(id, consultant) }

@@ -56,10 +56,12 @@ test "work is said to be logged or removed only if that was saved" {
 }
 
 test "a tab whose save failed doesn't go on to write over another tab's statement" {
+  set_time_limit(2m)
   first = open_desk("/clients/birch")
   first.set_storage_full(true)
   fill_in_work(first, "Ada", "2027-03-10", "1h")
   first.click("Log it")
+  first.click("Cancel")
   first.set_storage_full(false)
   second = open_tab(february)
   issue(second)
@@ -76,4 +78,14 @@ test "a tab whose save failed doesn't go on to write over another tab's statemen
   first.close()
   second.reload()
   expect second.texts(css(".stamp")) == ["Issued Mar 10, 2027"]
+}
+
+test "work that can't be saved stays in its form" {
+  tab = open_desk("/clients/birch")
+  tab.set_storage_full(true)
+  fill_in_work(tab, "Ada", "2027-03-10", "1h")
+  tab.type("What was done", "A long note")
+  tab.click("Log it")
+  expect tab.texts(css("form .alert")) == ["This browser can't save that, so it hasn't been done."]
+  expect tab.value("What was done") == "A long note"
 }

@@ -6,7 +6,6 @@ import ./rules/account { Currency, Refusal }
 import ./rules/ledger { Source }
 import ./rules/lengths { show }
 import ./rules/terms { Money, Terms }
-import ./vault
 
 pub fn day(date: Date) -> Text { locale.date(date, :month_and_day) }
 pub fn full_day(date: Date) -> Text { locale.date(date) }
@@ -65,10 +64,3 @@ pub fn refused(refusal: Refusal) -> Problem {
 }
 
 pub fn complain(refusal: Refusal) { toasts.show(refused(refusal).message, kind: :error) }
-
-// Says that a change has been made, but only once it's been saved.
-pub action announce(message: Text) {
-  overlap if running
-
-  if await vault.settle() { toasts.show(message, kind: :success) }
-}

@@ -12,7 +12,7 @@ pub view ClientMenu(client: Client) {
   var is_renaming = false
 
   fn toggle_archived() {
-    desk.set_archived(client.id, not client.account.is_archived) catch refusal {
+    await desk.set_archived(client.id, not client.account.is_archived) catch refusal {
       words.complain(refusal)
     }
   }
@@ -20,7 +20,7 @@ pub view ClientMenu(client: Client) {
   <menus.Menu class="icon" aria-label="More">
     view label() { <Icon name={icons.ellipsis}/> }
     <menus.MenuItem on.click={@is_renaming = true}>"Rename"</menus.MenuItem>
-    <menus.MenuItem on.click={toggle_archived()}>
+    <menus.MenuItem on.click={await toggle_archived()}>
       if client.account.is_archived { "Unarchive" } else { "Archive" }
     </menus.MenuItem>
     <menus.MenuItem class="danger" on.click={ask_to_delete(client)}>"Delete"</menus.MenuItem>
@@ -40,11 +40,16 @@ view RenameForm(client: Client, on.close) {
       return
     }
 
-    desk.rename(client.id, checked) catch refusal { words.complain(refusal) }
+    await desk.rename(client.id, checked) catch refusal { words.complain(refusal) }
     on.close()
   }
 
-  <FormDialog title="Rename client" problem={@problem} on.submit={submit()} on.close={on.close()}>
+  <FormDialog
+    title="Rename client"
+    problem={@problem}
+    on.submit={await submit()}
+    on.close={on.close()}
+  >
     <label>"Name" <input autocomplete="off" value={edit @name}/></label>
     <p class="muted">"Statements that are already issued keep the old name."</p>
     view buttons() { <button class="primary">"Save name"</button> }
@@ -65,6 +70,6 @@ action ask_to_delete(client: Client) {
     is_destructive: true,
   ) {
     router.replace("/")
-    desk.delete_client(client.id)
+    await desk.delete_client(client.id) catch refusal { words.complain(refusal) }
   }
 }

@@ -11,7 +11,7 @@ pub view FormDialog(
 ) {
   <dialog.AlertDialog class="form-dialog" aria-label={title} on.close={on.close()}>
     <h2>{title}</h2>
-    <form on.submit={on.submit()}>
+    <form on.submit={await on.submit()}>
       children()
       if problem is some(message) { <p class="alert danger" role="alert">{message}</p> }
       <footer>

@@ -9,7 +9,6 @@ import widgets/toasts
 import ../desk { Client }
 import ../rules/books { Line }
 import ../rules/lengths { show }
-import ../vault
 import ../words
 import ./draws { Draws }
 import ./work_form
@@ -132,14 +131,11 @@ view RowButtons(row: LogRow) {
 action remove(row: LogRow) {
   overlap if running
 
-  entry = desk.withdraw(row.client_id, row.line.entry) catch refusal {
-    return words.complain(refusal)
-  }
-
-  if not await vault.settle() { return }
+  entry = row.line.entry
+  await desk.withdraw(row.client_id, entry) catch refusal { return words.complain(refusal) }
   credit = if entry.stated_in is none { "" } else { " The next statement will credit it." }
   if await toasts.show_with_button("Removed {row.title()}.{credit}", "Undo") {
-    desk.restore(row.client_id, entry) catch refusal { words.complain(refusal) }
+    await desk.restore(row.client_id, entry) catch refusal { words.complain(refusal) }
   }
 }
 

@@ -2,6 +2,7 @@
 import icons { Icon }
 import widgets/dialog
 import ../desk
+import ../words
 
 pub view StorageNotice() {
   if desk.is_unavailable {
@@ -48,6 +49,6 @@ action ask_to_clear() {
     accept: "Clear",
     is_destructive: true,
   ) {
-    desk.clear_sample()
+    await desk.clear_sample() catch refusal { words.complain(refusal) }
   }
 }

@@ -4,6 +4,7 @@ import text_search
 import time { Date }
 import unicode
 import widgets/combobox
+import widgets/toasts
 import ../desk { Client }
 import ../rules/books { Entry, Report }
 import ../rules/lengths { show }
@@ -45,7 +46,7 @@ pub fn open_entry(client_id: Str, entry: Entry) {
 }
 
 pub view WorkDialog() {
-  if @opened_with is some(first) { <WorkForm first={first}/> }
+  if @opened_with is some(first) { <WorkForm first={first} on.close={@opened_with = none}/> }
 }
 
 // The consultant's name may still be blank, since it makes no difference to the preview.
@@ -70,19 +71,19 @@ fn save(draft: Draft) {
   if report.consultant.is_empty() { fail Problem { message: "Say who did the work." } }
   {
     if draft.original is some(it) {
-      desk.amend(it.client_id, it.entry, draft.client_id, report)
+      await desk.amend(it.client_id, it.entry, draft.client_id, report)
     } else {
-      desk.log(draft.client_id, report)
+      await desk.log(draft.client_id, report)
     }
   } catch refusal {
     fail words.refused(refusal)
   }
 
   client = desk.find(draft.client_id)?.account.name else ""
-  words.announce("Logged {show(report.worked)} for {client}.")
+  toasts.show("Logged {show(report.worked)} for {client}.", kind: :success)
 }
 
-view WorkForm(first: Draft) {
+view WorkForm(first: Draft, on.close) {
   var draft = first
   var problem: Text? = none
   var stays_open = false
@@ -109,12 +110,12 @@ view WorkForm(first: Draft) {
   }
 
   fn submit() {
-    save(@draft) catch problem {
+    await save(@draft) catch problem {
       @problem = problem.message
       return
     }
 
-    if not @stays_open { return close() }
+    if not @stays_open { return on.close() }
     (@draft.length, @draft.note, @problem, @is_newcomer_senior) = ("", "", none, false)
     Window.focus("length")
   }
@@ -122,8 +123,8 @@ view WorkForm(first: Draft) {
   <FormDialog
     title={if first.original is none { "Log work" } else { "Edit work" }}
     problem={@problem}
-    on.submit={submit()}
-    on.close={close()}
+    on.submit={await submit()}
+    on.close={on.close()}
   >
     <div class="fields">
       <label>
@@ -190,8 +191,6 @@ view WorkForm(first: Draft) {
     }
   </FormDialog>
 }
-
-fn close() { @opened_with = none }
 
 view Outcome(client: Client, report: Report, outcome: Preview) {
   <dl class="steps">

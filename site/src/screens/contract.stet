@@ -57,11 +57,11 @@ view TermsForm(client: Client, on.close) {
 
   fn save() {
     checked = @terms.terms()
-    desk.revise(client.id, @from, checked) catch refusal { fail words.refused(refusal) }
+    await desk.revise(client.id, @from, checked) catch refusal { fail words.refused(refusal) }
   }
 
   fn submit() {
-    save() catch found {
+    await save() catch found {
       @problem = found.message
       return
     }
@@ -69,7 +69,12 @@ view TermsForm(client: Client, on.close) {
     on.close()
   }
 
-  <FormDialog title="Change terms" problem={@problem} on.submit={submit()} on.close={on.close()}>
+  <FormDialog
+    title="Change terms"
+    problem={@problem}
+    on.submit={await submit()}
+    on.close={on.close()}
+  >
     <MonthField label="From" month={edit @from} first={client.account.open_month()} last={@last}/>
     <TermsFields draft={edit @terms}/>
     <p class="muted">
@@ -128,7 +133,7 @@ action remove(client_id: Text, block: Block) {
     accept: "Remove",
     is_destructive: true,
   ) {
-    desk.remove_block(client_id, block) catch refusal { words.complain(refusal) }
+    await desk.remove_block(client_id, block) catch refusal { words.complain(refusal) }
   }
 }
 
@@ -148,13 +153,13 @@ view BlockForm(client: Client, on.close) {
     (some(first), some(last)) = (@from, @through)
       else fail Problem { message: "Give the block's first and last days." }
     name = if @label.is_blank() { "Prepaid block" } else { unicode.trim(@label) }
-    desk.add_block(client.id, name, minutes, first, last) catch refusal {
+    await desk.add_block(client.id, name, minutes, first, last) catch refusal {
       fail words.refused(refusal)
     }
   }
 
   fn submit() {
-    save() catch found {
+    await save() catch found {
       @problem = found.message
       return
     }
@@ -165,7 +170,7 @@ view BlockForm(client: Client, on.close) {
   <FormDialog
     title="Add a prepaid block"
     problem={@problem}
-    on.submit={submit()}
+    on.submit={await submit()}
     on.close={on.close()}
   >
     <div class="fields">

@@ -118,7 +118,7 @@ action restore(file: File) {
     accept: "Restore",
     is_destructive: true,
   ) {
-    desk.restore_backup(backup)
-    words.announce("Restored {clients}.")
+    await desk.restore_backup(backup) catch refusal { return words.complain(refusal) }
+    toasts.show("Restored {clients}.", kind: :success)
   }
 }

@@ -8,7 +8,6 @@ import ../layout { Layout, Missing }
 import ../parts/sheet { Sheet }
 import ../rules/calendar { days_after }
 import ../rules/statement { Statement }
-import ../vault
 import ../words
 
 // The client and month of a statement that isn't stamped yet, since it may still fail to be saved.
@@ -99,9 +98,8 @@ action issue(client_id: Text, shown: Statement) {
     return
   }
 
-  desk.issue(client_id, shown) catch refusal { return words.complain(refusal) }
   @saving = (client_id, shown.month)
-  if not await vault.settle() { return }
-  @saving = none
+  on_exit(() => @saving = none)
+  await desk.issue(client_id, shown) catch refusal { return words.complain(refusal) }
   toasts.show("{month}'s statement is issued.", kind: :success)
 }
