@@ -41,7 +41,9 @@ function steps(page) {
     async type(name, typed) {
       const field = (await find("label", name)).control
       field.value = typed
-      field.dispatchEvent(new page.Event("input", { bubbles: true }))
+      for (const kind of ["input", "change"]) {
+        field.dispatchEvent(new page.Event(kind, { bubbles: true }))
+      }
     },
     async download(name) {
       let file
