@@ -30,9 +30,12 @@ pub data Terms {
 // Rounds a piece of work to the contract's step, and then raises it to the minimum.
 pub fn Terms.rounded(self, worked: Worked) -> Size {
   claim result >= @minimum and (result == @minimum or result % @step == 0)
+
+  // The minimum never takes the place of a rounding that would be more.
+  spec whole_steps = result - result % @step
   claim match @rounding {
-    :up => result >= worked
-    :nearest => 2 * (worked - result) < @step
+    :up => whole_steps >= worked
+    :nearest => 2 * (worked - whole_steps) < @step
   }
 
   // Unless the minimum applies, a client never pays for a whole step that wasn't worked.

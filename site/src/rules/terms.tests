@@ -16,6 +16,7 @@ test "the minimum applies to short work only" {
   terms = Terms { monthly: 600, step: 15, minimum: 30 }
   expect terms.rounded(5) == 30
   expect terms.rounded(31) == 45
+  expect Terms { ..terms, minimum: 20 }.rounded(16) == 30
 }
 
 test "senior time is weighted after it's rounded" {
