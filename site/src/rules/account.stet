@@ -57,6 +57,12 @@ pub type Account {
       and every i, entry in old @entries { @entries[i].report == entry.report }
   }
   claim every method except [withdraw, restore, issue] { @withdrawn == old @withdrawn }
+  // Only a change of terms or of blocks alters what the client has bought.
+  claim every method except [add_block, remove_block] { @contract.blocks == old @contract.blocks }
+  claim every method except [revise] {
+    @contract.first_terms == old @contract.first_terms
+      and @contract.revisions == old @contract.revisions
+  }
   // Each statement opens with the figures that the one before it closed with.
   claim every i in 1..@issued.size {
     @issued[i].statement.opening == @issued[i - 1].statement.closing
@@ -254,6 +260,15 @@ pub fn Account.restore(edit self, entry: Entry) {
 }
 
 pub fn Account.add_block(edit self, label: Str, minutes: Allowance, from: Date, through: Date) {
+  claim succeeds
+    == (from <= through and @contract.start.months_until(from.year_month()) >= @issued.size)
+  claim if fails {
+    identical(self, old self)
+  } else {
+    @contract.blocks
+      == old @contract.blocks + [Block { id: old @next_id, label, minutes, from, through }]
+  }
+
   if through < from { fail Refusal.ends_before_it_begins }
   @refuse_unless_open(from)
   @contract.blocks.push(Block { id: @next_id, label, minutes, from, through })
@@ -278,7 +293,10 @@ pub fn Account.remove_block(edit self, seen: Block) {
 pub fn Account.revise(edit self, from: YearMonth, terms: Terms) {
   claim succeeds == (@contract.start.months_until(from) >= @issued.size)
   claim if succeeds {
-    every month: YearMonth { month < from or @contract.terms_in(month) == terms }
+    every month: YearMonth {
+      @contract.terms_in(month)
+        == if max(month, @contract.start) >= from { terms } else { (old @contract).terms_in(month) }
+    }
   }
 
   @refuse_unless_open(from.first_day())
