@@ -27,7 +27,8 @@ pub live has_failed =
   (@saved_accounts.has_failed or @saved_consultants.has_failed) and not @is_unavailable
 
 // An account is saved whole, so a tab that changed an old copy would undo another tab's work. Only
-// `in_turn` makes one of these, and there's no changing or erasing an account without it.
+// `in_turn` makes one of these, and there's no changing or erasing an account without it. `ids` are
+// the accounts that are known to be up to date.
 pub check Turn { pub ids: List<Text> }
 
 // A lock's callback can't hand a refusal to its caller, so it leaves it here.
