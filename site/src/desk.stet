@@ -97,14 +97,21 @@ fn change(client_id: Text, make_change: fn(edit Account) fails Refusal) {
 }
 
 pub fn log(client_id: Text, report: Report) {
-  await in_turn([client_id], turn => add_entry(turn, client_id, report))
+  await in_turn([client_id], turn => save_entry(turn, client_id, report))
 }
 
 // A name that's new joins the team, and one that isn't is spelled as it was before.
-fn add_entry(turn: Turn, client_id: Str, report: Report) {
+fn save_entry(turn: Turn, client_id: Str, report: Report, replacing: Entry? = none) {
   known = find_consultant(report.consultant)
   spelled = Report { ..report, consultant: known?.name else report.consultant }
-  vault.change(turn, client_id, account => { account.log(spelled, @today) })
+  vault.change(turn, client_id, account => {
+    if replacing is some(seen) {
+      account.amend(seen, spelled, @today)
+    } else {
+      account.log(spelled, @today)
+    }
+  })
+
   if known is none {
     vault.set_consultant(page.uuid(), Consultant { name: report.consultant, grade: report.grade })
   }
@@ -118,7 +125,8 @@ pub fn amend(old_client_id: Text, entry: Entry, client_id: Text, report: Report)
       else false
     if not is_there { fail Refusal.out_of_date }
     if client_id == old_client_id and report == entry.report { return }
-    add_entry(turn, client_id, report)
+    if client_id == old_client_id { return save_entry(turn, client_id, report, replacing: entry) }
+    save_entry(turn, client_id, report)
     vault.change(turn, old_client_id, account => { account.withdraw(entry) })
   })
 }

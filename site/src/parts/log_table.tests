@@ -48,6 +48,51 @@ test "an edit to stated work makes it late, and saving it unchanged doesn't" {
   expect charges(tab) == ["6h", "6h", "13h"] and tab.is_visible("Late")
 }
 
+test "an edit keeps its turn within its day, as its preview says" {
+  tab = open_desk("/clients/birch?tab=work")
+  for (length, note) in [("8h", "Aduit"), ("1h", "Call")] {
+    fill_in_work(tab, "Ada", "2027-03-08", length)
+    tab.type("What was done", note)
+    tab.click("Log it")
+  }
+
+  tab.click("Edit 8h by Ada on Mar 8")
+  tab.type("What was done", "Audit")
+  expect tab.texts(css(".preview :is(li, p)")) == ["8h from March allowance"]
+  tab.click("Save")
+  expect tab.texts(css("tbody tr"))[..2] == [
+    "Mar 8, 2027 Ada Call 1h 1h 1h extra Open",
+    "Mar 8, 2027 Ada Audit 8h 8h 8h from March allowance Open",
+  ]
+
+  tab.click("Edit 8h by Ada on Mar 8")
+  tab.type("Time worked", "7h 30m")
+  expect tab.texts(css(".preview :is(li, p)")) == ["7h 30m from March allowance"]
+  tab.click("Save")
+  tab.reload()
+  expect tab.texts(css("tbody tr"))[..2] == [
+    "Mar 8, 2027 Ada Call 1h 1h 30m from March allowance 30m extra Open",
+    "Mar 8, 2027 Ada Audit 7h 30m 7h 30m 7h 30m from March allowance Open",
+  ]
+}
+
+// February's 10h went to the workshop, so the call that followed it was all extra.
+test "stated work whose note is mended is a correction, and goes last in its day" {
+  var account = birch()
+  account.log(work("2027-02-03", 60, "Call"), day("2027-03-10"))
+  account.issue(account.next_statement(), day("2027-03-10"))
+  tab = open_desk("/clients/birch?tab=work", accounts: [account])
+  tab.click("Edit 11h 40m by Ada on Feb 3")
+  expect tab.texts(css(".preview li")) == ["10h from February allowance", "2h extra"]
+  tab.type("What was done", "Seminar")
+  expect tab.texts(css(".preview li")) == ["9h from February allowance", "3h extra"]
+  tab.click("Save")
+  expect tab.texts(css("tbody tr"))[1..] == [
+    "Feb 3, 2027 Ada Seminar 11h 40m 12h 9h from February allowance 3h extra Late",
+    "Feb 3, 2027 Ada Call 1h 1h 1h from February allowance Stated",
+  ]
+}
+
 test "an entry can move to another client, and a refused edit leaves it alone" {
   tab = open_desk("/log")
   tab.click("Edit 1h 40m by Ada on Mar 5")

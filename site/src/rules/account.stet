@@ -52,11 +52,11 @@ pub type Account {
   }
   claim every method except [issue] { @issued.size == old @issued.size }
   // No work is lost or changed along the way.
-  claim every method except [log, withdraw, restore] {
+  claim every method except [log, amend, withdraw, restore] {
     @entries.size == old @entries.size
       and every i, entry in old @entries { @entries[i].report == entry.report }
   }
-  claim every method except [withdraw, restore, issue] { @withdrawn == old @withdrawn }
+  claim every method except [amend, withdraw, restore, issue] { @withdrawn == old @withdrawn }
   // Only a change of terms or of blocks alters what the client has bought.
   claim every method except [add_block, remove_block] { @contract.blocks == old @contract.blocks }
   claim every method except [revise] {
@@ -227,6 +227,46 @@ pub fn Account.withdraw(edit self, seen: Entry) -> ignorable Entry {
   if entry.stated_in is not none { @withdrawn.push(entry) }
   proof same_stated_work(@contract, old @entries, old @withdrawn, @entries, @withdrawn, @issued)
   entry
+}
+
+// An entry's id is its turn within its day. Work that's on no statement keeps that while its day
+// stays the same, and any other is withdrawn and logged afresh. Returns the entry as it's now.
+pub fn Account.amend(edit self, seen: Entry, report: Report, today: Date) -> ignorable Entry {
+  spec at = (old @entries).find_where(it => it.id == seen.id and it.report == seen.report)
+  claim succeeds == (at is not none and @contract.start.first_day() <= report.day <= today)
+  claim if fails {
+    identical(self, old self)
+  } else {
+    result.report == report and result.stated_in is none
+  }
+
+  claim if succeeds and at is some(i) {
+    was = (old @entries)[i]
+    if was.stated_in is none and was.report.day == report.day {
+      result.id == was.id and @entries == (old @entries)[..i] + [result] + (old @entries)[i + 1..]
+    } else {
+      result.id == old @next_id and is_permutation(@entries + [was], old @entries + [result])
+    }
+  }
+
+  // Stated work is never changed without a correction.
+  claim if succeeds and at is some(i) {
+    was = (old @entries)[i]
+    @withdrawn == if was.stated_in is none { old @withdrawn } else { old @withdrawn + [was] }
+  }
+
+  position = @entries.find_where(entry => entry.id == seen.id and entry.report == seen.report)
+    else fail Refusal.out_of_date
+  if @entries[position].stated_in is not none or report.day != seen.report.day {
+    entry = @log(report, today)
+    @withdraw(seen)
+    return entry
+  }
+
+  if report.day > today { fail Refusal.in_the_future }
+  @entries[position].report = report
+  proof same_stated_work(@contract, old @entries, old @withdrawn, @entries, @withdrawn, @issued)
+  @entries[position]
 }
 
 // Undoes `withdraw`. If a statement has credited the entry since then, it comes back as late work.

@@ -55,6 +55,25 @@ test "withdrawing stated work credits it, and restoring it cancels the credit" {
   expect account.restore(entry) fails :out_of_date
 }
 
+test "an edit keeps its turn only if the entry is on no statement, and its day is the same" {
+  today = day("2026-02-03")
+  var account = ten_hours()
+
+  // The month may be stated before this is logged, which makes it late, or after it was seen.
+  stated = each("never", "before", "after")
+  if stated == "before" { issue_next(edit account) }
+  seen = account.log(report(each("2026-01-10", "2026-01-09"), 600), today)
+  account.log(report("2026-01-10", 60), today)
+  if stated == "after" { issue_next(edit account) }
+
+  account.amend(seen, Report { ..report("2026-01-10", 600), note: "Mended" }, today)
+  keeps_turn = stated != "after" and seen.report.day == day("2026-01-10")
+  expect account.all_lines().map(line => (line.entry.report.worked, line.charge.extra))
+    == if keeps_turn { [(600, 0), (60, 60)] } else { [(60, 0), (600, 60)] }
+  expect account.withdrawn.size == if stated == "after" { 1 } else { 0 }
+  expect account.amend(seen, report("2026-01-10", 30), today) fails :out_of_date
+}
+
 // A backup can put another contract under the same id, while Undo is still on offer.
 test "work from before the contract isn't restored" {
   var earlier = Account("Acme", :usd, month("2025-12"), Terms { monthly: 600 })
@@ -175,6 +194,7 @@ type Few = Int where 0 <= it <= 5
 
 type Step =
   | log(Offset, Worked, Grade)
+  | amend(Few, Offset?, Worked)
   | withdraw(Few)
   | restore
   | add_block(Offset, Offset, Worked)
@@ -187,6 +207,10 @@ fn play(edit account: Account, edit bin: List<Entry>, step: Step) {
   match step {
     :log(offset, worked, grade) =>
       account.log(report("{days_after(first, offset)}", worked, grade: grade), day("2030-01-01"))
+    :amend(id, offset, worked) => if account.entries.first_where(it => it.id == id) is some(entry) {
+      moved = offset.map(it => days_after(first, it)) else entry.report.day
+      account.amend(entry, report("{moved}", worked), day("2030-01-01"))
+    }
     :withdraw(id) => if account.entries.first_where(it => it.id == id) is some(entry) {
       bin.push(account.withdraw(entry))
     }
@@ -227,6 +251,24 @@ test "statements add up to what they would have if all work had been reported on
   for statement in statements { expect_lines_explain_figures(statement) }
   expect account.agrees_with_statements()
   expect json.try_decode<Account>(json.encode(account)) == account
+}
+
+test "changing only the note of unstated work changes no line's hours or extra time" (
+  steps: List<Step>,
+  one_day: List<Worked>,
+) {
+  today = day("2030-01-01")
+  var account = ten_hours(), bin = List<Entry>()
+  for worked in one_day { account.log(report("2026-03-10", worked), today) }
+  for step in steps {
+    play(edit account, edit bin, step) catch _ {}
+  }
+
+  charges = account.all_lines().map(line => (line.entry.id, line.charge))
+  for entry in account.entries.filter(it => it.stated_in is none) {
+    account.amend(entry, Report { ..entry.report, note: "Mended" }, today)
+    expect account.all_lines().map(line => (line.entry.id, line.charge)) == charges
+  }
 }
 
 fn expect_lines_explain_figures(statement: Statement) {

@@ -1,6 +1,6 @@
 // What logging a piece of work would do, so that the desk can see it first.
 import time { Date }
-import ./account { Account }
+import ./account { Account, Refusal }
 import ./books { Entry, Report, books_through }
 import ./ledger { Charge }
 import ./terms { Terms }
@@ -22,10 +22,16 @@ pub fn preview(
 ) -> Preview {
   before = books_through(account.contract, account.entries, today).lines
     .sum(line => if line.entry.id == replacing?.id { 0 } else { line.charge.extra })
-  if replacing is some(seen) { account.withdraw(seen) }
-  entry = account.log(report, today)
+  id = match replacing {
+    none => account.log(report, today).id
+    // Saving an entry unchanged does nothing, even if it's stated.
+    some(seen) if seen.report == report => seen.id
+    some(seen) => account.amend(seen, report, today).id
+  }
+
   after = books_through(account.contract, account.entries, today)
-  line = after.lines.first_where(it => it.entry == entry) else panic("the entry was just logged")
+  line = after.lines.first_where(it => it.entry.id == id and it.entry.report == report)
+    else fail Refusal.out_of_date
   Preview {
     terms: account.contract.terms_in(report.day.year_month()),
     charge: line.charge,

@@ -11,16 +11,23 @@ test "a preview is what the log then shows, for new work and for an edit" (
   pieces: List<Piece>,
   piece: Piece,
   choice: u8,
+  is_january_stated: Bool,
 ) {
   today = day("2026-03-01")
   var account = Account("Acme", :usd, month("2026-01"), Terms { monthly: 600, rollover: 240 })
   for it in pieces { account.log(it.report(), today) }
+  if is_january_stated { account.issue(account.next_statement(), today) }
   edited = account.entries.get(choice % (pieces.size + 1))
-  shown = preview(account, piece.report(), today, replacing: edited)
+  same_day = Report { ..piece.report(), day: edited?.report.day else today }
+  report = each(piece.report(), same_day, edited?.report else same_day)
+  shown = preview(account, report, today, replacing: edited)
 
   others = account.all_lines().filter(line => line.entry != edited)
-  entry = account.log(piece.report(), today)
-  if edited is some(it) { account.withdraw(it) }
+  entry = match edited {
+    none => account.log(report, today)
+    some(it) => if it.report == report { it } else { account.amend(it, report, today) }
+  }
+
   lines = account.all_lines()
   expect lines.first_where(line => line.entry == entry)?.charge == shown.charge
   expect lines.filter(line => line.entry != entry).sum(line => line.charge.extra)
