@@ -8,6 +8,7 @@ import ./rules/account { Account, Refusal }
 import ./rules/books { Entry, Report }
 import ./rules/contract { Block }
 import ./rules/forecast { Forecast, forecast, recent_pace }
+import ./rules/restore { Plan, plan_restore }
 import ./rules/statement { Statement }
 import ./rules/team { Consultant }
 import ./rules/terms { Allowance, Grade, Terms }
@@ -181,27 +182,23 @@ pub fn backup() -> Backup {
   Backup { accounts: vault.accounts, consultants: vault.consultants }
 }
 
-// The name of a client whose records don't agree with their statements.
-pub fn Backup.altered_client(self) -> Text? {
-  claim (result is none) == every _, account in @accounts { account.is_reconciled() }
+// Returns what was really done.
+pub fn restore_backup(saved: Backup) -> Plan {
+  claim before vault.add(_, account) { account.is_reconciled() }
 
-  for _, account in @accounts {
-    if not account.agrees_with_statements() { return account.name }
-  }
-
-  none
-}
-
-pub fn restore_backup(saved: Backup) {
-  proved require every _, account in saved.accounts { account.is_reconciled() }
-
+  plan = plan_restore(saved.accounts)
   await in_turn([], turn => {
-    for id in vault.accounts.keys() + vault.unreadable_accounts { vault.erase(turn, id) }
+    for id in vault.accounts.keys() + vault.unreadable_accounts {
+      if not plan.spares(id) { vault.erase(turn, id) }
+    }
+
     for id in vault.consultants.keys() + vault.unreadable_consultants {
       vault.remove_consultant(id)
     }
 
-    for id, account in saved.accounts { vault.add(id, account) }
+    for id, account in plan.restored { vault.add(id, account) }
     for id, consultant in saved.consultants { vault.set_consultant(id, consultant) }
   })
+
+  plan
 }

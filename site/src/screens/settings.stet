@@ -3,11 +3,13 @@ import avatar { Avatar }
 import browser
 import icons { Icon }
 import json
+import locale
 import uploads
 import widgets/dialog
 import widgets/toasts
 import ../desk { Backup, Member }
 import ../layout { Layout }
+import ../rules/restore { Plan, altered, plan_restore }
 import ../words
 
 view Settings() at "/settings" in Layout {
@@ -82,9 +84,14 @@ view Backups() {
 fn download() {
   backup = desk.backup()
   Files.download(File([json.encode(backup)], "burndown-{desk.today}.json"))
-  if backup.altered_client() is some(name) {
-    warn("This backup can't be restored, because {name}'s records have been altered.")
-  } else if desk.unreadable > 0 {
+  names = altered(backup.accounts).values()
+  if not names.is_empty() {
+    warn(
+      "{listed(names)} can't be restored from this backup, because their records have been altered. Any other client in it can be."
+    )
+  }
+
+  if desk.unreadable > 0 {
     clients = desk.unreadable.with_noun("client", "clients")
     warn("This backup leaves out {clients} whose records can't be read.")
   }
@@ -92,6 +99,11 @@ fn download() {
 
 fn warn(flaw: Str) {
   toasts.show("{flaw} Keep your older backups.", kind: :warning, duration: 0s)
+}
+
+fn listed(take names: List<Text>) -> Text {
+  locale.sort_by(edit names, name => name)
+  locale.list(names)
 }
 
 action restore(file: File) {
@@ -103,22 +115,34 @@ action restore(file: File) {
     kind: :error,
   )
 
-  if backup.altered_client() is some(name) {
-    return toasts.show(
-      "In that backup, {name}'s records have been altered and don't agree with their statements, so nothing has changed.",
-      kind: :error,
-    )
-  }
-
-  clients = backup.accounts.size.with_noun("client", "clients")
-  detail = "The backup has {clients}. All that's here now will be erased, including any statements issued since."
   if await dialog.confirm(
     "Restore this backup?",
-    detail: detail,
+    detail: question(plan_restore(backup.accounts)),
     accept: "Restore",
     is_destructive: true,
   ) {
-    await desk.restore_backup(backup) catch refusal { return words.complain(refusal) }
-    toasts.show("Restored {clients}.", kind: :success)
+    announce(await desk.restore_backup(backup) catch refusal { return words.complain(refusal) })
   }
+}
+
+fn question(plan: Plan) -> Text {
+  var sentences: List<Text> = [
+    "{plan.restored.size.with_noun("client", "clients")} will be restored.",
+  ]
+  if not plan.left_out.is_empty() {
+    sentences.push(
+      "{listed(plan.left_out.values())} will be left out, because their records in the backup have been altered and don't agree with their statements. Whatever is here for them stays as it is."
+    )
+  }
+
+  rest = if plan.left_out.is_empty() { "All" } else { "All else" }
+  sentences.push("{rest} that's here now will be erased, including any statements issued since.")
+  sentences.join(" ")
+}
+
+// A notice that names anyone stays until it's dismissed.
+fn announce(done: Plan) {
+  var notice = "Restored {done.restored.size.with_noun("client", "clients")}."
+  if not done.left_out.is_empty() { notice += " Left out {listed(done.left_out.values())}." }
+  toasts.show(notice, kind: :success, duration: if done.left_out.is_empty() { 5s } else { 0s })
 }

@@ -9,6 +9,30 @@ fn offer(tab: BrowserTab, contents: Str) {
   tab.drop_files(css(".drop-zone"), ["backup.json"])
 }
 
+fn back_up(tab: BrowserTab) -> Text {
+  tab.click("Download a backup")
+  tab.downloads().last()?.text() else panic("nothing was downloaded")
+}
+
+// Changes Acme's stated 11h 50m to 1h 50m.
+fn alter(records: Str) -> Text { records.replace(`"worked":710`, `"worked":110`) }
+
+fn log_an_hour(tab: BrowserTab, client_id: Str, date: Str = "2027-03-10") {
+  tab.visit("/clients/{client_id}")
+  fill_in_work(tab, "Ada", date, "1h")
+  tab.click("Log it")
+  tab.visit("/settings")
+}
+
+fn question_in(tab: BrowserTab) -> Text { tab.texts(css("dialog p")).join(" ") }
+
+// Each client's name and hours in hand, as they were saved.
+fn hours_in(tab: BrowserTab) -> List<Text> {
+  tab.visit("/")
+  (names, hours) = (tab.texts(css(".client h2")), tab.texts(css(".client .left")))
+  List.filled_by(names.size, i => "{names[i]} {hours[i]}").sorted()
+}
+
 test "a promotion weights new work, and not what's already logged" {
   tab = open_desk("/settings")
   tab.click("Ada is senior")
@@ -69,14 +93,35 @@ test "a backup that can't be saved isn't said to be restored, and erases nothing
   expect (tab.stored_file("accounts/acme") is none) != is_full
 }
 
-test "a backup in which stated work has been changed is refused" {
+test "a client whose stated work was changed in the backup is left out, and the rest restored" {
   tab = open_desk("/settings")
-  tab.click("Download a backup")
-  offer(tab, tab.downloads()[0].text().replace(`"worked":710`, `"worked":110`))
-  expect tab.has_text(css(".toast"), "Acme's records have been altered")
-    and not tab.is_visible("Restore")
+  backup = alter(back_up(tab))
+  for id in ["acme", "birch"] { log_an_hour(tab, id) }
+  offer(tab, backup)
+  expect question_in(tab)
+    == "1 client will be restored. Acme will be left out, because their records in the backup have been altered and don't agree with their statements. Whatever is here for them stays as it is. All else that's here now will be erased, including any statements issued since."
+  tab.click("Restore")
+  expect tab.is_visible("Restored 1 client. Left out Acme.")
+  expect hours_in(tab) == ["Acme 16h left", "Birch 8h left"]
   tab.visit("/clients/acme/statements/2027-03")
-  expect tab.texts(css(".summary tbody tr"))[2] == "Used 12h"
+  expect tab.texts(css(".summary tbody tr"))[2] == "Used 13h"
+
+  other = open_tab("/settings", browser: "new laptop")
+  offer(other, backup)
+  other.click("Restore")
+  expect hours_in(other) == ["Birch 8h left"]
+}
+
+test "what's here for a client who's left out stays, even if it's altered or can't be read" {
+  tab = open_desk("/settings")
+  backup = alter(back_up(tab))
+  here = each<Text>("damaged", json.encode(acme()).replace(`"worked":710`, `"worked":210`))
+  tab.store_file("accounts/acme", here.bytes)
+  tab.reload()
+  offer(tab, backup)
+  tab.click("Restore")
+  expect tab.is_visible("Restored 1 client. Left out Acme.")
+  expect tab.stored_file("accounts/acme")?.text() == here
 }
 
 test "a file that isn't a backup, or whose statement doesn't balance, changes nothing" {
@@ -94,7 +139,7 @@ test "a backup brings back every client in another browser, or else warns as it'
   sound = json.encode(acme())
   (saved, warning) = each<(Text, Text?)>(
     (sound, none),
-    (sound.replace(`"worked":710`, `"worked":110`), "can't be restored, because Acme's records"),
+    (alter(sound), "Acme can't be restored from this backup"),
     ("damaged", "leaves out 1 client"),
   )
   tab = open_desk("/settings")
@@ -104,9 +149,25 @@ test "a backup brings back every client in another browser, or else warns as it'
 
   other = open_tab("/settings", browser: "new laptop")
   offer(other, tab.downloads()[0].text())
-  if other.is_visible("Restore") { other.click("Restore") }
+  other.click("Restore")
   other.click("Overview")
-  is_whole = other.texts(css(".client h2")) == ["Acme", "Birch"]
-  expect is_whole == (warning is none) and is_whole == (tab.count(css(".toast")) == 0)
+  expect other.texts(css(".client h2"))
+    == if warning is none { ["Acme", "Birch"] } else { ["Birch"] }
+  expect (warning is none) == (tab.count(css(".toast")) == 0)
   if warning is some(words) { expect tab.has_text(css(".toast"), words) }
+}
+
+test "a download warns of every client who can't be restored from it" {
+  tab = open_desk("/settings")
+  tab.store_file("accounts/acme", alter(json.encode(acme())).bytes)
+  tab.store_file("accounts/apex", alter(json.encode(acme())).replace("Acme", "Apex").bytes)
+  tab.store_file("accounts/cedar", "damaged".bytes)
+  tab.reload()
+  tab.click("Download a backup")
+  expect tab.is_visible(
+    "Acme and Apex can't be restored from this backup, because their records have been altered. Any other client in it can be. Keep your older backups."
+  )
+  expect tab.is_visible(
+    "This backup leaves out 1 client whose records can't be read. Keep your older backups."
+  )
 }
