@@ -8,14 +8,12 @@ import ./rules/account { Account, Refusal }
 import ./rules/books { Entry, Report }
 import ./rules/contract { Block }
 import ./rules/forecast { Forecast, forecast, recent_pace }
-import ./rules/restore { Plan, plan_restore }
+import ./rules/restore { Plan, altered, is_sample, plan_restore, sample_prefix }
 import ./rules/statement { Statement }
 import ./rules/team { Consultant }
 import ./rules/terms { Allowance, Grade, Terms }
 import ./sample
 import ./vault { Turn, in_turn }
-
-const sample_prefix = "sample-"
 
 pub data Client { key id: Text, account: Account, pace: Int, forecast: Forecast }
 pub data Member { key id: Text, consultant: Consultant }
@@ -90,8 +88,6 @@ pub fn clear_sample() {
     for id in vault.consultants.keys().filter(is_sample) { vault.remove_consultant(id) }
   })
 }
-
-fn is_sample(id: Str) -> Bool { id.starts_with(sample_prefix) }
 
 fn change(client_id: Text, make_change: fn(edit Account) fails Refusal) {
   await in_turn([client_id], turn => vault.change(turn, client_id, make_change))
@@ -182,12 +178,27 @@ pub fn backup() -> Backup {
   Backup { accounts: vault.accounts, consultants: vault.consultants }
 }
 
-// Returns what was really done.
+// What a restore would do if nothing here changed first.
+pub fn plan_for(saved: Backup) -> Plan { plan_restore(vault.accounts, saved.accounts) }
+
+// The names of the altered clients whom this plan would replace or erase.
+pub fn altered_lost_to(plan: Plan) -> List<Text> {
+  altered(vault.accounts).filter((id, _) => not plan.spares(id)).values()
+}
+
+pub fn unreadable_lost_to(plan: Plan) -> Int {
+  vault.unreadable_accounts.count(id => not plan.spares(id))
+}
+
+// A turn can't hand a result to its caller, so a restore leaves its plan here.
+var carried_out: Plan? = none
+
+// Returns what was really done. Another tab may have issued a statement since the question was put.
 pub fn restore_backup(saved: Backup) -> Plan {
   claim before vault.add(_, account) { account.is_reconciled() }
 
-  plan = plan_restore(saved.accounts)
   await in_turn([], turn => {
+    plan = plan_for(saved)
     for id in vault.accounts.keys() + vault.unreadable_accounts {
       if not plan.spares(id) { vault.erase(turn, id) }
     }
@@ -198,7 +209,8 @@ pub fn restore_backup(saved: Backup) -> Plan {
 
     for id, account in plan.restored { vault.add(id, account) }
     for id, consultant in saved.consultants { vault.set_consultant(id, consultant) }
+    @carried_out = plan
   })
 
-  plan
+  @carried_out.take() else panic("the turn ended without doing its work")
 }

@@ -9,7 +9,7 @@ import widgets/dialog
 import widgets/toasts
 import ../desk { Backup, Member }
 import ../layout { Layout }
-import ../rules/restore { Plan, altered, plan_restore }
+import ../rules/restore { Plan, altered }
 import ../words
 
 view Settings() at "/settings" in Layout {
@@ -117,7 +117,7 @@ action restore(file: File) {
 
   if await dialog.confirm(
     "Restore this backup?",
-    detail: question(plan_restore(backup.accounts)),
+    detail: question(desk.plan_for(backup)),
     accept: "Restore",
     is_destructive: true,
   ) {
@@ -126,23 +126,38 @@ action restore(file: File) {
 }
 
 fn question(plan: Plan) -> Text {
-  var sentences: List<Text> = [
-    "{plan.restored.size.with_noun("client", "clients")} will be restored.",
-  ]
-  if not plan.left_out.is_empty() {
-    sentences.push(
-      "{listed(plan.left_out.values())} will be left out, because their records in the backup have been altered and don't agree with their statements. Whatever is here for them stays as it is."
-    )
+  var said = "{plan.restored.size.with_noun("client", "clients")} will be restored."
+  if not plan.kept.is_empty() {
+    kept = listed(plan.kept.map((_, it) => "{it.name} ({words.month(it.month)})"))
+    said += " {kept} will be kept as they are, because the backup lacks that month's issued statement or has it differently. To get the backup's version of a client, delete that client first."
   }
 
-  rest = if plan.left_out.is_empty() { "All" } else { "All else" }
-  sentences.push("{rest} that's here now will be erased, including any statements issued since.")
-  sentences.join(" ")
+  if not plan.left_out.is_empty() {
+    said += " {listed(plan.left_out.values())} will be left out, because their records in the backup have been altered and don't agree with their statements. Whatever is here for them stays as it is."
+  }
+
+  rest = if plan.spares_anyone() { "All else" } else { "All" }
+  said += " {rest} that's here now will be replaced or erased."
+  unsound = desk.altered_lost_to(plan)
+  if not unsound.is_empty() {
+    said += " That includes {listed(unsound)}, whose records here have been altered, with any statements issued since."
+  }
+
+  unreadable = desk.unreadable_lost_to(plan)
+  if unreadable > 0 {
+    said += " That includes {unreadable.with_noun("client", "clients")} whose records here can't be read."
+  }
+
+  said
 }
 
 // A notice that names anyone stays until it's dismissed.
 fn announce(done: Plan) {
   var notice = "Restored {done.restored.size.with_noun("client", "clients")}."
+  if not done.kept.is_empty() {
+    notice += " Kept {listed(done.kept.map((_, it) => it.name))}."
+  }
+
   if not done.left_out.is_empty() { notice += " Left out {listed(done.left_out.values())}." }
-  toasts.show(notice, kind: :success, duration: if done.left_out.is_empty() { 5s } else { 0s })
+  toasts.show(notice, kind: :success, duration: if done.spares_anyone() { 0s } else { 5s })
 }

@@ -24,6 +24,35 @@ fn log_an_hour(tab: BrowserTab, client_id: Str, date: Str = "2027-03-10") {
   tab.visit("/settings")
 }
 
+fn issue_february(tab: BrowserTab, client_id: Str) {
+  tab.visit("/clients/{client_id}/statements/2027-02")
+  tab.click("Issue statement")
+  tab.click("Issue")
+  tab.visit("/settings")
+}
+
+// The stamp on Birch's February, and what it charges.
+fn february_in(tab: BrowserTab) -> List<Text> {
+  tab.visit("/clients/birch/statements/2027-02")
+  tab.texts(css(".stamp")) + tab.texts(css(".summary tbody tr"))[6..]
+}
+
+const issued_at_180: List<Text> = ["Issued Mar 10, 2027", "To pay for extra time €180.00"]
+
+fn delete(tab: BrowserTab, client_id: Str) {
+  tab.visit("/clients/{client_id}")
+  for control in ["More", "Delete", "Delete client"] { tab.click(control) }
+  tab.visit("/settings")
+}
+
+fn rename(tab: BrowserTab, client_id: Str, name: Str) {
+  tab.visit("/clients/{client_id}")
+  for control in ["More", "Rename"] { tab.click(control) }
+  tab.type("Name", name)
+  tab.click("Save name")
+  tab.visit("/settings")
+}
+
 fn question_in(tab: BrowserTab) -> Text { tab.texts(css("dialog p")).join(" ") }
 
 // Each client's name and hours in hand, as they were saved.
@@ -71,6 +100,7 @@ test "a backup replaces a client who has changed or can't be read, but only afte
   tab.click("Log it")
   tab.click("Settings")
   offer(tab, backup)
+  expect question_in(tab).ends_with("That includes 1 client whose records here can't be read.")
   answer = each("Cancel", "Restore")
   tab.click(answer)
   tab.click("Overview")
@@ -81,7 +111,7 @@ test "a backup replaces a client who has changed or can't be read, but only afte
 test "a backup that can't be saved isn't said to be restored, and erases nothing" {
   tab = open_desk("/settings")
   tab.click("Download a backup")
-  offer(tab, tab.downloads()[0].text().replace(`"acme":`, `"other":`))
+  offer(tab, tab.downloads()[0].text().replace(`"birch":`, `"other":`))
   is_full = each(false, true)
   tab.set_storage_full(is_full)
   tab.click("Restore")
@@ -90,7 +120,99 @@ test "a backup that can't be saved isn't said to be restored, and erases nothing
     () => tab.screen().contains(if is_full { "wasn't saved" } else { "Restored" }),
   )
   expect tab.screen().contains("Restored") != is_full
-  expect (tab.stored_file("accounts/acme") is none) != is_full
+  expect (tab.stored_file("accounts/birch") is none) != is_full
+}
+
+test "a statement issued since the backup is kept, so late work is a correction on the next" {
+  tab = open_desk("/settings")
+  backup = back_up(tab)
+  issue_february(tab, "birch")
+  delete(tab, "acme")
+  offer(tab, backup)
+  expect question_in(tab)
+    == "1 client will be restored. Birch (February 2027) will be kept as they are, because the backup lacks that month's issued statement or has it differently. To get the backup's version of a client, delete that client first. All else that's here now will be replaced or erased."
+  if each(false, true) {
+    tab.click("Cancel")
+    expect hours_in(tab) == ["Birch 8h left"]
+    return
+  }
+
+  tab.click("Restore")
+  expect tab.is_visible("Restored 1 client. Kept Birch.")
+  expect hours_in(tab) == ["Acme 17h left", "Birch 8h left"]
+  expect february_in(tab) == issued_at_180
+  log_an_hour(tab, "birch", date: "2027-02-20")
+  tab.visit("/clients/birch/statements/2027-03")
+  expect tab.texts(css(".summary tbody tr"))[5..]
+    == ["Charged as extra 0h +1h 1h", "To pay for extra time €0.00 €90.00 €90.00"]
+}
+
+test "deleting a client who would be kept brings the backup's version" {
+  tab = open_desk("/settings")
+  backup = back_up(tab)
+  issue_february(tab, "birch")
+  delete(tab, "birch")
+  offer(tab, backup)
+  tab.click("Restore")
+  expect february_in(tab) == ["Draft", "To pay for extra time €180.00"]
+}
+
+test "work that's on no statement doesn't keep a client" {
+  tab = open_desk("/settings")
+  backup = back_up(tab)
+  for id in ["acme", "birch"] { log_an_hour(tab, id) }
+  offer(tab, backup)
+  expect question_in(tab)
+    == "2 clients will be restored. All that's here now will be replaced or erased."
+  tab.click("Restore")
+  expect tab.is_visible("Restored 2 clients.")
+  expect hours_in(tab) == ["Acme 17h left", "Birch 8h left"]
+}
+
+test "a renamed client is kept if the backup has their statement differently" {
+  tab = open_desk("/settings")
+  other = open_tab("/settings", browser: "laptop")
+  offer(other, back_up(tab))
+  other.click("Restore")
+  log_an_hour(other, "birch", date: "2027-02-20")
+  issue_february(other, "birch")
+  backup = back_up(other)
+  expect february_in(other) == ["Issued Mar 10, 2027", "To pay for extra time €270.00"]
+
+  issue_february(tab, "birch")
+  rename(tab, "birch", "Beech")
+  offer(tab, backup)
+  expect question_in(tab).contains("Beech (February 2027) will be kept")
+  tab.click("Restore")
+  expect hours_in(tab) == ["Acme 17h left", "Beech 8h left"]
+  expect february_in(tab) == issued_at_180
+}
+
+test "a client whose records here are altered is named, and replaced whatever they've issued" {
+  tab = open_desk("/settings")
+  backup = back_up(tab)
+  tab.store_file("accounts/acme", alter(json.encode(acme())).bytes)
+  tab.reload()
+  offer(tab, backup)
+  expect question_in(tab)
+    == "2 clients will be restored. All that's here now will be replaced or erased. That includes Acme, whose records here have been altered, with any statements issued since."
+  tab.click("Restore")
+  expect hours_in(tab) == ["Acme 17h left", "Birch 8h left"]
+  expect tab.stored_file("accounts/acme")?.text() == json.encode(acme())
+}
+
+test "a statement that another tab issues while the question is open is kept" {
+  tab = open_desk("/settings")
+  offer(tab, back_up(tab))
+  expect not question_in(tab).contains("kept")
+  second = open_tab("/")
+  issue_february(second, "birch")
+  tab.click("Restore")
+  expect tab.is_visible("Restored 1 client. Kept Birch.")
+  for it in [tab, second] {
+    it.reload()
+    expect february_in(it) == issued_at_180
+  }
 }
 
 test "a client whose stated work was changed in the backup is left out, and the rest restored" {
@@ -99,7 +221,7 @@ test "a client whose stated work was changed in the backup is left out, and the 
   for id in ["acme", "birch"] { log_an_hour(tab, id) }
   offer(tab, backup)
   expect question_in(tab)
-    == "1 client will be restored. Acme will be left out, because their records in the backup have been altered and don't agree with their statements. Whatever is here for them stays as it is. All else that's here now will be erased, including any statements issued since."
+    == "1 client will be restored. Acme will be left out, because their records in the backup have been altered and don't agree with their statements. Whatever is here for them stays as it is. All else that's here now will be replaced or erased."
   tab.click("Restore")
   expect tab.is_visible("Restored 1 client. Left out Acme.")
   expect hours_in(tab) == ["Acme 16h left", "Birch 8h left"]
@@ -119,6 +241,7 @@ test "what's here for a client who's left out stays, even if it's altered or can
   tab.store_file("accounts/acme", here.bytes)
   tab.reload()
   offer(tab, backup)
+  expect question_in(tab).ends_with("All else that's here now will be replaced or erased.")
   tab.click("Restore")
   expect tab.is_visible("Restored 1 client. Left out Acme.")
   expect tab.stored_file("accounts/acme")?.text() == here
