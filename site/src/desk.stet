@@ -179,7 +179,11 @@ pub fn backup() -> Backup {
 }
 
 // What a restore would do if nothing here changed first.
-pub fn plan_for(saved: Backup) -> Plan { plan_restore(vault.accounts, saved.accounts) }
+pub fn plan_for(saved: Backup) -> Plan {
+  plan = plan_restore(vault.accounts, saved.accounts)
+  plan.refuse_shared_names(vault.accounts)
+  plan
+}
 
 // The names of the altered clients whom this plan would replace or erase.
 pub fn altered_lost_to(plan: Plan) -> List<Text> {

@@ -57,6 +57,9 @@ pub fn refused(refusal: Refusal) -> Problem {
       :ends_before_it_begins => "The last day can't be before the first."
       :month_not_over => "A statement can be issued once its month is over."
       :unreconciled => "This client's records have been altered, and don't agree with the statements that are out. Restore a backup before you issue another."
+      :name_taken(name) => "That backup would leave two clients called {name}, so nothing has changed. Rename {name} here, and then restore it."
+      :name_twice_in_backup(name) =>
+        "That backup has two clients called {name}, so nothing has changed."
       :cant_save => "This browser can't save that, so it hasn't been done."
       :out_of_date => "That has just changed, perhaps in another tab. Take another look."
     },

@@ -31,6 +31,10 @@ pub type Refusal =
   | ends_before_it_begins
   | month_not_over
   | unreconciled
+  // A restore would leave two clients with this name. Either one is here, or both are in the
+  // backup.
+  | name_taken(Text)
+  | name_twice_in_backup(Text)
   | cant_save
   // Someone else has already removed or changed what this was about, perhaps in another tab.
   | out_of_date

@@ -1,6 +1,7 @@
 // What restoring a backup does to each client. A client is known by their id, whatever their name.
 import time { YearMonth }
-import ./account { Account }
+import unicode
+import ./account { Account, Refusal }
 
 pub const sample_prefix = "sample-"
 
@@ -43,6 +44,22 @@ pub fn plan_restore(here: Map<Text, Account>, backup: Map<Text, Account>) -> Pla
 
 fn first_month_lost(account: Account, replacement: read Account?) -> YearMonth? {
   account.issued.first_where(it => replacement?.issued.has(it) != true)?.statement.month
+}
+
+// Two clients with one name couldn't be told apart when work is logged.
+pub fn Plan.refuse_shared_names(self, here: Map<Text, Account>) {
+  var taken = Set<Text>()
+  for _, account in @restored {
+    if not taken.add(unicode.name_key(account.name)) {
+      fail Refusal.name_twice_in_backup(account.name)
+    }
+  }
+
+  for id, account in here {
+    if @spares(id) and not taken.add(unicode.name_key(account.name)) {
+      fail Refusal.name_taken(account.name)
+    }
+  }
 }
 
 // The names, by id, of the clients whose records don't agree with their statements.

@@ -115,9 +115,10 @@ action restore(file: File) {
     kind: :error,
   )
 
+  plan = desk.plan_for(backup) catch refusal { return words.complain(refusal) }
   if await dialog.confirm(
     "Restore this backup?",
-    detail: question(desk.plan_for(backup)),
+    detail: question(plan),
     accept: "Restore",
     is_destructive: true,
   ) {

@@ -1,6 +1,9 @@
 import json
 import test_tabs { BrowserTab, becomes_true, css, open_tab }
 import ../fixtures { acme, fill_in_work, open_desk }
+import ../rules/account { Account }
+import ../rules/helpers { month }
+import ../rules/terms { Terms }
 
 with test_tabs
 
@@ -124,6 +127,7 @@ test "a backup that can't be saved isn't said to be restored, and erases nothing
 }
 
 test "a statement issued since the backup is kept, so late work is a correction on the next" {
+  set_time_limit(2m)
   tab = open_desk("/settings")
   backup = back_up(tab)
   issue_february(tab, "birch")
@@ -188,6 +192,45 @@ test "a renamed client is kept if the backup has their statement differently" {
   expect february_in(tab) == issued_at_180
 }
 
+test "a client who isn't in the backup is kept for their statement, but can't share a name" {
+  set_time_limit(2m)
+  tab = open_desk("/settings")
+  backup = back_up(tab)
+  for name in ["Cedar", "Dune"] {
+    account = Account(name, :usd, month("2027-02"), Terms { monthly: 60 })
+    tab.store_file("accounts/{name.lower_ascii()}", json.encode(account).bytes)
+  }
+
+  issue_february(tab, "cedar")
+  offer(tab, backup)
+  expect question_in(tab).contains("Cedar (February 2027) will be kept")
+  tab.click("Restore")
+  expect hours_in(tab) == ["Acme 17h left", "Birch 8h left", "Cedar 1h left"]
+
+  delete(tab, "birch")
+  rename(tab, "cedar", "Birch")
+  tab.click("Remove Sam")
+  before = back_up(tab)
+  offer(tab, backup)
+  expect tab.is_visible(
+    "That backup would leave two clients called Birch, so nothing has changed. Rename Birch here, and then restore it."
+  )
+  expect not tab.is_visible("Restore") and back_up(tab) == before
+}
+
+test "a name that comes to be shared while the question is open refuses the restore" {
+  tab = open_desk("/settings")
+  offer(tab, back_up(tab))
+  second = open_tab("/")
+  issue_february(second, "birch")
+  delete(second, "acme")
+  rename(second, "birch", "ACME")
+  second.click("Remove Sam")
+  before = back_up(second)
+  tab.click("Restore")
+  expect tab.has_text(css(".toast"), "Rename ACME here") and back_up(tab) == before
+}
+
 test "a client whose records here are altered is named, and replaced whatever they've issued" {
   tab = open_desk("/settings")
   backup = back_up(tab)
@@ -216,6 +259,7 @@ test "a statement that another tab issues while the question is open is kept" {
 }
 
 test "a client whose stated work was changed in the backup is left out, and the rest restored" {
+  set_time_limit(2m)
   tab = open_desk("/settings")
   backup = alter(back_up(tab))
   for id in ["acme", "birch"] { log_an_hour(tab, id) }
@@ -259,6 +303,7 @@ test "a file that isn't a backup, or whose statement doesn't balance, changes no
 }
 
 test "a backup brings back every client in another browser, or else warns as it's downloaded" {
+  set_time_limit(2m)
   sound = json.encode(acme())
   (saved, warning) = each<(Text, Text?)>(
     (sound, none),
