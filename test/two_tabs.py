@@ -38,6 +38,13 @@ ISSUE = Change(
     return page.in_dialog("Issue")""",
     lambda account: len(account["issued"]) == 3,
 )
+RESTORE_AS_IT_WAS = Change(
+    "restore",
+    "/settings",
+    """await page.drop("Choose a backup", await page.download("Download a backup"))
+    return page.in_dialog("Restore")""",
+    is_made=None,
+)
 OTHERS = [
     log("more work"),
     Change(
@@ -107,11 +114,10 @@ OTHERS = [
 ]
 
 
-def race(tab, changes):
-    """Returns what went wrong, if anything."""
-    tab.start_afresh()
+def press_together(tab, changes):
+    """Returns whether each change's tab says that it was refused."""
     openings = ", ".join(f"['{it.path}', async page => {{ {it.steps} }}]" for it in changes)
-    refused = tab.run(f"""
+    return tab.run(f"""
         const windows = [], buttons = []
         for (const [path, get_ready] of [{openings}]) {{
           windows.push(window.open(path))
@@ -122,9 +128,19 @@ def race(tab, changes):
         const refused = windows.map(it => steps(it).shows("That has just changed"))
         for (const it of windows) it.close()
         return refused""")
+
+
+def saved_account(tab, client_id):
     tab.visit("/settings")
     backup = tab.run("return JSON.parse(await tab.download('Download a backup'))")
-    account = backup["accounts"].get("sample-5")
+    return backup["accounts"].get(client_id)
+
+
+def race(tab, changes):
+    """Returns what went wrong, if anything."""
+    tab.start_afresh()
+    refused = press_together(tab, changes)
+    account = saved_account(tab, "sample-5")
 
     # Late work changes the statement, so that can be refused if the work gets in first.
     excused = [ISSUE] if LATE_WORK in changes and refused[changes.index(ISSUE)] else []
@@ -133,7 +149,22 @@ def race(tab, changes):
             return f"{changes[0].name}, then {changes[1].name}: \"{change.name}\" went wrong"
 
 
+def race_for_a_real_client(tab, changes):
+    """A restore may replace a sample client, but a real one's new statement has to outlast it."""
+    tab.start_afresh()
+    tab.visit("/settings")
+    tab.run("""
+        const backup = await tab.download("Download a backup")
+        await tab.drop("Choose a backup", backup.replace('"sample-5":', '"real":'))
+        press(await tab.in_dialog("Restore"))
+        await tab.until(() => tab.shows("Restored 6 clients."))""")
+    if any(press_together(tab, changes)) or not ISSUE.is_made(saved_account(tab, "real")):
+        return f"{changes[0].name}, then {changes[1].name}: a real client's statement was lost"
+
+
 with open_tab() as tab:
     pairs = [(ISSUE, LATE_WORK)] + [(it, WORK) for it in [ISSUE] + OTHERS]
     faults = [race(tab, order) for pair in pairs for order in (pair, pair[::-1])]
+    for order in (ISSUE, RESTORE_AS_IT_WAS), (RESTORE_AS_IT_WAS, ISSUE):
+        faults.append(race_for_a_real_client(tab, order))
     assert not any(faults), "\n".join(filter(None, faults))

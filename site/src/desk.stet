@@ -214,7 +214,7 @@ pub fn restore_backup(saved: Backup) -> Plan {
     for id, account in plan.restored { vault.add(id, account) }
     for id, consultant in saved.consultants { vault.set_consultant(id, consultant) }
     @carried_out = plan
-  })
+  }, is_for_all: true)
 
   @carried_out.take() else panic("the turn ended without doing its work")
 }

@@ -8,6 +8,8 @@ import ./rules/account { Account, Refusal }
 import ./rules/team { Consultant }
 import ./rules/terms { Grade }
 
+const accounts_prefix = "accounts/"
+
 live saved_accounts = storage.records<Account>("accounts", shows_notice: false)
 live saved_consultants = storage.records<Consultant>("consultants", shows_notice: false)
 live visit = storage.slot("has-visited", false)
@@ -35,15 +37,16 @@ pub check Turn { pub ids: List<Text> }
 var refusals = Map<Text, Refusal>()
 
 // Does `work` while no other tab can, on these accounts as they were last saved by any tab. It
-// returns once the changes are on disk.
-pub fn in_turn(ids: List<Text>, work: fn(Turn) fails Refusal) fails Refusal {
+// returns once the changes are on disk. With `is_for_all`, every other account is up to date too.
+pub fn in_turn(ids: List<Text>, work: fn(Turn) fails Refusal, is_for_all: Bool = false)
+    fails Refusal {
   if @is_unavailable { return work(Turn { ids }) }
 
   // A browser has locks only for a site that's served over https, or from its own machine.
-  if not navigator.supports("locks") { return await save_on_latest(ids, work) }
+  if not navigator.supports("locks") { return await save_on_latest(ids, work, is_for_all) }
   ticket = page.uuid()
   _ = await navigator.locks.request("vault", _ => {
-    await save_on_latest(ids, work) catch refusal { @refusals[ticket] = refusal }
+    await save_on_latest(ids, work, is_for_all) catch refusal { @refusals[ticket] = refusal }
   }) catch _ {
     fail Refusal.cant_save
   }
@@ -51,16 +54,23 @@ pub fn in_turn(ids: List<Text>, work: fn(Turn) fails Refusal) fails Refusal {
   if @refusals.swap_remove(ticket) is some(refusal) { fail refusal }
 }
 
-fn save_on_latest(ids: List<Text>, work: fn(Turn) fails Refusal) fails Refusal {
+fn save_on_latest(ids: List<Text>, work: fn(Turn) fails Refusal, is_for_all: Bool) fails Refusal {
   await settle()
-  for id in ids { await catch_up(id) }
+  for id in if is_for_all { await all_ids() } else { ids } { await catch_up(id) }
   work(Turn { ids })
   await settle()
 }
 
+// Another tab may have added or erased an account that this one hasn't heard about yet.
+fn all_ids() -> List<Text> fails Refusal {
+  stored = (await Storage.files(accounts_prefix)) else fail Refusal.cant_save
+  ids = stored.filter_map(((key, _)) => key.strip_prefix(accounts_prefix).map(id => Text(id)))
+  ids + @accounts.keys().filter(id => not ids.has(id))
+}
+
 // A tab hears of another's save a moment after it's made.
 fn catch_up(id: Text) fails Refusal {
-  latest = match await Storage.get_file("accounts/{id}") {
+  latest = match await Storage.get_file("{accounts_prefix}{id}") {
     :found(file) => json.try_decode<Account>((await Files.read_text(file)) else "")
     :missing => none
     :failed(_) => fail Refusal.cant_save
