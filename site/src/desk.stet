@@ -201,20 +201,31 @@ var carried_out: Plan? = none
 pub fn restore_backup(saved: Backup) -> Plan {
   claim before vault.add(_, account) { account.is_reconciled() }
 
-  await in_turn([], turn => {
-    plan = plan_for(saved)
-    for id in vault.accounts.keys() + vault.unreadable_accounts {
-      if not plan.spares(id) { vault.erase(turn, id) }
-    }
-
-    for id in vault.consultants.keys() + vault.unreadable_consultants {
-      vault.remove_consultant(id)
-    }
-
-    for id, account in plan.restored { vault.add(id, account) }
-    for id, consultant in saved.consultants { vault.set_consultant(id, consultant) }
-    @carried_out = plan
-  }, is_for_all: true)
-
+  await in_turn([], turn => { @carried_out = replace_with(turn, saved) }, is_for_all: true)
   @carried_out.take() else panic("the turn ended without doing its work")
+}
+
+fn replace_with(turn: Turn, saved: Backup) -> Plan {
+  claim before vault.erase(_, id) { last plan_for(saved) returned plan and not plan.spares(id) }
+  claim before vault.add(id, account) {
+    last plan_for(saved) returned plan and plan.restored.get(id) == account
+  }
+
+  // A restore that's refused changes nothing.
+  claim if fails {
+    vault.erase never called
+      and vault.add never called
+      and vault.remove_consultant never called
+      and vault.set_consultant never called
+  }
+
+  plan = plan_for(saved)
+  for id in vault.accounts.keys() + vault.unreadable_accounts {
+    if not plan.spares(id) { vault.erase(turn, id) }
+  }
+
+  for id in vault.consultants.keys() + vault.unreadable_consultants { vault.remove_consultant(id) }
+  for id, account in plan.restored { vault.add(id, account) }
+  for id, consultant in saved.consultants { vault.set_consultant(id, consultant) }
+  plan
 }
