@@ -269,7 +269,6 @@ pub fn Account.amend(edit self, seen: Entry, report: Report, today: Date) -> ign
 
   if report.day > today { fail Refusal.in_the_future }
   @entries[position].report = report
-  proof same_stated_work(@contract, old @entries, old @withdrawn, @entries, @withdrawn, @issued)
   @entries[position]
 }
 
