@@ -41,6 +41,9 @@ a.cover {
 
 dialog.form-dialog { width: min(36rem, 100%); }
 
+/* A question's detail is one text, which may have several paragraphs. */
+dialog p { white-space: pre-line; }
+
 /* Form fields, side by side where there's room. */
 .fields {
   display: grid;

@@ -130,15 +130,15 @@ fn question(plan: Plan) -> Text {
   var said = "{plan.restored.size.with_noun("client", "clients")} will be restored."
   if not plan.kept.is_empty() {
     kept = listed(plan.kept.map((_, it) => "{it.name} ({words.month(it.month)})"))
-    said += " {kept} will be kept as they are, because the backup lacks that month's issued statement or has it differently. To get the backup's version of a client, delete that client first."
+    said += "\n\n{kept} will be kept as they are, because the backup lacks that month's issued statement or has it differently. To get the backup's version of a client, delete that client first."
   }
 
   if not plan.left_out.is_empty() {
-    said += " {listed(plan.left_out.values())} will be left out, because their records in the backup have been altered and don't agree with their statements. Whatever is here for them stays as it is."
+    said += "\n\n{listed(plan.left_out.values())} will be left out, because their records in the backup have been altered and don't agree with their statements. Whatever is here for them stays as it is."
   }
 
   rest = if plan.spares_anyone() { "All else" } else { "All" }
-  said += " {rest} that's here now will be replaced or erased."
+  said += "\n\n{rest} that's here now will be replaced or erased."
   unsound = desk.altered_lost_to(plan)
   if not unsound.is_empty() {
     said += " That includes {listed(unsound)}, whose records here have been altered, with any statements issued since."
