@@ -46,6 +46,8 @@ tr { break-inside: avoid; }
   background: var(--selected);
   font-size: 0.9rem;
   text-align: center;
+
+  & span { white-space: nowrap; }
 }
 
 .day { width: 5rem; white-space: nowrap; }

@@ -90,8 +90,11 @@ view Summary(statement: Statement, currency: Currency) {
     </tbody>
   </table>
   <p class="tally">
-    "{show(statement.opening.remaining)} brought forward + {show(@total.granted)} granted = "
-    "{show(@total.used)} used {plus(@total.expired)} expired + {show(statement.closing.remaining)} carried forward"
+    <span>{show(statement.opening.remaining)}</span>" brought forward "
+    <span>"+ {show(@total.granted)}"</span>" granted "
+    <span>"= {show(@total.used)}"</span>" used "
+    <span>{plus(@total.expired)}</span>" expired "
+    <span>"+ {show(statement.closing.remaining)}"</span>" carried forward"
   </p>
 }
 

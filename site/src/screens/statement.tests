@@ -145,3 +145,20 @@ test "the whole sheet is printed, and nothing else that the desk can see" {
   expect tab.texts(css("body")) == tab.texts(css(".sheet"))
   expect not tab.overflows_horizontally(css("html"))
 }
+
+test "no length in a statement's sum is broken across lines on a phone" {
+  set_time_limit(2m)
+  var account = acme()
+  account.log(work("2027-02-26", 165, "Late"), day("2027-03-10"))
+  account.add_block("More", 165, day("2027-03-01"), day("2027-03-31"))
+  account.log(work("2027-03-10", 30, "Call"), day("2027-03-10"))
+  tab = open_desk("/clients/acme/statements/2027-03", accounts: [account])
+  expect tab.texts(css(".tally span")) == ["5h", "+ 26h 45m", "= 15h 15m", "+ 7h 30m", "+ 9h"]
+  for width in 300..=440 by 10 {
+    tab.resize(width, 740)
+    one_line = tab.bounding_box(css(".tally span:first-child")).height
+    for nth in 2..=5 {
+      expect tab.bounding_box(css(".tally span:nth-child({nth})")).height == one_line
+    }
+  }
+}
