@@ -1,0 +1,116 @@
+import ./helpers { day }
+
+const header = "Day,Client,Consultant,Hours,Note\n"
+
+fn only_row(text: Str) -> Row {
+  rows = read(text) catch _ { panic("that's a timesheet") }
+  if rows.size != 1 { panic("that's one row") }
+  rows[0]
+}
+
+fn report_in(line: Str) -> Report { only_row("{header}{line}").report(:standard) }
+
+test "columns are found in any order and case, between any of the separators" {
+  lines = [
+    "\u{feff}client| HOURS |day|Project|consultant|Grade|note|Project",
+    "Birch | 1.75|2027-03-02|X|\u{a0}noor|SENIOR| \"a, b; c\td, e; f\tg\" |Y",
+  ]
+  row = only_row(lines.join(each("\n", "\r\n", "\r")).replace("|", each(",", ";", "\t")))
+  expect (row.line, row.client) == (2, "Birch")
+  expect row.report(:standard) == Report {
+    day: day("2027-03-02"),
+    consultant: "noor",
+    grade: :senior,
+    worked: 105,
+    note: "a, b; c\td, e; f\tg",
+  }
+}
+
+test "blank rows are left out, and lines are counted from the header" {
+  rows = read("\n,,\n{header}a\n\n , ,,,\nb,,,,\"two\r\nlines\"\nc\n")
+  expect rows.map(row => (row.line, row.day, row.note))
+    == [(2, "a", ""), (5, "b", "two lines"), (7, "c", "")]
+  expect read(header).is_empty()
+}
+
+test "quotes that a spreadsheet copies as they are stay in the note" {
+  note = each(`12" pipe`, `"Urgent" call`, `- Call, "urgent"`)
+  expect only_row("Day\tClient\tConsultant\tHours\tNote\n\t\t\t\t{note}").note == note
+}
+
+test "text that can't be read, or lacks a column, is refused whole" {
+  expect read(" \n,,\n") fails :empty
+  expect read("Client,Consultant,Hours") fails :lacks(:day)
+  expect read("Day;Consultant;Hours") fails :lacks(:client)
+  expect read("Day\tClient\tHours") fails :lacks(:consultant)
+  expect read("Day,Client,Consultant,Minutes") fails :no_time_column
+  expect read("Day,Client,Consultant,Hours,minutes worked") fails :both_time_columns
+  expect read("Day,Client,Consultant,Hours,Note,NOTE") fails :repeats(:note)
+  expect read("{header}a,b,c,d,e\na,b,c,d,\"e\na,b,c,d,e\n") fails :malformed(csv.ParseError {
+    line: 3,
+    kind: :unclosed_quote,
+  })
+
+  expect read("{header}a,b,c,d,\"e\na,b,c,d,\"e, f\"\n") fails :malformed(_)
+}
+
+test "each flaw in a row is told apart" {
+  for written in ["", "3/4/2027", "2027-3-8", "2027-02-30", "2027-03-08 09:00"] {
+    expect report_in("{written},Acme,Ada,1") fails :bad_day
+  }
+
+  expect report_in("2027-03-08,,Ada,1") fails :no_client
+  expect report_in("2027-03-08,Acme, ,1") fails :no_consultant
+  expect report_in("2027-03-08,Acme,Ada") fails :bad_hours
+  expect report_in("2027-03-08,Acme,Ada,1,5,Audit") fails :too_many_cells
+  expect report_in("2027-03-08,Acme,Ada,24,Audit,, ").worked == 1440
+  for hours in ["0", "0.008", "24:01"] {
+    expect report_in("2027-03-08,Acme,Ada,{hours}") fails :time_out_of_range
+  }
+
+  start = "Day,Client,Consultant,Minutes worked,Grade\n2027-03-08,Acme,Ada"
+  expect only_row("{start},1.5,").report(:senior) fails :bad_minutes
+  expect only_row("{start},2,junior").report(:senior) fails :bad_grade
+  report = only_row("{start},2,").report(:senior)
+  expect (report.worked, report.grade) == (2, :senior)
+}
+
+test "hours are read as the ticket writes them, and in no other way" {
+  expect ["2", "1.5", "1,5", "1:30", "0.1", ".25", "0.025", "1.3333333333333333333333"].map(
+    minutes_in
+  ) == [120, 90, 90, 90, 6, 15, 2, 80]
+  for written in [
+    "", ".", "2.", "-1", "+1", "1:5", "1:60", ":30", "1:30:00", "1.5h", "1. 5", "1,5.0", "1e1",
+  ] {
+    expect minutes_in(written) is none
+  }
+
+  expect minutes_in("9".repeat(18)) is none
+}
+
+test "decimal hours go to the nearest minute" (hours: u8, places: u32) {
+  millionths = Int(places % 1_000_000)
+  expect minutes_in("{hours}.{millionths.zero_pad(6)}")
+    == Int(hours) * 60 + (millionths * 60 + 500_000) / 1_000_000
+}
+
+type Fragment = Int where 0 <= it <= 11
+
+test "any name or note that the form takes comes back from an export" (parts: List<Fragment>) {
+  fragments = ["'", "\"", ",", ";", "\t", " ", "-", "+", "=", "@", "7", "é"]
+  typed = Text(unicode.trim(parts.map(it => fragments[it]).join("")))
+  var out = csv.Writer.for_people(',')
+  out.write_row(["Day", "Client", "Consultant", "Minutes worked", "Note"])
+  out.write_row(["2027-03-08", typed, typed, "60", typed])
+  row = only_row(out.take_text())
+  expect (row.client, row.consultant, row.time, row.note) == (typed, typed, "60", typed)
+}
+
+test "no text makes the reader panic" (text: Text, has_header: Bool) {
+  rows = read(if has_header { "{header}{text}" } else { text }) catch _ { return }
+  for row in rows {
+    _ = row.report(:standard) catch _ { continue }
+  }
+
+  _ = minutes_in(text)
+}
