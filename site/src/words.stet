@@ -44,6 +44,11 @@ pub fn rounding(terms: Terms) -> Text {
   if terms.minimum == 0 { rule } else { "{rule}, with a minimum of {show(terms.minimum)}" }
 }
 
+pub fn same_work(logged_note: Str) -> Text {
+  how = if logged_note.is_empty() { "with no note" } else { "as “{logged_note}”" }
+  "The same work is logged {how}."
+}
+
 // Something that's wrong with what a person asked for, in words for them.
 pub data Problem { message: Text }
 

@@ -9,7 +9,9 @@ import ../desk { Client }
 import ../rules/books { Entry, Report }
 import ../rules/lengths { show }
 import ../rules/preview { Preview, preview }
+import ../rules/repeats { Repeat, repeat_among }
 import ../rules/terms { Grade, Worked }
+import ../vault
 import ../words { Problem }
 import ./draws { Draws }
 import ./form_dialog { FormDialog }
@@ -62,8 +64,18 @@ fn Draft.report(self) -> Report {
 
 fn Draft.preview(self, client: Client, today: Date) -> (Report, Preview)? {
   report = @report() catch _ { return none }
-  replacing = if @original is some(it) and it.client_id == client.id { it.entry } else { none }
+  replacing = @replacing(client)
   (report, preview(client.account, report, today, replacing: replacing) catch _ { return none })
+}
+
+fn Draft.replacing(self, client: Client) -> Entry? {
+  if @original is some(it) and it.client_id == client.id { it.entry } else { none }
+}
+
+// An entry that's being edited isn't a repeat of itself.
+fn Draft.repeat(self, client: Client, report: Report) -> Repeat {
+  own_id = @replacing(client)?.id
+  repeat_among(client.account.entries.filter(entry => entry.id != own_id), report)
 }
 
 fn save(draft: Draft) {
@@ -87,6 +99,7 @@ view WorkForm(first: Draft, on.close) {
   var draft = first
   var problem: Text? = none
   var stays_open = false
+  var is_saving = false
 
   // What was ticked while the name was nobody's on the team.
   var is_newcomer_senior = false
@@ -110,11 +123,13 @@ view WorkForm(first: Draft, on.close) {
   }
 
   fn submit() {
+    @is_saving = true
     await save(@draft) catch problem {
-      @problem = problem.message
+      (@problem, @is_saving) = (problem.message, false)
       return
     }
 
+    @is_saving = false
     if not @stays_open { return on.close() }
     (@draft.length, @draft.note, @problem, @is_newcomer_senior) = ("", "", none, false)
     Window.focus("length")
@@ -175,6 +190,10 @@ view WorkForm(first: Draft, on.close) {
       if desk.find(@draft.client_id) is some(client)
           and @draft.preview(client, desk.today) is some((report, outcome)) {
         <Outcome client={client} report={report} outcome={outcome}/>
+        // This tab's log has the work as soon as it's sent, even if it then can't be saved.
+        if not @is_saving and not vault.has_failed {
+          <RepeatWarning repeat={@draft.repeat(client, report)}/>
+        }
       } else {
         <p class="muted">"Fill in a client, a day and a time to see how it'll be charged."</p>
       }
@@ -217,6 +236,16 @@ view Outcome(client: Client, report: Report, outcome: Preview) {
     <p class="warning">
       "{words.month_name(report.day.year_month())}'s statement is out, so this will be a correction on {words.month_name(client.account.open_month())}'s."
     </p>
+  }
+}
+
+view RepeatWarning(repeat: Repeat) {
+  match repeat {
+    :fresh => {}
+    :exact => <p class="warning">
+      "Already logged: an entry has the same client, day, consultant, time and note."
+    </p>
+    :possible(note) => <p class="warning">"Possible repeat: {words.same_work(note)}"</p>
   }
 }
 

@@ -132,3 +132,36 @@ test "the preview uses the terms of the work's own month" {
   tab.type("Day", "2027-02-28")
   expect preview_of(tab)[..3] == ["20m", "30m", "30m"]
 }
+
+fn warnings(tab: BrowserTab) -> List<Text> { tab.texts(css(".preview .warning")) }
+
+test "the form warns of both kinds of repeat, and still takes the work" {
+  tab = open_desk("/clients/birch")
+  fill_in_work(tab, "Sam", "2027-03-05", "1:40")
+  expect warnings(tab) == []
+  tab.type("Consultant", "ada")
+  tab.type("What was done", "Follow-up ")
+  expect warnings(tab)
+    == ["Already logged: an entry has the same client, day, consultant, time and note."]
+  tab.type("What was done", "Chasing")
+  expect warnings(tab) == ["Possible repeat: The same work is logged as “Follow-up”."]
+  tab.click("Log it")
+  expect tab.texts(css(".queue h2")) == ["6h in hand"]
+}
+
+test "an edit can be a repeat of another entry, but not of its own" {
+  var account = birch()
+  account.log(work("2027-03-05", 60, ""), day("2027-03-10"))
+  tab = open_desk("/log", accounts: [account])
+  tab.click("Edit 1h 40m by Ada on Mar 5")
+  expect warnings(tab) == []
+  tab.type("Time worked", "1h")
+  expect warnings(tab) == ["Possible repeat: The same work is logged with no note."]
+}
+
+test "work isn't called a repeat of itself while it's saved, or when it can't be" {
+  tab = open_desk("/clients/birch")
+  tab.set_storage_full(each(false, true))
+  fill_in_work(tab, "Ada", "2027-03-10", "1h")
+  always(() => warnings(tab) == [], () => tab.click("Log it"))
+}
