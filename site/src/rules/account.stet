@@ -56,11 +56,13 @@ pub type Account {
   }
   claim every method except [issue] { @issued.size == old @issued.size }
   // No work is lost or changed along the way.
-  claim every method except [log, amend, withdraw, restore] {
+  claim every method except [log, log_import, amend, withdraw, withdraw_import, restore] {
     @entries.size == old @entries.size
       and every i, entry in old @entries { @entries[i].report == entry.report }
   }
-  claim every method except [amend, withdraw, restore, issue] { @withdrawn == old @withdrawn }
+  claim every method except [amend, withdraw, withdraw_import, restore, issue] {
+    @withdrawn == old @withdrawn
+  }
   // Only a change of terms or of blocks alters what the client has bought.
   claim every method except [add_block, remove_block] { @contract.blocks == old @contract.blocks }
   claim every method except [revise] {
@@ -201,12 +203,36 @@ pub fn Account.log(edit self, report: Report, today: Date) -> ignorable Entry {
     @entries == old @entries + [result] and result.report == report and result.stated_in is none
   }
 
-  if report.day > today { fail Refusal.in_the_future }
-  if report.day < @contract.start.first_day() { fail Refusal.before_contract(@contract.start) }
+  @check_day(report.day, today)
   entry = Entry { id: @next_id, report }
   @next_id += 1
   @entries.push(entry)
   entry
+}
+
+pub fn Account.check_day(self, day: Date, today: Date) {
+  if day > today { fail Refusal.in_the_future }
+  if day < @contract.start.first_day() { fail Refusal.before_contract(@contract.start) }
+}
+
+// Logs all these reports in order, or none of them.
+pub fn Account.log_import(edit self, import_id: Str, reports: [Report], today: Date) {
+  for report in reports { @check_day(report.day, today) }
+  for report in reports {
+    @entries.push(Entry { id: @next_id, report, import_id: Text(import_id) })
+    @next_id += 1
+  }
+}
+
+// The entries that are still as that import logged them.
+pub fn Account.entries_of_import(self, import_id: Str) -> List<Entry> {
+  @entries.filter(entry => entry.import_id == import_id)
+}
+
+// Takes back each of those, as `withdraw` would.
+pub fn Account.withdraw_import(edit self, import_id: Str) {
+  @withdrawn.append(@entries_of_import(import_id).filter(entry => entry.stated_in is not none))
+  @entries.retain(entry => entry.import_id != import_id)
 }
 
 // An id alone doesn't say which entry is meant, since ids are given out again after a backup is
@@ -269,6 +295,7 @@ pub fn Account.amend(edit self, seen: Entry, report: Report, today: Date) -> ign
 
   if report.day > today { fail Refusal.in_the_future }
   @entries[position].report = report
+  @entries[position].import_id = none
   @entries[position]
 }
 

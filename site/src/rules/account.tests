@@ -74,6 +74,26 @@ test "an edit keeps its turn only if the entry is on no statement, and its day i
   expect account.amend(seen, report("2026-01-10", 30), today) fails :out_of_date
 }
 
+test "an import is logged whole or not at all" {
+  var account = ten_hours()
+  reports = [report("2026-01-10", 30), report(each("2026-01-16", "2025-12-31"), 30)]
+  expect account.log_import("x", reports, day("2026-01-15")) fails _
+  expect account == ten_hours()
+}
+
+test "taking back an import leaves what was edited, even back again, and what it didn't log" {
+  today = day("2026-01-15")
+  var account = ten_hours()
+  same = report("2026-01-10", 30)
+  account.log(same, today)
+  account.log_import("first", [same, same, same], today)
+  account.log_import("second", [same], today)
+  account.amend(account.amend(account.entries[1], report("2026-01-10", 45), today), same, today)
+  account.restore(account.withdraw(copy account.entries[2]))
+  account.withdraw_import("first")
+  expect account.entries.map(entry => entry.id) == [1, 2, 5]
+}
+
 // A backup can put another contract under the same id, while Undo is still on offer.
 test "work from before the contract isn't restored" {
   var earlier = Account("Acme", :usd, month("2025-12"), Terms { monthly: 600 })
@@ -194,6 +214,8 @@ type Few = Int where 0 <= it <= 5
 
 type Step =
   | log(Offset, Worked, Grade)
+  | log_import(Few, List<(Offset, Worked)>)
+  | withdraw_import(Few)
   | amend(Few, Offset?, Worked)
   | withdraw(Few)
   | restore
@@ -207,6 +229,12 @@ fn play(edit account: Account, edit bin: List<Entry>, step: Step) {
   match step {
     :log(offset, worked, grade) =>
       account.log(report("{days_after(first, offset)}", worked, grade: grade), day("2030-01-01"))
+    :log_import(id, rows) => account.log_import(
+      "{id}",
+      rows.map(((offset, worked)) => report("{days_after(first, offset)}", worked)),
+      day("2030-01-01"),
+    )
+    :withdraw_import(id) => account.withdraw_import("{id}")
     :amend(id, offset, worked) => if account.entries.first_where(it => it.id == id) is some(entry) {
       moved = offset.map(it => days_after(first, it)) else entry.report.day
       account.amend(entry, report("{moved}", worked), day("2030-01-01"))
@@ -269,6 +297,23 @@ test "changing only the note of unstated work changes no line's hours or extra t
     account.amend(entry, Report { ..entry.report, note: "Mended" }, today)
     expect account.all_lines().map(line => (line.entry.id, line.charge)) == charges
   }
+}
+
+test "an import's work is taken back as removing each entry would" (steps: List<Step>, id: Few) {
+  var account = ten_hours(), bin = List<Entry>()
+  account.log_import(
+    "{id}",
+    [report("2026-01-10", 60), report("2026-02-10", 90)],
+    day("2030-01-01"),
+  )
+  for step in steps {
+    play(edit account, edit bin, step) catch _ {}
+  }
+
+  var by_hand = copy account
+  for entry in account.entries_of_import("{id}") { by_hand.withdraw(entry) }
+  account.withdraw_import("{id}")
+  expect account == by_hand
 }
 
 fn expect_lines_explain_figures(statement: Statement) {

@@ -13,7 +13,9 @@ import ./terms { Grade, Money, Worked }
 pub data Report { day: Date, consultant: Text, grade: Grade, worked: Worked, note: Text = "" }
 
 // `stated_in` is the month of the issued statement that lists this entry, if there is one.
-pub data Entry { id: Int, report: Report, stated_in: YearMonth? = none }
+// `import_id` names the import that logged it, until it's edited. An entry's own id couldn't tell
+// an import's work from other work, since ids are given out again after a backup is restored.
+pub data Entry { id: Int, report: Report, stated_in: YearMonth? = none, import_id: Text? = none }
 
 pub data Line { entry: Entry, charge: Charge }
 pub data Books { lines: List<Line>, ledger: Ledger }
