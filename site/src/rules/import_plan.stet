@@ -1,0 +1,205 @@
+// What importing a timesheet would do. The preview shows a plan, and a yes carries out the same
+// one.
+import time { Date }
+import unicode
+import ./account { Account, Currency, Refusal }
+import ./books { Report, books_through, charged }
+import ./repeats { Piece, Repeat, find_repeats, piece_of }
+import ./statement { totals_through }
+import ./team { Consultant }
+import ./terms { Money }
+import ./timesheet { Flaw, Row }
+
+// Why a row can't be logged.
+pub type Reason = unreadable(Flaw) | unknown_client | shared_name | archived | bad_day(Refusal)
+
+pub type Verdict =
+  | new
+  | late
+  | already_logged
+  // It can't be ticked if it's barred.
+  | possible_repeat(logged_note: Text, barred_by: Reason?)
+  | refused(Reason)
+
+pub data Booking { client_id: Text, report: Report, charged: Int, is_late: Bool }
+
+// A row that has no booking is skipped.
+pub data Outcome { row: Row, verdict: Verdict, booking: Booking? = none }
+
+// What its rows do to one client. The extra time includes other work that they push into extra.
+pub data Effect {
+  key client_id: Text,
+  name: Text,
+  currency: Currency,
+  charged: Int,
+  in_hand_before: Int,
+  in_hand_after: Int,
+  extra: Int,
+  cost: Money,
+}
+
+// There's an outcome for each row, and an effect for each client with a row that can be logged.
+pub data ImportPlan { outcomes: List<Outcome>, newcomers: List<Consultant>, effects: List<Effect> }
+
+pub fn ImportPlan.logged(self) -> Int { @outcomes.count(it => it.booking is not none) }
+pub fn ImportPlan.skipped(self) -> Int { @outcomes.size - @logged() }
+
+pub fn reports_for(outcomes: [Outcome], client_id: Str) -> List<Report> {
+  outcomes.filter_map(it => if it.booking?.client_id == client_id {
+    it.booking?.report
+  } else {
+    none
+  })
+}
+
+// `ticked` has the lines of the possible repeats that are to be logged all the same.
+pub fn plan_import(
+  rows: [Row],
+  ticked: Set<Int>,
+  accounts: Map<Text, Account>,
+  team: [Consultant],
+  today: Date,
+) -> ImportPlan {
+  var roster = Roster(team), outcomes = List<Outcome>(), client_ids = Set<Text>()
+  for position, reading in read_against(rows, accounts) {
+    row = rows[position]
+    match reading {
+      :refused(reason) => outcomes.push(Outcome { row, verdict: :refused(reason) })
+      :work(piece, repeat) => {
+        client_id = piece.gist.client_id
+        account = accounts.get(client_id) else panic("a row's client is one of these")
+        verdict = judge(account, piece.gist.day, repeat, today)
+        if verdict.can_be_logged() { client_ids.add(client_id) }
+        booking = if verdict.is_logged(ticked.has(row.line)) {
+          book(client_id, account, roster.sign(row))
+        } else {
+          none
+        }
+
+        outcomes.push(Outcome { row, verdict, booking })
+      }
+    }
+  }
+
+  var effects = List<Effect>()
+  for id in client_ids {
+    account = accounts.get(id) else panic("a row's client is one of these")
+    effects.push(effect_on(id, account, reports_for(outcomes, id), today))
+  }
+
+  ImportPlan { outcomes, newcomers: roster.newcomers, effects }
+}
+
+type Reading = refused(Reason) | work(Piece, Repeat)
+
+// Finds each row's client, and whether their log has its work.
+fn read_against(rows: [Row], accounts: Map<Text, Account>) -> List<Reading> {
+  var ids_by_name = Map<Text, List<Text>>()
+  for id, account in accounts {
+    ids_by_name.get_or_insert(unicode.name_key(account.name), []).push(id)
+  }
+
+  var readings = rows.map(row => identify(row, ids_by_name))
+  pieces = readings.filter_map(it => if it is :work(piece, _) { piece } else { none })
+  findings = find_repeats(pieces, logged_beside(pieces, accounts))
+  var next = 0
+  for edit reading in readings {
+    if reading is :refused(_) { continue }
+    reading = :work(findings[next].piece, findings[next].repeat)
+    next += 1
+  }
+
+  readings
+}
+
+fn identify(row: Row, ids_by_name: Map<Text, List<Text>>) -> Reading {
+  report = row.report(:standard) catch flaw { return :refused(:unreadable(flaw)) }
+  ids = ids_by_name.get(unicode.name_key(row.client)) else return :refused(:unknown_client)
+  if ids is [id] { :work(piece_of(id, report), :fresh) } else { :refused(:shared_name) }
+}
+
+// The work that's logged on the days of these pieces, since no other could match them.
+fn logged_beside(pieces: [Piece], accounts: Map<Text, Account>) -> List<Piece> {
+  days = Set.of(pieces.map(piece => piece.gist.day))
+  var logged = List<Piece>()
+  for id, account in accounts {
+    for entry in account.entries {
+      if days.has(entry.report.day) { logged.push(piece_of(id, entry.report)) }
+    }
+  }
+
+  logged
+}
+
+fn judge(account: Account, day: Date, repeat: Repeat, today: Date) -> Verdict {
+  match (repeat, bar_to(account, day, today)) {
+    (:exact, _) => :already_logged
+    (:possible(note), bar) => :possible_repeat(note, bar)
+    (:fresh, some(reason)) => :refused(reason)
+    (:fresh, none) => if account.is_closed(day) { :late } else { :new }
+  }
+}
+
+fn bar_to(account: Account, day: Date, today: Date) -> Reason? {
+  if account.is_archived { return :archived }
+  account.check_day(day, today) catch refusal { return :bad_day(refusal) }
+  none
+}
+
+fn Verdict.can_be_logged(self) -> Bool { @is_logged(true) }
+
+fn Verdict.is_logged(self, is_ticked: Bool) -> Bool {
+  self is :new | :late or (is_ticked and self is :possible_repeat(_, none))
+}
+
+fn book(client_id: Str, account: Account, report: Report) -> Booking {
+  Booking {
+    client_id,
+    report,
+    charged: charged(account.contract, report),
+    is_late: account.is_closed(report.day),
+  }
+}
+
+// The team as it is when a row's turn comes.
+type Roster { by_name: Map<Text, Consultant>, newcomers: List<Consultant> = [] }
+
+fn Roster.new(team: [Consultant]) -> Roster {
+  // If a name is there twice, the form goes by the first.
+  Roster { by_name: Map.of(team.reversed(), it => (unicode.name_key(it.name), it)) }
+}
+
+// A name that's new joins the team, and one that isn't is spelled as it was before.
+fn Roster.sign(edit self, row: Row) -> Report {
+  name = unicode.name_key(row.consultant)
+  report = row.report(@by_name.get(name)?.grade else :standard) catch _ {
+    panic("this row has been read before")
+  }
+
+  if @by_name.get(name) is some(known) { return Report { ..report, consultant: known.name } }
+  newcomer = Consultant { name: report.consultant, grade: report.grade }
+  @by_name[name] = newcomer
+  @newcomers.push(newcomer)
+  report
+}
+
+fn effect_on(client_id: Str, before: Account, reports: [Report], today: Date) -> Effect {
+  var after = copy before
+  after.log_import("", reports, today) catch _ { panic("these days have been checked") }
+  was = totals_through(before.contract, before.entries, today.year_month())
+  now = totals_through(after.contract, after.entries, today.year_month())
+  Effect {
+    client_id,
+    name: before.name,
+    currency: before.currency,
+    charged: reports.sum(report => charged(before.contract, report)),
+    in_hand_before: in_hand(before, today),
+    in_hand_after: in_hand(after, today),
+    extra: now.balance.extra - was.balance.extra,
+    cost: now.cost - was.cost,
+  }
+}
+
+fn in_hand(account: Account, today: Date) -> Int {
+  books_through(account.contract, account.entries, today).ledger.available().sum(pool => pool.left)
+}
