@@ -8,10 +8,12 @@ import ./rules/account { Account, Refusal }
 import ./rules/books { Entry, Report }
 import ./rules/contract { Block }
 import ./rules/forecast { Forecast, forecast, recent_pace }
+import ./rules/import_plan { ImportPlan, plan_import }
 import ./rules/restore { Plan, altered, is_sample, plan_restore, sample_prefix }
 import ./rules/statement { Statement }
 import ./rules/team { Consultant }
 import ./rules/terms { Allowance, Grade, Terms }
+import ./rules/timesheet { Row }
 import ./sample
 import ./vault { Turn, in_turn }
 
@@ -134,6 +136,11 @@ pub fn withdraw(client_id: Text, seen: Entry) {
 
 pub fn restore(client_id: Text, entry: Entry) {
   await change(client_id, account => account.restore(entry))
+}
+
+// What an import would do if nothing here changed first.
+pub fn plan_for_import(rows: [Row], ticked: Set<Int>) -> ImportPlan {
+  plan_import(rows, ticked, vault.accounts, @team.map(it => it.consultant), @today)
 }
 
 pub fn issue(client_id: Text, shown: Statement) {

@@ -1,5 +1,6 @@
 import ../desk
 import ../layout { Layout }
+import ../parts/import_form { ImportButton }
 import ../parts/log_table { LogTable }
 import ../parts/work_form { LogWorkButton }
 
@@ -12,7 +13,7 @@ view TimeLog() at "/log" in Layout {
         "Late work was logged after its month's statement went out, and will be a correction on the next."
       </p>
     </hgroup>
-    <LogWorkButton/>
+    <div class="row"><ImportButton/><LogWorkButton/></div>
   </header>
   <LogTable clients={desk.clients} names_clients={true}/>
 }
