@@ -8,7 +8,7 @@ import ./rules/account { Account, Refusal }
 import ./rules/books { Entry, Report }
 import ./rules/contract { Block }
 import ./rules/forecast { Forecast, forecast, recent_pace }
-import ./rules/import_plan { ImportPlan, plan_import }
+import ./rules/import_plan { ImportPlan, plan_import, reports_for }
 import ./rules/restore { Plan, altered, is_sample, plan_restore, sample_prefix }
 import ./rules/statement { Statement }
 import ./rules/team { Consultant }
@@ -141,6 +141,29 @@ pub fn restore(client_id: Text, entry: Entry) {
 // What an import would do if nothing here changed first.
 pub fn plan_for_import(rows: [Row], ticked: Set<Int>) -> ImportPlan {
   plan_import(rows, ticked, vault.accounts, @team.map(it => it.consultant), @today)
+}
+
+// Carries out the plan that was shown, unless it's no longer the plan. Any client's name, or
+// anyone's grade, could make a difference to that. Returns the import's id.
+pub fn import_work(rows: List<Row>, ticked: Set<Int>, shown: ImportPlan) -> Text {
+  import_id = page.uuid()
+  await in_turn(
+    shown.client_ids(),
+    turn => log_as_shown(turn, import_id, rows, ticked, shown),
+    is_for_all: true,
+  )
+  import_id
+}
+
+// Nothing waits in here, so the accounts are stored all or none.
+fn log_as_shown(turn: Turn, import_id: Text, rows: [Row], ticked: Set<Int>, shown: ImportPlan) {
+  if plan_for_import(rows, ticked) != shown { fail Refusal.out_of_date }
+  for id in shown.client_ids() {
+    reports = reports_for(shown.outcomes, id)
+    vault.change(turn, id, account => account.log_import(import_id, reports, @today))
+  }
+
+  for newcomer in shown.newcomers { vault.set_consultant(page.uuid(), newcomer) }
 }
 
 pub fn issue(client_id: Text, shown: Statement) {

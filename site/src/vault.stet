@@ -9,6 +9,7 @@ import ./rules/team { Consultant }
 import ./rules/terms { Grade }
 
 const accounts_prefix = "accounts/"
+const consultants_prefix = "consultants/"
 
 live saved_accounts = storage.records<Account>("accounts", shows_notice: false)
 live saved_consultants = storage.records<Consultant>("consultants", shows_notice: false)
@@ -37,7 +38,8 @@ pub check Turn { pub ids: List<Text> }
 var refusals = Map<Text, Refusal>()
 
 // Does `work` while no other tab can, on these accounts as they were last saved by any tab. It
-// returns once the changes are on disk. With `is_for_all`, every other account is up to date too.
+// returns once the changes are on disk. With `is_for_all`, every other account is up to date too,
+// and so is the team.
 pub fn in_turn(ids: List<Text>, work: fn(Turn) fails Refusal, is_for_all: Bool = false)
     fails Refusal {
   if @is_unavailable { return work(Turn { ids }) }
@@ -57,6 +59,7 @@ pub fn in_turn(ids: List<Text>, work: fn(Turn) fails Refusal, is_for_all: Bool =
 fn save_on_latest(ids: List<Text>, work: fn(Turn) fails Refusal, is_for_all: Bool) fails Refusal {
   await settle()
   for id in if is_for_all { await all_ids() } else { ids } { await catch_up(id) }
+  if is_for_all { await catch_up_on_team() }
   work(Turn { ids })
   await settle()
 }
@@ -78,6 +81,17 @@ fn catch_up(id: Text) fails Refusal {
 
   await race(() => await until @accounts.get(id) == latest, () => await sleep(5s))
   if @accounts.get(id) != latest { fail Refusal.out_of_date }
+}
+
+fn catch_up_on_team() fails Refusal {
+  var latest = Map<Text, Consultant>()
+  for (key, file) in (await Storage.files(consultants_prefix)) else fail Refusal.cant_save {
+    id = key.strip_prefix(consultants_prefix) else continue
+    latest[id] = json.try_decode<Consultant>((await Files.read_text(file)) else "") else continue
+  }
+
+  await race(() => await until @consultants == latest, () => await sleep(5s))
+  if @consultants != latest { fail Refusal.out_of_date }
 }
 
 fn settle() fails Refusal {

@@ -2,9 +2,11 @@
 import icons { Icon }
 import uploads
 import widgets/dialog
+import widgets/toasts
 import ../desk
 import ../rules/import_plan { ImportPlan }
 import ../rules/timesheet { Row, Unreadable }
+import ../words
 import ./import_preview { ImportPreview }
 
 const example = """
@@ -31,6 +33,7 @@ view ImportForm(on.close) {
   var pasted = ""
   var draft: Draft? = none
   var problem: Text? = none
+  var is_saving = false
 
   fn offer(text: Str) {
     rows = timesheet.read(text) catch why { return refuse(why) }
@@ -56,6 +59,24 @@ view ImportForm(on.close) {
     @draft = draft_of(before.rows, ticked)
   }
 
+  fn save(shown: Draft) {
+    (@is_saving, @problem) = (true, none)
+    _ = await desk.import_work(shown.rows, shown.ticked, shown.plan) catch refusal {
+      @is_saving = false
+      @draft = draft_of(shown.rows, shown.ticked)
+      @problem = if refusal == :out_of_date {
+        "The outcome has changed, perhaps in another tab, so nothing was logged. This is how it stands now."
+      } else {
+        words.refused(refusal).message
+      }
+
+      return
+    }
+
+    announce(shown.plan)
+    await on.close()
+  }
+
   fn go_back() {
     (@draft, @problem) = (none, none)
     Window.focus("import-title")
@@ -65,10 +86,10 @@ view ImportForm(on.close) {
     class="import"
     class.previewing={@draft is not none}
     aria-label="Import work"
-    on.close={on.close()}
+    on.close={if not @is_saving { on.close() }}
   >
     <h2 id="import-title" tabindex="-1">"Import work"</h2>
-    <div class="scroller" key={@draft is none}>
+    <div class="scroller" key={@draft is none} inert={@is_saving}>
       if @draft is some(draft) {
         <ImportPreview plan={draft.plan} on.toggle={toggle(value)}/>
       } else {
@@ -92,10 +113,21 @@ view ImportForm(on.close) {
     </div>
     <footer>
       if @problem is some(message) { <p class="alert danger" role="alert">{message}</p> }
-      <button class="ghost" on.click={on.close()}>"Cancel"</button>
-      if @draft is not none { <button on.click={go_back()}>"Back"</button> }
+      <button class="ghost" disabled={@is_saving} on.click={on.close()}>"Cancel"</button>
+      if @draft is some(draft) {
+        <button disabled={@is_saving} on.click={go_back()}>"Back"</button>
+        <button class="primary" disabled={draft.plan.logged() == 0} on.click={await save(draft)}>
+          "Log {draft.plan.logged().with_noun("row", "rows")}"
+        </button>
+      }
     </footer>
   </dialog.AlertDialog>
+}
+
+fn announce(done: ImportPlan) {
+  notice =
+    "Logged {done.logged().with_noun("row", "rows")}, and skipped {done.skipped().with_commas()}."
+  toasts.show(notice, kind: :success, duration: 0s)
 }
 
 view Guide() {

@@ -1,5 +1,5 @@
-import test_tabs { BrowserTab, css, role }
-import ../fixtures { acme, birch, open_desk }
+import test_tabs { BrowserTab, css, open_tab }
+import ../fixtures { acme, birch, fill_in_work, open_desk }
 
 with test_tabs
 
@@ -33,6 +33,18 @@ fn effects(tab: BrowserTab) -> List<Text> { tab.texts(css(".effects tbody tr")) 
 fn previewed(tab: BrowserTab) -> List<Text> { tab.texts(css(".rows tbody tr")) }
 fn kinds(tab: BrowserTab) -> List<Text> { tab.texts(css(".verdict .badge")) }
 fn problems(tab: BrowserTab) -> List<Text> { tab.texts(css("dialog .alert")) }
+fn notices(tab: BrowserTab) -> List<Text> { tab.texts(css(".toast")) }
+fn log_of(tab: BrowserTab) -> List<Text> { tab.texts(css("tbody tr")) }
+
+fn team_in(tab: BrowserTab) -> List<(Text, Bool)> {
+  tab.visit("/settings")
+  tab.texts(css(".team .name")).map(name => (name, tab.is_checked("{name} is senior")))
+}
+
+fn sheet_of(tab: BrowserTab, client_id: Str, month: Str) -> List<Text> {
+  tab.visit("/clients/{client_id}/statements/{month}")
+  tab.texts(css(".stamp, .sheet tbody tr"))
+}
 
 // This loads the page afresh, so it has only what was saved.
 fn hours_in(tab: BrowserTab) -> List<Text> {
@@ -126,4 +138,191 @@ test "on a phone the preview fits, and shows every client above the rows" {
   expect not tab.overflows_horizontally(css(".scroller"))
   last_client = tab.bounding_box(css(".effects tbody tr:last-child"))
   expect last_client.y + last_client.height <= tab.bounding_box(css(".kinds")).y
+}
+
+test "a yes logs the rows in order, and then they're already logged" {
+  tab = open_desk("/log")
+  offer(tab, three_new)
+  tab.click("Log 3 rows")
+  expect tab.is_visible("Logged 3 rows, and skipped 0.") and tab.count(css("dialog")) == 0
+  for line in [
+    "Mar 8, 2027 Acme Sam Senior Review, part 2 1h 10m 1h 53m 1h 53m from March allowance Open",
+    "Mar 8, 2027 Birch Ada Audit 7h 30m 7h 30m 7h 30m from March allowance Open",
+    "Mar 8, 2027 Birch Ada Call 2h 2h 30m from March allowance 1h 30m extra Open",
+  ] {
+    expect log_of(tab).has(line)
+  }
+
+  offer(tab, three_new)
+  expect kinds(tab) == List.filled(3, "Already logged") and tab.is_disabled("Log 0 rows")
+  expect hours_in(tab) == ["0h left", "15h 7m left"]
+}
+
+test "a late row leaves its month's statement alone, and is a correction on the next" {
+  tab = open_desk("/")
+  february = sheet_of(tab, "acme", "2027-02")
+  tab.visit("/log")
+  offer(tab, ["2027-02-20,Acme,Ada,10,Cutover"])
+  expect kinds(tab) == ["Late"] and effects(tab) == ["Acme 10h 17h 12h 2h $240.00"]
+  tab.click("Log 1 row")
+  expect february[0] == "Issued Mar 1, 2027" and sheet_of(tab, "acme", "2027-02") == february
+  tab.visit("/clients/acme/statements/2027-03")
+  expect tab.texts(css(".summary .fix")) == ["0h", "+8h", "−3h", "+2h", "$240.00"]
+}
+
+test "a newcomer joins once, and the preview counts other work that's pushed into extra" {
+  set_time_limit(2m)
+  tab = open_desk("/log")
+  text = """
+    client;HOURS;day;Project;consultant;Grade
+    Birch;4;2027-03-01;X;Noor;senior
+    Birch;1,75;2027-03-02;X;noor;
+    """
+  if each(true, false) {
+    offer_file(tab, "\u{feff}{text}")
+  } else {
+    offer_text(tab, text.replace(";", "\t"))
+  }
+
+  expect effects(tab) == ["Birch 9h 8h 0h 1h €90.00"]
+  expect tab.texts(css(".newcomers")) == ["Noor (senior) will join the team."]
+  tab.click("Log 2 rows")
+  expect log_of(tab).filter(line => line.starts_with("Mar") and line.contains("Birch")) == [
+    "Mar 5, 2027 Birch Ada Follow-up 1h 40m 2h 1h from March allowance 1h extra Open",
+    "Mar 2, 2027 Birch Noor Senior 1h 45m 3h 3h from March allowance Open",
+    "Mar 1, 2027 Birch Noor Senior 4h 6h 6h from March allowance Open",
+  ]
+  expect team_in(tab) == [("Ada", false), ("Noor", true), ("Sam", true)]
+}
+
+test "an entry accounts for its exact match, and the rows around that are new" {
+  tab = open_desk("/log")
+  offer(tab, [chasing, follow_up, follow_up])
+  expect kinds(tab) == ["New", "Already logged", "New"]
+  tab.click("Log 2 rows")
+  expect tab.is_visible("Logged 2 rows, and skipped 1.")
+  expect hours_in(tab) == ["17h left", "4h left"]
+}
+
+test "a possible repeat is logged only if it's ticked" {
+  tab = open_desk("/log")
+  offer(tab, [chasing])
+  for _ in 0..2 {
+    expect kinds(tab) == ["Possible repeat"] and tab.is_disabled("Log 0 rows")
+    expect effects(tab) == ["Birch 0h 8h 8h 0h €0.00"]
+    tab.click("Log it anyway, line 2")
+    expect effects(tab) == ["Birch 2h 8h 6h 0h €0.00"]
+    tab.click("Log it anyway, line 2")
+  }
+
+  tab.click("Log it anyway, line 2")
+  tab.click("Log 1 row")
+  expect hours_in(tab) == ["17h left", "6h left"]
+}
+
+test "the log's own export is already logged, whatever has become of a grade or a client" {
+  set_time_limit(2m)
+  tab = open_desk("/clients/acme")
+  fill_in_work(tab, "Ada", "2027-03-10", "1h")
+  tab.type("What was done", `- Call, "urgent"`)
+  tab.click("Log it")
+  tab.visit("/log")
+  tab.click("Export")
+  exported = tab.downloads()[0].text()
+  tab.visit("/settings")
+  tab.click("Sam is senior")
+  tab.visit("/clients/birch")
+  tab.click("More")
+  tab.click("Archive")
+  tab.visit("/log")
+  offer_file(tab, exported)
+  expect kinds(tab) == List.filled(6, "Already logged")
+  tab.click("Cancel")
+
+  tab.click("Remove 3h 50m by Sam on Mar 2")
+  offer_file(tab, exported)
+  tab.click("New 1")
+  expect previewed(tab) == ["5 2027-03-02 Acme Sam Senior Strategy 3h 50m 6h New"]
+  tab.click("Log 1 row")
+  expect tab.is_visible("Logged 1 row, and skipped 5.")
+  expect team_in(tab) == [("Ada", false), ("Sam", false)]
+  expect hours_in(tab).has("16h left")
+}
+
+test "each refused row has its own reason, and the others are still logged" {
+  var archived = birch()
+  archived.set_archived(true)
+  tab = open_desk("/log", accounts: [acme(), archived])
+  offer(tab, [
+    "2027-03-11,Acme,Ada,1,A", "2027-01-31,Acme,Ada,1,B", "3/4/2027,Acme,Ada,1,C",
+    "2027-03-08,Cedar,Zoe,1,D", "2027-03-08,Acme,Ada,24:01,E", "", "2027-03-08,Birch,Ada,1,F",
+    "2027-03-10,Acme,Ada,0.1,G",
+  ])
+  expect tab.texts(css(".rows .line")) == ["2", "3", "4", "5", "6", "8", "9"]
+  expect tab.texts(css(".verdict")) == [
+    "Refused That day hasn't come yet.",
+    "Refused This contract only begins in February 2027.",
+    "Refused The day has to be a date that's written like 2027-03-08.",
+    "Refused No client has that name.",
+    "Refused The time has to be from 1m to 24h.",
+    "Refused That client is archived.",
+    "New",
+  ]
+  expect effects(tab) == ["Acme 15m 17h 16h 45m 0h $0.00"]
+  tab.click("Log 1 row")
+  expect log_of(tab)[0] == "Mar 10, 2027 Acme Ada G 6m 15m 15m from March allowance Open"
+  expect team_in(tab) == [("Ada", false), ("Sam", true)]
+}
+
+const shown_afresh = "The outcome has changed, perhaps in another tab, so nothing was logged. This is how it stands now."
+
+// test/two_tabs.py has them say it in the same instant.
+test "rows that two tabs say yes to are logged once" {
+  first = open_desk("/log")
+  second = open_tab("/log")
+  for tab in [first, second] { offer(tab, three_new) }
+  for tab in [first, second] { tab.click("Log 3 rows") }
+  expect problems(second) == [shown_afresh] and notices(second) == []
+  expect kinds(second) == List.filled(3, "Already logged")
+  for tab in [first, second] { expect hours_in(tab) == ["0h left", "15h 7m left"] }
+}
+
+test "a yes logs nothing if another tab has changed the outcome, and a second yes logs it" {
+  first = open_desk("/log")
+  offer(first, ["2027-02-20,Birch,Sam,1,Notes"])
+  shown = effects(first) + kinds(first)
+  expect shown == ["Birch 1h 30m 8h 8h 1h 30m €135.00", "New"]
+  (address, clicks, afresh) = each(
+    ("/settings", "Sam is senior", ["Birch 1h 8h 8h 1h €90.00", "New"]),
+    ("/log", "Remove 11h 40m by Ada on Feb 3", ["Birch 1h 30m 8h 8h 0h €0.00", "New"]),
+    ("/clients/birch/statements/2027-02", "Issue statement|Issue", [shown[0], "Late"]),
+  )
+  second = open_tab(address)
+  for control in clicks.split('|') { second.click(control) }
+  first.click("Log 1 row")
+  expect problems(first) == [shown_afresh] and effects(first) + kinds(first) == afresh
+  first.click("Log 1 row")
+  expect log_of(first).count(line => line.contains("Notes")) == 1
+}
+
+test "another tab's change that makes no difference doesn't stop an import, and isn't lost" {
+  first = open_desk("/log")
+  offer(first, three_new[1..])
+  open_tab("/log").click("Remove 6h by Ada on Mar 9")
+  first.click("Log 2 rows")
+  expect hours_in(first) == ["0h left", "23h left"]
+}
+
+test "an import that can't be saved isn't announced, and is logged once after a reload" {
+  tab = open_desk("/log")
+  offer(tab, three_new + ["2027-03-09,Acme,Noor,1,"])
+  tab.set_storage_full(true)
+  always(() => notices(tab) == [], () => tab.click("Log 4 rows"))
+  expect tab.is_visible("Your last change wasn't saved")
+  tab.click("Reload")
+  tab.set_storage_full(false)
+  offer(tab, three_new + ["2027-03-09,Acme,Noor,1,"])
+  tab.click("Log 4 rows")
+  expect notices(tab).size == 1 and hours_in(tab) == ["0h left", "14h 7m left"]
+  expect team_in(tab) == [("Ada", false), ("Noor", false), ("Sam", true)]
 }

@@ -43,6 +43,7 @@ pub data ImportPlan { outcomes: List<Outcome>, newcomers: List<Consultant>, effe
 
 pub fn ImportPlan.logged(self) -> Int { @outcomes.count(it => it.booking is not none) }
 pub fn ImportPlan.skipped(self) -> Int { @outcomes.size - @logged() }
+pub fn ImportPlan.client_ids(self) -> List<Text> { @effects.map(it => it.client_id) }
 
 pub fn reports_for(outcomes: [Outcome], client_id: Str) -> List<Report> {
   outcomes.filter_map(it => if it.booking?.client_id == client_id {
