@@ -166,6 +166,24 @@ fn log_as_shown(turn: Turn, import_id: Text, rows: [Row], ticked: Set<Int>, show
   for newcomer in shown.newcomers { vault.set_consultant(page.uuid(), newcomer) }
 }
 
+// A turn can't hand a result to its caller, so an undo leaves it here, under the import's id.
+var taken_back = Map<Text, List<Entry>>()
+
+// Returns the entries that were removed. Any of these clients may have been deleted since.
+pub fn undo_import(import_id: Text, client_ids: List<Text>) -> List<Entry> {
+  await in_turn(client_ids, turn => {
+    var removed = List<Entry>()
+    for id in client_ids {
+      removed += vault.accounts.get(id)?.entries_of_import(import_id) else continue
+      vault.withdraw_import(turn, id, import_id)
+    }
+
+    @taken_back[import_id] = removed
+  })
+
+  @taken_back.swap_remove(import_id) else panic("the turn ended without doing its work")
+}
+
 pub fn issue(client_id: Text, shown: Statement) {
   if @is_unavailable { fail Refusal.cant_save }
   await change(client_id, account => account.issue(shown, @today))

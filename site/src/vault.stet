@@ -1,5 +1,5 @@
-// What's saved in the browser. package.stet lets no other file write there, so `add`, `change` and
-// `erase` are all that can happen to an account, and none of them replaces one.
+// What's saved in the browser. package.stet lets no other file write there, so `add`, `change`,
+// `withdraw_import` and `erase` are all that can happen to an account, and none replaces one.
 import browser
 import json
 import page
@@ -133,6 +133,13 @@ fn require_same_account(_before: ProofOnly<Account>, _after: Account) {
   proved require _after.entries.size >= _before.entries.size - 1
   proved require _after.contract.start == _before.contract.start
     and _after.currency == _before.currency
+}
+
+// This is the one change that can take out several entries, so it takes no closure.
+pub fn withdraw_import(turn: Turn, id: Str, import_id: Text) {
+  require turn.ids.has(id)
+
+  @saved_accounts.change(id, account => account.withdraw_import(import_id))
 }
 
 pub fn erase(_turn: Turn, id: Str) { @saved_accounts.remove(id) }

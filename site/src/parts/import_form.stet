@@ -4,6 +4,7 @@ import uploads
 import widgets/dialog
 import widgets/toasts
 import ../desk
+import ../rules/books { Entry }
 import ../rules/import_plan { ImportPlan }
 import ../rules/timesheet { Row, Unreadable }
 import ../words
@@ -61,7 +62,7 @@ view ImportForm(on.close) {
 
   fn save(shown: Draft) {
     (@is_saving, @problem) = (true, none)
-    _ = await desk.import_work(shown.rows, shown.ticked, shown.plan) catch refusal {
+    import_id = await desk.import_work(shown.rows, shown.ticked, shown.plan) catch refusal {
       @is_saving = false
       @draft = draft_of(shown.rows, shown.ticked)
       @problem = if refusal == :out_of_date {
@@ -73,7 +74,7 @@ view ImportForm(on.close) {
       return
     }
 
-    announce(shown.plan)
+    announce(import_id, shown.plan.client_ids(), shown.plan.logged(), shown.plan.skipped())
     await on.close()
   }
 
@@ -124,10 +125,34 @@ view ImportForm(on.close) {
   </dialog.AlertDialog>
 }
 
-fn announce(done: ImportPlan) {
-  notice =
-    "Logged {done.logged().with_noun("row", "rows")}, and skipped {done.skipped().with_commas()}."
-  toasts.show(notice, kind: :success, duration: 0s)
+action announce(import_id: Text, client_ids: List<Text>, logged: Int, skipped: Int) {
+  overlap if running
+
+  notice = "Logged {logged.with_noun("row", "rows")}, and skipped {skipped.with_commas()}."
+
+  // If Undo is refused, it's offered again.
+  while await toasts.show_with_button(notice, "Undo", kind: :success, duration: 0s) {
+    removed = await desk.undo_import(import_id, client_ids) catch refusal {
+      words.complain(refusal)
+      continue
+    }
+
+    return announce_undo(removed, logged - removed.size)
+  }
+}
+
+fn announce_undo(removed: [Entry], left: Int) {
+  var notice = "Removed {removed.size.with_noun("entry", "entries")}."
+  stated = removed.count(entry => entry.stated_in is not none)
+  if stated > 0 {
+    notice += " The next statement will credit {stated.with_noun("stated entry", "stated entries")}."
+  }
+
+  if left > 0 {
+    notice += " Left {left.with_noun("entry", "entries")} that had been edited or removed since."
+  }
+
+  toasts.show(notice, duration: if left + stated > 0 { 0s } else { 5s })
 }
 
 view Guide() {

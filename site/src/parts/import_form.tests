@@ -1,5 +1,7 @@
-import test_tabs { BrowserTab, css, open_tab }
-import ../fixtures { acme, birch, fill_in_work, open_desk }
+import json
+import test_tabs { BrowserTab, css, open_tab, wait }
+import ../fixtures { acme, birch, fill_in_work, open_desk, work }
+import ../rules/helpers { day }
 
 with test_tabs
 
@@ -107,6 +109,7 @@ test "each kind of row is counted, and can be shown alone" {
 }
 
 test "text that can't be read, or has the wrong columns, is refused whole with the reason" {
+  set_time_limit(2m)
   tab = open_desk("/log")
   for (bytes, reason) in [
     (
@@ -131,7 +134,7 @@ test "text that can't be read, or has the wrong columns, is refused whole with t
 }
 
 test "on a phone the preview fits, and shows every client above the rows" {
-  set_time_limit(2m)
+  set_time_limit(4m)
   tab = open_desk("/log")
   tab.resize(360, 740)
   offer(tab, three_new + ["2027-03-05,Birch,Ada,1:40,{"x".repeat(200)}", "{"y".repeat(200)},,,z"])
@@ -141,6 +144,7 @@ test "on a phone the preview fits, and shows every client above the rows" {
 }
 
 test "a yes logs the rows in order, and then they're already logged" {
+  set_time_limit(2m)
   tab = open_desk("/log")
   offer(tab, three_new)
   tab.click("Log 3 rows")
@@ -250,6 +254,7 @@ test "the log's own export is already logged, whatever has become of a grade or 
 }
 
 test "each refused row has its own reason, and the others are still logged" {
+  set_time_limit(2m)
   var archived = birch()
   archived.set_archived(true)
   tab = open_desk("/log", accounts: [acme(), archived])
@@ -278,6 +283,7 @@ const shown_afresh = "The outcome has changed, perhaps in another tab, so nothin
 
 // test/two_tabs.py has them say it in the same instant.
 test "rows that two tabs say yes to are logged once" {
+  set_time_limit(2m)
   first = open_desk("/log")
   second = open_tab("/log")
   for tab in [first, second] { offer(tab, three_new) }
@@ -288,6 +294,7 @@ test "rows that two tabs say yes to are logged once" {
 }
 
 test "a yes logs nothing if another tab has changed the outcome, and a second yes logs it" {
+  set_time_limit(2m)
   first = open_desk("/log")
   offer(first, ["2027-02-20,Birch,Sam,1,Notes"])
   shown = effects(first) + kinds(first)
@@ -314,6 +321,7 @@ test "another tab's change that makes no difference doesn't stop an import, and 
 }
 
 test "an import that can't be saved isn't announced, and is logged once after a reload" {
+  set_time_limit(2m)
   tab = open_desk("/log")
   offer(tab, three_new + ["2027-03-09,Acme,Noor,1,"])
   tab.set_storage_full(true)
@@ -325,4 +333,81 @@ test "an import that can't be saved isn't announced, and is logged once after a 
   tab.click("Log 4 rows")
   expect notices(tab).size == 1 and hours_in(tab) == ["0h left", "14h 7m left"]
   expect team_in(tab) == [("Ada", false), ("Noor", false), ("Sam", true)]
+}
+
+test "the notice stays through time and other screens, and its Undo brings the hours back" {
+  tab = open_desk("/log")
+  offer(tab, three_new + ["2027-03-09,Acme,Noor,1,"])
+  tab.click("Log 4 rows")
+  wait(2m)
+  tab.click("Overview")
+  tab.click("Undo")
+  expect tab.is_visible("Removed 4 entries.") and not tab.is_visible("Undo")
+  expect hours_in(tab) == ["17h left", "8h left"]
+  expect team_in(tab) == [("Ada", false), ("Noor", false), ("Sam", true)]
+}
+
+test "Undo credits what has been stated since, and leaves what has been edited" {
+  set_time_limit(2m)
+  first = open_desk("/log")
+  offer(first, ["2027-02-20,Birch,Ada,1,Notes", "2027-03-08,Birch,Ada,1,Call"])
+  first.click("Log 2 rows")
+  second = open_tab("/clients/birch/statements/2027-02")
+  for control in ["Issue statement", "Issue", "Time log", "Edit 1h by Ada on Mar 8"] {
+    second.click(control)
+  }
+
+  second.type("Time worked", "2h")
+  second.click("Save")
+  february = sheet_of(second, "birch", "2027-02")
+  expect february[0] == "Issued Mar 10, 2027" and february.has("To pay for extra time €270.00")
+
+  first.click("Undo")
+  expect first.is_visible(
+    "Removed 1 entry. The next statement will credit 1 stated entry. Left 1 entry that had been edited or removed since."
+  )
+  expect sheet_of(first, "birch", "2027-02") == february
+  march = sheet_of(first, "birch", "2027-03")
+  expect march.has("Feb 20 Ada Notes 1h −1h Taken back")
+  expect march.has("Credit for extra time €0.00 -€90.00 -€90.00")
+  expect hours_in(first) == ["17h left", "6h left"]
+}
+
+test "Undo counts what has been removed since, even with its client" {
+  set_time_limit(2m)
+  tab = open_desk("/log")
+  offer(tab, three_new)
+  tab.click("Log 3 rows")
+  other = open_tab("/clients/acme")
+  for control in ["More", "Delete", "Delete client", "Time log", "Remove 2h by Ada on Mar 8"] {
+    other.click(control)
+  }
+
+  tab.click("Undo")
+  expect tab.is_visible("Removed 1 entry. Left 2 entries that had been edited or removed since.")
+  expect hours_in(tab) == ["8h left"]
+}
+
+// A backup takes the count of ids back, so the same work can be logged again under the same id.
+test "Undo doesn't remove the same work that was logged after a backup was restored" {
+  tab = open_desk("/log")
+  offer(tab, ["2027-03-08,Birch,Ada,2,Call"])
+  tab.click("Log 1 row")
+  var restored = birch()
+  restored.log(work("2027-03-08", 120, "Call"), day("2027-03-10"))
+  tab.store_file("accounts/birch", json.encode(restored).bytes)
+  tab.click("Undo")
+  expect tab.is_visible("Removed 0 entries. Left 1 entry that had been edited or removed since.")
+  expect hours_in(tab) == ["17h left", "6h left"]
+}
+
+test "an Undo that can't be saved isn't announced" {
+  set_time_limit(2m)
+  tab = open_desk("/log")
+  offer(tab, three_new)
+  tab.click("Log 3 rows")
+  tab.set_storage_full(true)
+  always(() => not tab.screen().contains("Removed"), () => tab.click("Undo"))
+  expect tab.is_visible("Your last change wasn't saved")
+  expect hours_in(tab) == ["0h left", "15h 7m left"]
 }

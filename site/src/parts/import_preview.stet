@@ -44,13 +44,14 @@ data ClientRow { client: Text, effect: Effect }
 ClientRow is fields.Fields
 
 view Effects(effects: List<Effect>) {
-  live columns = [data_table.column("client", "Client", sortable: false, cell_class: "wrap")] + [
-    ("charged", "To be charged"),
-    ("before", "In hand before"),
-    ("after", "In hand after"),
-    ("extra", "Added extra time"),
-    ("cost", "Its cost"),
-  ].map(((field, label)) => data_table.column(field, label, numeric: true, has_data: false))
+  live columns = [data_table.column("client", "Client", sortable: false, cell_class: "wrap")]
+    + [
+      ("charged", "To be charged"),
+      ("before", "In hand before"),
+      ("after", "In hand after"),
+      ("extra", "Added extra time"),
+      ("cost", "Its cost"),
+    ].map(((field, label)) => data_table.column(field, label, numeric: true, has_data: false))
   live rows = effects.map(effect => ClientRow { client: effect.name, effect })
   live table = data_table.table(@rows, row => row.effect.client_id, @columns)
 
@@ -111,7 +112,9 @@ view Rows(outcomes: List<Outcome>, on.toggle: Int) {
       count = outcomes.count(it => kind_of(it.verdict) == kind)
       <button class="small" aria-pressed={@only == kind} on.click={show_only(kind)}>
         "{kind.label} "
-        <span class="badge {if count == 0 { "plain" } else { kind.tone }}">{count.with_commas()}</span>
+        <span class="badge {if count == 0 { "plain" } else { kind.tone }}">
+          {count.with_commas()}
+        </span>
       </button>
     }
   </div>
