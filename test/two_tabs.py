@@ -125,15 +125,18 @@ def press_together(tab, changes):
         }}
         buttons.forEach(press)
         await tab.until_saved()
-        const refused = windows.map(it => steps(it).shows("That has just changed"))
+        const refused = windows.map(it => steps(it).shows("perhaps in another tab"))
         for (const it of windows) it.close()
         return refused""")
 
 
-def saved_account(tab, client_id):
+def saved(tab):
     tab.visit("/settings")
-    backup = tab.run("return JSON.parse(await tab.download('Download a backup'))")
-    return backup["accounts"].get(client_id)
+    return tab.run("return JSON.parse(await tab.download('Download a backup'))")
+
+
+def saved_account(tab, client_id):
+    return saved(tab)["accounts"].get(client_id)
 
 
 def race(tab, changes):
@@ -162,9 +165,10 @@ def race_for_a_real_client(tab, changes):
         return f"{changes[0].name}, then {changes[1].name}: a real client's statement was lost"
 
 
-with open_tab() as tab:
-    pairs = [(ISSUE, LATE_WORK)] + [(it, WORK) for it in [ISSUE] + OTHERS]
-    faults = [race(tab, order) for pair in pairs for order in (pair, pair[::-1])]
-    for order in (ISSUE, RESTORE_AS_IT_WAS), (RESTORE_AS_IT_WAS, ISSUE):
-        faults.append(race_for_a_real_client(tab, order))
-    assert not any(faults), "\n".join(filter(None, faults))
+if __name__ == "__main__":
+    with open_tab() as tab:
+        pairs = [(ISSUE, LATE_WORK)] + [(it, WORK) for it in [ISSUE] + OTHERS]
+        faults = [race(tab, order) for pair in pairs for order in (pair, pair[::-1])]
+        for order in (ISSUE, RESTORE_AS_IT_WAS), (RESTORE_AS_IT_WAS, ISSUE):
+            faults.append(race_for_a_real_client(tab, order))
+        assert not any(faults), "\n".join(filter(None, faults))
