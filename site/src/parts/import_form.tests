@@ -34,7 +34,7 @@ fn offer_file(tab: BrowserTab, bytes: [u8]) {
 fn effects(tab: BrowserTab) -> List<Text> { tab.texts(css(".effects tbody tr")) }
 fn previewed(tab: BrowserTab) -> List<Text> { tab.texts(css(".rows tbody tr")) }
 fn kinds(tab: BrowserTab) -> List<Text> { tab.texts(css(".verdict .badge")) }
-fn problems(tab: BrowserTab) -> List<Text> { tab.texts(css("dialog .alert")) }
+fn problems(tab: BrowserTab) -> List<Text> { tab.texts(css("dialog footer .alert")) }
 fn notices(tab: BrowserTab) -> List<Text> { tab.texts(css(".toast")) }
 fn log_of(tab: BrowserTab) -> List<Text> { tab.texts(css("tbody tr")) }
 
@@ -76,6 +76,7 @@ test "the preview gives each row and each client's charges, and cancelling chang
     "3 2027-03-08 Birch Ada Audit 7h 30m 7h 30m New",
     "4 2027-03-08 Birch Ada Call 2h 2h New",
   ]
+  expect tab.count(css(".doubts")) == 0
   tab.click("Cancel")
   expect tab.count(css("dialog")) == 0 and hours_in(tab) == ["17h left", "8h left"]
 }
@@ -94,6 +95,7 @@ test "each kind of row is counted, and can be shown alone" {
   )
   expect tab.texts(css(".kinds button"))
     == ["All 8", "New 3", "Late 1", "Already logged 1", "Possible repeat 1", "Refused 2"]
+  expect tab.texts(css(".doubts")) == ["Look at 2 refused rows and 1 possible repeat below."]
   tab.click("Refused 2")
   expect previewed(tab) == [
     "8 2027-03-08 Cedar Ada 1h Skipped Refused No client has that name.",

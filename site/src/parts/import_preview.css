@@ -1,4 +1,4 @@
-.newcomers { margin: 0; }
+.doubts, .newcomers { max-width: none; margin: 0; }
 .kinds { --gap: 0.4rem; }
 .kinds [aria-pressed="true"] { background: var(--selected); box-shadow: inset 0 0 0 1.5px var(--primary-text); }
 .skipped { display: grid; min-width: 11rem; overflow-wrap: anywhere; }

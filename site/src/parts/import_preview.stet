@@ -26,7 +26,22 @@ fn kind_of(verdict: Verdict) -> Kind {
   }
 }
 
+// The rows come after the clients, and so may be out of sight.
+fn doubts_about(outcomes: [Outcome]) -> List<Text> {
+  refused = outcomes.count(it => kind_of(it.verdict) == :refused)
+  repeats = outcomes.count(it => kind_of(it.verdict) == :possible_repeat)
+  var doubts = List<Text>()
+  if refused > 0 { doubts.push(refused.with_noun("refused row", "refused rows")) }
+  if repeats > 0 { doubts.push(repeats.with_noun("possible repeat", "possible repeats")) }
+  doubts
+}
+
 pub view ImportPreview(plan: ImportPlan, on.toggle: Int) {
+  live doubts = doubts_about(plan.outcomes)
+
+  if not @doubts.is_empty() {
+    <p class="alert warning doubts">"Look at {locale.list(@doubts)} below."</p>
+  }
   if plan.effects.is_empty() {
     <p class="muted">"There's nothing here to log."</p>
   } else {
