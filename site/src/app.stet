@@ -1,6 +1,7 @@
 // A consultancy's time log. The rules are in rules/, and what's saved is in vault.stet.
 import calls { CallError }
 import widgets/dialog
+import widgets/toasts
 import ./desk
 import ./layout { Layout, Missing }
 import ./screens/client
@@ -17,6 +18,10 @@ claim before desk.delete_client(_) { dialog.confirm(accept: "Delete client") ret
 claim before desk.clear_sample() { dialog.confirm(accept: "Clear") returned true }
 claim before desk.restore_backup(_) { dialog.confirm(accept: "Restore") returned true }
 claim never uses vault.put except [vault.add]
+
+// Nothing but an import's Undo takes several entries out of a log.
+claim never uses vault.withdraw_import except [desk.undo_import]
+claim before desk.undo_import(_, _) { toasts.show_with_button(button: "Undo") returned true }
 
 view NotFound(_error: CallError) at else in Layout {
   <Missing what="page"/>

@@ -157,6 +157,13 @@ pub fn import_work(rows: List<Row>, ticked: Set<Int>, shown: ImportPlan) -> Text
 
 // Nothing waits in here, so the accounts are stored all or none.
 fn log_as_shown(turn: Turn, import_id: Text, rows: [Row], ticked: Set<Int>, shown: ImportPlan) {
+  claim before vault.change { last plan_for_import returned plan and plan == shown }
+  claim before vault.set_consultant(_, consultant) {
+    last plan_for_import returned plan and plan == shown and shown.newcomers.has(consultant)
+  }
+
+  claim vault.set_grade never called and vault.remove_consultant never called
+
   if plan_for_import(rows, ticked) != shown { fail Refusal.out_of_date }
   for id in shown.client_ids() {
     reports = reports_for(shown.outcomes, id)

@@ -31,8 +31,14 @@ fn doubts_about(outcomes: [Outcome]) -> List<Text> {
   refused = outcomes.count(it => kind_of(it.verdict) == :refused)
   repeats = outcomes.count(it => kind_of(it.verdict) == :possible_repeat)
   var doubts = List<Text>()
-  if refused > 0 { doubts.push(refused.with_noun("refused row", "refused rows")) }
-  if repeats > 0 { doubts.push(repeats.with_noun("possible repeat", "possible repeats")) }
+  if refused > 0 {
+    doubts.push(refused.with_noun("refused row", "refused rows"))
+  }
+
+  if repeats > 0 {
+    doubts.push(repeats.with_noun("possible repeat", "possible repeats"))
+  }
+
   doubts
 }
 
@@ -158,7 +164,7 @@ view Rows(outcomes: List<Outcome>, on.toggle: Int) {
 
 // The time as it was understood, or else as it was written.
 fn worked(row: timesheet.Row) -> Text {
-  show(row.report(:standard).worked) catch _ { row.time }
+  show(row.report().worked) catch _ { row.time }
 }
 
 view Status(outcome: Outcome, on.toggle) {

@@ -57,8 +57,9 @@ pub type Account {
   claim every method except [issue] { @issued.size == old @issued.size }
   // No work is lost or changed along the way.
   claim every method except [log, log_import, amend, withdraw, withdraw_import, restore] {
-    @entries.size == old @entries.size
-      and every i, entry in old @entries { @entries[i].report == entry.report }
+    @entries.size == old @entries.size and every i, entry in old @entries {
+      @entries[i].report == entry.report and @entries[i].import_id == entry.import_id
+    }
   }
   claim every method except [amend, withdraw, withdraw_import, restore, issue] {
     @withdrawn == old @withdrawn
@@ -203,6 +204,8 @@ pub fn Account.log(edit self, report: Report, today: Date) -> ignorable Entry {
     @entries == old @entries + [result] and result.report == report and result.stated_in is none
   }
 
+  claim if succeeds { result.id == old @next_id and result.import_id is none }
+
   @check_day(report.day, today)
   entry = Entry { id: @next_id, report }
   @next_id += 1
@@ -217,6 +220,25 @@ pub fn Account.check_day(self, day: Date, today: Date) {
 
 // Logs all these reports in order, or none of them.
 pub fn Account.log_import(edit self, import_id: Str, reports: [Report], today: Date) {
+  spec first = old @entries.size
+  claim succeeds == every report in reports { @contract.start.first_day() <= report.day <= today }
+  claim if fails {
+    identical(self, old self)
+  } else {
+    @entries.size == first + reports.size and @entries[..first] == old @entries
+  }
+
+  // Each takes the turn that `log` would have given it.
+  claim if succeeds {
+    @next_id == old @next_id + reports.size and every i, report in reports {
+      entry = @entries[first + i]
+      entry.id == old @next_id + i
+        and entry.report == report
+        and entry.stated_in is none
+        and entry.import_id == import_id
+    }
+  }
+
   for report in reports { @check_day(report.day, today) }
   for report in reports {
     @entries.push(Entry { id: @next_id, report, import_id: Text(import_id) })
@@ -231,8 +253,18 @@ pub fn Account.entries_of_import(self, import_id: Str) -> List<Entry> {
 
 // Takes back each of those, as `withdraw` would.
 pub fn Account.withdraw_import(edit self, import_id: Str) {
-  @withdrawn.append(@entries_of_import(import_id).filter(entry => entry.stated_in is not none))
+  claim @entries == (old @entries).filter(entry => entry.import_id != import_id)
+
+  // Stated work never leaves the log without a credit, and nothing else is credited.
+  claim @withdrawn
+    == old @withdrawn
+      + (old @entries).filter(entry => entry.import_id == import_id and entry.stated_in is not none)
+
+  @withdrawn.append(
+    @entries.filter(entry => entry.import_id == import_id and entry.stated_in is not none)
+  )
   @entries.retain(entry => entry.import_id != import_id)
+  proof same_stated_work(@contract, old @entries, old @withdrawn, @entries, @withdrawn, @issued)
 }
 
 // An id alone doesn't say which entry is meant, since ids are given out again after a backup is
@@ -267,7 +299,7 @@ pub fn Account.amend(edit self, seen: Entry, report: Report, today: Date) -> ign
   claim if fails {
     identical(self, old self)
   } else {
-    result.report == report and result.stated_in is none
+    result.report == report and result.stated_in is none and result.import_id is none
   }
 
   claim if succeeds and at is some(i) {

@@ -1,9 +1,10 @@
 // What importing a timesheet would do. The preview shows a plan, and a yes carries out the same
 // one.
-import time { Date }
+import time { Date, YearMonth }
 import unicode
 import ./account { Account, Currency, Refusal }
 import ./books { Report, books_through, charged }
+import ./reckoning
 import ./repeats { Piece, Repeat, find_repeats, piece_of }
 import ./statement { totals_through }
 import ./team { Consultant }
@@ -61,18 +62,29 @@ pub fn plan_import(
   team: [Consultant],
   today: Date,
 ) -> ImportPlan {
+  claim result.outcomes.map(it => it.row) == rows
+
+  // Just the new, the late and the ticked are logged, and only if the form would take them.
+  claim every it in result.outcomes {
+    is_rightly_booked(it, ticked.has(it.row.line), accounts, today)
+  }
+
   var roster = Roster(team), outcomes = List<Outcome>(), client_ids = Set<Text>()
   for position, reading in read_against(rows, accounts) {
+    invariant outcomes.map(it => it.row) == rows[..position]
+    invariant every it in outcomes {
+      is_rightly_booked(it, ticked.has(it.row.line), accounts, today)
+    }
+
     row = rows[position]
     match reading {
       :refused(reason) => outcomes.push(Outcome { row, verdict: :refused(reason) })
-      :work(piece, repeat) => {
-        client_id = piece.gist.client_id
+      :work(client_id, report, repeat) => {
         account = accounts.get(client_id) else panic("a row's client is one of these")
-        verdict = judge(account, piece.gist.day, repeat, today)
+        verdict = judge(account, report.day, repeat, today)
         if verdict.can_be_logged() { client_ids.add(client_id) }
         booking = if verdict.is_logged(ticked.has(row.line)) {
-          book(client_id, account, roster.sign(row))
+          book(client_id, account, roster.sign(report, not row.grade.is_empty()))
         } else {
           none
         }
@@ -91,22 +103,44 @@ pub fn plan_import(
   ImportPlan { outcomes, newcomers: roster.newcomers, effects }
 }
 
-type Reading = refused(Reason) | work(Piece, Repeat)
+spec fn is_rightly_booked(
+  it: Outcome,
+  is_ticked: Bool,
+  accounts: Map<Text, Account>,
+  today: Date,
+) -> Bool {
+  is_wanted = match it.verdict {
+    :new | :late => true
+    :possible_repeat(_, barred_by) => is_ticked and barred_by is none
+    :already_logged | :refused(_) => false
+  }
+
+  booking = it.booking else return not is_wanted
+  account = accounts.get(booking.client_id) else return false
+  is_wanted
+    and not account.is_archived
+    and account.contract.start.first_day() <= booking.report.day <= today
+}
+
+type Reading = refused(Reason) | work(client_id: Text, report: Report, repeat: Repeat)
 
 // Finds each row's client, and whether their log has its work.
 fn read_against(rows: [Row], accounts: Map<Text, Account>) -> List<Reading> {
+  claim result.size == rows.size
+
   var ids_by_name = Map<Text, List<Text>>()
   for id, account in accounts {
     ids_by_name.get_or_insert(unicode.name_key(account.name), []).push(id)
   }
 
   var readings = rows.map(row => identify(row, ids_by_name))
-  pieces = readings.filter_map(it => if it is :work(piece, _) { piece } else { none })
+  pieces =
+    readings.filter_map(it => if it is :work(id, report, _) { piece_of(id, report) } else { none })
   findings = find_repeats(pieces, logged_beside(pieces, accounts))
   var next = 0
   for edit reading in readings {
-    if reading is :refused(_) { continue }
-    reading = :work(findings[next].piece, findings[next].repeat)
+    :work(id, report, _) = reading else continue
+    reading = :work(id, report, findings[next].repeat)
     next += 1
   }
 
@@ -114,9 +148,9 @@ fn read_against(rows: [Row], accounts: Map<Text, Account>) -> List<Reading> {
 }
 
 fn identify(row: Row, ids_by_name: Map<Text, List<Text>>) -> Reading {
-  report = row.report(:standard) catch flaw { return :refused(:unreadable(flaw)) }
+  report = row.report() catch flaw { return :refused(:unreadable(flaw)) }
   ids = ids_by_name.get(unicode.name_key(row.client)) else return :refused(:unknown_client)
-  if ids is [id] { :work(piece_of(id, report), :fresh) } else { :refused(:shared_name) }
+  if ids is [id] { :work(id, report, :fresh) } else { :refused(:shared_name) }
 }
 
 // The work that's logged on the days of these pieces, since no other could match them.
@@ -171,13 +205,13 @@ fn Roster.new(team: [Consultant]) -> Roster {
 }
 
 // A name that's new joins the team, and one that isn't is spelled as it was before.
-fn Roster.sign(edit self, row: Row) -> Report {
-  name = unicode.name_key(row.consultant)
-  report = row.report(@by_name.get(name)?.grade else :standard) catch _ {
-    panic("this row has been read before")
+fn Roster.sign(edit self, report: Report, has_grade: Bool) -> Report {
+  name = unicode.name_key(report.consultant)
+  if @by_name.get(name) is some(known) {
+    grade = if has_grade { report.grade } else { known.grade }
+    return Report { ..report, consultant: known.name, grade }
   }
 
-  if @by_name.get(name) is some(known) { return Report { ..report, consultant: known.name } }
   newcomer = Consultant { name: report.consultant, grade: report.grade }
   @by_name[name] = newcomer
   @newcomers.push(newcomer)
@@ -187,8 +221,7 @@ fn Roster.sign(edit self, row: Row) -> Report {
 fn effect_on(client_id: Str, before: Account, reports: [Report], today: Date) -> Effect {
   var after = copy before
   after.log_import("", reports, today) catch _ { panic("these days have been checked") }
-  was = totals_through(before.contract, before.entries, today.year_month())
-  now = totals_through(after.contract, after.entries, today.year_month())
+  (extra, cost) = added_extra(before, after, today.year_month())
   Effect {
     client_id,
     name: before.name,
@@ -196,9 +229,23 @@ fn effect_on(client_id: Str, before: Account, reports: [Report], today: Date) ->
     charged: reports.sum(report => charged(before.contract, report)),
     in_hand_before: in_hand(before, today),
     in_hand_after: in_hand(after, today),
-    extra: now.balance.extra - was.balance.extra,
-    cost: now.cost - was.cost,
+    extra,
+    cost,
   }
+}
+
+// The difference to the extra time and the money that the statements through `month` will come to.
+fn added_extra(before: Account, after: Account, month: YearMonth) -> (Int, Money) {
+  claim result.0
+    == reckoning.extra(after.contract, after.entries, month.last_day())
+      - reckoning.extra(before.contract, before.entries, month.last_day())
+  claim result.1.units
+    == reckoning.cost(after.contract, after.entries, month)
+      - reckoning.cost(before.contract, before.entries, month)
+
+  was = totals_through(before.contract, before.entries, month)
+  now = totals_through(after.contract, after.entries, month)
+  (now.balance.extra - was.balance.extra, now.cost - was.cost)
 }
 
 fn in_hand(account: Account, today: Date) -> Int {

@@ -122,7 +122,8 @@ fn Desk.carry_out(edit self, plan: ImportPlan) {
 // What the form does, with its tick for senior time left alone unless the row has a grade.
 fn Desk.type_in(edit self, row: Row) {
   known = @team.first_where(it => it.name.equals_no_case_ascii(row.consultant))
-  report = row.report(known?.grade else :standard)
+  var report = row.report()
+  if row.grade.is_empty() and known is some(member) { report.grade = member.grade }
   edit account = @accounts.get(row.client.lower_ascii()) else fail Refusal.out_of_date
   account.log(Report { ..report, consultant: known?.name else row.consultant }, today)
   if known is none {

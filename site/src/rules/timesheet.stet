@@ -121,8 +121,8 @@ fn Record.cell(self, columns: [Column?], column: Column) -> Text {
   @cells.get(position) else ""
 }
 
-// What the row says was done. `usual` is the grade to use if it gives none.
-pub fn Row.report(self, usual: Grade) -> Report fails Flaw {
+// What the row says was done. It's standard time if the row gives no grade.
+pub fn Row.report(self) -> Report fails Flaw {
   // That's the only sign of a separator in a cell that wasn't quoted, as in 1,5 between commas.
   if @has_too_many_cells { fail Flaw.too_many_cells }
   day = Date.parse(@day) else fail Flaw.bad_day
@@ -136,7 +136,7 @@ pub fn Row.report(self, usual: Grade) -> Report fails Flaw {
 
   worked = Worked.of(minutes) else fail Flaw.time_out_of_range
   grade = if @grade.is_empty() {
-    usual
+    Grade.standard
   } else {
     Grade.from_name(@grade.lower_ascii()) else fail Flaw.bad_grade
   }

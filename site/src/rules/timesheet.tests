@@ -8,7 +8,7 @@ fn only_row(text: Str) -> Row {
   rows[0]
 }
 
-fn report_in(line: Str) -> Report { only_row("{header}{line}").report(:standard) }
+fn report_in(line: Str) -> Report { only_row("{header}{line}").report() }
 
 test "columns are found in any order and case, between any of the separators" {
   lines = [
@@ -17,7 +17,7 @@ test "columns are found in any order and case, between any of the separators" {
   ]
   row = only_row(lines.join(each("\n", "\r\n", "\r")).replace("|", each(",", ";", "\t")))
   expect (row.line, row.client) == (2, "Birch")
-  expect row.report(:standard) == Report {
+  expect row.report() == Report {
     day: day("2027-03-02"),
     consultant: "noor",
     grade: :senior,
@@ -69,10 +69,10 @@ test "each flaw in a row is told apart" {
   }
 
   start = "Day,Client,Consultant,Minutes worked,Grade\n2027-03-08,Acme,Ada"
-  expect only_row("{start},1.5,").report(:senior) fails :bad_minutes
-  expect only_row("{start},2,junior").report(:senior) fails :bad_grade
-  report = only_row("{start},2,").report(:senior)
-  expect (report.worked, report.grade) == (2, :senior)
+  expect only_row("{start},1.5,").report() fails :bad_minutes
+  expect only_row("{start},2,junior").report() fails :bad_grade
+  report = only_row("{start},2,").report()
+  expect (report.worked, report.grade) == (2, :standard)
 }
 
 test "hours are read as the ticket writes them, and in no other way" {
@@ -109,7 +109,7 @@ test "any name or note that the form takes comes back from an export" (parts: Li
 test "no text makes the reader panic" (text: Text, has_header: Bool) {
   rows = read(if has_header { "{header}{text}" } else { text }) catch _ { return }
   for row in rows {
-    _ = row.report(:standard) catch _ { continue }
+    _ = row.report() catch _ { continue }
   }
 
   _ = minutes_in(text)
