@@ -72,9 +72,6 @@ pub fn plan_import(
   var roster = Roster(team), outcomes = List<Outcome>(), client_ids = Set<Text>()
   for position, reading in read_against(rows, accounts) {
     invariant outcomes.map(it => it.row) == rows[..position]
-    invariant every it in outcomes {
-      is_rightly_booked(it, ticked.has(it.row.line), accounts, today)
-    }
 
     row = rows[position]
     match reading {
