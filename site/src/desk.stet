@@ -165,12 +165,13 @@ fn log_as_shown(turn: Turn, import_id: Text, rows: [Row], ticked: Set<Int>, show
   claim vault.set_grade never called and vault.remove_consultant never called
 
   if plan_for_import(rows, ticked) != shown { fail Refusal.out_of_date }
+
+  // The team goes first, since importing again wouldn't add anyone whose work was already saved.
+  for newcomer in shown.newcomers { vault.set_consultant(page.uuid(), newcomer) }
   for id in shown.client_ids() {
     reports = reports_for(shown.outcomes, id)
     vault.change(turn, id, account => account.log_import(import_id, reports, @today))
   }
-
-  for newcomer in shown.newcomers { vault.set_consultant(page.uuid(), newcomer) }
 }
 
 // A turn can't hand a result to its caller, so an undo leaves it here, under the import's id.
