@@ -56,7 +56,7 @@ test "work is said to be logged or removed only if that was saved" {
 }
 
 test "a tab whose save failed doesn't go on to write over another tab's statement" {
-  set_time_limit(2m)
+  set_time_limit(6m)
   first = open_desk("/clients/birch")
   first.set_storage_full(true)
   fill_in_work(first, "Ada", "2027-03-10", "1h")

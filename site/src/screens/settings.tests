@@ -174,6 +174,7 @@ test "work that's on no statement doesn't keep a client" {
 }
 
 test "a renamed client is kept if the backup has their statement differently" {
+  set_time_limit(2m)
   tab = open_desk("/settings")
   other = open_tab("/settings", browser: "laptop")
   offer(other, back_up(tab))
