@@ -29,6 +29,9 @@ pub type Refusal =
   | before_contract(YearMonth)
   | already_stated(open_month: YearMonth)
   | ends_before_it_begins
+  // A block's new last day would change the figures of this month, whose statement is out.
+  | alters_stated(YearMonth)
+  | block_out_of_date
   | month_not_over
   | unreconciled
   // A restore would leave two clients with this name. Either one is here, or both are in the
@@ -65,7 +68,9 @@ pub type Account {
     @withdrawn == old @withdrawn
   }
   // Only a change of terms or of blocks alters what the client has bought.
-  claim every method except [add_block, remove_block] { @contract.blocks == old @contract.blocks }
+  claim every method except [add_block, remove_block, change_last_day] {
+    @contract.blocks == old @contract.blocks
+  }
   claim every method except [revise] {
     @contract.first_terms == old @contract.first_terms
       and @contract.revisions == old @contract.revisions
@@ -86,8 +91,9 @@ pub type Account {
   claim every entry in @withdrawn {
     0 <= month_number(@contract, entry) < @issued.size and entry.stated_in is not none
   }
-  // What was bought for a month is settled once its statement is out.
-  claim every method {
+  // What was bought for a month is settled once its statement is out. Only a block's last day can
+  // still move, and then that month keeps its figures.
+  claim every method except [change_last_day] {
     every it in old @issued { @contract.is_same_through(old @contract, it.statement.month) }
   }
   // Only an account that was altered outside the page can be unreconciled. This isn't a claim of
@@ -390,6 +396,26 @@ pub fn Account.remove_block(edit self, seen: Block) {
   @refuse_unless_open(seen.from)
   _ = @contract.blocks.remove(position)
   proof same_stated_months(old @contract, @contract, @entries, @withdrawn, @issued)
+}
+
+// The block may have begun in a stated month, so long as each such month keeps its figures.
+pub fn Account.change_last_day(edit self, seen: Block, through: Date) {
+  position = @contract.blocks.find(seen) else fail Refusal.block_out_of_date
+  if through < seen.from { fail Refusal.ends_before_it_begins }
+  if through == seen.through { return }
+  changed = @contract.with_last_day(position, through)
+  work = @entries.filter(entry => entry.stated_in is not none) + @withdrawn
+  for it in @issued {
+    month = it.statement.month
+
+    // A month's figures don't depend on how long the hours that outlast it go on.
+    if month.last_day() < min(through, seen.through) { continue }
+    if totals_through(changed, work, month) != totals_through(@contract, work, month) {
+      fail Refusal.alters_stated(month)
+    }
+  }
+
+  @contract = changed
 }
 
 pub fn Account.revise(edit self, from: YearMonth, terms: Terms) {

@@ -120,6 +120,80 @@ test "what was bought for a stated month can't change" {
   account.revise(month("2026-02"), Terms { monthly: 0 })
 }
 
+// January's 8h take its 6h that don't roll over, and then 2h of the block or of the 4h that do.
+fn with_two_statements(last_day: Str) -> Account {
+  var account = ten_hours()
+  account.add_block("Audit", 180, day("2026-01-05"), day(last_day))
+  account.log(report("2026-01-10", 480), day("2026-01-31"))
+  for _ in 0..2 { issue_next(edit account) }
+  account
+}
+
+fn change_first_block(edit account: Account, last_day: Str) {
+  account.change_last_day(copy account.contract.blocks[0], day(last_day))
+}
+
+test "a block that outlasts the statements can be given any day after them" {
+  before = with_two_statements(each("2026-03-01", "2026-06-30"))
+  var account = copy before
+  last_day = each("2026-03-01", "2026-04-15", "9999-12-31")
+  change_first_block(edit account, last_day)
+  expect account.contract.blocks == [Block { ..before.contract.blocks[0], through: day(last_day) }]
+  expect account.issued == before.issued and account.agrees_with_statements()
+  expect account.next_statement().corrections() == Balance.zero()
+}
+
+test "a last day is refused if it would change a stated month's figures" {
+  (was, last_day, first_changed) = each(
+    // Hours that were carried forward would expire.
+    ("2026-03-01", "2026-02-28", "2026-02"),
+    ("2026-06-30", "2026-01-05", "2026-01"),
+    // Hours that expired would come back.
+    ("2026-02-28", "2026-03-01", "2026-02"),
+    ("2026-01-31", "2026-06-30", "2026-01"),
+    // Stated work would draw on other hours, and leave these to expire.
+    ("2026-01-10", "2026-01-09", "2026-01"),
+    // The hours would expire a month later, though the totals since would be the same.
+    ("2026-01-31", "2026-02-01", "2026-01"),
+  )
+  var account = with_two_statements(was)
+  expected = Refusal.alters_stated(month(first_changed))
+  change_first_block(edit account, last_day) catch refusal { expect refusal == expected }
+  expect account == with_two_statements(was)
+}
+
+test "a last day in a stated month is taken if the month's figures stay the same" {
+  var account = with_two_statements("2026-01-09")
+
+  // The block's 3h and 2h of January's rollover expired unused, and late work can draw on them.
+  account.log(report("2026-01-08", 300), day("2026-03-02"))
+  expect figures(account.next_statement().corrections()) == [0, 300, -300, 0, 0]
+  change_first_block(edit account, "2026-01-07")
+  expect figures(account.next_statement().corrections()) == [0, 120, -120, 0, 180]
+  expect account.agrees_with_statements()
+}
+
+test "work that's been withdrawn still holds a stated month's figures, until it's credited" {
+  var account = with_two_statements("2026-01-10")
+  account.withdraw(copy account.entries[0])
+  expect change_first_block(edit account, "2026-01-09") fails :alters_stated(_)
+  issue_next(edit account)
+  change_first_block(edit account, "2026-01-09")
+  expect account.agrees_with_statements()
+}
+
+test "a last day can't be before the first, or be given to a block that isn't as it was seen" {
+  var account = ten_hours()
+  account.add_block("Audit", 60, day("2026-01-05"), day("2026-01-31"))
+  seen = copy account.contract.blocks[0]
+  expect account.change_last_day(seen, day("2026-01-04")) fails :ends_before_it_begins
+  account.change_last_day(seen, day("2026-01-05"))
+  expect account.change_last_day(
+    seen,
+    day(each("2026-01-05", "2026-01-31")),
+  ) fails :block_out_of_date
+}
+
 test "an archived client needs statements until all their work is stated" {
   var account = ten_hours()
   account.set_archived(true)
@@ -221,6 +295,7 @@ type Step =
   | restore
   | add_block(Offset, Offset, Worked)
   | remove_block(Few)
+  | change_last_day(Few, Offset)
   | revise(Few, Terms)
   | issue
 
@@ -247,6 +322,9 @@ fn play(edit account: Account, edit bin: List<Entry>, step: Step) {
       account.add_block("", minutes, days_after(first, from), days_after(first, through))
     :remove_block(id) => if account.contract.blocks.first_where(it => it.id == id) is some(block) {
       account.remove_block(block)
+    }
+    :change_last_day(position, through) => if account.contract.blocks.get(position) is some(block) {
+      account.change_last_day(copy block, days_after(first, through))
     }
     :revise(months, terms) => account.revise(months_after(first.year_month(), months), terms)
     :issue => issue_next(edit account)
@@ -314,6 +392,61 @@ test "an import's work is taken back as removing each entry would" (steps: List<
   for entry in account.entries_of_import("{id}") { by_hand.withdraw(entry) }
   account.withdraw_import("{id}")
   expect account == by_hand
+}
+
+// Each month's statement, had all this work been reported on time under this contract.
+fn punctual_statements(contract: Contract, entries: [Entry], count: Int) -> List<Statement> {
+  var account = Account { ..ten_hours(), contract }
+  for entry in entries { account.log(entry.report, day("2030-01-01")) }
+  for _ in 0..count { issue_next(edit account) }
+  account.issued.map(it => it.statement)
+}
+
+test "a new last day buys nothing, a later one adds no extra time, and stated months stand" (
+  steps: List<Step>,
+  work: List<(Offset, Worked)>,
+  from: Offset,
+  days_before: Offset,
+  days_now: Offset,
+  minutes: Worked,
+  stated: Few,
+) {
+  first = day("2026-01-01")
+  var account = ten_hours(), bin = List<Entry>()
+  account.add_block(
+    "Audit",
+    minutes,
+    days_after(first, from),
+    days_after(first, from + days_before),
+  )
+  seen = copy account.contract.blocks[0]
+  for (offset, worked) in work {
+    play(edit account, edit bin, :log(offset, worked, :standard))
+  }
+
+  for _ in 0..stated { issue_next(edit account) }
+  for step in steps {
+    if step is :remove_block(_) | :change_last_day(0, _) { continue }
+    play(edit account, edit bin, step) catch _ {}
+  }
+
+  before = copy account
+  var wanted = copy before.contract
+  wanted.blocks[0].through = days_after(seen.from, days_now)
+  account.change_last_day(seen, wanted.blocks[0].through) catch _ {}
+
+  told = before.entries.filter(entry => entry.stated_in is not none) + before.withdrawn
+  alters_stated = punctual_statements(before.contract, told, before.issued.size)
+      .map(it => it.closing)
+    != punctual_statements(wanted, told, before.issued.size).map(it => it.closing)
+  expect account == if alters_stated { before } else { Account { ..before, contract: wanted } }
+  expect account.agrees_with_statements()
+
+  was = punctual_statements(before.contract, before.entries, 5)
+  for i, now in punctual_statements(account.contract, account.entries, 5) {
+    expect now.total().granted == was[i].total().granted
+    expect days_now < days_before or now.total().extra <= was[i].total().extra
+  }
 }
 
 fn expect_lines_explain_figures(statement: Statement) {

@@ -50,6 +50,15 @@ pub fn Contract.revise(edit self, from: YearMonth, terms: Terms) {
   if @terms_in(from) != terms { @revisions.push(Revision { from, terms }) }
 }
 
+// The same contract, except that the block at `position` has another last day.
+pub fn Contract.with_last_day(self, position: Int, through: Date) -> Contract {
+  require 0 <= position < @blocks.size and @blocks[position].from <= through
+
+  var changed = self
+  changed.blocks[position] = Block { ..@blocks[position], through }
+  changed
+}
+
 // The minutes that the client has bought which have begun by `day`, and expire by `deadline`.
 pub spec fn Contract.bought(self, day: Date, deadline: Date) -> Int {
   opaque
