@@ -216,6 +216,10 @@ pub fn remove_block(client_id: Text, seen: Block) {
   await change(client_id, account => account.remove_block(seen))
 }
 
+pub fn change_last_day(client_id: Text, seen: Block, through: Date) {
+  await change(client_id, account => account.change_last_day(seen, through))
+}
+
 pub fn rename(client_id: Text, name: Text) {
   await change(client_id, account => account.rename(name))
 }

@@ -3,6 +3,7 @@ import icons { Icon }
 import time { Date, YearMonth }
 import unicode
 import widgets/dialog
+import widgets/toasts
 import ../desk { Client }
 import ../parts/form_dialog { FormDialog }
 import ../parts/terms_fields { Hours, MonthField, TermsDraft, TermsFields, minutes_in }
@@ -87,6 +88,9 @@ view TermsForm(client: Client, on.close) {
 
 view Blocks(client: Client) {
   var is_adding = false
+
+  // The block as it was when its form was opened. Another tab may change or remove it meanwhile.
+  var changing: Block? = none
   live blocks = client.account.contract.blocks
 
   <section class="card stack blocks">
@@ -101,6 +105,13 @@ view Blocks(client: Client) {
             <small>"{words.full_day(block.from)} to {words.full_day(block.through)}"</small>
           </div>
           <strong>{show(block.minutes)}</strong>
+          <button
+            class="small"
+            aria-label="Change last day of {block.label}"
+            on.click={@changing = block}
+          >
+            "Change last day"
+          </button>
           if not client.account.is_closed(block.from) {
             <button
               class="ghost icon small"
@@ -120,6 +131,9 @@ view Blocks(client: Client) {
   </section>
   if @is_adding {
     <BlockForm client={client} on.close={@is_adding = false}/>
+  }
+  if @changing is some(seen) {
+    <LastDayForm client_id={client.id} seen={seen} on.close={@changing = none}/>
   }
 }
 
@@ -182,5 +196,39 @@ view BlockForm(client: Client, on.close) {
       <label>"Last day" <input type="date" value={edit @through}/></label>
     </div>
     view buttons() { <button class="primary">"Save block"</button> }
+  </FormDialog>
+}
+
+view LastDayForm(client_id: Text, seen: Block, on.close) {
+  var through: Date? = seen.through
+  var problem: Text? = none
+
+  fn save() {
+    last = @through else fail Problem { message: "Give the block's last day." }
+    await desk.change_last_day(client_id, seen, last) catch refusal { fail words.refused(refusal) }
+    toasts.show("The last day of {seen.label} is {words.full_day(last)}.", kind: :success)
+  }
+
+  fn submit() {
+    await save() catch found {
+      @problem = found.message
+      return
+    }
+
+    on.close()
+  }
+
+  <FormDialog
+    title="Change last day"
+    problem={@problem}
+    on.submit={await submit()}
+    on.close={on.close()}
+  >
+    <label>"Last day" <input type="date" value={edit @through}/></label>
+    <p class="muted">
+      "{seen.label} has {show(seen.minutes)} from {words.full_day(seen.from)}. Work that's already "
+      "logged will draw on it by its new last day."
+    </p>
+    view buttons() { <button class="primary">"Save last day"</button> }
   </FormDialog>
 }

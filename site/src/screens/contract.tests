@@ -1,5 +1,7 @@
-import test_tabs { css }
-import ../fixtures { open_desk }
+import test_tabs { BrowserTab, css, open_tab }
+import ../fixtures { birch, fill_in_work, open_desk }
+import ../rules/account { Account }
+import ../rules/helpers { day }
 
 with test_tabs
 
@@ -34,7 +36,8 @@ test "a block can cover an overrun that isn't stated yet, and be removed again" 
   tab.type("Hours", "5")
   tab.type("First day", "2027-02-01")
   tab.click("Save block")
-  expect tab.texts(css(".blocks li")) == ["Prepaid block Feb 1, 2027 to Sep 30, 2027 5h"]
+  expect tab.texts(css(".blocks li"))
+    == ["Prepaid block Feb 1, 2027 to Sep 30, 2027 5h Change last day"]
   tab.click("Overview")
   expect tab.texts(css(".client .left"))[1] == "11h left"
   tab.back()
@@ -59,5 +62,175 @@ test "each mistake in a block is explained" {
     tab.type(field, typed)
     tab.click("Save block")
     expect tab.texts(css("form .alert")) == [message]
+  }
+}
+
+fn open_last_day(tab: BrowserTab, client_id: Str, label: Str) {
+  tab.visit("/clients/{client_id}?tab=contract")
+  tab.click("Change last day of {label}")
+}
+
+fn save_last_day(tab: BrowserTab, date: Str) {
+  tab.type("Last day", date)
+  tab.click("Save last day")
+}
+
+fn change_last_day(tab: BrowserTab, client_id: Str, label: Str, date: Str) {
+  open_last_day(tab, client_id, label)
+  save_last_day(tab, date)
+  expect tab.count(css("dialog")) == 0
+}
+
+// These two don't reload the page, so they show that it follows at once.
+fn in_hand(tab: BrowserTab) -> List<Text> {
+  tab.click(css("[role=tab]", text: "Burndown"))
+  tab.texts(css(".queue h2"))
+}
+
+// What each entry drew on, with the newest first.
+fn draws(tab: BrowserTab) -> List<Text> {
+  tab.click("Work")
+  tab.texts(css(".draws"))
+}
+
+fn blocks(tab: BrowserTab) -> List<Text> { tab.texts(css(".blocks li > :is(div, strong)")) }
+
+// The hours granted, used, expired and carried forward.
+fn acme_in_march(tab: BrowserTab) -> List<Text> {
+  tab.visit("/clients/acme/statements/2027-03")
+  tab.texts(css(".summary td"))[1..5]
+}
+
+fn birch_with_sprint(hours: Int, last_day: Str) -> Account {
+  var account = birch()
+  account.add_block("Sprint", hours * 60, day("2027-03-01"), day(last_day))
+  account
+}
+
+test "a block that's given longer is the same block, after a reload and in a backup too" {
+  set_time_limit(2m)
+  tab = open_desk("/")
+  open_last_day(tab, "acme", "Audit")
+  expect tab.value("Last day") == "2027-05-31" and tab.count(css("dialog input")) == 1
+  save_last_day(tab, "2027-06-30")
+  expect tab.has_text(css(".toast"), "The last day of Audit is Jun 30, 2027.")
+  expect blocks(tab) == ["Audit Mar 1, 2027 to Jun 30, 2027", "4h"]
+
+  tab.visit("/settings")
+  tab.click("Download a backup")
+  other = open_tab("/settings", browser: "other")
+  other.add_file("backup.json", "application/json", tab.downloads()[0].text().bytes)
+  other.drop_files(css(".drop-zone"), ["backup.json"])
+  other.click("Restore")
+  for it in [tab, other] {
+    it.visit("/clients/acme?tab=contract")
+    expect blocks(it) == ["Audit Mar 1, 2027 to Jun 30, 2027", "4h"]
+    expect in_hand(it) == ["17h in hand"] and acme_in_march(it)[0] == "24h"
+    expect it.texts(css(".carried li")).has("4h of Audit, to use by Jun 30, 2027")
+  }
+}
+
+test "a block that now ends sooner is drawn on first" {
+  tab = open_desk("/")
+  change_last_day(tab, "acme", "Audit", "2027-03-20")
+  expect draws(tab)[..2] == [
+    "3h from February rollover 3h from March allowance",
+    "4h from Audit 2h from February rollover",
+  ]
+  expect in_hand(tab) == ["17h in hand"] and acme_in_march(tab) == ["24h", "12h", "12h", "5h"]
+}
+
+test "a last day can be in the past, and changing it back puts everything as it was" {
+  tab = open_desk("/clients/acme/statements/2027-03")
+  draft = tab.texts(css(".sheet"))
+  change_last_day(tab, "acme", "Audit", "2027-03-01")
+  expect not draws(tab).any(it => it.contains("Audit")) and in_hand(tab) == ["13h in hand"]
+  change_last_day(tab, "acme", "Audit", "2027-05-31")
+  expect in_hand(tab) == ["17h in hand"] and acme_in_march(tab)[2..] == ["8h", "9h"]
+  expect tab.texts(css(".sheet")) == draft
+}
+
+test "a block that's over can be given longer, and then covers work that was extra" {
+  set_time_limit(2m)
+  tab = open_desk("/clients/birch", accounts: [birch_with_sprint(3, "2027-03-04")])
+  fill_in_work(tab, "Ada", "2027-03-08", "10h")
+  tab.click("Log it")
+  expect draws(tab)[..2] == ["8h from March allowance 2h extra", "2h from March allowance"]
+  change_last_day(tab, "birch", "Sprint", "2027-03-07")
+  expect draws(tab)[..2] == ["10h from March allowance", "2h from Sprint"]
+  expect in_hand(tab) == ["0h in hand"]
+  change_last_day(tab, "birch", "Sprint", "2027-03-08")
+  expect draws(tab)[..2] == ["1h from Sprint 9h from March allowance", "2h from Sprint"]
+  expect in_hand(tab) == ["1h in hand"]
+}
+
+test "the forecast follows a new last day" {
+  tab = open_desk("/clients/birch", accounts: [birch_with_sprint(20, "2027-03-20")])
+  expiring = "These hours expire at the end of that day"
+  expect tab.texts(css(".events li"))[0] == "Unused on Mar 20 {expiring} 17h 18m"
+  change_last_day(tab, "birch", "Sprint", "2027-04-15")
+  expect draws(tab)[0] == "2h from March allowance" and in_hand(tab) == ["28h in hand"]
+  expect tab.texts(css(".events li"))[..2]
+    == ["Unused on Mar 31 {expiring} 6h 30m", "Unused on Apr 15 {expiring} 18h 54m"]
+}
+
+test "each mistake in a last day is explained, and the same day changes nothing" {
+  tab = open_desk("/")
+  saved = tab.stored_file("accounts/acme")?.text()
+  open_last_day(tab, "acme", "Audit")
+  for (typed, message) in [
+    ("", "Give the block's last day."),
+    ("2027-02-28", "The last day can't be before the first."),
+  ] {
+    save_last_day(tab, typed)
+    expect tab.texts(css("form .alert")) == [message] and tab.count(css(".toast")) == 0
+  }
+
+  save_last_day(tab, "2027-05-31")
+  expect tab.count(css("dialog")) == 0 and tab.stored_file("accounts/acme")?.text() == saved
+}
+
+test "a last day isn't saved if another tab has removed or changed the block" {
+  first = open_desk("/")
+  open_last_day(first, "acme", "Audit")
+  second = open_tab("/clients/acme?tab=contract")
+  (left, hours) = if each("remove", "change") == "remove" {
+    second.click("Remove Audit")
+    second.click(css("dialog .danger"))
+    (List<Text>(), "13h in hand")
+  } else {
+    change_last_day(second, "acme", "Audit", "2027-04-15")
+    (["Audit Mar 1, 2027 to Apr 15, 2027", "4h"], "17h in hand")
+  }
+
+  save_last_day(first, each("2027-06-30", "2027-05-31"))
+  expect first.texts(css("form .alert"))
+    == ["This block has been removed or changed, perhaps in another tab. Take another look."]
+  expect first.count(css(".toast")) == 0
+  first.reload()
+  expect blocks(first) == left and in_hand(first) == [hours]
+}
+
+test "a last day that can't be saved isn't announced" {
+  tab = open_desk("/")
+  open_last_day(tab, "acme", "Audit")
+  tab.set_storage_full(true)
+  always(
+    () => not tab.screen().contains("The last day of Audit is"),
+    () => {
+      save_last_day(tab, "2027-06-30")
+      expect tab.is_visible("Your last change wasn't saved")
+      tab.click("Reload")
+    },
+  )
+
+  expect blocks(tab) == ["Audit Mar 1, 2027 to May 31, 2027", "4h"]
+}
+
+test "a block's days aren't cut off on a phone" {
+  tab = open_desk("/clients/acme?tab=contract")
+  for width in [320, 360, 400, 440] {
+    tab.resize(width, 740)
+    expect not tab.overflows_horizontally(css(".blocks small"))
   }
 }
