@@ -1,5 +1,5 @@
 import test_tabs { BrowserTab, css }
-import ../fixtures { birch, open_desk }
+import ../fixtures { birch, fill_in_work, open_desk }
 
 with test_tabs
 
@@ -31,6 +31,14 @@ test "an archived client leaves the overview, but their unstated work is still d
   choose(tab, "Unarchive")
   tab.click("Overview")
   expect tab.texts(css(".client h2")) == ["Acme", "Birch"]
+}
+
+test "an archived client's own screen still takes work" {
+  tab = open_desk("/clients/birch")
+  choose(tab, "Archive")
+  fill_in_work(tab, "Ada", "2027-03-10", "1h")
+  tab.click("Log it")
+  expect tab.texts(css(".queue h2")) == ["7h in hand"]
 }
 
 test "the last client to be archived still has their statement pointed out" {

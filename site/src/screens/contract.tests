@@ -1,7 +1,8 @@
 import test_tabs { BrowserTab, css, open_tab }
-import ../fixtures { birch, fill_in_work, open_desk }
+import ../fixtures { birch, fill_in_work, open_desk, work }
 import ../rules/account { Account }
-import ../rules/helpers { day }
+import ../rules/helpers { day, month }
+import ../rules/terms { Terms }
 
 with test_tabs
 
@@ -233,4 +234,47 @@ test "a block's days aren't cut off on a phone" {
     tab.resize(width, 740)
     expect not tab.overflows_horizontally(css(".blocks small"))
   }
+}
+
+// February's 23h take the 20h that end with it, and then 3h of the block or of its own rollover.
+fn stated_with_block(last_day: Str) -> Account {
+  var account = Account("Cedar", :usd, month("2027-01"), Terms { monthly: 1200, rollover: 300 })
+  account.add_block("Launch", 240, day("2027-01-01"), day(last_day))
+  account.log(work("2027-01-20", 900, "Plans"), day("2027-03-01"))
+  account.log(work("2027-02-15", 1380, "Build"), day("2027-03-01"))
+  for _ in 0..2 { account.issue(account.next_statement(), day("2027-03-01")) }
+  account
+}
+
+test "a block that has run for months is given longer, and statements go on as they should" {
+  set_time_limit(2m)
+  accounts = [stated_with_block("2027-03-20")]
+  tab = open_desk("/clients/cedar/statements/2027-02", accounts: accounts, today: "2027-04-01")
+  as_issued = tab.texts(css(".sheet"))
+  expect tab.texts(css(".carried li"))
+    == ["1h of Launch, to use by Mar 20, 2027", "5h of February rollover, to use by Mar 31, 2027"]
+  change_last_day(tab, "cedar", "Launch", "2027-06-30")
+  expect draws(tab)[0].ends_with("3h from February rollover")
+  tab.visit("/clients/cedar/statements/2027-02")
+  expect tab.texts(css(".sheet")) == as_issued
+
+  tab.visit("/clients/cedar/statements/2027-03")
+  tab.click("Issue statement")
+  tab.click("Issue")
+  expect tab.texts(css(".stamp")) == ["Issued Apr 1, 2027"] and tab.count(css(".corrections")) == 0
+  expect tab.texts(css(".tally"))
+    == ["6h brought forward + 20h granted = 0h used + 17h expired + 9h carried forward"]
+  expect tab.texts(css(".carried li")).has("4h of Launch, to use by Jun 30, 2027")
+}
+
+test "the form names the stated month whose figures a last day would change" {
+  (was, last_day, stated) =
+    each(("2027-03-20", "2027-01-31", "January"), ("2027-02-28", "2027-06-30", "February"))
+  tab = open_desk("/", accounts: [stated_with_block(was)])
+  saved = tab.stored_file("accounts/cedar")?.text()
+  open_last_day(tab, "cedar", "Launch")
+  save_last_day(tab, last_day)
+  expect tab.texts(css("form .alert"))
+    == ["That would change the figures for {stated} 2027, whose statement is out."]
+  expect tab.count(css(".toast")) == 0 and tab.stored_file("accounts/cedar")?.text() == saved
 }
