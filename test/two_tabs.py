@@ -17,7 +17,7 @@ def has_note(note):
     return lambda account: any(it["report"]["note"] == note for it in account["entries"])
 
 
-def log(note, day="new Date()"):
+def log(note, day="new Date()", path=CLIENT):
     steps = f"""
         await page.click("Log work")
         await page.type("Consultant", "Ada")
@@ -25,7 +25,7 @@ def log(note, day="new Date()"):
         await page.type("Time worked", "1h")
         await page.type("What was done", "{note}")
         return page.in_dialog("Log it")"""
-    return Change(f"log {note}", CLIENT, steps, has_note(note))
+    return Change(f"log {note}", path, steps, has_note(note))
 
 
 WORK = log("work")
@@ -45,6 +45,21 @@ RESTORE_AS_IT_WAS = Change(
     return page.in_dialog("Restore")""",
     is_made=None,
 )
+
+
+def last_day(day):
+    steps = f"""
+        await page.click("Change last day")
+        await page.type("Last day", "{day}")
+        return page.in_dialog("Save last day")"""
+    return Change(
+        f"last day {day}",
+        "/clients/sample-6?tab=contract",  # Northgate's block began in a month that's stated.
+        steps,
+        lambda account: account["contract"]["blocks"][0]["through"] == day,
+    )
+
+
 OTHERS = [
     log("more work"),
     Change(
@@ -165,10 +180,22 @@ def race_for_a_real_client(tab, changes):
         return f"{changes[0].name}, then {changes[1].name}: a real client's statement was lost"
 
 
+def race_for_a_block(tab, changes, refusals):
+    """Of two new days for one block, the second to get its turn has to be refused."""
+    tab.start_afresh()
+    refused = press_together(tab, changes)
+    account = saved_account(tab, "sample-6")
+    if sum(refused) != refusals or [not it.is_made(account) for it in changes] != refused:
+        return f"{changes[0].name}, then {changes[1].name}: a change to Northgate went wrong"
+
+
 if __name__ == "__main__":
     with open_tab() as tab:
         pairs = [(ISSUE, LATE_WORK)] + [(it, WORK) for it in [ISSUE] + OTHERS]
         faults = [race(tab, order) for pair in pairs for order in (pair, pair[::-1])]
         for order in (ISSUE, RESTORE_AS_IT_WAS), (RESTORE_AS_IT_WAS, ISSUE):
             faults.append(race_for_a_real_client(tab, order))
+        longer, work = last_day("2190-06-30"), log("work", path="/clients/sample-6")
+        faults += [race_for_a_block(tab, order, 0) for order in [(longer, work), (work, longer)]]
+        faults.append(race_for_a_block(tab, (longer, last_day("2191-06-30")), 1))
         assert not any(faults), "\n".join(filter(None, faults))
