@@ -4,7 +4,7 @@ import json { Json }
 import time { Date, YearMonth }
 import ./books { Entry, Line, Report, books_through, charged, charged_through }
 import ./calendar { end_of_time, month_before, months_after }
-import ./contract { Block, Contract, FirstMonth }
+import ./contract { Block, Contract, FirstMonth, moves_one_block, same_hours }
 import ./ledger { Balance }
 import ./reckoning
 import ./statement { Stated, Statement, draw_up, late_minutes, totals_through }
@@ -400,21 +400,56 @@ pub fn Account.remove_block(edit self, seen: Block) {
 
 // The block may have begun in a stated month, so long as each such month keeps its figures.
 pub fn Account.change_last_day(edit self, seen: Block, through: Date) {
+  spec was = old @contract
+  spec at = was.blocks.find(seen)
+  spec told = stated_work(old @entries, old @withdrawn)
+  claim succeeds
+    == (at is some(i) and seen.from <= through and every it in @issued {
+      reckoning.end_alike(was, was.with_last_day(i, through), told, it.statement.month)
+    })
+
+  claim if succeeds and at is some(i) {
+    @contract.is_same_but_for_last_day(was, i) and @contract.blocks[i].through == through
+  }
+
+  claim identical(self, Account { ..old self, contract: @contract })
+  claim if fails or through == seen.through { identical(self, old self) }
+
+  // However long a block has run, statements are no bar while both its days come after them.
+  spec is_open = was.start.months_until(min(through, seen.through).year_month()) >= old @issued.size
+  claim if at is not none and seen.from <= through and is_open { succeeds }
+
+  // The client has bought just as many hours, and no stated month has other figures.
+  claim every day: Date {
+    @contract.bought(day, end_of_time) == was.bought(day, end_of_time)
+  }
+
+  claim every it in @issued {
+    reckoning.end_alike(was, @contract, told, it.statement.month)
+  }
+
   position = @contract.blocks.find(seen) else fail Refusal.block_out_of_date
   if through < seen.from { fail Refusal.ends_before_it_begins }
   if through == seen.through { return }
   changed = @contract.with_last_day(position, through)
   work = @entries.filter(entry => entry.stated_in is not none) + @withdrawn
-  for it in @issued {
-    month = it.statement.month
+  for done, it in @issued {
+    invariant every earlier in @issued[..done] {
+      reckoning.end_alike(@contract, changed, work, earlier.statement.month)
+    }
 
-    // A month's figures don't depend on how long the hours that outlast it go on.
-    if month.last_day() < min(through, seen.through) { continue }
+    month = it.statement.month
+    if month.last_day() < min(through, seen.through) {
+      proof reckoning.outlasts(@contract, changed, position, work, month)
+      continue
+    }
+
     if totals_through(changed, work, month) != totals_through(@contract, work, month) {
       fail Refusal.alters_stated(month)
     }
   }
 
+  proof moves_one_block(@contract, changed, position)
   @contract = changed
 }
 

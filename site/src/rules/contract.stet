@@ -54,9 +54,23 @@ pub fn Contract.revise(edit self, from: YearMonth, terms: Terms) {
 pub fn Contract.with_last_day(self, position: Int, through: Date) -> Contract {
   require 0 <= position < @blocks.size and @blocks[position].from <= through
 
+  claim result.is_same_but_for_last_day(self, position)
+    and result.blocks[position].through == through
+
   var changed = self
   changed.blocks[position] = Block { ..@blocks[position], through }
   changed
+}
+
+pub spec fn Contract.is_same_but_for_last_day(self, other: Contract, position: Int) -> Bool {
+  (@start, @first_terms, @revisions) == (other.start, other.first_terms, other.revisions)
+    and 0 <= position < @blocks.size == other.blocks.size
+    and every i, block in @blocks {
+      was = other.blocks[i]
+      (block.id, block.label, block.minutes, block.from)
+          == (was.id, was.label, was.minutes, was.from)
+        and (i == position or block.through == was.through)
+    }
 }
 
 // The minutes that the client has bought which have begun by `day`, and expire by `deadline`.
@@ -98,6 +112,17 @@ pub spec fn Contract.is_same_through(self, other: Contract, last: YearMonth) -> 
     and (every month: YearMonth { month > last or @terms_in(month) == other.terms_in(month) })
     and @blocks.filter(block => block.from <= last.last_day())
       == other.blocks.filter(block => block.from <= last.last_day())
+}
+
+// The same, except that hours which outlast `last` may end on different days.
+pub spec fn Contract.buys_the_same_through(self, other: Contract, last: YearMonth) -> Bool {
+  @start == other.start
+    and (every month: YearMonth { month > last or @terms_in(month) == other.terms_in(month) })
+    and every day: Date, deadline: Date {
+      if day <= last.last_day() and (deadline <= last.last_day() or deadline == end_of_time) {
+        @bought(day, deadline) == other.bought(day, deadline)
+      }
+    }
 }
 
 // Every block, and the allowance of each month up to and including `last`.

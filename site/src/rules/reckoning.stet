@@ -5,7 +5,7 @@
 import time { Date, YearMonth }
 import ./books { Entry, Line, charged, charged_through, extra_in, priced }
 import ./calendar { day_before, end_of_time, month_before, months }
-import ./contract { Contract, same_hours }
+import ./contract { Contract, moves_one_block }
 import ./ledger { Balance, Grant, drawn_by, granted_within }
 import ./replay { Work, takes_all_it_can }
 
@@ -50,6 +50,17 @@ pub spec fn are_totals(balance: Balance, contract: Contract, entries: [Entry], d
     and balance.used == used(contract, entries, day, end_of_time)
     and balance.expired == contract.bought(day, day) - used(contract, entries, day, day)
     and balance.extra == extra(contract, entries, day)
+}
+
+// Whether the same work comes to the same totals, and the same money, under both contracts.
+pub spec fn end_alike(a: Contract, b: Contract, entries: [Entry], month: YearMonth) -> Bool {
+  day = month.last_day()
+  a.bought(day, end_of_time) == b.bought(day, end_of_time)
+    and used(a, entries, day, end_of_time) == used(b, entries, day, end_of_time)
+    and a.bought(day, day) - used(a, entries, day, day)
+      == b.bought(day, day) - used(b, entries, day, day)
+    and extra(a, entries, day) == extra(b, entries, day)
+    and cost(a, entries, month) == cost(b, entries, month)
 }
 
 // Whether these lines have the right extra time on every day through `last_day`.

@@ -68,7 +68,16 @@ proof fn same_stated_months(
 
   work = stated_work(entries, withdrawn)
   if issued.last() is some(last) {
-    reckoning.same_totals(contract, work, old_contract, work, last.statement.month)
+    month = last.statement.month
+    prove every day: Date, deadline: Date {
+      if day <= month.last_day() {
+        contract.bought(day, deadline) == old_contract.bought(day, deadline)
+      }
+    } by {
+      same_hours(contract, old_contract, month, day, deadline)
+    }
+
+    reckoning.same_totals(contract, work, old_contract, work, month)
   }
 }
 

@@ -26,3 +26,20 @@ pub proof fn same_hours(a: Contract, b: Contract, last: YearMonth, day: Date, de
     block => if block.from <= day and block.through <= deadline { block.minutes } else { 0 },
   )
 }
+
+// A new last day only changes which deadlines that block's hours expire by.
+pub proof fn moves_one_block(a: Contract, b: Contract, position: Int) {
+  require b.is_same_but_for_last_day(a, position)
+
+  spec was = a.blocks[position]
+  spec now = b.blocks[position]
+
+  claim every day: Date, deadline: Date {
+    b.bought(day, deadline) - block_by(day, deadline, now)
+      == a.bought(day, deadline) - block_by(day, deadline, was)
+  }
+}
+
+spec fn block_by(day: Date, deadline: Date, block: Block) -> Int {
+  if block.from <= day and block.through <= deadline { block.minutes } else { 0 }
+}

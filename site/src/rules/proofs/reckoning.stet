@@ -271,7 +271,7 @@ pub spec fn have_same_past(
   in_b: [Entry],
   last: YearMonth,
 ) -> Bool {
-  a.is_same_through(b, last) and every day: Date {
+  a.buys_the_same_through(b, last) and every day: Date {
     if day <= last.last_day() {
       charged_through(a, in_a, day) == charged_through(a, in_b, day)
     }
@@ -285,14 +285,11 @@ proof fn same_inputs(
   in_b: [Entry],
   last: YearMonth,
   day: Date,
-  deadline: Date,
 ) {
   require have_same_past(a, in_a, b, in_b, last), day <= last.last_day()
 
   claim charged_through(a, in_a, day) == charged_through(b, in_b, day)
-  claim a.bought(day, deadline) == b.bought(day, deadline)
 
-  same_hours(a, b, last, day, deadline)
   prove every entry in in_b {
     if entry.report.day <= day { charged(a, entry.report) == charged(b, entry.report) }
   }
@@ -308,6 +305,7 @@ proof fn same_use(
   deadline: Date,
 ) {
   require have_same_past(a, in_a, b, in_b, last), day <= last.last_day()
+  require deadline <= last.last_day() or deadline == end_of_time
   decreases day.year * 372 + day.month * 31 + day.day
 
   claim used(a, in_a, day, deadline) == used(b, in_b, day, deadline)
@@ -316,8 +314,8 @@ proof fn same_use(
   eve = day_before(day)
   same_use(a, in_a, b, in_b, last, eve, deadline)
   same_use(a, in_a, b, in_b, last, eve, eve)
-  same_inputs(a, in_a, b, in_b, last, day, deadline)
-  same_inputs(a, in_a, b, in_b, last, eve, eve)
+  same_inputs(a, in_a, b, in_b, last, day)
+  same_inputs(a, in_a, b, in_b, last, eve)
 }
 
 proof fn same_cost(
@@ -338,8 +336,8 @@ proof fn same_cost(
   same_cost(a, in_a, b, in_b, last, previous)
   same_use(a, in_a, b, in_b, last, month.last_day(), end_of_time)
   same_use(a, in_a, b, in_b, last, previous.last_day(), end_of_time)
-  same_inputs(a, in_a, b, in_b, last, month.last_day(), end_of_time)
-  same_inputs(a, in_a, b, in_b, last, previous.last_day(), end_of_time)
+  same_inputs(a, in_a, b, in_b, last, month.last_day())
+  same_inputs(a, in_a, b, in_b, last, previous.last_day())
 }
 
 // The totals at the end of a month depend on nothing else.
@@ -356,5 +354,20 @@ pub proof fn same_totals(a: Contract, in_a: [Entry], b: Contract, in_b: [Entry],
   same_cost(a, in_a, b, in_b, last, last)
   same_use(a, in_a, b, in_b, last, day, end_of_time)
   same_use(a, in_a, b, in_b, last, day, day)
-  same_inputs(a, in_a, b, in_b, last, day, end_of_time)
+  same_inputs(a, in_a, b, in_b, last, day)
+}
+
+// A month's totals don't depend on the last day of a block that outlasts it.
+pub proof fn outlasts(a: Contract, b: Contract, position: Int, entries: [Entry], month: YearMonth) {
+  require b.is_same_but_for_last_day(a, position)
+  require month.last_day() < min(a.blocks[position].through, b.blocks[position].through)
+
+  claim end_alike(a, b, entries, month)
+
+  day = month.last_day()
+  moves_one_block(a, b, position)
+  same_cost(a, entries, b, entries, month, month)
+  same_use(a, entries, b, entries, month, day, end_of_time)
+  same_use(a, entries, b, entries, month, day, day)
+  same_inputs(a, entries, b, entries, month, day)
 }
