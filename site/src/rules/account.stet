@@ -428,6 +428,13 @@ pub fn Account.change_last_day(edit self, seen: Block, through: Date) {
     reckoning.end_alike(was, @contract, told, it.statement.month)
   }
 
+  // Giving a block longer adds no extra time, either in all or between any two days.
+  claim every since: Date, day: Date {
+    if seen.through <= through and since <= day {
+      reckoning.has_no_more_extra(@contract, was, @entries, since, day)
+    }
+  }
+
   position = @contract.blocks.find(seen) else fail Refusal.block_out_of_date
   if through < seen.from { fail Refusal.ends_before_it_begins }
   if through == seen.through { return }
@@ -450,6 +457,14 @@ pub fn Account.change_last_day(edit self, seen: Block, through: Date) {
   }
 
   proof moves_one_block(@contract, changed, position)
+  prove every since: Date, day: Date {
+    if seen.through <= through and since <= day {
+      reckoning.has_no_more_extra(changed, @contract, @entries, since, day)
+    }
+  } by {
+    reckoning.adds_no_extra(@contract, changed, position, @entries, since, day)
+  }
+
   @contract = changed
 }
 

@@ -5,10 +5,11 @@
 import time { Date, YearMonth }
 import ./books { Entry, Line, charged, charged_through, extra_in, priced }
 import ./calendar { day_before, end_of_time, month_before, months }
-import ./contract { Contract, moves_one_block }
+import ./contract { Contract, grants_in_order, moves_one_block }
 import ./ledger { Balance, Grant, drawn_by, granted_within }
 import ./replay { Work, takes_all_it_can }
 
+part proofs/longer
 part proofs/reckoning
 
 // The minutes that work through `day` has taken from the hours that expire by `deadline`. Each
@@ -61,6 +62,20 @@ pub spec fn end_alike(a: Contract, b: Contract, entries: [Entry], month: YearMon
       == b.bought(day, day) - used(b, entries, day, day)
     and extra(a, entries, day) == extra(b, entries, day)
     and cost(a, entries, month) == cost(b, entries, month)
+}
+
+// Whether `a` charges no more as extra than `b` does, both through `since` and from then through
+// `day`.
+pub spec fn has_no_more_extra(
+  a: Contract,
+  b: Contract,
+  entries: [Entry],
+  since: Date,
+  day: Date,
+) -> Bool {
+  extra(a, entries, since) <= extra(b, entries, since)
+    and extra(a, entries, day) - extra(a, entries, since)
+      <= extra(b, entries, day) - extra(b, entries, since)
 }
 
 // Whether these lines have the right extra time on every day through `last_day`.

@@ -43,3 +43,15 @@ pub proof fn moves_one_block(a: Contract, b: Contract, position: Int) {
 spec fn block_by(day: Date, deadline: Date, block: Block) -> Int {
   if block.from <= day and block.through <= deadline { block.minutes } else { 0 }
 }
+
+// Of the hours that begin on a day, a later deadline takes in at least as many.
+pub proof fn grants_in_order(contract: Contract, day: Date, soon: Date, late: Date) {
+  require day.year > 0, soon <= late
+
+  spec eve = calendar.day_before(day)
+
+  claim contract.bought(day, soon) <= contract.bought(day, late)
+  claim 0
+    <= contract.bought(day, soon) - contract.bought(eve, soon)
+    <= contract.bought(day, late) - contract.bought(eve, late)
+}
