@@ -47,7 +47,6 @@ proof fn spends_a_day(contract: Contract, entries: [Entry], day: Date, deadline:
   grants_in_order(contract, day, deadline, end_of_time)
   left_in_order(contract, entries, eve, eve, deadline)
   left_in_order(contract, entries, eve, deadline, end_of_time)
-  prove worked >= 0
 }
 
 spec fn is_longer(b: Contract, a: Contract, position: Int) -> Bool {

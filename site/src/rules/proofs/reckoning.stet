@@ -369,5 +369,4 @@ pub proof fn outlasts(a: Contract, b: Contract, position: Int, entries: [Entry],
   same_cost(a, entries, b, entries, month, month)
   same_use(a, entries, b, entries, month, day, end_of_time)
   same_use(a, entries, b, entries, month, day, day)
-  same_inputs(a, entries, b, entries, month, day)
 }
