@@ -31,6 +31,66 @@ test "terms that are changed from the first month take the place of the old ones
   expect tab.has_text(css(".period"), "12h a month")
 }
 
+fn change_terms(tab: BrowserTab, typed: [(Str, Str)]) {
+  tab.click("Change terms")
+  for (field, text) in typed { tab.type(field, text) }
+}
+
+fn hours_and_price(tab: BrowserTab) -> List<Text> {
+  [tab.value("Hours a month"), tab.value("Price of an extra hour")]
+}
+
+test "changing only the step of terms that are still to come keeps the rest of them" {
+  set_time_limit(2m)
+  tab = open_desk("/clients/acme?tab=contract")
+  june = ("From", "June 2027")
+  change_terms(tab, [june, ("Hours a month", "40"), ("Price of an extra hour", "200")])
+  tab.click("Save terms")
+  step = ("Step, in minutes", "30")
+  change_terms(tab, if each(false, true) { [step, june] } else { [june, step] })
+  expect hours_and_price(tab) == ["40.00", "200.00"]
+  tab.click("Save terms")
+  expect tab.texts(css(".period")) == [
+    "From June 2027 40h a month, 5h can roll over for 1 month Work is rounded up to the next 30m Senior time counts at 150% Extra time is $200.00 an hour",
+    "From February 2027 20h a month, 5h can roll over for 1 month Work is rounded up to the next 15m Senior time counts at 150% Extra time is $120.00 an hour",
+  ]
+}
+
+fn log_for_acme(tab: BrowserTab, length: Str) {
+  tab.visit("/clients/acme?tab=contract")
+  fill_in_work(tab, "Ada", "2027-03-10", length)
+  tab.click("Log it")
+}
+
+// The hours granted, the extra time and its price.
+fn charges_in_march(tab: BrowserTab) -> List<Text> {
+  tab.visit("/clients/acme/statements/2027-03")
+  figures = tab.texts(css(".summary td"))
+  [figures[1], figures[5], figures[6]]
+}
+
+test "an open form is refused after another tab's new terms, but not after its work" {
+  set_time_limit(2m)
+  first = open_desk("/")
+  log_for_acme(first, "19h")
+  first.click("Change terms")
+  second = open_tab("/clients/acme?tab=contract")
+  change_terms(second, [("Price of an extra hour", "200")])
+  second.click("Save terms")
+  first.type("Hours a month", "21")
+  first.click("Save terms")
+  expect first.texts(css("form .alert")) == [
+    "This client's terms have changed since this form was opened, perhaps in another tab. Cancel, and open it again.",
+  ]
+  expect charges_in_march(second) == ["24h", "2h", "$400.00"]
+
+  first.click("Cancel")
+  change_terms(first, [("Hours a month", "21")])
+  log_for_acme(second, "1h")
+  first.click("Save terms")
+  expect first.count(css("dialog")) == 0 and charges_in_march(second) == ["25h", "2h", "$400.00"]
+}
+
 test "a block can cover an overrun that isn't stated yet, and be removed again" {
   tab = open_desk("/clients/birch?tab=contract")
   tab.click("Add block")
