@@ -47,7 +47,7 @@ test "a client with no hours isn't called on track, and nor is one who hasn't be
 
 test "a client who hasn't begun is shown with the terms that they'll begin on" {
   var later = Account("Later", :usd, month("2027-09"), Terms { monthly: 600 })
-  later.revise(month("2027-09"), Terms { monthly: 1800 })
+  later.revise(copy later.contract, month("2027-09"), Terms { monthly: 1800 })
   tab = open_desk("/", accounts: [later])
   expect tab.texts(css(".client hgroup p")) == ["30h a month, no rollover"]
   tab.click("Later")

@@ -6,7 +6,7 @@ import time { Date, YearMonth }
 import unicode
 import ./rules/account { Account, Refusal }
 import ./rules/books { Entry, Report }
-import ./rules/contract { Block }
+import ./rules/contract { Block, Contract }
 import ./rules/forecast { Forecast, forecast, recent_pace }
 import ./rules/import_plan { ImportPlan, plan_import, reports_for }
 import ./rules/restore { Plan, altered, is_sample, plan_restore, sample_prefix }
@@ -204,8 +204,8 @@ pub fn add_client(account: Account) -> Text {
   id
 }
 
-pub fn revise(client_id: Text, from: YearMonth, terms: Terms) {
-  await change(client_id, account => account.revise(from, terms))
+pub fn revise(client_id: Text, seen: Contract, from: YearMonth, terms: Terms) {
+  await change(client_id, account => account.revise(seen, from, terms))
 }
 
 pub fn add_block(client_id: Text, label: Text, minutes: Allowance, from: Date, through: Date) {

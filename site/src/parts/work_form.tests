@@ -125,7 +125,7 @@ test "a tick isn't passed on to the next newcomer to be logged" {
 
 test "the preview uses the terms of the work's own month" {
   var account = acme()
-  account.revise(month("2027-03"), Terms { monthly: 1200, step: 60 })
+  account.revise(copy account.contract, month("2027-03"), Terms { monthly: 1200, step: 60 })
   tab = open_desk("/clients/acme", accounts: [account])
   fill_in_work(tab, "Ada", "2027-03-01", "20")
   expect preview_of(tab)[..3] == ["20m", "1h", "1h"]

@@ -468,8 +468,15 @@ pub fn Account.change_last_day(edit self, seen: Block, through: Date) {
   @contract = changed
 }
 
-pub fn Account.revise(edit self, from: YearMonth, terms: Terms) {
+// `seen` is the contract as it was when the person began. Its blocks may have changed since.
+pub fn Account.revise(edit self, seen: Contract, from: YearMonth, terms: Terms) {
   claim succeeds == (@contract.start.months_until(from) >= @issued.size)
+
+  // No terms are replaced that the person hasn't seen.
+  claim if succeeds {
+    every month: YearMonth { (old @contract).terms_in(month) == seen.terms_in(month) }
+  }
+
   claim if succeeds {
     every month: YearMonth {
       @contract.terms_in(month)

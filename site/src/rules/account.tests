@@ -110,14 +110,17 @@ test "what was bought for a stated month can't change" {
   issue_next(edit account)
   expect account.remove_block(audit) fails :already_stated(_)
   expect account.add_block("", 60, day("2026-01-31"), day("2026-03-01")) fails :already_stated(_)
-  expect account.revise(month("2026-01"), Terms { monthly: 0 }) fails :already_stated(_)
+  expect account.revise(copy account.contract, month("2026-01"), Terms {
+    monthly: 0,
+  }) fails :already_stated(_)
+
   expect account.add_block(
     "",
     60,
     day("2026-02-02"),
     day("2026-02-01"),
   ) fails :ends_before_it_begins
-  account.revise(month("2026-02"), Terms { monthly: 0 })
+  account.revise(copy account.contract, month("2026-02"), Terms { monthly: 0 })
 }
 
 // January's 8h take its 6h that don't roll over, and then 2h of the block or of the 4h that do.
@@ -326,7 +329,8 @@ fn play(edit account: Account, edit bin: List<Entry>, step: Step) {
     :change_last_day(position, through) => if account.contract.blocks.get(position) is some(block) {
       account.change_last_day(copy block, days_after(first, through))
     }
-    :revise(months, terms) => account.revise(months_after(first.year_month(), months), terms)
+    :revise(months, terms) =>
+      account.revise(copy account.contract, months_after(first.year_month(), months), terms)
     :issue => issue_next(edit account)
   }
 }

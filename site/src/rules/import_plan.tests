@@ -73,7 +73,12 @@ test "a row is refused if two clients have its name" {
 // February is 2h over already, and March has 8h left.
 test "added extra time is priced at the rate of its own month" {
   var account = birch()
-  account.revise(month("2027-03"), Terms { monthly: 600, step: 30, extra_rate: 100 })
+  account.revise(copy account.contract, month("2027-03"), Terms {
+    monthly: 600,
+    step: 30,
+    extra_rate: 100,
+  })
+
   plan = plan_of(["2027-02-08,Birch,Ada,1", "2027-03-08,Birch,Ada,10"], accounts: [account])
   expect plan.effects.map(it => (it.charged, it.extra, it.cost)) == [(660, 180, Money.units(29000))]
 }

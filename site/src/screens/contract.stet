@@ -51,14 +51,18 @@ view Period(revision: Revision, currency: Currency) {
 }
 
 view TermsForm(client: Client, on.close) {
+  // The contract as it was when the form was opened. Another tab may change its terms meanwhile.
+  var seen = client.account.contract
   var from = max(client.account.open_month(), desk.today.year_month())
-  var terms = TermsDraft.of(client.account.contract.terms_in(@from))
+  var terms = TermsDraft.of(@seen.terms_in(@from))
   var problem: Text? = none
   live last = months_after(max(client.account.open_month(), desk.today.year_month()), 12)
 
   fn save() {
     checked = @terms.terms()
-    await desk.revise(client.id, @from, checked) catch refusal { fail words.refused(refusal) }
+    await desk.revise(client.id, @seen, @from, checked) catch refusal {
+      fail words.refused(refusal)
+    }
   }
 
   fn submit() {

@@ -56,6 +56,47 @@ test "changing only the step of terms that are still to come keeps the rest of t
   ]
 }
 
+// Each field's label, what it has in March and in June, and something else to type in it.
+const term_fields: List<(Text, Text, Text, Text)> = [
+  ("Hours a month", "10.00", "40.00", "30.00"),
+  ("Hours that can roll over", "0.00", "8.00", "2.00"),
+  ("Rollover lasts", "1", "3", "2"),
+  ("Round work", "up", "nearest", "nearest"),
+  ("Step, in minutes", "30", "6", "10"),
+  ("Minimum minutes", "0", "12", "20"),
+  ("Senior weight, in %", "150", "200", "175"),
+  ("Price of an extra hour", "90.00", "200.00", "95.00"),
+]
+
+test "each field shows the chosen month's terms, until it has been changed" {
+  set_time_limit(2m)
+  var account = birch()
+  account.revise(copy account.contract, month("2027-06"), Terms {
+    monthly: 2400,
+    rollover: 480,
+    rollover_months: 3,
+    rounding: :nearest,
+    step: 6,
+    minimum: 12,
+    senior_percent: 200,
+    extra_rate: 200,
+  })
+
+  tab = open_desk("/clients/birch?tab=contract", accounts: [account])
+  for (changed, _, _, typed) in term_fields {
+    change_terms(tab, [(changed, typed)])
+    for (chosen, is_from_june) in [("June", true), ("May", false), ("July", true)] {
+      tab.type("From", "{chosen} 2027")
+      for (label, in_march, in_june, _) in term_fields {
+        expect tab.value(label)
+          == if label == changed { typed } else if is_from_june { in_june } else { in_march }
+      }
+    }
+
+    tab.click("Cancel")
+  }
+}
+
 fn log_for_acme(tab: BrowserTab, length: Str) {
   tab.visit("/clients/acme?tab=contract")
   fill_in_work(tab, "Ada", "2027-03-10", length)

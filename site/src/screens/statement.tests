@@ -35,8 +35,13 @@ test "after a change of terms, each statement gives and charges by those of its 
     extra_rate: 150,
   }
 
-  account.revise(month("2027-03"), terms)
-  account.revise(month("2027-04"), Terms { monthly: 60, step: 6, extra_rate: 999 })
+  account.revise(copy account.contract, month("2027-03"), terms)
+  account.revise(copy account.contract, month("2027-04"), Terms {
+    monthly: 60,
+    step: 6,
+    extra_rate: 999,
+  })
+
   account.log(work("2027-02-20", 50, "Review", is_senior: true), day("2027-03-10"))
   tab = open_desk("/clients/acme/statements/2027-03", accounts: [account])
   expect tab.texts(css(".sheet footer")) == [
