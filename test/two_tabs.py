@@ -60,6 +60,21 @@ def last_day(day):
     )
 
 
+def terms(hours):
+    steps = f"""
+        await page.click("Change terms")
+        await page.type("Hours a month", "{hours}")
+        return page.in_dialog("Save terms")"""
+    return Change(
+        f"terms of {hours}h",
+        f"{CLIENT}?tab=contract",
+        steps,
+        lambda account: any(
+            it["terms"]["monthly"] == hours * 60 for it in account["contract"]["revisions"]
+        ),
+    )
+
+
 OTHERS = [
     log("more work"),
     Change(
@@ -84,14 +99,7 @@ OTHERS = [
         return page.in_dialog("Save block")""",
         lambda account: account["contract"]["blocks"],
     ),
-    Change(
-        "terms",
-        f"{CLIENT}?tab=contract",
-        """await page.click("Change terms")
-        await page.type("Hours a month", "99")
-        return page.in_dialog("Save terms")""",
-        lambda account: account["contract"]["revisions"],
-    ),
+    terms(99),
     Change(
         "rename",
         CLIENT,
@@ -180,13 +188,13 @@ def race_for_a_real_client(tab, changes):
         return f"{changes[0].name}, then {changes[1].name}: a real client's statement was lost"
 
 
-def race_for_a_block(tab, changes, refusals):
-    """Of two new days for one block, the second to get its turn has to be refused."""
+def race_for_a_contract(tab, client_id, changes, refusals):
+    """Of two new terms, or two new days for one block, the second in turn has to be refused."""
     tab.start_afresh()
     refused = press_together(tab, changes)
-    account = saved_account(tab, "sample-6")
+    account = saved_account(tab, client_id)
     if sum(refused) != refusals or [not it.is_made(account) for it in changes] != refused:
-        return f"{changes[0].name}, then {changes[1].name}: a change to Northgate went wrong"
+        return f"{changes[0].name}, then {changes[1].name}: a change to {client_id} went wrong"
 
 
 if __name__ == "__main__":
@@ -196,6 +204,8 @@ if __name__ == "__main__":
         for order in (ISSUE, RESTORE_AS_IT_WAS), (RESTORE_AS_IT_WAS, ISSUE):
             faults.append(race_for_a_real_client(tab, order))
         longer, work = last_day("2190-06-30"), log("work", path="/clients/sample-6")
-        faults += [race_for_a_block(tab, order, 0) for order in [(longer, work), (work, longer)]]
-        faults.append(race_for_a_block(tab, (longer, last_day("2191-06-30")), 1))
+        for order in (longer, work), (work, longer):
+            faults.append(race_for_a_contract(tab, "sample-6", order, 0))
+        faults.append(race_for_a_contract(tab, "sample-6", (longer, last_day("2191-06-30")), 1))
+        faults.append(race_for_a_contract(tab, "sample-5", (terms(98), terms(99)), 1))
         assert not any(faults), "\n".join(filter(None, faults))

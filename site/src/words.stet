@@ -64,6 +64,7 @@ pub fn refused(refusal: Refusal) -> Problem {
         "That would change the figures for {month(stated)}, whose statement is out."
       :block_out_of_date =>
         "This block has been removed or changed, perhaps in another tab. Take another look."
+      :terms_out_of_date => "This client's terms have changed since this form was opened, perhaps in another tab. Cancel, and open it again."
       :month_not_over => "A statement can be issued once its month is over."
       :unreconciled => "This client's records have been altered, and don't agree with the statements that are out. Restore a backup before you issue another."
       :name_taken(name) => "That backup would leave two clients called {name}, so nothing has changed. Rename {name} here, and then restore it."

@@ -54,9 +54,10 @@ view ClientForm(on.close) {
       <label>"Name" <input autocomplete="off" value={edit @name}/></label>
       <MonthField
         label="First month"
-        month={edit @start}
+        month={@start}
         first={months_after(@this_month, -24)}
         last={months_after(@this_month, 6)}
+        on.choose={@start = value}
       />
       <label>
         "Currency"

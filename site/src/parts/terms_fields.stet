@@ -68,6 +68,49 @@ fn too_much_rollover() -> Problem {
   Problem { message: "The hours that roll over have to be from 0 to the hours a month." }
 }
 
+pub type Field =
+  | monthly
+  | rollover
+  | rollover_months
+  | rounding
+  | step
+  | minimum
+  | senior_percent
+  | extra_rate
+
+// The draft for another month's terms, with just the fields that the person has changed carried
+// over. Those are noted in `changed`, since one may happen to agree with a month on the way.
+pub fn TermsDraft.moved(self, from: Terms, to: Terms, edit changed: Set<Field>) -> TermsDraft {
+  (was, now) = (TermsDraft.of(from), TermsDraft.of(to))
+  TermsDraft {
+    monthly: follow(:monthly, @monthly, was.monthly, now.monthly, edit changed),
+    rollover: follow(:rollover, @rollover, was.rollover, now.rollover, edit changed),
+    rollover_months: follow(
+      :rollover_months,
+      @rollover_months,
+      was.rollover_months,
+      now.rollover_months,
+      edit changed,
+    ),
+    rounding: follow(:rounding, @rounding, was.rounding, now.rounding, edit changed),
+    step: follow(:step, @step, was.step, now.step, edit changed),
+    minimum: follow(:minimum, @minimum, was.minimum, now.minimum, edit changed),
+    senior_percent: follow(
+      :senior_percent,
+      @senior_percent,
+      was.senior_percent,
+      now.senior_percent,
+      edit changed,
+    ),
+    extra_rate: follow(:extra_rate, @extra_rate, was.extra_rate, now.extra_rate, edit changed),
+  }
+}
+
+fn follow<T: Equal + Copy>(field: Field, typed: T, was: T, now: T, edit changed: Set<Field>) -> T {
+  if typed != was { changed.add(field) }
+  if changed.has(field) { typed } else { now }
+}
+
 pub view TermsFields(edit draft: TermsDraft) {
   <div class="fields three">
     <label>
@@ -106,10 +149,16 @@ pub view TermsFields(edit draft: TermsDraft) {
   </div>
 }
 
-pub view MonthField(label: Str, edit month: YearMonth, first: YearMonth, last: YearMonth) {
+pub view MonthField(
+  label: Str,
+  month: YearMonth,
+  first: YearMonth,
+  last: YearMonth,
+  on.choose: YearMonth,
+) {
   <label>
     {label}
-    <select value={edit @month}>
+    <select value={month} on.change={on.choose(value)}>
       for choice in first.through(last) key "{choice}" {
         <option value="{choice}">{words.month(choice)}</option>
       }

@@ -32,6 +32,7 @@ pub type Refusal =
   // A block's new last day would change the figures of this month, whose statement is out.
   | alters_stated(YearMonth)
   | block_out_of_date
+  | terms_out_of_date
   | month_not_over
   | unreconciled
   // A restore would leave two clients with this name. Either one is here, or both are in the
@@ -470,7 +471,9 @@ pub fn Account.change_last_day(edit self, seen: Block, through: Date) {
 
 // `seen` is the contract as it was when the person began. Its blocks may have changed since.
 pub fn Account.revise(edit self, seen: Contract, from: YearMonth, terms: Terms) {
-  claim succeeds == (@contract.start.months_until(from) >= @issued.size)
+  claim succeeds
+    == (@contract.start.months_until(from) >= @issued.size and (old @contract).has_terms_of(seen))
+  claim if fails { identical(self, old self) }
 
   // No terms are replaced that the person hasn't seen.
   claim if succeeds {
@@ -484,6 +487,7 @@ pub fn Account.revise(edit self, seen: Contract, from: YearMonth, terms: Terms) 
     }
   }
 
+  if not @contract.has_terms_of(seen) { fail Refusal.terms_out_of_date }
   @refuse_unless_open(from.first_day())
   @contract.revise(from, terms)
   proof same_stated_months(old @contract, @contract, @entries, @withdrawn, @issued)

@@ -123,6 +123,14 @@ test "what was bought for a stated month can't change" {
   account.revise(copy account.contract, month("2026-02"), Terms { monthly: 0 })
 }
 
+test "new terms are refused after a change to any month's terms, but not to the blocks" {
+  var account = ten_hours()
+  seen = copy account.contract
+  account.add_block("Audit", 60, day("2026-01-31"), day("2026-01-31"))
+  account.revise(seen, month(each("2026-01", "2026-06")), Terms { monthly: 60 })
+  expect account.revise(seen, month("2026-03"), Terms { monthly: 0 }) fails :terms_out_of_date
+}
+
 // January's 8h take its 6h that don't roll over, and then 2h of the block or of the 4h that do.
 fn with_two_statements(last_day: Str) -> Account {
   var account = ten_hours()

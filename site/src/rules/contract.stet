@@ -38,6 +38,10 @@ pub fn Contract.history(self) -> List<Revision> {
   [Revision { from: @start, terms: @terms_in(@start) }] + @revisions.filter(it => it.from > @start)
 }
 
+pub fn Contract.has_terms_of(self, other: Contract) -> Bool {
+  @start == other.start and @first_terms == other.first_terms and @revisions == other.revisions
+}
+
 // The new terms replace any that were due to begin in that month or later.
 pub fn Contract.revise(edit self, from: YearMonth, terms: Terms) {
   claim every month: YearMonth {

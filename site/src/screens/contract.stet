@@ -6,7 +6,7 @@ import widgets/dialog
 import widgets/toasts
 import ../desk { Client }
 import ../parts/form_dialog { FormDialog }
-import ../parts/terms_fields { Hours, MonthField, TermsDraft, TermsFields, minutes_in }
+import ../parts/terms_fields { Field, Hours, MonthField, TermsDraft, TermsFields, minutes_in }
 import ../rules/account { Currency }
 import ../rules/calendar { months_after }
 import ../rules/contract { Block, Revision }
@@ -55,8 +55,14 @@ view TermsForm(client: Client, on.close) {
   var seen = client.account.contract
   var from = max(client.account.open_month(), desk.today.year_month())
   var terms = TermsDraft.of(@seen.terms_in(@from))
+  var changed = Set<Field>()
   var problem: Text? = none
   live last = months_after(max(client.account.open_month(), desk.today.year_month()), 12)
+
+  fn choose(month: YearMonth) {
+    @terms = @terms.moved(@seen.terms_in(@from), @seen.terms_in(month), edit @changed)
+    @from = month
+  }
 
   fn save() {
     checked = @terms.terms()
@@ -80,7 +86,13 @@ view TermsForm(client: Client, on.close) {
     on.submit={await submit()}
     on.close={on.close()}
   >
-    <MonthField label="From" month={edit @from} first={client.account.open_month()} last={@last}/>
+    <MonthField
+      label="From"
+      month={@from}
+      first={client.account.open_month()}
+      last={@last}
+      on.choose={choose(value)}
+    />
     <TermsFields draft={edit @terms}/>
     <p class="muted">
       "These apply to all work from the start of {words.month(@from)}, including what's already "

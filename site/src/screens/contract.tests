@@ -97,6 +97,16 @@ test "each field shows the chosen month's terms, until it has been changed" {
   }
 }
 
+test "new terms replace later ones, though those were looked at on the way" {
+  var account = birch()
+  account.revise(copy account.contract, month("2027-06"), Terms { monthly: 2400, extra_rate: 200 })
+  tab = open_desk("/clients/birch?tab=contract", accounts: [account])
+  change_terms(tab, [("From", "June 2027"), ("From", "April 2027"), ("Hours a month", "12")])
+  tab.click("Save terms")
+  expect tab.texts(css(".period strong")) == ["From April 2027", "From February 2027"]
+  expect tab.texts(css(".period"))[0].ends_with("Extra time is €90.00 an hour")
+}
+
 fn log_for_acme(tab: BrowserTab, length: Str) {
   tab.visit("/clients/acme?tab=contract")
   fill_in_work(tab, "Ada", "2027-03-10", length)
