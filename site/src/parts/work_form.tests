@@ -123,6 +123,59 @@ test "a tick isn't passed on to the next newcomer to be logged" {
   expect not tab.is_checked("Senior time")
 }
 
+fn type_by_letter(tab: BrowserTab, name: Str) {
+  for size in 0..=name.size { tab.type("Consultant", name.first_bytes(size)) }
+}
+
+fn logged_on(tab: BrowserTab, date: Str) -> List<Text> {
+  tab.visit("/clients/acme?tab=work")
+  tab.texts(css("tbody tr")).filter(line => line.starts_with("{date},"))
+}
+
+fn in_hand(tab: BrowserTab) -> List<Text> {
+  tab.visit("/clients/acme")
+  tab.texts(css(".queue h2"))
+}
+
+test "a mended name keeps the entry's grade, and another member's name brings theirs" {
+  set_time_limit(2m)
+  tab = open_desk("/log")
+  tab.click("Import work")
+  tab.type("Or paste rows", "Day,Client,Consultant,Hours,Grade\n2027-03-01,Acme,Smaira,2,senior")
+  for control in ["Preview", "Log 1 row"] { tab.click(control) }
+  tab.reload()
+  tab.click("Edit 2h by Smaira on Mar 1")
+  type_by_letter(tab, "Samira")
+  tab.click("Save")
+  expect logged_on(tab, "Mar 1")
+    == ["Mar 1, 2027 Samira Senior 2h 3h 3h from February rollover Open"]
+  expect in_hand(tab) == ["14h in hand"]
+  tab.visit("/settings")
+  expect tab.is_checked("Samira is senior")
+
+  tab.visit("/log")
+  tab.click("Edit 6h by Ada on Mar 9")
+  type_by_letter(tab, "Sam")
+  tab.click("Save")
+  expect logged_on(tab, "Mar 9")
+    == ["Mar 9, 2027 Sam Senior Reports 6h 9h 9h from March allowance Open"]
+  expect in_hand(tab) == ["11h in hand"]
+}
+
+test "a letter that's typed and deleted doesn't bring a promotion to stated work" {
+  tab = open_desk("/settings")
+  tab.click("Ada is senior")
+  tab.visit("/log")
+  tab.click("Edit 11h 50m by Ada on Feb 15")
+  for name in ["Adax", "Ada"] { tab.type("Consultant", name) }
+  tab.click("Save")
+  expect tab.count(css("dialog")) == 0
+  expect logged_on(tab, "Feb 15")
+    == ["Feb 15, 2027 Ada Migration 11h 50m 12h 12h from February allowance Stated"]
+  tab.visit("/clients/acme/statements/2027-03")
+  expect tab.texts(css(".stamp")) == ["Draft"] and tab.count(css(".corrections")) == 0
+}
+
 test "the preview uses the terms of the work's own month" {
   var account = acme()
   account.revise(copy account.contract, month("2027-03"), Terms { monthly: 1200, step: 60 })
