@@ -176,6 +176,27 @@ test "a letter that's typed and deleted doesn't bring a promotion to stated work
   expect tab.texts(css(".stamp")) == ["Draft"] and tab.count(css(".corrections")) == 0
 }
 
+// Each name is typed after each of the others. Ada and Sam are the team, and Zoë has left it.
+test "an edit has its own grade or the one ticked, unless it ends as another member's" {
+  set_time_limit(2m)
+  (author, was_senior) = each(("Ada", true), ("Sam", false), ("Zoë", true), ("Zoë", false))
+  var account = birch()
+  report = work("2027-03-08", 60, "", is_senior: was_senior)
+  account.log(Report { ..report, consultant: author }, day("2027-03-10"))
+  tab = open_desk("/log", accounts: [account])
+  tab.click("Edit 1h by {author} on Mar 8")
+  names: List<Text> = ["Ada", "sam", "Zoë", ""]
+  for is_senior in [was_senior, not was_senior] {
+    for name in names.flat_map(first => names.flat_map(second => [first, second])) {
+      tab.type("Consultant", name)
+      is_given_away = name is "Ada" | "sam" and not name.equals_no_case_ascii(author)
+      expect tab.is_checked("Senior time") == if is_given_away { name == "sam" } else { is_senior }
+    }
+
+    tab.click("Senior time")
+  }
+}
+
 test "the preview uses the terms of the work's own month" {
   var account = acme()
   account.revise(copy account.contract, month("2027-03"), Terms { monthly: 1200, step: 60 })
