@@ -101,8 +101,11 @@ view WorkForm(first: Draft, on.close) {
   var stays_open = false
   var is_saving = false
 
-  // What was ticked while the name was nobody's on the team.
-  var is_newcomer_senior = false
+  // The grade for a name that doesn't bring its own. That's the entry's, or what was ticked.
+  var is_senior_otherwise = first.is_senior
+
+  // In an edit, that goes for the entry's own consultant too, and whoever the tick was meant for.
+  var ticked_for = first.consultant
   live names = desk.team
     .map(it => it.consultant.name)
     .filter(name => text_search.contains(name, @draft.consultant))
@@ -111,7 +114,13 @@ view WorkForm(first: Draft, on.close) {
     // On the way to "Samira" the field says "Sam", whose grade mustn't be left behind.
     known = desk.find_consultant(name)
     if known != desk.find_consultant(@draft.consultant) {
-      @draft.is_senior = known.map(it => it.grade == :senior) else @is_newcomer_senior
+      is_given_away = first.original is none
+        or [first.consultant, @ticked_for].all(it => desk.find_consultant(it) != known)
+      @draft.is_senior = if known is some(member) and is_given_away {
+        member.grade == :senior
+      } else {
+        @is_senior_otherwise
+      }
     }
 
     @draft.consultant = name
@@ -119,7 +128,9 @@ view WorkForm(first: Draft, on.close) {
 
   fn set_senior(is_senior: Bool) {
     @draft.is_senior = is_senior
-    if desk.find_consultant(@draft.consultant) is none { @is_newcomer_senior = is_senior }
+    if first.original is not none or desk.find_consultant(@draft.consultant) is none {
+      (@is_senior_otherwise, @ticked_for) = (is_senior, @draft.consultant)
+    }
   }
 
   fn submit() {
@@ -131,7 +142,7 @@ view WorkForm(first: Draft, on.close) {
 
     @is_saving = false
     if not @stays_open { return on.close() }
-    (@draft.length, @draft.note, @problem, @is_newcomer_senior) = ("", "", none, false)
+    (@draft.length, @draft.note, @problem, @is_senior_otherwise) = ("", "", none, false)
     Window.focus("length")
   }
 

@@ -185,15 +185,25 @@ test "an edit has its own grade or the one ticked, unless it ends as another mem
   account.log(Report { ..report, consultant: author }, day("2027-03-10"))
   tab = open_desk("/log", accounts: [account])
   tab.click("Edit 1h by {author} on Mar 8")
-  names: List<Text> = ["Ada", "sam", "Zoë", ""]
   for is_senior in [was_senior, not was_senior] {
-    for name in names.flat_map(first => names.flat_map(second => [first, second])) {
+    for name in ["", "Ada", "", "sam", "", "Zoë", "Ada", "sam", "Ada", "Zoë", "sam", "Zoë", ""] {
       tab.type("Consultant", name)
       is_given_away = name is "Ada" | "sam" and not name.equals_no_case_ascii(author)
       expect tab.is_checked("Senior time") == if is_given_away { name == "sam" } else { is_senior }
     }
 
     tab.click("Senior time")
+  }
+}
+
+test "a tick that overrules another member's grade outlasts a slip in their name" {
+  tab = open_desk("/log")
+  tab.click("Edit 6h by Ada on Mar 9")
+  tab.type("Consultant", "Sam")
+  tab.click("Senior time")
+  for name in ["Samx", "Sam"] {
+    tab.type("Consultant", name)
+    expect not tab.is_checked("Senior time")
   }
 }
 
