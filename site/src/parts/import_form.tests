@@ -135,6 +135,49 @@ test "text that can't be read, or has the wrong columns, is refused whole with t
   }
 }
 
+fn noted(notes: [Str]) -> Text {
+  rows = List.filled_by(notes.size, i => "2027-03-0{i + 1},Acme,Ada,{i + 1},{notes[i]}")
+  "{header}\n{rows.join("\n")}"
+}
+
+test "quotes that would join rows refuse the whole text, and a note can still have two lines" {
+  set_time_limit(2m)
+  tab = open_desk("/log")
+  separator = each("\t", ",")
+  for (text, line) in [
+    (noted(["Review", `"`, `"`, "Call"]), 3),
+    (noted([`"Urgent`, "Call", `Screen 27"`]), 2),
+  ] {
+    offer_text(tab, text.replace(",", separator))
+    expect previewed(tab) == []
+      and problems(tab) == [
+        "Line {line} opens a quote that would join several rows into one. Take the quote out, or close it on that line. Nothing has been imported.",
+      ]
+    tab.click("Cancel")
+  }
+
+  offer_text(tab, noted(["\"Two\nlines\""]).replace(",", separator))
+  expect previewed(tab) == ["2 2027-03-01 Acme Ada Two lines 1h 1h New"]
+}
+
+test "hours that a comma may have split are refused, and other digits after hours aren't" {
+  set_time_limit(2m)
+  tab = open_desk("/log")
+  split = "Refused Its hours may have been split at a comma. Write them like 1.5."
+  for (columns, endings, verdicts, times) in [
+    ("Hours,Note", "1,5,|2,75,|1,333,|1,5", List<Text>.filled(4, split), ""),
+    ("Hours,Note", `"1,5",|2,4711|3,Call,,`, List<Text>.filled(3, "New"), "1h 30m|2h|3h"),
+    ("Note,Hours,", "x,1,5", List<Text>.filled(1, split), ""),
+    ("Hours,Rate", "2,90", List<Text>.filled(1, "New"), "2h"),
+  ] {
+    rows = endings.split('|').list().map(it => "2027-03-08,Acme,Ada,{it}")
+    offer_text(tab, "Day,Client,Consultant,{columns}\n{rows.join("\n")}")
+    expect tab.texts(css(".verdict")) == verdicts
+    expect tab.texts(css(".rows td > strong")).join("|") == times
+    tab.click("Cancel")
+  }
+}
+
 test "on a phone the preview fits, and shows every client above the rows" {
   set_time_limit(4m)
   tab = open_desk("/log")
