@@ -106,6 +106,90 @@ test "any name or note that the form takes comes back from an export" (parts: Li
   expect (row.client, row.consultant, row.time, row.note) == (typed, typed, "60", typed)
 }
 
+type Three = Int where 0 <= it <= 2
+type Oddity = Int where 0 <= it <= 8
+
+// A bar stands for the separator. The first five are whole cells, and the rest have a stray quote.
+const oddities: List<Text> = [
+  "",
+  "Call",
+  `"a|b"`,
+  `""`,
+  `12" pipe`,
+  `"`,
+  ` "`,
+  `"Urgent`,
+  `Screen 27"`,
+]
+
+fn with_day(take cells: List<Text>, position: Int, date: Str) -> Text {
+  cells.insert(position, date)
+  cells.join("|")
+}
+
+test "each line with a date is a row of its own, unless a stray quote has the text refused" (
+  lines: List<(Oddity, Oddity, Oddity, Bool)>,
+  day_at: Three,
+  separator: Three,
+  ending: Three,
+) {
+  written = lines.map(
+    ((a, b, c, is_quoted)) => with_day(
+      [oddities[a], oddities[b], oddities[c]],
+      day_at,
+      if is_quoted { `"2027-03-08"` } else { "2027-03-08" },
+    )
+  )
+
+  // One stray quote has a whole text refused, so every two and three lines are tried by themselves.
+  for first in 0..lines.size {
+    for end in first + 1..=min(first + 3, lines.size) {
+      text = (
+        [with_day(["Client", "Consultant", "Hours"], day_at, "Day")] + written[first..end]
+      ).join(["\n", "\r\n", "\r"][ending]).replace("|", [",", ";", "\t"][separator])
+      rows = read(text) catch _ {
+        expect lines[first..end].any(((a, b, c, _)) => max(a, max(b, c)) >= 5)
+        continue
+      }
+
+      expect rows.size == end - first
+    }
+  }
+}
+
+type WholeHours = Int where 1 <= it <= 23
+type Fraction = Int where 1 <= it <= 999
+
+test "a row that has all its cells is logged with the hours that were meant, or not at all" (
+  hours: WholeHours,
+  fraction: Fraction,
+  is_filled_in: (Bool, Bool, Bool),
+  first: Three,
+  count: Three,
+) {
+  others = [
+    ("Note", if is_filled_in.0 { "Call" } else { "" }),
+    ("Rate", if is_filled_in.1 { "90" } else { "" }),
+    ("", if is_filled_in.2 { "x" } else { "" }),
+  ]
+  after = List.filled_by(count, i => others[(first + i) % 3])
+  for (written, separator, is_split) in [
+    ("{hours},{fraction}", ",", true),
+    ("\"{hours},{fraction}\"", ",", false),
+    ("{hours}.{fraction}", ",", false),
+    ("{hours},{fraction}", ";", false),
+    ("{hours}", ",", false),
+  ] {
+    titles = "Day|Client|Consultant|Hours{after.map(it => "|{it.0}").join("")}"
+    cells = "2027-03-08|Acme|Ada|{written}{after.map(it => "|{it.1}").join("")}"
+    worked: Int? = only_row("{titles}\n{cells}".replace("|", separator)).report().worked catch _ {
+      none
+    }
+
+    expect worked == if is_split { none } else { minutes_in(written.replace("\"", "")) }
+  }
+}
+
 test "no text makes the reader panic" (text: Text, has_header: Bool) {
   rows = read(if has_header { "{header}{text}" } else { text }) catch _ { return }
   for row in rows {
