@@ -176,6 +176,7 @@ fn unreadable(why: Unreadable) -> Text {
     :not_utf8 => "That file can't be read as UTF-8 text. Save it as “CSV UTF-8”."
     :empty => "There are no rows to read."
     :malformed(error) => "Line {error.line} can't be read: {error.kind.message()}."
+    :joins_rows(line) => "Line {line} opens a quote that would join several rows into one. Take the quote out, or close it on that line."
     :lacks(column) => "The first row has no “{column.title}” column."
     :repeats(column) => "The first row has “{column.title}” more than once."
     :no_time_column => "The first row needs an “Hours” or a “Minutes worked” column."

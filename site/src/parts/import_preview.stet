@@ -206,6 +206,7 @@ fn because(reason: Reason) -> Text {
 }
 
 table wrong_with(flaw: Flaw) -> Str {
+  :split_hours       => "Its hours may have been split at a comma. Write them like 1.5."
   :too_many_cells    => "It has more cells than the header. A cell may need quotes."
   :bad_day           => "The day has to be a date that's written like 2027-03-08."
   :no_client         => "It names no client."

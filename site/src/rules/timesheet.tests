@@ -54,6 +54,48 @@ test "text that can't be read, or lacks a column, is refused whole" {
   expect read("{header}a,b,c,d,\"e\na,b,c,d,\"e, f\"\n") fails :malformed(_)
 }
 
+const dated = "2027-03-08,Acme,Ada,1"
+
+test "the quote that joins dated lines is the one that's named, whatever comes after it" {
+  expect read("{header}{dated},\"\n{dated},\"\n{dated},\"") fails :joins_rows(2)
+  expect read("{header}{dated},\"\n\n{dated},12\" pipe") fails :joins_rows(2)
+  expect read("{header}{dated},\"\n{dated},\"\"\nend\"") fails :joins_rows(2)
+  expect read("{header}a,\"\n{dated}\n{dated},\"") fails :joins_rows(2)
+  expect read("\n{header}{dated},\"Two\nlines\"\n{dated},\"\n{dated},\"") fails :joins_rows(4)
+  expect read("{header}{dated},\"Two\nlines\",\"\n{dated},\"") fails :joins_rows(3)
+  expect read("Day,Client,Consultant,Hours,\"\n{dated}\n{dated},\"") fails :joins_rows(1)
+}
+
+test "a note can have several lines and dates, so long as none is in the Day column" {
+  for note in [
+    "Two\nlines",
+    "Moved to\n2027-03-09",
+    "Moved\nto,2027-03-09,x",
+    "2027-03-09,x\n\ny",
+  ] {
+    rows = read("{header}{dated},\"{note}\"\n{dated},\"{note}\"")
+    expect rows.map(it => it.note) == List.filled(2, note.replace("\n", " "))
+  }
+
+  expect only_row("Note,Day,Client,Consultant,Hours\n\"Two\nlines\",{dated}").note == "Two lines"
+}
+
+test "digits after the time are in doubt only after whole hours, between commas" {
+  for text in [
+    "Hours,Note\n2027-03-08,Acme,Ada,2,333",
+    "Hours,Note\n2027-03-08,Acme,Ada,2.0,5,",
+    "Hours,Note\n2027-03-08,Acme,Ada,2,5a,",
+    "Minutes worked,Note\n2027-03-08,Acme,Ada,120,5,",
+  ] {
+    expect only_row("Day,Client,Consultant,{text}").report().worked == 120
+  }
+
+  expect only_row("{header}{dated},5,".replace(",", each(";", "\t"))).report().note == "5"
+  expect report_in("{dated},75") fails :split_hours
+  expect only_row("Hours,Day,Client,Consultant\n1,5,2027-03-08,Acme,Ada")
+    .report() fails :split_hours
+}
+
 test "each flaw in a row is told apart" {
   for written in ["", "3/4/2027", "2027-3-8", "2027-02-30", "2027-03-08 09:00"] {
     expect report_in("{written},Acme,Ada,1") fails :bad_day
@@ -62,7 +104,8 @@ test "each flaw in a row is told apart" {
   expect report_in("2027-03-08,,Ada,1") fails :no_client
   expect report_in("2027-03-08,Acme, ,1") fails :no_consultant
   expect report_in("2027-03-08,Acme,Ada") fails :bad_hours
-  expect report_in("2027-03-08,Acme,Ada,1,5,Audit") fails :too_many_cells
+  expect report_in("2027-03-08,Acme,Ada,1,5,Audit") fails :split_hours
+  expect report_in("2027-03-08,Acme,Ada,1,Audit,again") fails :too_many_cells
   expect report_in("2027-03-08,Acme,Ada,24,Audit,, ").worked == 1440
   for hours in ["0", "0.008", "24:01"] {
     expect report_in("2027-03-08,Acme,Ada,{hours}") fails :time_out_of_range
