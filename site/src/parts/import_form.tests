@@ -244,6 +244,35 @@ test "a newcomer joins once, and the preview counts other work that's pushed int
   expect team_in(tab) == [("Ada", false), ("Noor", true), ("Sam", true)]
 }
 
+fn offer_graded(tab: BrowserTab, lines: [Text]) {
+  tab.visit("/log")
+  offer_text(tab, "Day,Client,Consultant,Hours,Grade\n{lines.join("\n")}")
+}
+
+test "names that look the same are one consultant's, in an import and in the form" {
+  set_time_limit(2m)
+  tab = open_desk("/")
+  offer_graded(tab, ["2027-03-08,Acme,Ada Lo,2,", "2027-03-08,Acme,O'Neil,2,senior"])
+  tab.click("Log 2 rows")
+  for name in ["Ada  Lo", "Ada\u{a0}Lo"] {
+    offer_graded(tab, ["2027-03-08,Acme,{name},2,"])
+    expect kinds(tab) == ["Already logged"]
+    tab.visit("/clients/acme")
+    fill_in_work(tab, name, "2027-03-08", "2h")
+    expect tab.has_text(css(".preview .warning"), "Already logged")
+    tab.click("Cancel")
+  }
+
+  offer_graded(tab, ["2027-03-09,Acme,O’Neil,2,"])
+  expect previewed(tab) == ["2 2027-03-09 Acme O'Neil Senior 2h 3h New"]
+  expect tab.count(css(".newcomers")) == 0
+  tab.click("Log 1 row")
+  offer_graded(tab, ["2027-03-09,Acme,Kim  Wu,1,", "2027-03-10,Acme,kim wu,1,"])
+  tab.click("Log 2 rows")
+  expect team_in(tab)
+    == [("Ada", false), ("Ada Lo", false), ("Kim Wu", false), ("O'Neil", true), ("Sam", true)]
+}
+
 test "an entry accounts for its exact match, and the rows around that are new" {
   tab = open_desk("/log")
   offer(tab, [chasing, follow_up, follow_up])
