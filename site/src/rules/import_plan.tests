@@ -200,3 +200,33 @@ test "an import charges what its plan shows, and what typing its rows in order w
     }
   }
 }
+
+data Spelling { person: Choice, gaps: (Choice, List<Choice>), is_curly: Bool, is_upper: Bool }
+
+// The four people differ by a space, an apostrophe or an accent.
+fn Spelling.name(self) -> Text {
+  gap = ([@gaps.0] + @gaps.1).map(it => [" ", "\u{a0}", "\u{202f}", "\u{2007}"][it]).join("")
+  name = ["Jo O'Neil", "JoO'Neil", "Jo ONeil", "Jo O'Néil"][@person]
+    .replace(" ", gap)
+    .replace("'", if @is_curly { "’" } else { "'" })
+  if @is_upper { unicode.upper(name) } else { name }
+}
+
+test "however a name is spaced or its apostrophe drawn, it's that person's and nobody else's" (
+  first: Spelling,
+  second: Spelling,
+) {
+  var desk = desk_after([])
+  desk.carry_out(desk.plan(rows_of(["2027-03-08,Acme,{first.name()},2,,senior"])))
+  plan = desk.plan(rows_of([
+    "2027-03-08,Acme,{second.name()},2,,",
+    "2027-03-09,Acme,{second.name()},2,,",
+  ]))
+
+  logged = plan.outcomes.filter_map(it => it.booking).map(it => (it.report.consultant, it.charged))
+  if first.person == second.person {
+    expect logged == [(first.name(), 180)] and plan.newcomers.is_empty()
+  } else {
+    expect logged == List.filled(2, (second.name(), 120)) and plan.newcomers.size == 1
+  }
+}
