@@ -11,7 +11,7 @@ import ./rules/forecast { Forecast, forecast, recent_pace }
 import ./rules/import_plan { ImportPlan, plan_import, reports_for }
 import ./rules/restore { Plan, altered, is_sample, plan_restore, sample_prefix }
 import ./rules/statement { Statement }
-import ./rules/team { Consultant }
+import ./rules/team { Consultant, member_called }
 import ./rules/terms { Allowance, Grade, Terms }
 import ./rules/timesheet { Row }
 import ./sample
@@ -41,9 +41,7 @@ pub live team = vault.consultants
   .sorted_by(member => unicode.name_key(member.consultant.name))
 
 pub fn find_consultant(name: Str) -> Consultant? {
-  @team.first_where(
-    it => unicode.name_key(it.consultant.name) == unicode.name_key(name)
-  )?.consultant
+  member_called(name, @team.map(it => it.consultant))
 }
 
 pub fn find(id: Str) -> Client? { @clients.first_where(client => client.id == id) }
@@ -96,33 +94,36 @@ fn change(client_id: Text, make_change: fn(edit Account) fails Refusal) {
 }
 
 pub fn log(client_id: Text, report: Report) {
-  await in_turn([client_id], turn => save_entry(turn, client_id, report))
+  await in_turn([client_id], turn => save_entry(turn, client_id, as_team_spells(report)))
 }
 
-// A name that's new joins the team, and one that isn't is spelled as it was before.
+fn as_team_spells(report: Report) -> Report {
+  Report { ..report, consultant: find_consultant(report.consultant)?.name else report.consultant }
+}
+
+// A name that's new joins the team.
 fn save_entry(turn: Turn, client_id: Str, report: Report, replacing: Entry? = none) {
-  known = find_consultant(report.consultant)
-  spelled = Report { ..report, consultant: known?.name else report.consultant }
   vault.change(turn, client_id, account => {
     if replacing is some(seen) {
-      account.amend(seen, spelled, @today)
+      account.amend(seen, report, @today)
     } else {
-      account.log(spelled, @today)
+      account.log(report, @today)
     }
   })
 
-  if known is none {
+  if find_consultant(report.consultant) is none {
     vault.set_consultant(page.uuid(), Consultant { name: report.consultant, grade: report.grade })
   }
 }
 
 // The entry may move to another client. It's only withdrawn once its replacement has been accepted.
-pub fn amend(old_client_id: Text, entry: Entry, client_id: Text, report: Report) {
+pub fn amend(old_client_id: Text, entry: Entry, client_id: Text, typed: Report) {
   await in_turn([old_client_id, client_id], turn => {
     is_there = vault.accounts.get(old_client_id)?.entries
         .any(it => it.id == entry.id and it.report == entry.report)
       else false
     if not is_there { fail Refusal.out_of_date }
+    report = if typed.consultant == entry.report.consultant { typed } else { as_team_spells(typed) }
     if client_id == old_client_id and report == entry.report { return }
     if client_id == old_client_id { return save_entry(turn, client_id, report, replacing: entry) }
     save_entry(turn, client_id, report)

@@ -10,6 +10,7 @@ import ../rules/books { Entry, Report }
 import ../rules/lengths { show }
 import ../rules/preview { Preview, preview }
 import ../rules/repeats { Repeat, repeat_among }
+import ../rules/team { consultant_key }
 import ../rules/terms { Grade, Worked }
 import ../vault
 import ../words { Problem }
@@ -108,7 +109,7 @@ view WorkForm(first: Draft, on.close) {
   var ticked_for = first.consultant
   live names = desk.team
     .map(it => it.consultant.name)
-    .filter(name => text_search.contains(name, @draft.consultant))
+    .filter(name => text_search.contains(consultant_key(name), consultant_key(@draft.consultant)))
 
   fn set_consultant(name: Str) {
     // On the way to "Samira" the field says "Sam", whose grade mustn't be left behind.

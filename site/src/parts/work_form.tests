@@ -1,6 +1,8 @@
+import json
 import test_tabs { BrowserTab, css, role }
 import ../fixtures { acme, birch, fill_in_work, open_desk, work }
 import ../rules/helpers { day, month }
+import ../rules/team { Consultant }
 import ../rules/terms { Terms }
 
 with test_tabs
@@ -205,6 +207,46 @@ test "a tick that overrules another member's grade outlasts a slip in their name
     tab.type("Consultant", name)
     expect not tab.is_checked("Senior time")
   }
+}
+
+fn join_team(tab: BrowserTab, id: Str, name: Str, grade: Grade) {
+  tab.store_file("consultants/{id}", json.encode(Consultant { name, grade }).bytes)
+}
+
+test "the form suggests each spelling on the team, and an exact match gives the grade" {
+  tab = open_desk("/clients/birch")
+  join_team(tab, "straight", "Jo O'Neil", :standard)
+  join_team(tab, "curly", "Jo O’Neil", :senior)
+  tab.click("Log work")
+  tab.type("Consultant", "jo  o’")
+  expect tab.texts(role(:option)).filter(it => it.starts_with("Jo")) == ["Jo O'Neil", "Jo O’Neil"]
+  for (name, is_senior) in [("Jo O’Neil", true), ("Jo O'Neil", false)] {
+    tab.type("Consultant", name)
+    expect tab.is_checked("Senior time") == is_senior
+  }
+}
+
+test "an edit respells no name that it leaves alone, and retyping the team's changes nothing" {
+  set_time_limit(2m)
+  var account = birch()
+  for (date, name) in [("2027-03-08", "O’Neil"), ("2027-03-09", "O'Neil")] {
+    account.log(Report { ..work(date, 60, ""), consultant: name }, day("2027-03-10"))
+  }
+
+  account.issue(account.next_statement(), day("2027-04-01"))
+  account.issue(account.next_statement(), day("2027-04-01"))
+  tab = open_desk("/log", accounts: [account], today: "2027-04-01")
+  join_team(tab, "straight", "O'Neil", :senior)
+  tab.click("Edit 1h by O'Neil on Mar 9")
+  tab.type("Consultant", "O’Neil")
+  tab.click("Save")
+  tab.click("Edit 1h by O’Neil on Mar 8")
+  tab.type("What was done", "Call")
+  tab.click("Save")
+  expect tab.texts(css("tbody tr"))[..2] == [
+    "Mar 9, 2027 Birch O'Neil 1h 1h 1h from March allowance Stated",
+    "Mar 8, 2027 Birch O’Neil Call 1h 1h 1h from March allowance Late",
+  ]
 }
 
 test "the preview uses the terms of the work's own month" {

@@ -7,7 +7,7 @@ import ./books { Report, books_through, charged }
 import ./reckoning
 import ./repeats { Piece, Repeat, find_repeats, piece_of }
 import ./statement { totals_through }
-import ./team { Consultant }
+import ./team { Consultant, consultant_key, member_called }
 import ./terms { Money }
 import ./timesheet { Flaw, Row }
 
@@ -194,23 +194,27 @@ fn book(client_id: Str, account: Account, report: Report) -> Booking {
 }
 
 // The team as it is when a row's turn comes.
-type Roster { by_name: Map<Text, Consultant>, newcomers: List<Consultant> = [] }
+type Roster { by_key: Map<Text, List<Consultant>>, newcomers: List<Consultant> = [] }
 
 fn Roster.new(team: [Consultant]) -> Roster {
-  // If a name is there twice, the form goes by the first.
-  Roster { by_name: Map.of(team.reversed(), it => (unicode.name_key(it.name), it)) }
+  var by_key = Map<Text, List<Consultant>>()
+  for member in team {
+    by_key.get_or_insert(consultant_key(member.name), []).push(member)
+  }
+
+  Roster { by_key }
 }
 
 // A name that's new joins the team, and one that isn't is spelled as it was before.
 fn Roster.sign(edit self, report: Report, has_grade: Bool) -> Report {
-  name = unicode.name_key(report.consultant)
-  if @by_name.get(name) is some(known) {
+  edit alike = @by_key.get_or_insert(consultant_key(report.consultant), [])
+  if member_called(report.consultant, alike) is some(known) {
     grade = if has_grade { report.grade } else { known.grade }
     return Report { ..report, consultant: known.name, grade }
   }
 
   newcomer = Consultant { name: report.consultant, grade: report.grade }
-  @by_name[name] = newcomer
+  alike.push(newcomer)
   @newcomers.push(newcomer)
   report
 }

@@ -42,6 +42,17 @@ test "a newcomer's grade and spelling are those of their first row that's logged
     == [("Noor", 60), ("Noor", 90), ("Noor", 60), ("Sam", 60), ("Sam", 90)]
 }
 
+test "of two spellings on the team, the closer gives the grade" {
+  both = [
+    Consultant { name: "O'Neil", grade: :standard },
+    Consultant { name: "O’Neil", grade: :senior },
+  ]
+  rows = rows_of(["O'Neil", "O’Neil", "o'neil", "o’neil"].map(it => "2027-03-08,Acme,{it},2"))
+  plan = plan_import(rows, Set<Int>(), desk_of([acme()]), each(both, both.reversed()), today)
+  expect plan.outcomes.filter_map(it => it.booking).map(it => (it.report.consultant, it.charged))
+    == [("O'Neil", 120), ("O’Neil", 180), ("O'Neil", 120), ("O’Neil", 180)]
+}
+
 test "an archived client's rows can be repeats, but a tick doesn't log one" {
   var account = birch()
   account.set_archived(true)

@@ -1,7 +1,7 @@
 // Tells work that's being reported a second time from work that's new.
 import time { Date }
-import unicode
 import ./books { Entry, Report }
+import ./team { consultant_key }
 
 // All that counts of a piece of work, but for its note. The grade plays no part.
 pub data Gist { client_id: Text, day: Date, consultant: Text, worked: Int }
@@ -11,7 +11,7 @@ pub type Repeat = fresh | exact | possible(logged_note: Text)
 pub data Finding { piece: Piece, repeat: Repeat }
 
 pub fn piece_of(client_id: Str, report: Report) -> Piece {
-  consultant = unicode.name_key(report.consultant)
+  consultant = consultant_key(report.consultant)
   Piece {
     gist: Gist { client_id, day: report.day, consultant, worked: report.worked },
     note: report.note,

@@ -93,6 +93,18 @@ test "a backup brings back what was there, and nothing else" {
   expect tab.texts(css(".client .left")) == ["17h left", "8h left"]
 }
 
+test "an older backup whose team has two spellings of a name brings back both" {
+  tab = open_desk("/settings")
+  backup = back_up(tab)
+    .replace(`"name":"Ada"`, `"name":"O'Neil"`)
+    .replace(`"name":"Sam"`, `"name":"O’Neil"`)
+  offer(tab, backup)
+  tab.click("Restore")
+  tab.reload()
+  expect tab.texts(css(".team .name")) == ["O'Neil", "O’Neil"]
+  expect not tab.is_checked("O'Neil is senior") and tab.is_checked("O’Neil is senior")
+}
+
 test "a backup replaces a client who has changed or can't be read, but only after a yes" {
   tab = open_desk("/settings")
   tab.click("Download a backup")
