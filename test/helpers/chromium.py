@@ -89,11 +89,15 @@ class Tab:
         self.call("Page.enable")
         self.before_each_page(STEPS)
 
-    def call(self, method, **params):
+    def send(self, method, **params):
         self.last_id += 1
         request = {"id": self.last_id, "method": method, "params": params, **self.session}
         os.write(self.requests, json.dumps(request).encode() + b"\0")
-        return self.wait_for(lambda message: message.get("id") == self.last_id)["result"]
+        return self.last_id
+
+    def call(self, method, **params):
+        sent = self.send(method, **params)
+        return self.wait_for(lambda message: message.get("id") == sent)["result"]
 
     def wait_for(self, is_wanted):
         while True:
@@ -102,6 +106,10 @@ class Tab:
             text, self.unread = self.unread.split(b"\0", 1)
             if is_wanted(message := json.loads(text)):
                 return message
+
+            # The browser asks before it leaves a page that has a change which wasn't saved.
+            if message.get("method") == "Page.javascriptDialogOpening":
+                self.send("Page.handleJavaScriptDialog", accept=True)
 
     def before_each_page(self, script):
         self.call("Page.addScriptToEvaluateOnNewDocument", source=script)
