@@ -23,6 +23,11 @@ claim never uses vault.put except [vault.add]
 claim never uses vault.withdraw_import except [desk.undo_import]
 claim before desk.undo_import(_, _) { toasts.show_with_button(button: "Undo") returned true }
 
+// Any other change to the team goes through `vault.with_team`, and so stands or falls with the
+// accounts that it changes.
+claim never uses vault.set_consultant except [desk.load_sample]
+claim never uses vault.remove_consultant except [desk.remove_member]
+
 view NotFound(_error: CallError) at else in Layout {
   <Missing what="page"/>
 }

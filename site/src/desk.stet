@@ -84,8 +84,9 @@ pub fn load_sample() {
 
 pub fn clear_sample() {
   await in_turn([], turn => {
-    for id in vault.accounts.keys().filter(is_sample) { vault.erase(turn, id) }
-    for id in vault.consultants.keys().filter(is_sample) { vault.remove_consultant(id) }
+    await vault.with_team(turn, Map(), vault.consultants.keys().filter(is_sample), () => {
+      for id in vault.accounts.keys().filter(is_sample) { vault.erase(turn, id) }
+    })
   })
 }
 
@@ -93,8 +94,13 @@ fn change(client_id: Text, make_change: fn(edit Account) fails Refusal) {
   await in_turn([client_id], turn => vault.change(turn, client_id, make_change))
 }
 
-pub fn log(client_id: Text, report: Report) {
-  await in_turn([client_id], turn => save_entry(turn, client_id, as_team_spells(report)))
+pub fn log(client_id: Text, typed: Report) {
+  await in_turn([client_id], turn => {
+    report = as_team_spells(typed)
+    await vault.with_team(turn, newcomer_in(report), [], () => {
+      vault.change(turn, client_id, account => { account.log(report, @today) })
+    })
+  })
 }
 
 fn as_team_spells(report: Report) -> Report {
@@ -102,18 +108,17 @@ fn as_team_spells(report: Report) -> Report {
 }
 
 // A name that's new joins the team.
-fn save_entry(turn: Turn, client_id: Str, report: Report, replacing: Entry? = none) {
-  vault.change(turn, client_id, account => {
-    if replacing is some(seen) {
-      account.amend(seen, report, @today)
-    } else {
-      account.log(report, @today)
-    }
-  })
+fn newcomer_in(report: Report) -> Map<Text, Consultant> {
+  if find_consultant(report.consultant) is not none { return Map() }
+  with_new_ids([Consultant { name: report.consultant, grade: report.grade }])
+}
 
-  if find_consultant(report.consultant) is none {
-    vault.set_consultant(page.uuid(), Consultant { name: report.consultant, grade: report.grade })
-  }
+fn with_new_ids(newcomers: [Consultant]) -> Map<Text, Consultant> {
+  claim every _, it in result { newcomers.has(it) }
+
+  var by_id = Map<Text, Consultant>()
+  for newcomer in newcomers { by_id[page.uuid()] = newcomer }
+  by_id
 }
 
 // The entry may move to another client. It's only withdrawn once its replacement has been accepted.
@@ -125,9 +130,14 @@ pub fn amend(old_client_id: Text, entry: Entry, client_id: Text, typed: Report) 
     if not is_there { fail Refusal.out_of_date }
     report = if typed.consultant == entry.report.consultant { typed } else { as_team_spells(typed) }
     if client_id == old_client_id and report == entry.report { return }
-    if client_id == old_client_id { return save_entry(turn, client_id, report, replacing: entry) }
-    save_entry(turn, client_id, report)
-    vault.change(turn, old_client_id, account => { account.withdraw(entry) })
+    await vault.with_team(turn, newcomer_in(report), [], () => {
+      if client_id == old_client_id {
+        vault.change(turn, client_id, account => { account.amend(entry, report, @today) })
+      } else {
+        vault.change(turn, client_id, account => { account.log(report, @today) })
+        vault.change(turn, old_client_id, account => { account.withdraw(entry) })
+      }
+    })
   })
 }
 
@@ -150,29 +160,34 @@ pub fn import_work(rows: List<Row>, ticked: Set<Int>, shown: ImportPlan) -> Text
   import_id = page.uuid()
   await in_turn(
     shown.client_ids(),
-    turn => log_as_shown(turn, import_id, rows, ticked, shown),
+    turn => await log_as_shown(turn, import_id, rows, ticked, shown),
     is_for_all: true,
   )
   import_id
 }
 
-// Nothing waits in here, so the accounts are stored all or none.
 fn log_as_shown(turn: Turn, import_id: Text, rows: [Row], ticked: Set<Int>, shown: ImportPlan) {
   claim before vault.change { last plan_for_import returned plan and plan == shown }
-  claim before vault.set_consultant(_, consultant) {
-    last plan_for_import returned plan and plan == shown and shown.newcomers.has(consultant)
+  claim before vault.with_team(_, joining, leaving, _) {
+    last plan_for_import returned plan
+      and plan == shown
+      and leaving.is_empty()
+      and every _, it in joining { shown.newcomers.has(it) }
   }
 
-  claim vault.set_grade never called and vault.remove_consultant never called
+  claim vault.set_grade never called
+    and vault.set_consultant never called
+    and vault.remove_consultant never called
 
   if plan_for_import(rows, ticked) != shown { fail Refusal.out_of_date }
 
-  // The team goes first, since importing again wouldn't add anyone whose work was already saved.
-  for newcomer in shown.newcomers { vault.set_consultant(page.uuid(), newcomer) }
-  for id in shown.client_ids() {
-    reports = reports_for(shown.outcomes, id)
-    vault.change(turn, id, account => account.log_import(import_id, reports, @today))
-  }
+  await vault.with_team(turn, with_new_ids(shown.newcomers), [], () => {
+    // Nothing waits in here, so the accounts are stored all or none.
+    for id in shown.client_ids() {
+      reports = reports_for(shown.outcomes, id)
+      vault.change(turn, id, account => account.log_import(import_id, reports, @today))
+    }
+  })
 }
 
 // A turn can't hand a result to its caller, so an undo leaves it here, under the import's id.
@@ -262,7 +277,7 @@ var carried_out: Plan? = none
 pub fn restore_backup(saved: Backup) -> Plan {
   claim before vault.add(_, account) { account.is_reconciled() }
 
-  await in_turn([], turn => { @carried_out = replace_with(turn, saved) }, is_for_all: true)
+  await in_turn([], turn => { @carried_out = await replace_with(turn, saved) }, is_for_all: true)
   @carried_out.take() else panic("the turn ended without doing its work")
 }
 
@@ -273,20 +288,21 @@ fn replace_with(turn: Turn, saved: Backup) -> Plan {
   }
 
   // A restore that's refused changes nothing.
-  claim if fails {
-    vault.erase never called
-      and vault.add never called
-      and vault.remove_consultant never called
-      and vault.set_consultant never called
-  }
+  claim before vault.with_team { last plan_for(saved) returned _ }
+  claim vault.remove_consultant never called and vault.set_consultant never called
 
   plan = plan_for(saved)
-  for id in vault.accounts.keys() + vault.unreadable_accounts {
-    if not plan.spares(id) { vault.erase(turn, id) }
-  }
 
-  for id in vault.consultants.keys() + vault.unreadable_consultants { vault.remove_consultant(id) }
-  for id, account in plan.restored { vault.add(id, account) }
-  for id, consultant in saved.consultants { vault.set_consultant(id, consultant) }
+  // A member who differs is replaced and not written over, so that the restore can be called off.
+  joining = saved.consultants.filter((id, it) => vault.consultants.get(id) != it)
+  leaving = vault.consultants.filter((id, it) => saved.consultants.get(id) != it).keys()
+  await vault.with_team(turn, joining, leaving + vault.unreadable_consultants, () => {
+    for id in vault.accounts.keys() + vault.unreadable_accounts {
+      if not plan.spares(id) { vault.erase(turn, id) }
+    }
+
+    for id, account in plan.restored { vault.add(id, account) }
+  })
+
   plan
 }

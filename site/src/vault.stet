@@ -42,7 +42,7 @@ var refusals = Map<Text, Refusal>()
 // and so is the team.
 pub fn in_turn(ids: List<Text>, work: fn(Turn) fails Refusal, is_for_all: Bool = false)
     fails Refusal {
-  if @is_unavailable { return work(Turn { ids }) }
+  if @is_unavailable { return await work(Turn { ids }) }
 
   // A browser has locks only for a site that's served over https, or from its own machine.
   if not navigator.supports("locks") { return await save_on_latest(ids, work, is_for_all) }
@@ -60,7 +60,7 @@ fn save_on_latest(ids: List<Text>, work: fn(Turn) fails Refusal, is_for_all: Boo
   await settle()
   for id in if is_for_all { await all_ids() } else { ids } { await catch_up(id) }
   if is_for_all { await catch_up_on_team() }
-  work(Turn { ids })
+  await work(Turn { ids })
   await settle()
 }
 
@@ -99,6 +99,53 @@ fn settle() fails Refusal {
     or @has_failed
     or @is_unavailable
   if @has_failed { fail Refusal.cant_save }
+}
+
+// A change is `cut_short` if it has left members on the team who should have been taken off.
+pub type TeamChange = settled | under_way | cut_short
+pub var team_change = TeamChange.settled
+
+// Changes the accounts and the team together, or neither. They're stored apart, and either write
+// may find no room. So those who are joining go first, under ids of their own, and all that's left
+// after the accounts is to remove members, which needs no room.
+pub fn with_team(
+  _turn: Turn,
+  joining: Map<Text, Consultant>,
+  leaving: List<Text>,
+  change_accounts: fn() fails Refusal,
+) fails Refusal {
+  var joined = List<Text>()
+  for wanted, consultant in joining {
+    id = free_member_id(wanted)
+    @saved_consultants.set(id, consultant)
+    joined.push(id)
+  }
+
+  await settle()
+  @team_change = :under_way
+  {
+    change_accounts()
+    await settle()
+  } catch refusal {
+    await finish_by_removing(joined)
+    fail refusal
+  }
+
+  await finish_by_removing(leaving)
+}
+
+// It begins with the one that's wanted, which may mark a member as one of the sample.
+fn free_member_id(wanted: Str) -> Text {
+  is_free = not @consultants.has(wanted) and not @unreadable_consultants.has(wanted)
+  if is_free { wanted } else { "{wanted}-{page.uuid()}" }
+}
+
+// This writes even after an account's save has failed, since the team's own copy is still good.
+fn finish_by_removing(ids: List<Text>) fails Refusal {
+  for id in ids { @saved_consultants.remove(id) }
+  await until @saved_consultants.is_saved or @saved_consultants.has_failed or @is_unavailable
+  @team_change = if @saved_consultants.is_saved or @is_unavailable { :settled } else { :cut_short }
+  if @team_change == :cut_short { fail Refusal.partly_saved }
 }
 
 // Does nothing if the id is taken, even by a record that can't be read.

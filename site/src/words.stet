@@ -71,6 +71,7 @@ pub fn refused(refusal: Refusal) -> Problem {
       :name_twice_in_backup(name) =>
         "That backup has two clients called {name}, so nothing has changed."
       :cant_save => "This browser can't save that, so it hasn't been done."
+      :partly_saved => "This browser saved only part of that."
       :out_of_date => "That has just changed, perhaps in another tab. Take another look."
     },
   }

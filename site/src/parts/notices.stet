@@ -2,6 +2,7 @@
 import icons { Icon }
 import widgets/dialog
 import ../desk
+import ../vault
 import ../words
 
 pub view StorageNotice() {
@@ -18,13 +19,22 @@ pub view StorageNotice() {
 
 // This takes the place of every screen, since they would show the change as if it had been made.
 pub view SaveFailed() {
+  // It isn't yet known how much was saved.
+  if vault.team_change == :under_way { return }
   <title>"Not saved · Burndown"</title>
   <div class="empty" role="alert">
     <Icon name={icons.triangle_alert}/>
-    <h1>"Your last change wasn't saved"</h1>
-    <p>
-      "This browser's storage may be full. All that came before is safe. Free some space, reload, and make the change again."
-    </p>
+    if vault.team_change == :cut_short {
+      <h1>"Your last change was only partly saved"</h1>
+      <p>
+        "This browser stopped saving, and the team has people on it who shouldn't be. Reload, remove them under Settings, and see whether the rest of the change was made."
+      </p>
+    } else {
+      <h1>"Your last change wasn't saved"</h1>
+      <p>
+        "This browser's storage may be full. All that came before is safe. Free some space, reload, and make the change again."
+      </p>
+    }
     <button class="primary" on.click={Nav.reload()}>"Reload"</button>
   </div>
 }

@@ -95,6 +95,15 @@ test "a new consultant's grade is remembered" {
   expect tab.value("Consultant") == "Ada" and not tab.is_checked("Senior time")
 }
 
+test "nobody joins the team by work that's refused" {
+  tab = open_desk("/clients/birch")
+  fill_in_work(tab, "Zoë", "2027-03-11", "10")
+  tab.click("Log it")
+  expect tab.texts(css("form .alert")) == ["That day hasn't come yet."]
+  tab.visit("/settings")
+  expect tab.texts(css(".team .name")) == ["Ada", "Sam"]
+}
+
 test "a name that begins with a senior's doesn't keep their grade" {
   tab = open_desk("/clients/birch")
   fill_in_work(tab, "Sam", "2027-03-08", "10")

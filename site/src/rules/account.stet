@@ -40,6 +40,7 @@ pub type Refusal =
   | name_taken(Text)
   | name_twice_in_backup(Text)
   | cant_save
+  | partly_saved
   // Someone else has already removed or changed what this was about, perhaps in another tab.
   | out_of_date
 

@@ -14,7 +14,10 @@ pub fn consultant_key(name: Str) -> Text {
 // A team may have several spellings of one name, and then the closest is meant.
 pub fn member_called(name: Str, team: [Consultant]) -> Consultant? {
   claim (result is none) == every it in team { consultant_key(it.name) != consultant_key(name) }
-  claim if result is some(it) { team.has(it) and consultant_key(it.name) == consultant_key(name) }
+  claim if result is some(it) {
+    team.has(it) and consultant_key(it.name) == consultant_key(name)
+  }
+
   claim every it in team { it.name != name or result?.name == name }
 
   wanted = consultant_key(name)

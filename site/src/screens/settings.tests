@@ -93,6 +93,23 @@ test "a backup brings back what was there, and nothing else" {
   expect tab.texts(css(".client .left")) == ["17h left", "8h left"]
 }
 
+test "a restore puts a member's grade back, and one of the sample is still cleared with it" {
+  tab = open_desk("/settings")
+  tab.store_file("consultants/sample-1", `{"name":"Kim","grade":"standard"}`.bytes)
+  tab.store_file("accounts/sample-1", json.encode(acme()).replace("Acme", "Cedar").bytes)
+  tab.reload()
+  backup = back_up(tab)
+  tab.click("Kim is senior")
+  tab.store_file("consultants/sam", "damaged".bytes)
+  offer(tab, backup)
+  tab.click("Restore")
+  tab.reload()
+  expect tab.texts(css(".team .name")) == ["Ada", "Kim", "Sam"]
+  expect not tab.is_checked("Kim is senior") and tab.is_checked("Sam is senior")
+  for control in ["Overview", "Clear the sample", "Clear", "Settings"] { tab.click(control) }
+  expect tab.texts(css(".team .name")) == ["Ada", "Sam"]
+}
+
 test "an older backup whose team has two spellings of a name brings back both" {
   tab = open_desk("/settings")
   backup = back_up(tab)
