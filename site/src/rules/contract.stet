@@ -39,6 +39,8 @@ pub fn Contract.history(self) -> List<Revision> {
 }
 
 pub fn Contract.has_terms_of(self, other: Contract) -> Bool {
+  claim result == (self == Contract { ..other, blocks: @blocks })
+
   @start == other.start and @first_terms == other.first_terms and @revisions == other.revisions
 }
 
