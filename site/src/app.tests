@@ -1,7 +1,7 @@
 import test_tabs { becomes_true, css, open_tab, wait }
 import ./fixtures { acme, open_desk }
 import ./rules/account { Account }
-import ./rules/helpers { day, month }
+import ./rules/helpers { day, month, revise_from }
 import ./rules/terms { Terms }
 
 with test_tabs
@@ -47,7 +47,7 @@ test "a client with no hours isn't called on track, and nor is one who hasn't be
 
 test "a client who hasn't begun is shown with the terms that they'll begin on" {
   var later = Account("Later", :usd, month("2027-09"), Terms { monthly: 600 })
-  later.revise(copy later.contract, month("2027-09"), Terms { monthly: 1800 })
+  revise_from(edit later, "2027-09", Terms { monthly: 1800 })
   tab = open_desk("/", accounts: [later])
   expect tab.texts(css(".client hgroup p")) == ["30h a month, no rollover"]
   tab.click("Later")

@@ -3,7 +3,7 @@ import json
 import test_tabs { BrowserTab, open_blank_tab, wait }
 import ./rules/account { Account }
 import ./rules/books { Report }
-import ./rules/helpers { day, month }
+import ./rules/helpers { day, issue_next, month }
 import ./rules/team { Consultant }
 import ./rules/terms { Terms }
 
@@ -26,7 +26,7 @@ pub fn acme() -> Account {
   var account =
     Account("Acme", :usd, month("2027-02"), Terms { monthly: 1200, rollover: 300, extra_rate: 120 })
   account.log(work("2027-02-15", 710, "Migration"), today)
-  account.issue(account.next_statement(), day("2027-03-01"))
+  issue_next(edit account)
   account.add_block("Audit", 240, day("2027-03-01"), day("2027-05-31"))
   account.log(work("2027-03-02", 230, "Strategy", is_senior: true), today)
   account.log(work("2027-03-09", 360, "Reports"), today)

@@ -1,7 +1,7 @@
 import json
 import test_tabs { BrowserTab, css, open_tab, role }
 import ../fixtures { birch, fill_in_work, open_desk, work }
-import ../rules/helpers { day }
+import ../rules/helpers { day, issue_next }
 
 with test_tabs
 
@@ -80,7 +80,7 @@ test "an edit keeps its turn within its day, as its preview says" {
 test "stated work whose note is mended is a correction, and goes last in its day" {
   var account = birch()
   account.log(work("2027-02-03", 60, "Call"), day("2027-03-10"))
-  account.issue(account.next_statement(), day("2027-03-10"))
+  issue_next(edit account)
   tab = open_desk("/clients/birch?tab=work", accounts: [account])
   tab.click("Edit 11h 40m by Ada on Feb 3")
   expect tab.texts(css(".preview li")) == ["10h from February allowance", "2h extra"]

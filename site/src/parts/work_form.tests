@@ -1,7 +1,7 @@
 import json
 import test_tabs { BrowserTab, css, role }
 import ../fixtures { acme, birch, fill_in_work, open_desk, work }
-import ../rules/helpers { day, month }
+import ../rules/helpers { day, issue_next, month, revise_from }
 import ../rules/team { Consultant }
 import ../rules/terms { Terms }
 
@@ -242,8 +242,7 @@ test "an edit respells no name that it leaves alone, and retyping the team's cha
     account.log(Report { ..work(date, 60, ""), consultant: name }, day("2027-03-10"))
   }
 
-  account.issue(account.next_statement(), day("2027-04-01"))
-  account.issue(account.next_statement(), day("2027-04-01"))
+  for _ in 0..2 { issue_next(edit account) }
   tab = open_desk("/log", accounts: [account], today: "2027-04-01")
   join_team(tab, "straight", "O'Neil", :senior)
   tab.click("Edit 1h by O'Neil on Mar 9")
@@ -260,7 +259,7 @@ test "an edit respells no name that it leaves alone, and retyping the team's cha
 
 test "the preview uses the terms of the work's own month" {
   var account = acme()
-  account.revise(copy account.contract, month("2027-03"), Terms { monthly: 1200, step: 60 })
+  revise_from(edit account, "2027-03", Terms { monthly: 1200, step: 60 })
   tab = open_desk("/clients/acme", accounts: [account])
   fill_in_work(tab, "Ada", "2027-03-01", "20")
   expect preview_of(tab)[..3] == ["20m", "1h", "1h"]

@@ -1,13 +1,9 @@
 import ./calendar { days_after }
-import ./helpers { day, figures, month, report }
+import ./helpers { day, figures, issue_next, month, report, revise_from }
 import ./terms { Grade, Worked }
 
 fn ten_hours() -> Account {
   Account("Acme", :usd, month("2026-01"), Terms { monthly: 600, rollover: 240, extra_rate: 120 })
-}
-
-fn issue_next(edit account: Account) {
-  account.issue(account.next_statement(), days_after(account.open_month().last_day(), 1))
 }
 
 test "work can't be dated in the future or before the contract" {
@@ -110,9 +106,7 @@ test "what was bought for a stated month can't change" {
   issue_next(edit account)
   expect account.remove_block(audit) fails :already_stated(_)
   expect account.add_block("", 60, day("2026-01-31"), day("2026-03-01")) fails :already_stated(_)
-  expect account.revise(copy account.contract, month("2026-01"), Terms {
-    monthly: 0,
-  }) fails :already_stated(_)
+  expect revise_from(edit account, "2026-01", Terms { monthly: 0 }) fails :already_stated(_)
 
   expect account.add_block(
     "",
@@ -120,7 +114,7 @@ test "what was bought for a stated month can't change" {
     day("2026-02-02"),
     day("2026-02-01"),
   ) fails :ends_before_it_begins
-  account.revise(copy account.contract, month("2026-02"), Terms { monthly: 0 })
+  revise_from(edit account, "2026-02", Terms { monthly: 0 })
 }
 
 test "new terms are refused after a change to any month's terms, but not to the blocks" {
@@ -338,7 +332,7 @@ fn play(edit account: Account, edit bin: List<Entry>, step: Step) {
       account.change_last_day(copy block, days_after(first, through))
     }
     :revise(months, terms) =>
-      account.revise(copy account.contract, months_after(first.year_month(), months), terms)
+      revise_from(edit account, "{months_after(first.year_month(), months)}", terms)
     :issue => issue_next(edit account)
   }
 }

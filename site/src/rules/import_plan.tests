@@ -1,6 +1,6 @@
 import ../fixtures { acme, birch }
 import ./forecast { forecast }
-import ./helpers { day, month }
+import ./helpers { day, issue_next, month, revise_from }
 import ./terms { Grade, Terms }
 
 const today = Date { year: 2027, month: 3, day: 10 }
@@ -84,12 +84,7 @@ test "a row is refused if two clients have its name" {
 // February is 2h over already, and March has 8h left.
 test "added extra time is priced at the rate of its own month" {
   var account = birch()
-  account.revise(copy account.contract, month("2027-03"), Terms {
-    monthly: 600,
-    step: 30,
-    extra_rate: 100,
-  })
-
+  revise_from(edit account, "2027-03", Terms { monthly: 600, step: 30, extra_rate: 100 })
   plan = plan_of(["2027-02-08,Birch,Ada,1", "2027-03-08,Birch,Ada,10"], accounts: [account])
   expect plan.effects.map(it => (it.charged, it.extra, it.cost)) == [(660, 180, Money.units(29000))]
 }
@@ -173,7 +168,7 @@ test "importing the same rows again logs nothing" (
 fn standing(take account: Account) -> List<Int> {
   lines = account.all_lines()
   left = forecast(account.contract, account.entries, today, 0).now().left()
-  while account.issued.size < 2 { account.issue(account.next_statement(), day("2027-04-01")) }
+  while account.issued.size < 2 { issue_next(edit account) }
   cents = account.issued.sum(it => it.statement.cost().units)
   [lines.sum(it => it.charge.minutes()), left, lines.sum(it => it.charge.extra), cents]
 }

@@ -1,5 +1,5 @@
 import ./calendar { days_after }
-import ./helpers { day, month, report }
+import ./helpers { day, issue_next, month, report }
 import ./terms { Worked }
 
 type Offset = Int where 0 <= it <= 58
@@ -16,7 +16,7 @@ test "a preview is what the log then shows, for new work and for an edit" (
   today = day("2026-03-01")
   var account = Account("Acme", :usd, month("2026-01"), Terms { monthly: 600, rollover: 240 })
   for it in pieces { account.log(it.report(), today) }
-  if is_january_stated { account.issue(account.next_statement(), today) }
+  if is_january_stated { issue_next(edit account) }
   edited = account.entries.get(choice % (pieces.size + 1))
   same_day = Report { ..piece.report(), day: edited?.report.day else today }
   report = each(piece.report(), same_day, edited?.report else same_day)

@@ -1,22 +1,17 @@
 import json
-import ./calendar { days_after }
-import ./helpers { day, month, report }
+import ./helpers { day, issue_next, month, report, tampered }
 import ./terms { Terms }
 
 fn client(name: Str, statements: Int = 0, worked: Int = 710, days_late: Int = 1) -> Account {
   var account = Account(name, :usd, month("2026-01"), Terms { monthly: 600, extra_rate: 120 })
   account.log(report("2026-01-10", worked), day("2026-01-31"))
-  for _ in 0..statements { issue_next(edit account, days_late) }
+  for _ in 0..statements { issue_next(edit account, days_late: days_late) }
   account
 }
 
-fn issue_next(edit account: Account, days_late: Int) {
-  account.issue(account.next_statement(), days_after(account.open_month().last_day(), days_late))
-}
-
-fn tampered(account: Account) -> Account {
-  json.try_decode<Account>(json.encode(account).replace(`"worked":710`, `"worked":110`))
-    else panic("it can still be read")
+// A client whose log disagrees with their one statement.
+fn unsound(name: Str) -> Account {
+  json.decode<Account>(tampered(json.encode(client(name, statements: 1))))
 }
 
 fn only(id: Str, account: Account?) -> Map<Text, Account> {
@@ -27,7 +22,7 @@ fn only(id: Str, account: Account?) -> Map<Text, Account> {
 
 test "a client is kept from the first statement that the backup lacks or has differently" {
   var forked = client("Acme", statements: 1)
-  for _ in 0..2 { issue_next(edit forked, 2) }
+  for _ in 0..2 { issue_next(edit forked, days_late: 2) }
   var renamed = client("Acme", statements: 3)
   renamed.rename("Apex")
   (saved, first_lost) = each<(Account?, Text?)>(
@@ -48,7 +43,7 @@ test "a client is kept from the first statement that the backup lacks or has dif
 
 test "a sample client isn't kept, nor one who's altered or has no statement" {
   stated = client("Acme", statements: 1)
-  (id, here) = each(("sample-1", stated), ("a", tampered(stated)), ("a", client("Acme")))
+  (id, here) = each(("sample-1", stated), ("a", unsound("Acme")), ("a", client("Acme")))
   backup = only(id, each<Account?>(none, client("Acme", worked: 60)))
   plan = plan_restore(only(id, here), backup)
   expect not plan.spares(id) and plan.restored == backup
@@ -57,7 +52,7 @@ test "a sample client isn't kept, nor one who's altered or has no statement" {
 test "a client who's left out is spared, and isn't also said to be kept" {
   id = each("a", "sample-1")
   here = each<Account?>(none, client("Apex"), client("Acme", statements: 2))
-  plan = plan_restore(only(id, here), only(id, tampered(client("Acme", statements: 1))))
+  plan = plan_restore(only(id, here), only(id, unsound("Acme")))
   expect plan.spares(id) and plan.left_out.get(id) == "Acme"
   expect plan.kept.is_empty() and plan.restored.is_empty()
 }
@@ -69,14 +64,14 @@ fn checked_plan(here: Map<Text, Account>, backup: Map<Text, Account>) -> Plan {
 }
 
 test "a name counts as shared only among the clients who would be left" {
-  (stated, unsound) = (client("ÉCLAIR", statements: 1), tampered(client("Éclair", statements: 1)))
+  (stated, edited) = (client("ÉCLAIR", statements: 1), unsound("Éclair"))
   backup = only("b", client("éclair"))
   expect checked_plan(only("a", stated), backup) fails :name_taken("ÉCLAIR")
   expect checked_plan(only("a", client("Éclair")), backup).restored == backup
-  expect checked_plan(only("a", stated), only("b", unsound)).kept.has("a")
+  expect checked_plan(only("a", stated), only("b", edited)).kept.has("a")
 
   var two = only("b", client("éclair"))
-  two["a"] = unsound
+  two["a"] = edited
   expect checked_plan(only("a", client("Éclair")), two) fails :name_taken("Éclair")
   expect checked_plan(only("a", client("Apex")), two).restored == backup
   two["a"] = stated

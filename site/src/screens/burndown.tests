@@ -1,6 +1,6 @@
 import test_tabs { BrowserTab, css }
 import ../fixtures { acme, open_desk }
-import ../rules/helpers { month }
+import ../rules/helpers { month, revise_from }
 import ../rules/terms { Terms }
 
 with test_tabs
@@ -74,12 +74,7 @@ test "a link to a client who has gone says so" {
 
 test "an overrun is priced at the rate of its own month" {
   var account = acme()
-  account.revise(copy account.contract, month("2027-04"), Terms {
-    monthly: 1200,
-    rollover: 300,
-    extra_rate: 150,
-  })
-
+  revise_from(edit account, "2027-04", Terms { monthly: 1200, rollover: 300, extra_rate: 150 })
   tab = open_desk("/clients/acme", accounts: [account])
   expect tab.texts(css(".events small"))[..2]
     == ["$120.00 of extra time to come in March", "$960.00 of extra time to come in April"]

@@ -1,7 +1,7 @@
 import test_tabs { BrowserTab, css, open_tab }
 import ../fixtures { birch, fill_in_work, open_desk, work }
 import ../rules/account { Account }
-import ../rules/helpers { day, month }
+import ../rules/helpers { day, issue_next, month, revise_from }
 import ../rules/terms { Terms }
 
 with test_tabs
@@ -71,7 +71,7 @@ const term_fields: List<(Text, Text, Text, Text)> = [
 test "each field shows the chosen month's terms, until it has been changed" {
   set_time_limit(2m)
   var account = birch()
-  account.revise(copy account.contract, month("2027-06"), Terms {
+  revise_from(edit account, "2027-06", Terms {
     monthly: 2400,
     rollover: 480,
     rollover_months: 3,
@@ -99,7 +99,7 @@ test "each field shows the chosen month's terms, until it has been changed" {
 
 test "new terms replace later ones, though those were looked at on the way" {
   var account = birch()
-  account.revise(copy account.contract, month("2027-06"), Terms { monthly: 2400, extra_rate: 200 })
+  revise_from(edit account, "2027-06", Terms { monthly: 2400, extra_rate: 200 })
   tab = open_desk("/clients/birch?tab=contract", accounts: [account])
   change_terms(tab, [("From", "June 2027"), ("From", "April 2027"), ("Hours a month", "12")])
   tab.click("Save terms")
@@ -353,7 +353,7 @@ fn stated_with_block(last_day: Str) -> Account {
   account.add_block("Launch", 240, day("2027-01-01"), day(last_day))
   account.log(work("2027-01-20", 900, "Plans"), day("2027-03-01"))
   account.log(work("2027-02-15", 1380, "Build"), day("2027-03-01"))
-  for _ in 0..2 { account.issue(account.next_statement(), day("2027-03-01")) }
+  for _ in 0..2 { issue_next(edit account) }
   account
 }
 

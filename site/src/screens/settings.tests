@@ -2,7 +2,7 @@ import json
 import test_tabs { BrowserTab, becomes_true, css, open_tab }
 import ../fixtures { acme, fill_in_work, open_desk }
 import ../rules/account { Account }
-import ../rules/helpers { month }
+import ../rules/helpers { month, tampered }
 import ../rules/terms { Terms }
 
 with test_tabs
@@ -16,9 +16,6 @@ fn back_up(tab: BrowserTab) -> Text {
   tab.click("Download a backup")
   tab.downloads().last()?.text() else panic("nothing was downloaded")
 }
-
-// Changes Acme's stated 11h 50m to 1h 50m.
-fn alter(records: Str) -> Text { records.replace(`"worked":710`, `"worked":110`) }
 
 fn log_an_hour(tab: BrowserTab, client_id: Str, date: Str = "2027-03-10") {
   tab.visit("/clients/{client_id}")
@@ -264,7 +261,7 @@ test "a name that comes to be shared while the question is open refuses the rest
 test "a client whose records here are altered is named, and replaced whatever they've issued" {
   tab = open_desk("/settings")
   backup = back_up(tab)
-  tab.store_file("accounts/acme", alter(json.encode(acme())).bytes)
+  tab.store_file("accounts/acme", tampered(json.encode(acme())).bytes)
   tab.reload()
   offer(tab, backup)
   expect question_in(tab)
@@ -291,7 +288,7 @@ test "a statement that another tab issues while the question is open is kept" {
 test "a client whose stated work was changed in the backup is left out, and the rest restored" {
   set_time_limit(2m)
   tab = open_desk("/settings")
-  backup = alter(back_up(tab))
+  backup = tampered(back_up(tab))
   for id in ["acme", "birch"] { log_an_hour(tab, id) }
   offer(tab, backup)
   expect question_in(tab)
@@ -310,8 +307,8 @@ test "a client whose stated work was changed in the backup is left out, and the 
 
 test "what's here for a client who's left out stays, even if it's altered or can't be read" {
   tab = open_desk("/settings")
-  backup = alter(back_up(tab))
-  here = each<Text>("damaged", json.encode(acme()).replace(`"worked":710`, `"worked":210`))
+  backup = tampered(back_up(tab))
+  here = each<Text>("damaged", tampered(json.encode(acme()), worked: 210))
   tab.store_file("accounts/acme", here.bytes)
   tab.reload()
   offer(tab, backup)
@@ -337,7 +334,7 @@ test "a backup brings back every client in another browser, or else warns as it'
   sound = json.encode(acme())
   (saved, warning) = each<(Text, Text?)>(
     (sound, none),
-    (alter(sound), "Acme can't be restored from this backup"),
+    (tampered(sound), "Acme can't be restored from this backup"),
     ("damaged", "leaves out 1 client"),
   )
   tab = open_desk("/settings")
@@ -357,8 +354,8 @@ test "a backup brings back every client in another browser, or else warns as it'
 
 test "a download warns of every client who can't be restored from it" {
   tab = open_desk("/settings")
-  tab.store_file("accounts/acme", alter(json.encode(acme())).bytes)
-  tab.store_file("accounts/apex", alter(json.encode(acme())).replace("Acme", "Apex").bytes)
+  tab.store_file("accounts/acme", tampered(json.encode(acme())).bytes)
+  tab.store_file("accounts/apex", tampered(json.encode(acme())).replace("Acme", "Apex").bytes)
   tab.store_file("accounts/cedar", "damaged".bytes)
   tab.reload()
   tab.click("Download a backup")

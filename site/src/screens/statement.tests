@@ -1,7 +1,7 @@
 import json
 import test_tabs { BrowserTab, becomes_true, css, open_tab }
 import ../fixtures { acme, fill_in_work, open_desk, work }
-import ../rules/helpers { day, month }
+import ../rules/helpers { day, month, revise_from, tampered }
 import ../rules/terms { Terms }
 
 with test_tabs
@@ -35,13 +35,8 @@ test "after a change of terms, each statement gives and charges by those of its 
     extra_rate: 150,
   }
 
-  account.revise(copy account.contract, month("2027-03"), terms)
-  account.revise(copy account.contract, month("2027-04"), Terms {
-    monthly: 60,
-    step: 6,
-    extra_rate: 999,
-  })
-
+  revise_from(edit account, "2027-03", terms)
+  revise_from(edit account, "2027-04", Terms { monthly: 60, step: 6, extra_rate: 999 })
   account.log(work("2027-02-20", 50, "Review", is_senior: true), day("2027-03-10"))
   tab = open_desk("/clients/acme/statements/2027-03", accounts: [account])
   expect tab.texts(css(".sheet footer")) == [
@@ -104,7 +99,7 @@ test "a late entry leaves the issued statement alone, and is a correction on the
 test "a draft says so, and can't be issued, if the saved log has been altered" {
   tab = open_desk("/clients/acme/statements/2027-03", today: "2027-04-01")
   expect not tab.is_disabled("Issue statement") and tab.count(css(".alert")) == 0
-  tab.store_file("accounts/acme", json.encode(acme()).replace(`"worked":710`, `"worked":110`).bytes)
+  tab.store_file("accounts/acme", tampered(json.encode(acme())).bytes)
   tab.reload()
   expect tab.has_text(css(".alert"), "records have been altered")
   expect tab.is_disabled("Issue statement")
