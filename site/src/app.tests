@@ -1,8 +1,9 @@
 import test_tabs { becomes_true, css, open_tab, wait }
-import ./fixtures { acme, open_desk }
+import ./fixtures { acme, open_desk, store_records, stored_records }
 import ./rules/account { Account }
 import ./rules/helpers { day, month, revise_from }
 import ./rules/terms { Terms }
+import ./steps { add_client }
 
 with test_tabs
 
@@ -76,14 +77,12 @@ test "the page has the new date within two seconds, whenever it was opened" {
 
 test "clearing the sample keeps a client that was added, and the sample stays gone" {
   tab = open_tab("/")
-  tab.click("Add client")
-  for field in ["Name", "Hours a month", "Price of an extra hour"] { tab.type(field, "7") }
-  tab.click("Create client")
+  add_client(tab, "Cedar")
   tab.click("Overview")
   tab.click("Clear the sample")
   tab.click("Clear")
   tab.reload()
-  expect tab.texts(css(".client h2")) == ["7"] and not tab.is_visible("Clear the sample")
+  expect tab.texts(css(".client h2")) == ["Cedar"] and not tab.is_visible("Clear the sample")
 }
 
 test "an emptied desk stays empty until the sample is asked for" {
@@ -97,20 +96,20 @@ test "an emptied desk stays empty until the sample is asked for" {
 
 test "a saved client that can't be read is reported, and isn't overwritten" {
   tab = open_desk("/")
-  tab.store_file("accounts/acme", "damaged".bytes)
+  store_records(tab, "acme", "damaged")
   tab.reload()
   expect tab.has_text(css(".alert"), "1 client's saved records can't be read")
   expect tab.texts(css(".client h2")) == ["Birch"]
-  expect tab.stored_file("accounts/acme")?.text() == "damaged"
+  expect stored_records(tab, "acme") == "damaged"
 }
 
 test "the sample doesn't take the place of a saved client that can't be read" {
   tab = open_desk("/", accounts: [])
-  tab.store_file("accounts/sample-1", "damaged".bytes)
+  store_records(tab, "sample-1", "damaged")
   tab.reload()
   tab.click("Look at a sample")
   expect tab.count(css(".client")) == 5
-  expect tab.stored_file("accounts/sample-1")?.text() == "damaged"
+  expect stored_records(tab, "sample-1") == "damaged"
 }
 
 test "no screen spills over the edge of a phone" {

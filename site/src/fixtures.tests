@@ -5,14 +5,10 @@ import ./rules/account { Account }
 import ./rules/books { Report }
 import ./rules/helpers { day, issue_next, month }
 import ./rules/team { Consultant }
-import ./rules/terms { Terms }
+import ./rules/terms { Grade, Terms }
 
 pub fn work(date: Str, worked: Int, note: Str, is_senior: Bool = false) -> Report {
-  (consultant, grade) = if is_senior {
-    ("Sam", terms.Grade.senior)
-  } else {
-    ("Ada", terms.Grade.standard)
-  }
+  (consultant, grade) = if is_senior { ("Sam", Grade.senior) } else { ("Ada", Grade.standard) }
 
   Report { day: day(date), consultant, grade, worked, note }
 }
@@ -44,7 +40,7 @@ pub fn birch() -> Account {
   account
 }
 
-// Opens the page at noon. March 10 is a Wednesday. An account's id is its name in lower case.
+// Opens the page at noon. March 10 is a Wednesday.
 pub fn open_desk(
   address: Str,
   accounts: List<Account> = [acme(), birch()],
@@ -54,25 +50,27 @@ pub fn open_desk(
   wait(day(today).start_of_day() + 12h - Clock.now())
   tab.store(:local, "has-visited", "true")
   tab.visit("/")
-  for account in accounts {
-    tab.store_file("accounts/{account.name.lower_ascii()}", json.encode(account).bytes)
-  }
-
-  for person in [
-    Consultant { name: "Ada", grade: :standard },
-    Consultant { name: "Sam", grade: :senior },
-  ] {
-    tab.store_file("consultants/{person.name.lower_ascii()}", json.encode(person).bytes)
-  }
-
+  for account in accounts { store_account(tab, account) }
+  store_member(tab, "ada", "Ada", :standard)
+  store_member(tab, "sam", "Sam", :senior)
   tab.visit(address)
   tab
 }
 
-// Opens the form on a client's screen and fills it in, without sending it.
-pub fn fill_in_work(tab: BrowserTab, consultant: Str, date: Str, length: Str) {
-  tab.click("Log work")
-  tab.type("Consultant", consultant)
-  tab.type("Day", date)
-  tab.type("Time worked", length)
+// The page hears of this as it would of another tab's save. The id is the name in lower case.
+pub fn store_account(tab: BrowserTab, account: Account) {
+  store_records(tab, account.name.lower_ascii(), json.encode(account))
+}
+
+// Stores any text at all as a client's records.
+pub fn store_records(tab: BrowserTab, client_id: Str, records: Str) {
+  tab.store_file("accounts/{client_id}", records.bytes)
+}
+
+pub fn stored_records(tab: BrowserTab, client_id: Str) -> Text? {
+  tab.stored_file("accounts/{client_id}")?.text()
+}
+
+pub fn store_member(tab: BrowserTab, id: Str, name: Str, grade: Grade) {
+  tab.store_file("consultants/{id}", json.encode(Consultant { name, grade }).bytes)
 }

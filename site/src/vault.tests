@@ -1,15 +1,11 @@
 import test_tabs { BrowserTab, css, open_tab, wait }
-import ./fixtures { fill_in_work, open_desk }
+import ./fixtures { open_desk }
+import ./steps { fill_in_work, form_problems, issue_statement, log_work }
 
 with test_tabs
 
 const february = "/clients/birch/statements/2027-02"
 const warning = "Your last change wasn't saved"
-
-fn issue(tab: BrowserTab) {
-  tab.click("Issue statement")
-  tab.click("Issue")
-}
 
 fn is_called_issued(tab: BrowserTab) -> Bool {
   tab.screen().contains("Issued Mar 10") or tab.screen().contains("statement is issued")
@@ -21,7 +17,7 @@ test "a statement that can't be saved is never called issued, and can be issued 
   always(
     () => not is_called_issued(tab),
     () => {
-      issue(tab)
+      issue_statement(tab)
       expect tab.is_visible(warning)
       tab.click("Reload")
     },
@@ -29,7 +25,7 @@ test "a statement that can't be saved is never called issued, and can be issued 
 
   expect tab.texts(css(".stamp")) == ["Draft"]
   tab.set_storage_full(false)
-  issue(tab)
+  issue_statement(tab)
   expect is_called_issued(tab) and not tab.is_visible(warning)
   expect tab.has_text(css(".toast"), "February's statement is issued.")
   tab.reload()
@@ -42,8 +38,7 @@ test "work is said to be logged or removed only if that was saved" {
   is_full = each(false, true)
   tab.set_storage_full(is_full)
   (said, left) = if each(true, false) {
-    fill_in_work(tab, "Ada", "2027-03-10", "1h")
-    tab.click("Log it")
+    log_work(tab, "Ada", "2027-03-10", "1h")
     ("Logged 1h", "7h left")
   } else {
     tab.click("Remove 1h 40m by Ada on Mar 5")
@@ -59,12 +54,11 @@ test "a tab whose save failed doesn't go on to write over another tab's statemen
   set_time_limit(6m)
   first = open_desk("/clients/birch")
   first.set_storage_full(true)
-  fill_in_work(first, "Ada", "2027-03-10", "1h")
-  first.click("Log it")
+  log_work(first, "Ada", "2027-03-10", "1h")
   first.click("Cancel")
   first.set_storage_full(false)
   second = open_tab(february)
-  issue(second)
+  issue_statement(second)
   first.press("l")
   for (field, text) in [("Consultant", "Newcomer"), ("Time worked", "2h")] {
     first.type(field, text)
@@ -86,6 +80,6 @@ test "work that can't be saved stays in its form" {
   fill_in_work(tab, "Ada", "2027-03-10", "1h")
   tab.type("What was done", "A long note")
   tab.click("Log it")
-  expect tab.texts(css("form .alert")) == ["This browser can't save that, so it hasn't been done."]
+  expect form_problems(tab) == ["This browser can't save that, so it hasn't been done."]
   expect tab.value("What was done") == "A long note"
 }

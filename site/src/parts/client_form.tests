@@ -1,5 +1,6 @@
 import test_tabs { css }
-import ../fixtures { fill_in_work, open_desk }
+import ../fixtures { open_desk }
+import ../steps { fill_in_work, form_problems, table_rows }
 
 with test_tabs
 
@@ -34,7 +35,7 @@ test "an empty desk asks for a client, whose terms then apply to its work" {
   tab.type("Time worked", "4:44")
   tab.click("Log it")
   tab.click("Statements")
-  expect tab.texts(css("tbody tr")) == ["February 2027 Ready 7h 30m 0h 0h 1h 50m £182.42"]
+  expect table_rows(tab) == ["February 2027 Ready 7h 30m 0h 0h 1h 50m £182.42"]
 }
 
 test "each mistake in a new client is explained" {
@@ -56,7 +57,7 @@ test "each mistake in a new client is explained" {
   ] {
     tab.type(field, typed)
     tab.click("Create client")
-    expect tab.texts(css("form .alert")) == [message]
+    expect form_problems(tab) == [message]
   }
 
   tab.press("escape")

@@ -1,18 +1,12 @@
 import test_tabs { BrowserTab, css }
-import ../fixtures { birch, fill_in_work, open_desk }
+import ../fixtures { birch, open_desk }
+import ../steps { choose_from_menu, delete_client, log_work, rename_client }
 
 with test_tabs
 
-fn choose(tab: BrowserTab, item: Str) {
-  tab.click("More")
-  tab.click(item)
-}
-
 test "a new name doesn't reach an issued statement" {
   tab = open_desk("/clients/acme")
-  choose(tab, "Rename")
-  tab.type("Name", "Birch")
-  tab.click("Save name")
+  rename_client(tab, "Birch")
   expect tab.is_visible("There's already a client called Birch.")
   tab.type("Name", "Apex")
   tab.click("Save name")
@@ -24,26 +18,25 @@ test "a new name doesn't reach an issued statement" {
 
 test "an archived client leaves the overview, but their unstated work is still due" {
   tab = open_desk("/clients/birch")
-  choose(tab, "Archive")
+  choose_from_menu(tab, "Archive")
   tab.click("Overview")
   expect tab.texts(css(".client h2")) == ["Acme"] and tab.is_visible("Birch, February")
   tab.click("Birch")
-  choose(tab, "Unarchive")
+  choose_from_menu(tab, "Unarchive")
   tab.click("Overview")
   expect tab.texts(css(".client h2")) == ["Acme", "Birch"]
 }
 
 test "an archived client's own screen still takes work" {
   tab = open_desk("/clients/birch")
-  choose(tab, "Archive")
-  fill_in_work(tab, "Ada", "2027-03-10", "1h")
-  tab.click("Log it")
+  choose_from_menu(tab, "Archive")
+  log_work(tab, "Ada", "2027-03-10", "1h")
   expect tab.texts(css(".queue h2")) == ["7h in hand"]
 }
 
 test "the last client to be archived still has their statement pointed out" {
   tab = open_desk("/clients/birch", accounts: [birch()])
-  choose(tab, "Archive")
+  choose_from_menu(tab, "Archive")
   tab.click("Overview")
   expect tab.texts(css(".due a")) == ["Birch, February"]
   expect tab.texts(css(".empty h2")) == ["No active clients"]
@@ -51,11 +44,10 @@ test "the last client to be archived still has their statement pointed out" {
 
 test "a client is deleted only after a question that says what's lost" {
   tab = open_desk("/clients/acme")
-  choose(tab, "Delete")
+  choose_from_menu(tab, "Delete")
   expect tab.has_text(css("dialog"), "This erases 3 entries and 1 issued statement for good.")
   tab.click("Cancel")
-  choose(tab, "Delete")
-  tab.click("Delete client")
+  delete_client(tab)
   tab.reload()
   expect tab.texts(css(".client h2")) == ["Birch"]
 }

@@ -1,11 +1,12 @@
-import json
 import test_tabs { BrowserTab, css, open_tab, wait }
-import ../fixtures { acme, birch, fill_in_work, open_desk, work }
+import ../fixtures { acme, birch, open_desk, store_account, work }
 import ../rules/helpers { day }
+import ../steps {
+  choose_from_menu, click_through, delete_client, drop_file, fill_in_work, issue_statement, notices,
+  preview_rows, preview_text, saved_hours, saved_sheet, saved_team, table_rows, timesheet_header,
+}
 
 with test_tabs
-
-const header = "Day,Client,Consultant,Hours,Note"
 
 const three_new: List<Text> = [
   `2027-03-08,acme,sam,1:10,"Review, part 2"`,
@@ -16,50 +17,23 @@ const three_new: List<Text> = [
 const chasing = "2027-03-05,Birch,Ada,1:40,Chasing"
 const follow_up = "2027-03-05,Birch,Ada,1:40,Follow-up"
 
-fn offer_text(tab: BrowserTab, text: Str) {
+fn preview_file(tab: BrowserTab, bytes: [u8]) {
   tab.click("Import work")
-  tab.type("Or paste rows", text)
-  tab.click("Preview")
-}
-
-fn offer(tab: BrowserTab, lines: [Text]) { offer_text(tab, "{header}\n{lines.join("\n")}") }
-
-fn offer_file(tab: BrowserTab, bytes: [u8]) {
-  tab.click("Import work")
-  tab.add_file("timesheet.csv", "text/csv", bytes)
-  tab.drop_files(css(".drop-zone"), ["timesheet.csv"])
+  drop_file(tab, "timesheet.csv", "text/csv", bytes)
 }
 
 // Each client's time to be charged, hours in hand before and after, added extra time and its cost.
 fn effects(tab: BrowserTab) -> List<Text> { tab.texts(css(".effects tbody tr")) }
 fn previewed(tab: BrowserTab) -> List<Text> { tab.texts(css(".rows tbody tr")) }
 fn kinds(tab: BrowserTab) -> List<Text> { tab.texts(css(".verdict .badge")) }
-fn problems(tab: BrowserTab) -> List<Text> { tab.texts(css("dialog footer .alert")) }
-fn notices(tab: BrowserTab) -> List<Text> { tab.texts(css(".toast")) }
-fn log_of(tab: BrowserTab) -> List<Text> { tab.texts(css("tbody tr")) }
-
-fn team_in(tab: BrowserTab) -> List<(Text, Bool)> {
-  tab.visit("/settings")
-  tab.texts(css(".team .name")).map(name => (name, tab.is_checked("{name} is senior")))
-}
-
-fn sheet_of(tab: BrowserTab, client_id: Str, month: Str) -> List<Text> {
-  tab.visit("/clients/{client_id}/statements/{month}")
-  tab.texts(css(".stamp, .sheet tbody tr"))
-}
-
-// This loads the page afresh, so it has only what was saved.
-fn hours_in(tab: BrowserTab) -> List<Text> {
-  tab.visit("/")
-  tab.texts(css(".client .left")).sorted()
-}
+fn import_problems(tab: BrowserTab) -> List<Text> { tab.texts(css("dialog footer .alert")) }
 
 test "the columns and an example are shown first, and the example can be imported" {
   tab = open_desk("/log")
   tab.click("Import work")
   expect tab.texts(css(".guide dt"))
     == ["Day", "Client", "Consultant", "Hours, or Minutes worked", "Note", "Grade"]
-  expect tab.has_text(css("pre"), header)
+  expect tab.has_text(css("pre"), timesheet_header)
   tab.type("Or paste rows", example)
   tab.click("Preview")
   expect kinds(tab) == ["New", "New"]
@@ -69,7 +43,7 @@ test "the columns and an example are shown first, and the example can be importe
 
 test "the preview gives each row and each client's charges, and cancelling changes nothing" {
   tab = open_desk("/log")
-  offer(tab, three_new)
+  preview_rows(tab, three_new)
   expect effects(tab) == ["Acme 1h 53m 17h 15h 7m 0h $0.00", "Birch 9h 30m 8h 0h 1h 30m €135.00"]
   expect previewed(tab) == [
     "2 2027-03-08 acme Sam Senior Review, part 2 1h 10m 1h 53m New",
@@ -78,12 +52,12 @@ test "the preview gives each row and each client's charges, and cancelling chang
   ]
   expect tab.count(css(".doubts")) == 0
   tab.click("Cancel")
-  expect tab.count(css("dialog")) == 0 and hours_in(tab) == ["17h left", "8h left"]
+  expect tab.count(css("dialog")) == 0 and saved_hours(tab) == ["Acme 17h left", "Birch 8h left"]
 }
 
 test "each kind of row is counted, and can be shown alone" {
   tab = open_desk("/log")
-  offer(
+  preview_rows(
     tab,
     three_new + [
       chasing,
@@ -115,29 +89,29 @@ test "text that can't be read, or has the wrong columns, is refused whole with t
   tab = open_desk("/log")
   for (bytes, reason) in [
     (
-      concat(["{header},Minutes worked\n2027-03-08,Acme,Ada,1,A,60"]),
+      concat(["{timesheet_header},Minutes worked\n2027-03-08,Acme,Ada,1,A,60"]),
       "The first row has both “Hours” and “Minutes worked”, and can have only one.",
     ),
     (concat(["Client,Consultant,Hours\nAcme,Ada,1"]), "The first row has no “Day” column."),
     (
-      concat(["{header}\n{chasing}\n2027-03-08,Acme,Ada,1,\"A\n{chasing}"]),
+      concat(["{timesheet_header}\n{chasing}\n2027-03-08,Acme,Ada,1,\"A\n{chasing}"]),
       "Line 3 can't be read: a quote isn't closed.",
     ),
     (
-      concat(["{header}\n2027-03-08,Acme,Zo", [0xeb], ",1,A"]),
+      concat(["{timesheet_header}\n2027-03-08,Acme,Zo", [0xeb], ",1,A"]),
       "That file can't be read as UTF-8 text. Save it as “CSV UTF-8”.",
     ),
     (concat([""]), "There are no rows to read."),
   ] {
-    offer_file(tab, bytes)
-    expect problems(tab) == ["{reason} Nothing has been imported."] and previewed(tab) == []
+    preview_file(tab, bytes)
+    expect import_problems(tab) == ["{reason} Nothing has been imported."] and previewed(tab) == []
     tab.click("Cancel")
   }
 }
 
 fn noted(notes: [Str]) -> Text {
   rows = List.filled_by(notes.size, i => "2027-03-0{i + 1},Acme,Ada,{i + 1},{notes[i]}")
-  "{header}\n{rows.join("\n")}"
+  "{timesheet_header}\n{rows.join("\n")}"
 }
 
 test "quotes that would join rows refuse the whole text, and a note can still have two lines" {
@@ -148,15 +122,15 @@ test "quotes that would join rows refuse the whole text, and a note can still ha
     (noted(["Review", `"`, `"`, "Call"]), 3),
     (noted([`"Urgent`, "Call", `Screen 27"`]), 2),
   ] {
-    offer_text(tab, text.replace(",", separator))
+    preview_text(tab, text.replace(",", separator))
     expect previewed(tab) == []
-      and problems(tab) == [
+      and import_problems(tab) == [
         "Line {line} opens a quote that would join several rows into one. Take the quote out, or close it on that line. Nothing has been imported.",
       ]
     tab.click("Cancel")
   }
 
-  offer_text(tab, noted(["\"Two\nlines\""]).replace(",", separator))
+  preview_text(tab, noted(["\"Two\nlines\""]).replace(",", separator))
   expect previewed(tab) == ["2 2027-03-01 Acme Ada Two lines 1h 1h New"]
 }
 
@@ -171,7 +145,7 @@ test "hours that a comma may have split are refused, and other digits after hour
     ("Hours,Rate", "2,90", List<Text>.filled(1, "New"), "2h"),
   ] {
     rows = endings.split('|').list().map(it => "2027-03-08,Acme,Ada,{it}")
-    offer_text(tab, "Day,Client,Consultant,{columns}\n{rows.join("\n")}")
+    preview_rows(tab, rows, header: "Day,Client,Consultant,{columns}")
     expect tab.texts(css(".verdict")) == verdicts
     expect tab.texts(css(".rows td > strong")).join("|") == times
     tab.click("Cancel")
@@ -182,7 +156,10 @@ test "on a phone the preview fits, and shows every client above the rows" {
   set_time_limit(4m)
   tab = open_desk("/log")
   tab.resize(360, 740)
-  offer(tab, three_new + ["2027-03-05,Birch,Ada,1:40,{"x".repeat(200)}", "{"y".repeat(200)},,,z"])
+  preview_rows(
+    tab,
+    three_new + ["2027-03-05,Birch,Ada,1:40,{"x".repeat(200)}", "{"y".repeat(200)},,,z"],
+  )
   expect not tab.overflows_horizontally(css(".scroller"))
   last_client = tab.bounding_box(css(".effects tbody tr:last-child"))
   expect last_client.y + last_client.height <= tab.bounding_box(css(".kinds")).y
@@ -191,7 +168,7 @@ test "on a phone the preview fits, and shows every client above the rows" {
 test "a yes logs the rows in order, and then they're already logged" {
   set_time_limit(2m)
   tab = open_desk("/log")
-  offer(tab, three_new)
+  preview_rows(tab, three_new)
   tab.click("Log 3 rows")
   expect tab.is_visible("Logged 3 rows, and skipped 0.") and tab.count(css("dialog")) == 0
   for line in [
@@ -199,22 +176,22 @@ test "a yes logs the rows in order, and then they're already logged" {
     "Mar 8, 2027 Birch Ada Audit 7h 30m 7h 30m 7h 30m from March allowance Open",
     "Mar 8, 2027 Birch Ada Call 2h 2h 30m from March allowance 1h 30m extra Open",
   ] {
-    expect log_of(tab).has(line)
+    expect table_rows(tab).has(line)
   }
 
-  offer(tab, three_new)
+  preview_rows(tab, three_new)
   expect kinds(tab) == List.filled(3, "Already logged") and tab.is_disabled("Log 0 rows")
-  expect hours_in(tab) == ["0h left", "15h 7m left"]
+  expect saved_hours(tab) == ["Acme 15h 7m left", "Birch 0h left"]
 }
 
 test "a late row leaves its month's statement alone, and is a correction on the next" {
   tab = open_desk("/")
-  february = sheet_of(tab, "acme", "2027-02")
+  february = saved_sheet(tab, "acme", "2027-02")
   tab.visit("/log")
-  offer(tab, ["2027-02-20,Acme,Ada,10,Cutover"])
+  preview_rows(tab, ["2027-02-20,Acme,Ada,10,Cutover"])
   expect kinds(tab) == ["Late"] and effects(tab) == ["Acme 10h 17h 12h 2h $240.00"]
   tab.click("Log 1 row")
-  expect february[0] == "Issued Mar 1, 2027" and sheet_of(tab, "acme", "2027-02") == february
+  expect february[0] == "Issued Mar 1, 2027" and saved_sheet(tab, "acme", "2027-02") == february
   tab.visit("/clients/acme/statements/2027-03")
   expect tab.texts(css(".summary .fix")) == ["0h", "+8h", "−3h", "+2h", "$240.00"]
 }
@@ -228,34 +205,34 @@ test "a newcomer joins once, and the preview counts other work that's pushed int
     Birch;1,75;2027-03-02;X;noor;
     """
   if each(true, false) {
-    offer_file(tab, "\u{feff}{text}")
+    preview_file(tab, "\u{feff}{text}")
   } else {
-    offer_text(tab, text.replace(";", "\t"))
+    preview_text(tab, text.replace(";", "\t"))
   }
 
   expect effects(tab) == ["Birch 9h 8h 0h 1h €90.00"]
   expect tab.texts(css(".newcomers")) == ["Noor (senior) will join the team."]
   tab.click("Log 2 rows")
-  expect log_of(tab).filter(line => line.starts_with("Mar") and line.contains("Birch")) == [
+  expect table_rows(tab).filter(line => line.starts_with("Mar") and line.contains("Birch")) == [
     "Mar 5, 2027 Birch Ada Follow-up 1h 40m 2h 1h from March allowance 1h extra Open",
     "Mar 2, 2027 Birch Noor Senior 1h 45m 3h 3h from March allowance Open",
     "Mar 1, 2027 Birch Noor Senior 4h 6h 6h from March allowance Open",
   ]
-  expect team_in(tab) == [("Ada", false), ("Noor", true), ("Sam", true)]
+  expect saved_team(tab) == [("Ada", false), ("Noor", true), ("Sam", true)]
 }
 
-fn offer_graded(tab: BrowserTab, lines: [Text]) {
+fn preview_graded(tab: BrowserTab, lines: [Text]) {
   tab.visit("/log")
-  offer_text(tab, "Day,Client,Consultant,Hours,Grade\n{lines.join("\n")}")
+  preview_rows(tab, lines, header: "Day,Client,Consultant,Hours,Grade")
 }
 
 test "names that look the same are one consultant's, in an import and in the form" {
   set_time_limit(2m)
   tab = open_desk("/")
-  offer_graded(tab, ["2027-03-08,Acme,Ada Lo,2,", "2027-03-08,Acme,O'Neil,2,senior"])
+  preview_graded(tab, ["2027-03-08,Acme,Ada Lo,2,", "2027-03-08,Acme,O'Neil,2,senior"])
   tab.click("Log 2 rows")
   for name in ["Ada  Lo", "Ada\u{a0}Lo"] {
-    offer_graded(tab, ["2027-03-08,Acme,{name},2,"])
+    preview_graded(tab, ["2027-03-08,Acme,{name},2,"])
     expect kinds(tab) == ["Already logged"]
     tab.visit("/clients/acme")
     fill_in_work(tab, name, "2027-03-08", "2h")
@@ -263,28 +240,28 @@ test "names that look the same are one consultant's, in an import and in the for
     tab.click("Cancel")
   }
 
-  offer_graded(tab, ["2027-03-09,Acme,O’Neil,2,"])
+  preview_graded(tab, ["2027-03-09,Acme,O’Neil,2,"])
   expect previewed(tab) == ["2 2027-03-09 Acme O'Neil Senior 2h 3h New"]
   expect tab.count(css(".newcomers")) == 0
   tab.click("Log 1 row")
-  offer_graded(tab, ["2027-03-09,Acme,Kim  Wu,1,", "2027-03-10,Acme,kim wu,1,"])
+  preview_graded(tab, ["2027-03-09,Acme,Kim  Wu,1,", "2027-03-10,Acme,kim wu,1,"])
   tab.click("Log 2 rows")
-  expect team_in(tab)
+  expect saved_team(tab)
     == [("Ada", false), ("Ada Lo", false), ("Kim Wu", false), ("O'Neil", true), ("Sam", true)]
 }
 
 test "an entry accounts for its exact match, and the rows around that are new" {
   tab = open_desk("/log")
-  offer(tab, [chasing, follow_up, follow_up])
+  preview_rows(tab, [chasing, follow_up, follow_up])
   expect kinds(tab) == ["New", "Already logged", "New"]
   tab.click("Log 2 rows")
   expect tab.is_visible("Logged 2 rows, and skipped 1.")
-  expect hours_in(tab) == ["17h left", "4h left"]
+  expect saved_hours(tab) == ["Acme 17h left", "Birch 4h left"]
 }
 
 test "a possible repeat is logged only if it's ticked" {
   tab = open_desk("/log")
-  offer(tab, [chasing])
+  preview_rows(tab, [chasing])
   for _ in 0..2 {
     expect kinds(tab) == ["Possible repeat"] and tab.is_disabled("Log 0 rows")
     expect effects(tab) == ["Birch 0h 8h 8h 0h €0.00"]
@@ -295,7 +272,7 @@ test "a possible repeat is logged only if it's ticked" {
 
   tab.click("Log it anyway, line 2")
   tab.click("Log 1 row")
-  expect hours_in(tab) == ["17h left", "6h left"]
+  expect saved_hours(tab) == ["Acme 17h left", "Birch 6h left"]
 }
 
 test "the log's own export is already logged, whatever has become of a grade or a client" {
@@ -310,21 +287,20 @@ test "the log's own export is already logged, whatever has become of a grade or 
   tab.visit("/settings")
   tab.click("Sam is senior")
   tab.visit("/clients/birch")
-  tab.click("More")
-  tab.click("Archive")
+  choose_from_menu(tab, "Archive")
   tab.visit("/log")
-  offer_file(tab, exported)
+  preview_file(tab, exported)
   expect kinds(tab) == List.filled(6, "Already logged")
   tab.click("Cancel")
 
   tab.click("Remove 3h 50m by Sam on Mar 2")
-  offer_file(tab, exported)
+  preview_file(tab, exported)
   tab.click("New 1")
   expect previewed(tab) == ["5 2027-03-02 Acme Sam Senior Strategy 3h 50m 6h New"]
   tab.click("Log 1 row")
   expect tab.is_visible("Logged 1 row, and skipped 5.")
-  expect team_in(tab) == [("Ada", false), ("Sam", false)]
-  expect hours_in(tab).has("16h left")
+  expect saved_team(tab) == [("Ada", false), ("Sam", false)]
+  expect saved_hours(tab).has("Acme 16h left")
 }
 
 test "each refused row has its own reason, and the others are still logged" {
@@ -332,7 +308,7 @@ test "each refused row has its own reason, and the others are still logged" {
   var archived = birch()
   archived.set_archived(true)
   tab = open_desk("/log", accounts: [acme(), archived])
-  offer(tab, [
+  preview_rows(tab, [
     "2027-03-11,Acme,Ada,1,A", "2027-01-31,Acme,Ada,1,B", "3/4/2027,Acme,Ada,1,C",
     "2027-03-08,Cedar,Zoe,1,D", "2027-03-08,Acme,Ada,24:01,E", "", "2027-03-08,Birch,Ada,1,F",
     "2027-03-10,Acme,Ada,0.1,G",
@@ -349,8 +325,8 @@ test "each refused row has its own reason, and the others are still logged" {
   ]
   expect effects(tab) == ["Acme 15m 17h 16h 45m 0h $0.00"]
   tab.click("Log 1 row")
-  expect log_of(tab)[0] == "Mar 10, 2027 Acme Ada G 6m 15m 15m from March allowance Open"
-  expect team_in(tab) == [("Ada", false), ("Sam", true)]
+  expect table_rows(tab)[0] == "Mar 10, 2027 Acme Ada G 6m 15m 15m from March allowance Open"
+  expect saved_team(tab) == [("Ada", false), ("Sam", true)]
 }
 
 const shown_afresh = "The outcome has changed, perhaps in another tab, so nothing was logged. This is how it stands now."
@@ -360,17 +336,19 @@ test "rows that two tabs say yes to are logged once" {
   set_time_limit(2m)
   first = open_desk("/log")
   second = open_tab("/log")
-  for tab in [first, second] { offer(tab, three_new) }
+  for tab in [first, second] { preview_rows(tab, three_new) }
   for tab in [first, second] { tab.click("Log 3 rows") }
-  expect problems(second) == [shown_afresh] and notices(second) == []
+  expect import_problems(second) == [shown_afresh] and notices(second) == []
   expect kinds(second) == List.filled(3, "Already logged")
-  for tab in [first, second] { expect hours_in(tab) == ["0h left", "15h 7m left"] }
+  for tab in [first, second] {
+    expect saved_hours(tab) == ["Acme 15h 7m left", "Birch 0h left"]
+  }
 }
 
 test "a yes logs nothing if another tab has changed the outcome, and a second yes logs it" {
   set_time_limit(2m)
   first = open_desk("/log")
-  offer(first, ["2027-02-20,Birch,Sam,1,Notes"])
+  preview_rows(first, ["2027-02-20,Birch,Sam,1,Notes"])
   shown = effects(first) + kinds(first)
   expect shown == ["Birch 1h 30m 8h 8h 1h 30m €135.00", "New"]
   (address, clicks, afresh) = each(
@@ -379,109 +357,105 @@ test "a yes logs nothing if another tab has changed the outcome, and a second ye
     ("/clients/birch/statements/2027-02", "Issue statement|Issue", [shown[0], "Late"]),
   )
   second = open_tab(address)
-  for control in clicks.split('|') { second.click(control) }
+  click_through(second, clicks.split('|').list())
   first.click("Log 1 row")
-  expect problems(first) == [shown_afresh] and effects(first) + kinds(first) == afresh
+  expect import_problems(first) == [shown_afresh] and effects(first) + kinds(first) == afresh
   first.click("Log 1 row")
-  expect log_of(first).count(line => line.contains("Notes")) == 1
+  expect table_rows(first).count(line => line.contains("Notes")) == 1
 }
 
 test "another tab's change that makes no difference doesn't stop an import, and isn't lost" {
   first = open_desk("/log")
-  offer(first, three_new[1..])
+  preview_rows(first, three_new[1..])
   open_tab("/log").click("Remove 6h by Ada on Mar 9")
   first.click("Log 2 rows")
-  expect hours_in(first) == ["0h left", "23h left"]
+  expect saved_hours(first) == ["Acme 23h left", "Birch 0h left"]
 }
 
 test "an import that can't be saved isn't announced, and is logged once after a reload" {
   set_time_limit(2m)
   tab = open_desk("/log")
-  offer(tab, three_new + ["2027-03-09,Acme,Noor,1,"])
+  preview_rows(tab, three_new + ["2027-03-09,Acme,Noor,1,"])
   tab.set_storage_full(true)
   always(() => notices(tab) == [], () => tab.click("Log 4 rows"))
   expect tab.is_visible("Your last change wasn't saved")
   tab.click("Reload")
   tab.set_storage_full(false)
-  offer(tab, three_new + ["2027-03-09,Acme,Noor,1,"])
+  preview_rows(tab, three_new + ["2027-03-09,Acme,Noor,1,"])
   tab.click("Log 4 rows")
-  expect notices(tab).size == 1 and hours_in(tab) == ["0h left", "14h 7m left"]
-  expect team_in(tab) == [("Ada", false), ("Noor", false), ("Sam", true)]
+  expect notices(tab).size == 1 and saved_hours(tab) == ["Acme 14h 7m left", "Birch 0h left"]
+  expect saved_team(tab) == [("Ada", false), ("Noor", false), ("Sam", true)]
 }
 
 test "the notice stays through time and other screens, and its Undo brings the hours back" {
   tab = open_desk("/log")
-  offer(tab, three_new + ["2027-03-09,Acme,Noor,1,"])
+  preview_rows(tab, three_new + ["2027-03-09,Acme,Noor,1,"])
   tab.click("Log 4 rows")
   wait(2m)
   tab.click("Overview")
   tab.click("Undo")
   expect tab.is_visible("Removed 4 entries.") and not tab.is_visible("Undo")
-  expect hours_in(tab) == ["17h left", "8h left"]
-  expect team_in(tab) == [("Ada", false), ("Noor", false), ("Sam", true)]
+  expect saved_hours(tab) == ["Acme 17h left", "Birch 8h left"]
+  expect saved_team(tab) == [("Ada", false), ("Noor", false), ("Sam", true)]
 }
 
 test "Undo credits what has been stated since, and leaves what has been edited" {
   set_time_limit(2m)
   first = open_desk("/log")
-  offer(first, ["2027-02-20,Birch,Ada,1,Notes", "2027-03-08,Birch,Ada,1,Call"])
+  preview_rows(first, ["2027-02-20,Birch,Ada,1,Notes", "2027-03-08,Birch,Ada,1,Call"])
   first.click("Log 2 rows")
   second = open_tab("/clients/birch/statements/2027-02")
-  for control in ["Issue statement", "Issue", "Time log", "Edit 1h by Ada on Mar 8"] {
-    second.click(control)
-  }
-
+  issue_statement(second)
+  click_through(second, ["Time log", "Edit 1h by Ada on Mar 8"])
   second.type("Time worked", "2h")
   second.click("Save")
-  february = sheet_of(second, "birch", "2027-02")
+  february = saved_sheet(second, "birch", "2027-02")
   expect february[0] == "Issued Mar 10, 2027" and february.has("To pay for extra time €270.00")
 
   first.click("Undo")
   expect first.is_visible(
     "Removed 1 entry. The next statement will credit 1 stated entry. Left 1 entry that had been edited or removed since."
   )
-  expect sheet_of(first, "birch", "2027-02") == february
-  march = sheet_of(first, "birch", "2027-03")
+  expect saved_sheet(first, "birch", "2027-02") == february
+  march = saved_sheet(first, "birch", "2027-03")
   expect march.has("Feb 20 Ada Notes 1h −1h Taken back")
   expect march.has("Credit for extra time €0.00 -€90.00 -€90.00")
-  expect hours_in(first) == ["17h left", "6h left"]
+  expect saved_hours(first) == ["Acme 17h left", "Birch 6h left"]
 }
 
 test "Undo counts what has been removed since, even with its client" {
   set_time_limit(2m)
   tab = open_desk("/log")
-  offer(tab, three_new)
+  preview_rows(tab, three_new)
   tab.click("Log 3 rows")
   other = open_tab("/clients/acme")
-  for control in ["More", "Delete", "Delete client", "Time log", "Remove 2h by Ada on Mar 8"] {
-    other.click(control)
-  }
-
+  delete_client(other)
+  click_through(other, ["Time log", "Remove 2h by Ada on Mar 8"])
   tab.click("Undo")
   expect tab.is_visible("Removed 1 entry. Left 2 entries that had been edited or removed since.")
-  expect hours_in(tab) == ["8h left"]
+  expect saved_hours(tab) == ["Birch 8h left"]
 }
 
 // A backup takes the count of ids back, so the same work can be logged again under the same id.
 test "Undo doesn't remove the same work that was logged after a backup was restored" {
   tab = open_desk("/log")
-  offer(tab, ["2027-03-08,Birch,Ada,2,Call"])
+  preview_rows(tab, ["2027-03-08,Birch,Ada,2,Call"])
   tab.click("Log 1 row")
   var restored = birch()
   restored.log(work("2027-03-08", 120, "Call"), day("2027-03-10"))
-  tab.store_file("accounts/birch", json.encode(restored).bytes)
+  store_account(tab, restored)
   tab.click("Undo")
   expect tab.is_visible("Removed 0 entries. Left 1 entry that had been edited or removed since.")
-  expect hours_in(tab) == ["17h left", "6h left"]
+  expect saved_hours(tab) == ["Acme 17h left", "Birch 6h left"]
 }
 
 test "an Undo that can't be saved isn't announced" {
   set_time_limit(2m)
   tab = open_desk("/log")
-  offer(tab, three_new)
+  preview_rows(tab, three_new)
   tab.click("Log 3 rows")
   tab.set_storage_full(true)
   always(() => not tab.screen().contains("Removed"), () => tab.click("Undo"))
   expect tab.is_visible("Your last change wasn't saved")
-  expect hours_in(tab) == ["0h left", "15h 7m left"]
+  expect saved_hours(tab) == ["Acme 15h 7m left", "Birch 0h left"]
 }

@@ -1,7 +1,7 @@
-import json
 import test_tabs { BrowserTab, css, open_tab, role }
-import ../fixtures { birch, fill_in_work, open_desk, work }
+import ../fixtures { birch, open_desk, store_account, work }
 import ../rules/helpers { day, issue_next }
+import ../steps { fill_in_work, log_work, table_rows }
 
 with test_tabs
 
@@ -9,7 +9,7 @@ fn charges(tab: BrowserTab) -> List<Text> { tab.texts(css("tbody strong")) }
 
 test "the log shows how every entry was charged, newest first" {
   tab = open_desk("/log")
-  expect tab.texts(css("tbody tr")) == [
+  expect table_rows(tab) == [
     "Mar 9, 2027 Acme Ada Reports 6h 6h 6h from March allowance Open",
     "Mar 5, 2027 Birch Ada Follow-up 1h 40m 2h 2h from March allowance Open",
     "Mar 2, 2027 Acme Sam Senior Strategy 3h 50m 6h 5h from February rollover 1h from March allowance Open",
@@ -60,7 +60,7 @@ test "an edit keeps its turn within its day, as its preview says" {
   tab.type("What was done", "Audit")
   expect tab.texts(css(".preview :is(li, p)")) == ["8h from March allowance"]
   tab.click("Save")
-  expect tab.texts(css("tbody tr"))[..2] == [
+  expect table_rows(tab)[..2] == [
     "Mar 8, 2027 Ada Call 1h 1h 1h extra Open",
     "Mar 8, 2027 Ada Audit 8h 8h 8h from March allowance Open",
   ]
@@ -70,7 +70,7 @@ test "an edit keeps its turn within its day, as its preview says" {
   expect tab.texts(css(".preview :is(li, p)")) == ["7h 30m from March allowance"]
   tab.click("Save")
   tab.reload()
-  expect tab.texts(css("tbody tr"))[..2] == [
+  expect table_rows(tab)[..2] == [
     "Mar 8, 2027 Ada Call 1h 1h 30m from March allowance 30m extra Open",
     "Mar 8, 2027 Ada Audit 7h 30m 7h 30m 7h 30m from March allowance Open",
   ]
@@ -87,7 +87,7 @@ test "stated work whose note is mended is a correction, and goes last in its day
   tab.type("What was done", "Seminar")
   expect tab.texts(css(".preview li")) == ["9h from February allowance", "3h extra"]
   tab.click("Save")
-  expect tab.texts(css("tbody tr"))[1..] == [
+  expect table_rows(tab)[1..] == [
     "Feb 3, 2027 Ada Seminar 11h 40m 12h 9h from February allowance 3h extra Late",
     "Feb 3, 2027 Ada Call 1h 1h 1h from February allowance Stated",
   ]
@@ -111,8 +111,7 @@ test "two tabs share the log, and one can't edit what the other has removed" {
   first.click("Edit 1h 40m by Ada on Mar 5")
   first.type("Time worked", "3h")
   second.click("Remove 1h 40m by Ada on Mar 5")
-  fill_in_work(second, "Ada", "2027-03-09", "25")
-  second.click("Log it")
+  log_work(second, "Ada", "2027-03-09", "25")
   first.click("Save")
   expect first.has_text(css("form .alert"), "That has just changed")
   expect charges(first) == ["30m", "12h"] and charges(second) == charges(first)
@@ -121,14 +120,13 @@ test "two tabs share the log, and one can't edit what the other has removed" {
 // A backup takes the count of ids back, so the next work to be logged gets one that has been used.
 test "an edit that was begun before a backup was restored doesn't erase work logged since" {
   tab = open_desk("/clients/birch?tab=work")
-  fill_in_work(tab, "Ada", "2027-03-08", "30")
-  tab.click("Log it")
+  log_work(tab, "Ada", "2027-03-08", "30")
   tab.click("Edit 30m by Ada on Mar 8")
   tab.type("Time worked", "1h")
 
   var restored = birch()
   restored.log(work("2027-03-09", 240, "Training"), day("2027-03-10"))
-  tab.store_file("accounts/birch", json.encode(restored).bytes)
+  store_account(tab, restored)
   tab.click("Save")
   expect charges(tab) == ["4h", "2h", "12h"]
   expect tab.has_text(css("form .alert"), "That has just changed")
@@ -136,12 +134,9 @@ test "an edit that was begun before a backup was restored doesn't erase work log
 
 test "work on one day is charged in the order it's logged, under the name's usual spelling" {
   tab = open_desk("/clients/birch?tab=work")
-  for length in ["7h", "3h"] {
-    fill_in_work(tab, "ADA", "2027-03-10", length)
-    tab.click("Log it")
-  }
+  for length in ["7h", "3h"] { log_work(tab, "ADA", "2027-03-10", length) }
 
-  expect tab.texts(css("tbody tr"))[..2] == [
+  expect table_rows(tab)[..2] == [
     "Mar 10, 2027 Ada 3h 3h 1h from March allowance 2h extra Open",
     "Mar 10, 2027 Ada 7h 7h 7h from March allowance Open",
   ]

@@ -1,12 +1,13 @@
 import test_tabs { css }
-import ../fixtures { acme, birch, fill_in_work, open_desk }
+import ../fixtures { acme, birch, open_desk }
 import ../rules/account { Account }
+import ../steps { issue_statement, log_work, table_rows }
 
 with test_tabs
 
 test "every statement is listed with its figures" {
   tab = open_desk("/statements")
-  expect tab.texts(css("tbody tr")) == [
+  expect table_rows(tab) == [
     "March 2027 Acme Draft 12h 8h 9h 0h $0.00",
     "February 2027 Acme Issued 12h 3h 5h 0h $0.00",
     "February 2027 Birch Ready 10h 0h 0h 2h €180.00",
@@ -15,10 +16,9 @@ test "every statement is listed with its figures" {
 
 test "a client's list counts the corrections, and includes them in its figures" {
   tab = open_desk("/clients/acme")
-  fill_in_work(tab, "Ada", "2027-02-26", "9h")
-  tab.click("Log it")
+  log_work(tab, "Ada", "2027-02-26", "9h")
   tab.click(css("[role=tab]", text: "Statements"))
-  expect tab.texts(css("tbody tr"))[0] == "March 2027 1 correction Draft 20h 0h 9h 1h $120.00"
+  expect table_rows(tab)[0] == "March 2027 1 correction Draft 20h 0h 9h 1h $120.00"
   tab.click("March 2027 for Acme")
   expect tab.address() == "/clients/acme/statements/2027-03"
 }
@@ -27,8 +27,7 @@ test "the overview points to a statement that's due, until it's issued" {
   tab = open_desk("/")
   expect tab.texts(css("nav .badge")) == ["1"]
   tab.click("Birch, February")
-  tab.click("Issue statement")
-  tab.click("Issue")
+  issue_statement(tab)
   tab.click("Overview")
   expect tab.count(css("nav .badge")) == 0 and not tab.is_visible("Birch, February")
 }
@@ -48,5 +47,5 @@ test "work that's taken back counts as a correction" {
   tab = open_desk("/log")
   tab.click("Remove 11h 50m by Ada on Feb 15")
   tab.visit("/statements")
-  expect tab.texts(css("tbody tr"))[0] == "March 2027 1 correction Acme Draft 0h 20h 9h 0h $0.00"
+  expect table_rows(tab)[0] == "March 2027 1 correction Acme Draft 0h 20h 9h 0h $0.00"
 }

@@ -1,9 +1,10 @@
-import json
 import test_tabs { BrowserTab, css, role }
-import ../fixtures { acme, birch, fill_in_work, open_desk, work }
+import ../fixtures { acme, birch, open_desk, store_member, work }
 import ../rules/helpers { day, issue_next, month, revise_from }
-import ../rules/team { Consultant }
 import ../rules/terms { Terms }
+import ../steps {
+  fill_in_work, form_problems, in_hand, log_work, preview_text, saved_team, table_rows,
+}
 
 with test_tabs
 
@@ -23,8 +24,7 @@ test "senior work is rounded, weighted and drawn in order, just as the preview s
 
 test "late work draws on the hours of its own day, and warns of what follows" {
   tab = open_desk("/clients/acme")
-  fill_in_work(tab, "Ada", "2027-03-10", "17h")
-  tab.click("Log it")
+  log_work(tab, "Ada", "2027-03-10", "17h")
   fill_in_work(tab, "Ada", "2027-02-26", "4h")
   expect preview_of(tab)[3..] == [
     "3h from February allowance",
@@ -63,7 +63,7 @@ test "each mistake is explained, and nothing is logged" {
   ] {
     tab.type(field, typed)
     tab.press_in("Time worked", "enter")
-    expect tab.texts(css("form .alert")) == [message]
+    expect form_problems(tab) == [message]
   }
 
   tab.click("Cancel")
@@ -97,11 +97,9 @@ test "a new consultant's grade is remembered" {
 
 test "nobody joins the team by work that's refused" {
   tab = open_desk("/clients/birch")
-  fill_in_work(tab, "Zoë", "2027-03-11", "10")
-  tab.click("Log it")
-  expect tab.texts(css("form .alert")) == ["That day hasn't come yet."]
-  tab.visit("/settings")
-  expect tab.texts(css(".team .name")) == ["Ada", "Sam"]
+  log_work(tab, "Zoë", "2027-03-11", "10")
+  expect form_problems(tab) == ["That day hasn't come yet."]
+  expect saved_team(tab) == [("Ada", false), ("Sam", true)]
 }
 
 test "a name that begins with a senior's doesn't keep their grade" {
@@ -140,20 +138,14 @@ fn type_by_letter(tab: BrowserTab, name: Str) {
 
 fn logged_on(tab: BrowserTab, date: Str) -> List<Text> {
   tab.visit("/clients/acme?tab=work")
-  tab.texts(css("tbody tr")).filter(line => line.starts_with("{date},"))
-}
-
-fn in_hand(tab: BrowserTab) -> List<Text> {
-  tab.visit("/clients/acme")
-  tab.texts(css(".queue h2"))
+  table_rows(tab).filter(line => line.starts_with("{date},"))
 }
 
 test "a mended name keeps the entry's grade, and another member's name brings theirs" {
   set_time_limit(2m)
   tab = open_desk("/log")
-  tab.click("Import work")
-  tab.type("Or paste rows", "Day,Client,Consultant,Hours,Grade\n2027-03-01,Acme,Smaira,2,senior")
-  for control in ["Preview", "Log 1 row"] { tab.click(control) }
+  preview_text(tab, "Day,Client,Consultant,Hours,Grade\n2027-03-01,Acme,Smaira,2,senior")
+  tab.click("Log 1 row")
   tab.reload()
   tab.click("Edit 2h by Smaira on Mar 1")
   type_by_letter(tab, "Samira")
@@ -218,14 +210,10 @@ test "a tick that overrules another member's grade outlasts a slip in their name
   }
 }
 
-fn join_team(tab: BrowserTab, id: Str, name: Str, grade: Grade) {
-  tab.store_file("consultants/{id}", json.encode(Consultant { name, grade }).bytes)
-}
-
 test "the form suggests each spelling on the team, and an exact match gives the grade" {
   tab = open_desk("/clients/birch")
-  join_team(tab, "straight", "Jo O'Neil", :standard)
-  join_team(tab, "curly", "Jo O’Neil", :senior)
+  store_member(tab, "straight", "Jo O'Neil", :standard)
+  store_member(tab, "curly", "Jo O’Neil", :senior)
   tab.click("Log work")
   tab.type("Consultant", "jo  o’")
   expect tab.texts(role(:option)).filter(it => it.starts_with("Jo")) == ["Jo O'Neil", "Jo O’Neil"]
@@ -244,14 +232,14 @@ test "an edit respells no name that it leaves alone, and retyping the team's cha
 
   for _ in 0..2 { issue_next(edit account) }
   tab = open_desk("/log", accounts: [account], today: "2027-04-01")
-  join_team(tab, "straight", "O'Neil", :senior)
+  store_member(tab, "straight", "O'Neil", :senior)
   tab.click("Edit 1h by O'Neil on Mar 9")
   tab.type("Consultant", "O’Neil")
   tab.click("Save")
   tab.click("Edit 1h by O’Neil on Mar 8")
   tab.type("What was done", "Call")
   tab.click("Save")
-  expect tab.texts(css("tbody tr"))[..2] == [
+  expect table_rows(tab)[..2] == [
     "Mar 9, 2027 Birch O'Neil 1h 1h 1h from March allowance Stated",
     "Mar 8, 2027 Birch O’Neil Call 1h 1h 1h from March allowance Late",
   ]

@@ -1,8 +1,11 @@
 import test_tabs { BrowserTab, css, open_tab }
-import ../fixtures { birch, fill_in_work, open_desk, work }
+import ../fixtures { birch, open_desk, stored_records, work }
 import ../rules/account { Account }
 import ../rules/helpers { day, issue_next, month, revise_from }
 import ../rules/terms { Terms }
+import ../steps {
+  download_backup, form_problems, in_hand, issue_statement, log_work, restore_backup,
+}
 
 with test_tabs
 
@@ -109,8 +112,7 @@ test "new terms replace later ones, though those were looked at on the way" {
 
 fn log_for_acme(tab: BrowserTab, length: Str) {
   tab.visit("/clients/acme?tab=contract")
-  fill_in_work(tab, "Ada", "2027-03-10", length)
-  tab.click("Log it")
+  log_work(tab, "Ada", "2027-03-10", length)
 }
 
 // The hours granted, the extra time and its price.
@@ -130,7 +132,7 @@ test "an open form is refused after another tab's new terms, but not after its w
   second.click("Save terms")
   first.type("Hours a month", "21")
   first.click("Save terms")
-  expect first.texts(css("form .alert")) == [
+  expect form_problems(first) == [
     "This client's terms have changed since this form was opened, perhaps in another tab. Cancel, and open it again.",
   ]
   expect charges_in_march(second) == ["24h", "2h", "$400.00"]
@@ -173,7 +175,7 @@ test "each mistake in a block is explained" {
   ] {
     tab.type(field, typed)
     tab.click("Save block")
-    expect tab.texts(css("form .alert")) == [message]
+    expect form_problems(tab) == [message]
   }
 }
 
@@ -193,13 +195,8 @@ fn change_last_day(tab: BrowserTab, client_id: Str, label: Str, date: Str) {
   expect tab.count(css("dialog")) == 0
 }
 
-// These two don't reload the page, so they show that it follows at once.
-fn in_hand(tab: BrowserTab) -> List<Text> {
-  tab.click(css("[role=tab]", text: "Burndown"))
-  tab.texts(css(".queue h2"))
-}
-
-// What each entry drew on, with the newest first.
+// What each entry drew on, with the newest first. Like `in_hand`, this doesn't reload the page, so
+// it shows that the page follows at once.
 fn draws(tab: BrowserTab) -> List<Text> {
   tab.click("Work")
   tab.texts(css(".draws"))
@@ -229,11 +226,8 @@ test "a block that's given longer is the same block, after a reload and in a bac
   expect blocks(tab) == ["Audit Mar 1, 2027 to Jun 30, 2027", "4h"]
 
   tab.visit("/settings")
-  tab.click("Download a backup")
   other = open_tab("/settings", browser: "other")
-  other.add_file("backup.json", "application/json", tab.downloads()[0].text().bytes)
-  other.drop_files(css(".drop-zone"), ["backup.json"])
-  other.click("Restore")
+  restore_backup(other, download_backup(tab))
   for it in [tab, other] {
     it.visit("/clients/acme?tab=contract")
     expect blocks(it) == ["Audit Mar 1, 2027 to Jun 30, 2027", "4h"]
@@ -265,8 +259,7 @@ test "a last day can be in the past, and changing it back puts everything as it 
 test "a block that's over can be given longer, and then covers work that was extra" {
   set_time_limit(2m)
   tab = open_desk("/clients/birch", accounts: [birch_with_sprint(3, "2027-03-04")])
-  fill_in_work(tab, "Ada", "2027-03-08", "10h")
-  tab.click("Log it")
+  log_work(tab, "Ada", "2027-03-08", "10h")
   expect draws(tab)[..2] == ["8h from March allowance 2h extra", "2h from March allowance"]
   change_last_day(tab, "birch", "Sprint", "2027-03-07")
   expect draws(tab)[..2] == ["10h from March allowance", "2h from Sprint"]
@@ -288,18 +281,18 @@ test "the forecast follows a new last day" {
 
 test "each mistake in a last day is explained, and the same day changes nothing" {
   tab = open_desk("/")
-  saved = tab.stored_file("accounts/acme")?.text()
+  saved = stored_records(tab, "acme")
   open_last_day(tab, "acme", "Audit")
   for (typed, message) in [
     ("", "Give the block's last day."),
     ("2027-02-28", "The last day can't be before the first."),
   ] {
     save_last_day(tab, typed)
-    expect tab.texts(css("form .alert")) == [message] and tab.count(css(".toast")) == 0
+    expect form_problems(tab) == [message] and tab.count(css(".toast")) == 0
   }
 
   save_last_day(tab, "2027-05-31")
-  expect tab.count(css("dialog")) == 0 and tab.stored_file("accounts/acme")?.text() == saved
+  expect tab.count(css("dialog")) == 0 and stored_records(tab, "acme") == saved
 }
 
 test "a last day isn't saved if another tab has removed or changed the block" {
@@ -316,7 +309,7 @@ test "a last day isn't saved if another tab has removed or changed the block" {
   }
 
   save_last_day(first, each("2027-06-30", "2027-05-31"))
-  expect first.texts(css("form .alert"))
+  expect form_problems(first)
     == ["This block has been removed or changed, perhaps in another tab. Take another look."]
   expect first.count(css(".toast")) == 0
   first.reload()
@@ -370,8 +363,7 @@ test "a block that has run for months is given longer, and statements go on as t
   expect tab.texts(css(".sheet")) == as_issued
 
   tab.visit("/clients/cedar/statements/2027-03")
-  tab.click("Issue statement")
-  tab.click("Issue")
+  issue_statement(tab)
   expect tab.texts(css(".stamp")) == ["Issued Apr 1, 2027"] and tab.count(css(".corrections")) == 0
   expect tab.texts(css(".tally"))
     == ["6h brought forward + 20h granted = 0h used + 17h expired + 9h carried forward"]
@@ -382,10 +374,10 @@ test "the form names the stated month whose figures a last day would change" {
   (was, last_day, stated) =
     each(("2027-03-20", "2027-01-31", "January"), ("2027-02-28", "2027-06-30", "February"))
   tab = open_desk("/", accounts: [stated_with_block(was)])
-  saved = tab.stored_file("accounts/cedar")?.text()
+  saved = stored_records(tab, "cedar")
   open_last_day(tab, "cedar", "Launch")
   save_last_day(tab, last_day)
-  expect tab.texts(css("form .alert"))
+  expect form_problems(tab)
     == ["That would change the figures for {stated} 2027, whose statement is out."]
-  expect tab.count(css(".toast")) == 0 and tab.stored_file("accounts/cedar")?.text() == saved
+  expect tab.count(css(".toast")) == 0 and stored_records(tab, "cedar") == saved
 }

@@ -1,12 +1,11 @@
 import json
 import test_tabs { BrowserTab, becomes_true, css, open_tab }
-import ../fixtures { acme, fill_in_work, open_desk, work }
+import ../fixtures { acme, open_desk, store_records, work }
 import ../rules/helpers { day, month, revise_from, tampered }
 import ../rules/terms { Terms }
+import ../steps { issue_statement, log_work, summary }
 
 with test_tabs
-
-fn summary(tab: BrowserTab) -> List<Text> { tab.texts(css(".summary tbody tr")) }
 
 test "a statement gives the hours used, expired and carried forward" {
   tab = open_desk("/clients/acme/statements/2027-02")
@@ -56,8 +55,7 @@ test "a draft is issued only when that's confirmed, and extra time is priced" {
   tab.click("Issue statement")
   tab.click("Cancel")
   expect tab.texts(css(".stamp")) == ["Draft"]
-  tab.click("Issue statement")
-  tab.click("Issue")
+  issue_statement(tab)
   tab.reload()
   expect tab.texts(css(".stamp")) == ["Issued Mar 10, 2027"]
     and not tab.is_visible("Issue statement")
@@ -76,8 +74,7 @@ test "a late entry leaves the issued statement alone, and is a correction on the
   tab = open_desk("/clients/acme/statements/2027-02")
   as_issued = tab.texts(css(".sheet"))
   tab.visit("/clients/acme")
-  fill_in_work(tab, "Ada", "2027-02-26", "9h")
-  tab.click("Log it")
+  log_work(tab, "Ada", "2027-02-26", "9h")
   tab.visit("/clients/acme/statements/2027-02")
   expect tab.texts(css(".sheet")) == as_issued
   tab.visit("/clients/acme/statements/2027-03")
@@ -99,7 +96,7 @@ test "a late entry leaves the issued statement alone, and is a correction on the
 test "a draft says so, and can't be issued, if the saved log has been altered" {
   tab = open_desk("/clients/acme/statements/2027-03", today: "2027-04-01")
   expect not tab.is_disabled("Issue statement") and tab.count(css(".alert")) == 0
-  tab.store_file("accounts/acme", tampered(json.encode(acme())).bytes)
+  store_records(tab, "acme", tampered(json.encode(acme())))
   tab.reload()
   expect tab.has_text(css(".alert"), "records have been altered")
   expect tab.is_disabled("Issue statement")
@@ -107,8 +104,7 @@ test "a draft says so, and can't be issued, if the saved log has been altered" {
 
 test "removing stated work credits it on the next statement" {
   tab = open_desk("/clients/birch/statements/2027-02")
-  tab.click("Issue statement")
-  tab.click("Issue")
+  issue_statement(tab)
   tab.click("Time log")
   tab.click("Remove 11h 40m by Ada on Feb 3")
   tab.visit("/clients/birch/statements/2027-03")
@@ -121,8 +117,7 @@ test "a statement isn't issued if another tab changes it during the question" {
   first = open_desk("/clients/birch/statements/2027-02")
   second = open_tab("/clients/birch")
   first.click("Issue statement")
-  fill_in_work(second, "Ada", "2027-02-26", "1h")
-  second.click("Log it")
+  log_work(second, "Ada", "2027-02-26", "1h")
   first.click("Issue")
   expect first.has_text(css(".toast"), "That has just changed")
   expect first.texts(css(".stamp")) == ["Draft"] and summary(first)[5] == "Charged as extra 3h"
@@ -133,10 +128,9 @@ test "the whole sheet is printed, and nothing else that the desk can see" {
   account.add_block("PO".repeat(60), 600, day("2027-03-01"), day("2027-04-15"))
   account.log(work("2027-03-10", 720, "x".repeat(200)), day("2027-03-10"))
   tab = open_desk("/clients/acme/statements/2027-03", accounts: [account], today: "2027-04-01")
-  tab.store_file("accounts/birch", "damaged".bytes)
+  store_records(tab, "birch", "damaged")
   tab.reload()
-  tab.click("Issue statement")
-  tab.click("Issue")
+  issue_statement(tab)
   expect becomes_true(5s, () => tab.is_visible("March's statement is issued."))
   expect tab.has_text(css(".alert"), "can't be read")
 
