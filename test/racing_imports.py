@@ -1,10 +1,12 @@
 #!/usr/bin/env -S python3 -B
 """An import, or its Undo, is pressed in the same instant as another tab's change."""
 from helpers.chromium import open_tab
-from two_tabs import ISSUE, WORK, Change, has_note, press_together, race, saved
+from helpers.races import (
+    ISSUE, LAST_MONTH, TODAY, WORK, Change, expect_no_faults, has_note, press_together, race, saved,
+)
 
 
-def previewing(note, client="Bluebell Foods", day="new Date()"):
+def previewing(note, client="Bluebell Foods", day=TODAY):
     return f"""
         await page.click("Import work")
         const row = `${{{day}.toLocaleDateString("sv")}},{client},Newcomer,1,{note}`
@@ -43,7 +45,7 @@ def race_for_one_yes(tab, changes):
 
 with open_tab() as tab:
     faults = [race(tab, order) for order in ((UNDO, WORK), (WORK, UNDO))]
-    late = importing("late work", day="new Date(new Date().setDate(0))")
+    late = importing("late work", day=LAST_MONTH)
     for order in [
         (importing("work"), importing("work")),
         (importing("work"), importing("the same newcomer's", client="Oakline Freight")),
@@ -51,4 +53,4 @@ with open_tab() as tab:
         (late, ISSUE),
     ]:
         faults.append(race_for_one_yes(tab, order))
-    assert not any(faults), "\n".join(filter(None, faults))
+    expect_no_faults(faults)

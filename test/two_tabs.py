@@ -3,41 +3,12 @@
 
 Each change has to be saved, unless its tab says that it was refused or the other erased the client.
 """
-from collections import namedtuple
-
 from helpers.chromium import open_tab
-
-# `steps` get as far as the last button, and return it. `is_made` looks at the saved account.
-Change = namedtuple("Change", "name path steps is_made erases", defaults=[False])
-
-CLIENT = "/clients/sample-5"  # This is Bluebell Foods, who has a statement due.
-
-
-def has_note(note):
-    return lambda account: any(it["report"]["note"] == note for it in account["entries"])
-
-
-def log(note, day="new Date()", path=CLIENT):
-    steps = f"""
-        await page.click("Log work")
-        await page.type("Consultant", "Ada")
-        await page.type("Day", {day}.toLocaleDateString("sv"))
-        await page.type("Time worked", "1h")
-        await page.type("What was done", "{note}")
-        return page.in_dialog("Log it")"""
-    return Change(f"log {note}", path, steps, has_note(note))
-
-
-WORK = log("work")
-LATE_WORK = log("late work", day="new Date(new Date().setDate(0))")
-ISSUE = Change(
-    "issue",
-    "/",
-    """await page.click("Bluebell Foods,")
-    await page.click("Issue statement")
-    return page.in_dialog("Issue")""",
-    lambda account: len(account["issued"]) == 3,
+from helpers.races import (
+    CLIENT, ISSUE, LATE_WORK, WORK, Change, expect_no_faults, has_note, log, press_together, race,
+    saved_account,
 )
+
 RESTORE_AS_IT_WAS = Change(
     "restore",
     "/settings",
@@ -137,44 +108,6 @@ OTHERS = [
 ]
 
 
-def press_together(tab, changes):
-    """Returns whether each change's tab says that it was refused."""
-    openings = ", ".join(f"['{it.path}', async page => {{ {it.steps} }}]" for it in changes)
-    return tab.run(f"""
-        const windows = [], buttons = []
-        for (const [path, get_ready] of [{openings}]) {{
-          windows.push(window.open(path))
-          buttons.push(await get_ready(steps(windows.at(-1))))
-        }}
-        buttons.forEach(press)
-        await tab.until_saved()
-        const refused = windows.map(it => steps(it).shows("perhaps in another tab"))
-        for (const it of windows) it.close()
-        return refused""")
-
-
-def saved(tab):
-    tab.visit("/settings")
-    return tab.run("return JSON.parse(await tab.download('Download a backup'))")
-
-
-def saved_account(tab, client_id):
-    return saved(tab)["accounts"].get(client_id)
-
-
-def race(tab, changes):
-    """Returns what went wrong, if anything."""
-    tab.start_afresh()
-    refused = press_together(tab, changes)
-    account = saved_account(tab, "sample-5")
-
-    # Late work changes the statement, so that can be refused if the work gets in first.
-    excused = [ISSUE] if LATE_WORK in changes and refused[changes.index(ISSUE)] else []
-    for change in [it for it in changes if it.erases] or changes:
-        if bool(change.is_made(account)) == (change in excused):
-            return f"{changes[0].name}, then {changes[1].name}: \"{change.name}\" went wrong"
-
-
 def race_for_a_real_client(tab, changes):
     """A restore may replace a sample client, but a real one's new statement has to outlast it."""
     tab.start_afresh()
@@ -197,15 +130,14 @@ def race_for_a_contract(tab, client_id, changes, refusals):
         return f"{changes[0].name}, then {changes[1].name}: a change to {client_id} went wrong"
 
 
-if __name__ == "__main__":
-    with open_tab() as tab:
-        pairs = [(ISSUE, LATE_WORK)] + [(it, WORK) for it in [ISSUE] + OTHERS]
-        faults = [race(tab, order) for pair in pairs for order in (pair, pair[::-1])]
-        for order in (ISSUE, RESTORE_AS_IT_WAS), (RESTORE_AS_IT_WAS, ISSUE):
-            faults.append(race_for_a_real_client(tab, order))
-        longer, work = last_day("2190-06-30"), log("work", path="/clients/sample-6")
-        for order in (longer, work), (work, longer):
-            faults.append(race_for_a_contract(tab, "sample-6", order, 0))
-        faults.append(race_for_a_contract(tab, "sample-6", (longer, last_day("2191-06-30")), 1))
-        faults.append(race_for_a_contract(tab, "sample-5", (terms(98), terms(99)), 1))
-        assert not any(faults), "\n".join(filter(None, faults))
+with open_tab() as tab:
+    pairs = [(ISSUE, LATE_WORK)] + [(it, WORK) for it in [ISSUE] + OTHERS]
+    faults = [race(tab, order) for pair in pairs for order in (pair, pair[::-1])]
+    for order in (ISSUE, RESTORE_AS_IT_WAS), (RESTORE_AS_IT_WAS, ISSUE):
+        faults.append(race_for_a_real_client(tab, order))
+    longer, work = last_day("2190-06-30"), log("work", path="/clients/sample-6")
+    for order in (longer, work), (work, longer):
+        faults.append(race_for_a_contract(tab, "sample-6", order, 0))
+    faults.append(race_for_a_contract(tab, "sample-6", (longer, last_day("2191-06-30")), 1))
+    faults.append(race_for_a_contract(tab, "sample-5", (terms(98), terms(99)), 1))
+    expect_no_faults(faults)

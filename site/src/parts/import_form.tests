@@ -331,7 +331,7 @@ test "each refused row has its own reason, and the others are still logged" {
 
 const shown_afresh = "The outcome has changed, perhaps in another tab, so nothing was logged. This is how it stands now."
 
-// test/two_tabs.py has them say it in the same instant.
+// These tabs take turns. In test/racing_imports.py, they say yes in the same instant.
 test "rows that two tabs say yes to are logged once" {
   set_time_limit(2m)
   first = open_desk("/log")
