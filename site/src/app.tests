@@ -15,6 +15,11 @@ test "the first visit shows the sample, and it's still there after a reload" {
   expect tab.texts(css(".client")) == cards
 }
 
+test "the sample is there whichever screen is visited first" {
+  tab = open_tab(each("/settings", "/nowhere"))
+  expect stored_records(tab, "sample-6") is not none
+}
+
 // Fifteen working days are left in March. Acme needs 18h and has 17h, so it runs dry on the last.
 // Birch needs 1h 30m and has 8h.
 test "the overview gives each client's hours and outlook, and the totals" {

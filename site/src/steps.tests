@@ -76,7 +76,6 @@ pub fn restore_backup(tab: BrowserTab, contents: Str) {
 }
 
 pub fn form_problems(tab: BrowserTab) -> List<Text> { tab.texts(css("form .alert")) }
-pub fn notices(tab: BrowserTab) -> List<Text> { tab.texts(css(".toast")) }
 pub fn table_rows(tab: BrowserTab) -> List<Text> { tab.texts(css("tbody tr")) }
 
 // The rows of a statement's figures.

@@ -1,6 +1,8 @@
 import test_tabs { BrowserTab, css }
 import ../fixtures { birch, open_desk }
-import ../steps { choose_from_menu, delete_client, log_work, rename_client }
+import ../steps {
+  choose_from_menu, delete_client, form_problems, log_work, rename_client, saved_hours,
+}
 
 with test_tabs
 
@@ -14,6 +16,20 @@ test "a new name doesn't reach an issued statement" {
   expect tab.texts(css(".sheet h2")) == ["Acme"]
   tab.visit("/clients/acme/statements/2027-03")
   expect tab.texts(css(".sheet h2")) == ["Apex"]
+}
+
+test "a name that's taken keeps the form open, and one that can't be saved closes it" {
+  tab = open_desk("/clients/acme")
+  rename_client(tab, "birch")
+  expect form_problems(tab) == ["There's already a client called birch."]
+  tab.type("Name", "ACME")
+  tab.click("Save name")
+  expect tab.count(css("dialog")) == 0
+  tab.set_storage_full(true)
+  rename_client(tab, "Apex")
+  expect tab.count(css("dialog")) == 0 and tab.is_visible("Your last change wasn't saved")
+  expect tab.has_text(css(".toast"), "This browser can't save that, so it hasn't been done.")
+  expect saved_hours(tab) == ["ACME 17h left", "Birch 8h left"]
 }
 
 test "an archived client leaves the overview, but their unstated work is still due" {

@@ -2,8 +2,9 @@ import test_tabs { BrowserTab, css, open_tab, wait }
 import ../fixtures { acme, birch, open_desk, store_account, work }
 import ../rules/helpers { day }
 import ../steps {
-  choose_from_menu, click_through, delete_client, drop_file, fill_in_work, issue_statement, notices,
-  preview_rows, preview_text, saved_hours, saved_sheet, saved_team, table_rows, timesheet_header,
+  add_client, choose_from_menu, click_through, delete_client, drop_file, fill_in_work,
+  form_problems, issue_statement, preview_rows, preview_text, saved_hours, saved_sheet, saved_team,
+  table_rows, timesheet_header,
 }
 
 with test_tabs
@@ -24,6 +25,7 @@ fn preview_file(tab: BrowserTab, bytes: [u8]) {
 
 // Each client's time to be charged, hours in hand before and after, added extra time and its cost.
 fn effects(tab: BrowserTab) -> List<Text> { tab.texts(css(".effects tbody tr")) }
+fn notices(tab: BrowserTab) -> List<Text> { tab.texts(css(".toast")) }
 fn previewed(tab: BrowserTab) -> List<Text> { tab.texts(css(".rows tbody tr")) }
 fn kinds(tab: BrowserTab) -> List<Text> { tab.texts(css(".verdict .badge")) }
 fn import_problems(tab: BrowserTab) -> List<Text> { tab.texts(css("dialog footer .alert")) }
@@ -250,6 +252,40 @@ test "names that look the same are one consultant's, in an import and in the for
     == [("Ada", false), ("Ada Lo", false), ("Kim Wu", false), ("O'Neil", true), ("Sam", true)]
 }
 
+test "an apostrophe's shape tells two clients apart, and case doesn't" {
+  set_time_limit(2m)
+  tab = open_desk("/")
+  for name in ["O'Neil", "O’Neil"] {
+    add_client(tab, name, hours: "5")
+    tab.click("Overview")
+  }
+
+  add_client(tab, "o'neil")
+  expect form_problems(tab) == ["There's already a client called o'neil."]
+  click_through(tab, ["Cancel", "Time log"])
+  preview_rows(tab, ["2027-03-08,o’neil,Ada,2,"])
+  tab.click("Log 1 row")
+  expect saved_hours(tab)[2..] == ["O'Neil 5h left", "O’Neil 3h left"]
+}
+
+test "the form and an import each read a time in their own way" {
+  tab = open_desk("/clients/acme")
+  fill_in_work(tab, "Ada", "2027-03-08", "2")
+  expect tab.texts(css(".preview dd"))[0] == "2m"
+  tab.type("Time worked", "1h30")
+  expect tab.texts(css(".preview dd"))[0] == "1h 30m"
+  tab.type("Time worked", "1.3333333")
+  tab.click("Log it")
+  expect form_problems(tab) == ["Give a time such as 45m, 1:30 or 1.5h."]
+  click_through(tab, ["Cancel", "Time log"])
+  preview_rows(tab, ["2", "1h30", "1.3333333"].map(it => "2027-03-08,Acme,Ada,{it},"))
+  expect previewed(tab) == [
+    "2 2027-03-08 Acme Ada 2h 2h New",
+    "3 2027-03-08 Acme Ada 1h30 Skipped Refused The hours have to be written like 2, 1.5, 1,5 or 1:30.",
+    "4 2027-03-08 Acme Ada 1h 20m 1h 30m New",
+  ]
+}
+
 test "an entry accounts for its exact match, and the rows around that are new" {
   tab = open_desk("/log")
   preview_rows(tab, [chasing, follow_up, follow_up])
@@ -397,6 +433,20 @@ test "the notice stays through time and other screens, and its Undo brings the h
   expect tab.is_visible("Removed 4 entries.") and not tab.is_visible("Undo")
   expect saved_hours(tab) == ["Acme 17h left", "Birch 8h left"]
   expect saved_team(tab) == [("Ada", false), ("Noor", false), ("Sam", true)]
+}
+
+test "each tab's Undo takes back its own import" {
+  set_time_limit(2m)
+  (first, second) = (open_desk("/log"), open_tab("/log"))
+  for (tab, hours) in [(first, 2), (second, 3)] {
+    preview_rows(tab, ["2027-03-08,Acme,Ada,{hours},"])
+    tab.click("Log 1 row")
+  }
+
+  for (tab, left) in [(first, "Acme 14h left"), (second, "Acme 17h left")] {
+    tab.click("Undo")
+    expect tab.is_visible("Removed 1 entry.") and saved_hours(tab)[0] == left
+  }
 }
 
 test "Undo credits what has been stated since, and leaves what has been edited" {

@@ -3,7 +3,8 @@ import ../fixtures { acme, birch, open_desk, store_member, work }
 import ../rules/helpers { day, issue_next, month, revise_from }
 import ../rules/terms { Terms }
 import ../steps {
-  fill_in_work, form_problems, in_hand, log_work, preview_text, saved_team, table_rows,
+  click_through, fill_in_work, form_problems, in_hand, log_work, preview_text, saved_sheet,
+  saved_team, summary, table_rows,
 }
 
 with test_tabs
@@ -132,6 +133,20 @@ test "a tick isn't passed on to the next newcomer to be logged" {
   expect not tab.is_checked("Senior time")
 }
 
+test "in new work, a tick against a member's grade lasts only while their name does" {
+  tab = open_desk("/clients/acme")
+  fill_in_work(tab, "Sam", "2027-03-10", "2h")
+  tab.click("Senior time")
+  tab.type("Consultant", "Samx")
+  expect not tab.is_checked("Senior time")
+  tab.type("Consultant", "Sam")
+  expect tab.is_checked("Senior time")
+  click_through(tab, ["Senior time", "Log it"])
+  expect in_hand(tab) == ["15h in hand"]
+  expect logged_on(tab, "Mar 10") == ["Mar 10, 2027 Sam 2h 2h 2h from March allowance Open"]
+  expect saved_team(tab) == [("Ada", false), ("Sam", true)]
+}
+
 fn type_by_letter(tab: BrowserTab, name: Str) {
   for size in 0..=name.size { tab.type("Consultant", name.first_bytes(size)) }
 }
@@ -208,6 +223,22 @@ test "a tick that overrules another member's grade outlasts a slip in their name
     tab.type("Consultant", name)
     expect not tab.is_checked("Senior time")
   }
+}
+
+test "stated work that moves to another client and a newcomer is taken back, and charged afresh" {
+  set_time_limit(2m)
+  tab = open_desk("/")
+  february = saved_sheet(tab, "acme", "2027-02")
+  click_through(tab, ["Time log", "Edit 11h 50m by Ada on Feb 15"])
+  tab.type(css("dialog select"), "Birch")
+  tab.type("Consultant", "Kim")
+  click_through(tab, ["Senior time", "Save"])
+  expect saved_sheet(tab, "acme", "2027-02") == february
+  expect saved_sheet(tab, "acme", "2027-03").has("Feb 15 Ada Migration 11h 50m −12h Taken back")
+  expect summary(tab)[2..4] == ["Used 12h −12h 0h", "Expired 8h +12h 20h"]
+  tab.visit("/clients/birch/statements/2027-02")
+  expect summary(tab)[5..] == ["Charged as extra 20h", "To pay for extra time €1,800.00"]
+  expect saved_team(tab) == [("Ada", false), ("Kim", true), ("Sam", true)]
 }
 
 test "the form suggests each spelling on the team, and an exact match gives the grade" {

@@ -110,6 +110,23 @@ test "new terms replace later ones, though those were looked at on the way" {
   expect tab.texts(css(".period"))[0].ends_with("Extra time is €90.00 an hour")
 }
 
+test "a field that's changed back follows the month, and one that a month agrees with doesn't" {
+  set_time_limit(2m)
+  tab = open_desk("/clients/acme?tab=contract")
+  hours = "Hours a month"
+  june = ("From", "June 2027")
+  change_terms(tab, [june, (hours, "40")])
+  tab.click("Save terms")
+  change_terms(tab, [(hours, "30"), (hours, "20"), june])
+  expect tab.value(hours) == "40.00"
+  tab.click("Cancel")
+  change_terms(tab, [(hours, "40"), june, ("From", "April 2027")])
+  expect tab.value(hours) == "40"
+  tab.click("Save terms")
+  expect tab.texts(css(".period")).map(it => it.cut(',').0)
+    == ["From April 2027 40h a month", "From February 2027 20h a month"]
+}
+
 fn log_for_acme(tab: BrowserTab, length: Str) {
   tab.visit("/clients/acme?tab=contract")
   log_work(tab, "Ada", "2027-03-10", length)
@@ -314,6 +331,16 @@ test "a last day isn't saved if another tab has removed or changed the block" {
   expect first.count(css(".toast")) == 0
   first.reload()
   expect blocks(first) == left and in_hand(first) == [hours]
+}
+
+test "a block isn't removed if another tab has changed it during the question" {
+  first = open_desk("/clients/acme?tab=contract")
+  first.click("Remove Audit")
+  change_last_day(open_tab("/"), "acme", "Audit", "2027-06-30")
+  first.click(css("dialog .danger"))
+  expect first.is_visible("That has just changed, perhaps in another tab. Take another look.")
+  first.reload()
+  expect blocks(first) == ["Audit Mar 1, 2027 to Jun 30, 2027", "4h"]
 }
 
 test "a last day that can't be saved isn't announced" {
