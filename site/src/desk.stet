@@ -40,9 +40,9 @@ pub live team = vault.consultants
   .map((id, consultant) => Member { id, consultant })
   .sorted_by(member => unicode.name_key(member.consultant.name))
 
-pub fn find_consultant(name: Str) -> Consultant? {
-  member_called(name, @team.map(it => it.consultant))
-}
+pub live consultants = @team.map(it => it.consultant)
+
+fn find_consultant(name: Str) -> Consultant? { member_called(name, @consultants) }
 
 pub fn find(id: Str) -> Client? { @clients.first_where(client => client.id == id) }
 
@@ -151,7 +151,7 @@ pub fn restore(client_id: Text, entry: Entry) {
 
 // What an import would do if nothing here changed first.
 pub fn plan_for_import(rows: [Row], ticked: Set<Int>) -> ImportPlan {
-  plan_import(rows, ticked, vault.accounts, @team.map(it => it.consultant), @today)
+  plan_import(rows, ticked, vault.accounts, @consultants, @today)
 }
 
 // Carries out the plan that was shown, unless it's no longer the plan. Any client's name, or

@@ -3,7 +3,7 @@ import json
 import test_tabs { BrowserTab, open_blank_tab, wait }
 import ./rules/account { Account }
 import ./rules/books { Report }
-import ./rules/helpers { day, issue_next, month }
+import ./rules/helpers { ada_and_sam, day, issue_next, month }
 import ./rules/team { Consultant }
 import ./rules/terms { Grade, Terms }
 
@@ -51,8 +51,7 @@ pub fn open_desk(
   tab.store(:local, "has-visited", "true")
   tab.visit("/")
   for account in accounts { store_account(tab, account) }
-  store_member(tab, "ada", "Ada", :standard)
-  store_member(tab, "sam", "Sam", :senior)
+  for it in ada_and_sam { store_member(tab, it.name.lower_ascii(), it.name, it.grade) }
   tab.visit(address)
   tab
 }

@@ -7,11 +7,12 @@ import widgets/combobox
 import widgets/toasts
 import ../desk { Client }
 import ../rules/books { Entry, Report }
+import ../rules/grading { Grading }
 import ../rules/lengths { show }
 import ../rules/preview { Preview, preview }
 import ../rules/repeats { Repeat, repeat_among }
 import ../rules/team { consultant_key }
-import ../rules/terms { Grade, Worked }
+import ../rules/terms { Worked }
 import ../vault
 import ../words { Problem }
 import ./draws { Draws }
@@ -22,8 +23,7 @@ data Original { client_id: Text, entry: Entry }
 data Draft {
   original: Original? = none,
   client_id: Text,
-  consultant: Text = "",
-  is_senior: Bool = false,
+  who: Grading,
   day: Date?,
   length: Text = "",
   note: Text = "",
@@ -33,15 +33,18 @@ var opened_with: Draft? = none
 
 pub fn open(client_id: Str = "") {
   only_client = if desk.active_clients is [client] { client.id } else { "" }
-  @opened_with = Draft { client_id: desk.find(client_id)?.id else only_client, day: desk.today }
+  @opened_with = Draft {
+    client_id: desk.find(client_id)?.id else only_client,
+    who: Grading.of_new_work(),
+    day: desk.today,
+  }
 }
 
 pub fn open_entry(client_id: Str, entry: Entry) {
   @opened_with = Draft {
     original: Original { client_id, entry },
     client_id,
-    consultant: entry.report.consultant,
-    is_senior: entry.report.grade == :senior,
+    who: Grading.of_edit(entry.report),
     day: entry.report.day,
     length: show(entry.report.worked),
     note: entry.report.note,
@@ -59,8 +62,13 @@ fn Draft.report(self) -> Report {
   minutes = lengths.parse(@length)
     else fail Problem { message: "Give a time such as 45m, 1:30 or 1.5h." }
   worked = Worked.of(minutes) else fail Problem { message: "The time has to be from 1m to 24h." }
-  grade = if @is_senior { Grade.senior } else { Grade.standard }
-  Report { day, consultant: unicode.trim(@consultant), grade, worked, note: unicode.trim(@note) }
+  Report {
+    day,
+    consultant: unicode.trim(@who.name),
+    grade: @who.grade,
+    worked,
+    note: unicode.trim(@note),
+  }
 }
 
 fn Draft.preview(self, client: Client, today: Date) -> (Report, Preview)? {
@@ -101,37 +109,14 @@ view WorkForm(first: Draft, on.close) {
   var problem: Text? = none
   var stays_open = false
   var is_saving = false
+  live names = desk.consultants
+    .map(it => it.name)
+    .filter(name => text_search.contains(consultant_key(name), consultant_key(@draft.who.name)))
 
-  // The grade for a name that doesn't bring its own. That's the entry's, or what was ticked.
-  var is_senior_otherwise = first.is_senior
-
-  // In an edit, that goes for the entry's own consultant too, and whoever the tick was meant for.
-  var ticked_for = first.consultant
-  live names = desk.team
-    .map(it => it.consultant.name)
-    .filter(name => text_search.contains(consultant_key(name), consultant_key(@draft.consultant)))
-
-  fn set_consultant(name: Str) {
-    // On the way to "Samira" the field says "Sam", whose grade mustn't be left behind.
-    known = desk.find_consultant(name)
-    if known != desk.find_consultant(@draft.consultant) {
-      is_given_away = first.original is none
-        or [first.consultant, @ticked_for].all(it => desk.find_consultant(it) != known)
-      @draft.is_senior = if known is some(member) and is_given_away {
-        member.grade == :senior
-      } else {
-        @is_senior_otherwise
-      }
-    }
-
-    @draft.consultant = name
-  }
+  fn set_consultant(name: Str) { @draft.who.set_name(name, desk.consultants) }
 
   fn set_senior(is_senior: Bool) {
-    @draft.is_senior = is_senior
-    if first.original is not none or desk.find_consultant(@draft.consultant) is none {
-      (@is_senior_otherwise, @ticked_for) = (is_senior, @draft.consultant)
-    }
+    @draft.who.tick(if is_senior { :senior } else { :standard }, desk.consultants)
   }
 
   fn submit() {
@@ -143,7 +128,8 @@ view WorkForm(first: Draft, on.close) {
 
     @is_saving = false
     if not @stays_open { return on.close() }
-    (@draft.length, @draft.note, @problem, @is_senior_otherwise) = ("", "", none, false)
+    (@draft.length, @draft.note, @problem) = ("", "", none)
+    @draft.who.begin_another()
     Window.focus("length")
   }
 
@@ -168,7 +154,7 @@ view WorkForm(first: Draft, on.close) {
       <label>
         "Consultant"
         <combobox.Combobox
-          text={@draft.consultant}
+          text={@draft.who.name}
           options={@names}
           mode={:suggest}
           autofocus={not first.client_id.is_empty()}
@@ -189,7 +175,7 @@ view WorkForm(first: Draft, on.close) {
       </label>
     </div>
     <label>
-      <input type="checkbox" checked={@draft.is_senior} on.change={set_senior(checked)}/>
+      <input type="checkbox" checked={@draft.who.grade == :senior} on.change={set_senior(checked)}/>
       "Senior time"
     </label>
     <label>"What was done" <input autocomplete="off" value={edit @draft.note}/></label>

@@ -4,7 +4,13 @@ import ./account { Account }
 import ./books { Report }
 import ./calendar { days_after }
 import ./ledger { Balance }
+import ./team { Consultant }
 import ./terms { Grade, Terms, Worked }
+
+pub const ada_and_sam: List<Consultant> = [
+  Consultant { name: "Ada", grade: :standard },
+  Consultant { name: "Sam", grade: :senior },
+]
 
 pub fn day(text: Str) -> Date { Date.parse(text) else panic("that isn't a date") }
 pub fn month(text: Str) -> YearMonth { YearMonth.parse(text) else panic("that isn't a month") }

@@ -1,14 +1,9 @@
 import ../fixtures { acme, birch }
 import ./forecast { forecast }
-import ./helpers { day, issue_next, month, revise_from }
+import ./helpers { ada_and_sam, day, issue_next, month, revise_from }
 import ./terms { Grade, Terms }
 
 const today = Date { year: 2027, month: 3, day: 10 }
-
-const staff: List<Consultant> = [
-  Consultant { name: "Ada", grade: :standard },
-  Consultant { name: "Sam", grade: :senior },
-]
 
 fn desk_of(accounts: [Account]) -> Map<Text, Account> {
   Map.of(accounts, it => (it.name.lower_ascii(), it))
@@ -23,7 +18,7 @@ fn plan_of(
   ticked: List<Int> = [],
   accounts: List<Account> = [acme(), birch()],
 ) -> ImportPlan {
-  plan_import(rows_of(lines), Set.of(ticked), desk_of(accounts), staff, today)
+  plan_import(rows_of(lines), Set.of(ticked), desk_of(accounts), ada_and_sam, today)
 }
 
 fn verdicts(plan: ImportPlan) -> List<Verdict> { plan.outcomes.map(it => it.verdict) }
@@ -77,7 +72,7 @@ test "removed work accounts for no row, even before it has been credited" {
 
 test "a row is refused if two clients have its name" {
   accounts = Map.of([1, 2], id => ("{id}", birch()))
-  plan = plan_import(rows_of(["2027-03-08,Birch,Ada,1"]), Set<Int>(), accounts, staff, today)
+  plan = plan_import(rows_of(["2027-03-08,Birch,Ada,1"]), Set<Int>(), accounts, ada_and_sam, today)
   expect verdicts(plan) == [:refused(:shared_name)]
 }
 
@@ -143,7 +138,7 @@ fn Desk.type_in(edit self, row: Row) {
 }
 
 fn desk_after(earlier: [Drawn]) -> Desk {
-  var desk = Desk { accounts: desk_of([acme(), birch()]), team: staff }
+  var desk = Desk { accounts: desk_of([acme(), birch()]), team: ada_and_sam }
   for row in rows_of(earlier.map(it => it.line())) {
     desk.type_in(row) catch _ {}
   }
