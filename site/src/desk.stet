@@ -190,9 +190,6 @@ fn log_as_shown(turn: Turn, import_id: Text, rows: [Row], ticked: Set<Int>, show
   })
 }
 
-// A turn can't hand a result to its caller, so an undo leaves it here, under the import's id.
-var taken_back = Map<Text, List<Entry>>()
-
 // Returns the entries that were removed. Any of these clients may have been deleted since.
 pub fn undo_import(import_id: Text, client_ids: List<Text>) -> List<Entry> {
   await in_turn(client_ids, turn => {
@@ -202,10 +199,8 @@ pub fn undo_import(import_id: Text, client_ids: List<Text>) -> List<Entry> {
       vault.withdraw_import(turn, id, import_id)
     }
 
-    @taken_back[import_id] = removed
+    removed
   })
-
-  @taken_back.swap_remove(import_id) else panic("the turn ended without doing its work")
 }
 
 pub fn issue(client_id: Text, shown: Statement) {
@@ -270,18 +265,15 @@ pub fn unreadable_lost_to(plan: Plan) -> Int {
   vault.unreadable_accounts.count(id => not plan.spares(id))
 }
 
-// A turn can't hand a result to its caller, so a restore leaves its plan here.
-var carried_out: Plan? = none
-
 // Returns what was really done. Another tab may have issued a statement since the question was put.
 pub fn restore_backup(saved: Backup) -> Plan {
-  claim before vault.add(_, account) { account.is_reconciled() }
+  claim never uses vault.add except [replace_with]
 
-  await in_turn([], turn => { @carried_out = await replace_with(turn, saved) }, is_for_all: true)
-  @carried_out.take() else panic("the turn ended without doing its work")
+  await in_turn([], turn => await replace_with(turn, saved), is_for_all: true)
 }
 
 fn replace_with(turn: Turn, saved: Backup) -> Plan {
+  claim before vault.add(_, account) { account.is_reconciled() }
   claim before vault.erase(_, id) { last plan_for(saved) returned plan and not plan.spares(id) }
   claim before vault.add(id, account) {
     last plan_for(saved) returned plan and plan.restored.get(id) == account

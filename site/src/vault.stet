@@ -34,34 +34,56 @@ pub live has_failed =
 // the accounts that are known to be up to date.
 pub check Turn { pub ids: List<Text> }
 
-// A lock's callback can't hand a refusal to its caller, so it leaves it here.
-var refusals = Map<Text, Refusal>()
-
 // Does `work` while no other tab can, on these accounts as they were last saved by any tab. It
-// returns once the changes are on disk. With `is_for_all`, every other account is up to date too,
-// and so is the team.
-pub fn in_turn(ids: List<Text>, work: fn(Turn) fails Refusal, is_for_all: Bool = false)
-    fails Refusal {
+// returns what `work` did, once the changes are on disk. With `is_for_all`, every other account is
+// up to date too, and so is the team.
+pub fn in_turn<T: Owned>(
+  ids: List<Text>,
+  work: fn(Turn) -> T fails Refusal,
+  is_for_all: Bool = false,
+) -> T fails Refusal {
   if @is_unavailable { return await work(Turn { ids }) }
 
   // A browser has locks only for a site that's served over https, or from its own machine.
   if not navigator.supports("locks") { return await save_on_latest(ids, work, is_for_all) }
+
+  // A lock's callback can't hand anything to its caller, so it only holds the lock, and the work is
+  // done beside it. However the work ends, the race stops the callback, which lets the lock go.
   ticket = page.uuid()
+  await race(
+    () => await hold_lock(ticket),
+    () => {
+      await until @lock_holder == ticket
+      await save_on_latest(ids, work, is_for_all)
+    },
+  )
+}
+
+// The ticket of this tab's latest turn to have been given the lock.
+var lock_holder: Text? = none
+
+fn hold_lock(ticket: Text) -> never fails Refusal {
   _ = await navigator.locks.request("vault", _ => {
-    await save_on_latest(ids, work, is_for_all) catch refusal { @refusals[ticket] = refusal }
+    @lock_holder = ticket
+    await until false
   }) catch _ {
     fail Refusal.cant_save
   }
 
-  if @refusals.swap_remove(ticket) is some(refusal) { fail refusal }
+  panic("the lock is held until this is stopped")
 }
 
-fn save_on_latest(ids: List<Text>, work: fn(Turn) fails Refusal, is_for_all: Bool) fails Refusal {
+fn save_on_latest<T: Owned>(
+  ids: List<Text>,
+  work: fn(Turn) -> T fails Refusal,
+  is_for_all: Bool,
+) -> T fails Refusal {
   await settle()
   for id in if is_for_all { await all_ids() } else { ids } { await catch_up(id) }
   if is_for_all { await catch_up_on_team() }
-  await work(Turn { ids })
+  done = await work(Turn { ids })
   await settle()
+  done
 }
 
 // Another tab may have added or erased an account that this one hasn't heard about yet.
