@@ -9,7 +9,7 @@ import ./rules/books { Entry, Report }
 import ./rules/contract { Block, Contract }
 import ./rules/forecast { Forecast, forecast, recent_pace }
 import ./rules/import_plan { ImportPlan, plan_import, reports_for }
-import ./rules/restore { Plan, altered, is_sample, plan_restore, sample_prefix }
+import ./rules/restore { RestorePlan, altered, is_sample, plan_restore, sample_prefix }
 import ./rules/statement { Statement }
 import ./rules/team { Consultant, member_called }
 import ./rules/terms { Allowance, Grade, Terms }
@@ -24,9 +24,6 @@ pub Backup is Json { is_saved = true }
 
 pub var today = local_today()
 
-pub live is_loading = vault.is_loading
-pub live is_unavailable = vault.is_unavailable
-pub live unreadable = vault.unreadable_accounts.size
 pub live has_sample = vault.accounts.any((id, _) => is_sample(id))
 
 pub live clients = by_name(vault.accounts.map((id, account) => client_of(id, account, @today)))
@@ -69,7 +66,7 @@ fn by_name(take clients: List<Client>) -> List<Client> {
 }
 
 task greet_first_visit {
-  run while not @is_loading
+  run while not vault.is_loading
 
   if not vault.has_visited and vault.accounts.is_empty() { load_sample() }
   vault.note_visit()
@@ -145,8 +142,8 @@ pub fn withdraw(client_id: Text, seen: Entry) {
   await change(client_id, account => { account.withdraw(seen) })
 }
 
-pub fn restore(client_id: Text, entry: Entry) {
-  await change(client_id, account => account.restore(entry))
+pub fn put_back(client_id: Text, entry: Entry) {
+  await change(client_id, account => account.put_back(entry))
 }
 
 // What an import would do if nothing here changed first.
@@ -204,7 +201,7 @@ pub fn undo_import(import_id: Text, client_ids: List<Text>) -> List<Entry> {
 }
 
 pub fn issue(client_id: Text, shown: Statement) {
-  if @is_unavailable { fail Refusal.cant_save }
+  if vault.is_unavailable { fail Refusal.cant_save }
   await change(client_id, account => account.issue(shown, @today))
 }
 
@@ -250,40 +247,43 @@ pub fn backup() -> Backup {
 }
 
 // What a restore would do if nothing here changed first.
-pub fn plan_for(saved: Backup) -> Plan {
+pub fn plan_for_restore(saved: Backup) -> RestorePlan {
   plan = plan_restore(vault.accounts, saved.accounts)
   plan.refuse_shared_names(vault.accounts)
   plan
 }
 
 // The names of the altered clients whom this plan would replace or erase.
-pub fn altered_lost_to(plan: Plan) -> List<Text> {
+pub fn altered_lost_to(plan: RestorePlan) -> List<Text> {
   altered(vault.accounts).filter((id, _) => not plan.spares(id)).values()
 }
 
-pub fn unreadable_lost_to(plan: Plan) -> Int {
+pub fn unreadable_lost_to(plan: RestorePlan) -> Int {
   vault.unreadable_accounts.count(id => not plan.spares(id))
 }
 
 // Returns what was really done. Another tab may have issued a statement since the question was put.
-pub fn restore_backup(saved: Backup) -> Plan {
+pub fn restore_backup(saved: Backup) -> RestorePlan {
   claim never uses vault.add except [replace_with]
 
   await in_turn([], turn => await replace_with(turn, saved), is_for_all: true)
 }
 
-fn replace_with(turn: Turn, saved: Backup) -> Plan {
+fn replace_with(turn: Turn, saved: Backup) -> RestorePlan {
   claim before vault.add(_, account) { account.is_reconciled() }
-  claim before vault.erase(_, id) { last plan_for(saved) returned plan and not plan.spares(id) }
+  claim before vault.erase(_, id) {
+    last plan_for_restore(saved) returned plan and not plan.spares(id)
+  }
+
   claim before vault.add(id, account) {
-    last plan_for(saved) returned plan and plan.restored.get(id) == account
+    last plan_for_restore(saved) returned plan and plan.restored.get(id) == account
   }
 
   // A restore that's refused changes nothing.
-  claim before vault.with_team { last plan_for(saved) returned _ }
+  claim before vault.with_team { last plan_for_restore(saved) returned _ }
   claim vault.remove_consultant never called and vault.set_consultant never called
 
-  plan = plan_for(saved)
+  plan = plan_for_restore(saved)
 
   // A member who differs is replaced and not written over, so that the restore can be called off.
   joining = saved.consultants.filter((id, it) => vault.consultants.get(id) != it)

@@ -39,9 +39,9 @@ pub view Layout(children: view()) {
       </nav>
       <div><commands.SearchButton/></div>
     </header>
-    <main class="flow" aria-busy={desk.is_loading}>
+    <main class="flow" aria-busy={vault.is_loading}>
       <StorageNotice/>
-      if vault.has_failed { <SaveFailed/> } else if not desk.is_loading { children() }
+      if vault.has_failed { <SaveFailed/> } else if not vault.is_loading { children() }
     </main>
     <WorkDialog/>
     <commands.Palette/>

@@ -135,7 +135,7 @@ action remove(row: LogRow) {
   await desk.withdraw(row.client_id, entry) catch refusal { return words.complain(refusal) }
   credit = if entry.stated_in is none { "" } else { " The next statement will credit it." }
   if await toasts.show_with_button("Removed {row.title()}.{credit}", "Undo") {
-    await desk.restore(row.client_id, entry) catch refusal { words.complain(refusal) }
+    await desk.put_back(row.client_id, entry) catch refusal { words.complain(refusal) }
   }
 }
 

@@ -6,13 +6,14 @@ import ../vault
 import ../words
 
 pub view StorageNotice() {
-  if desk.is_unavailable {
+  unreadable = vault.unreadable_accounts.size
+  if vault.is_unavailable {
     <p class="alert danger storage" role="alert">
       "This browser won't let the page save, so changes will be lost when it closes."
     </p>
-  } else if desk.unreadable > 0 {
+  } else if unreadable > 0 {
     <p class="alert danger storage" role="alert">
-      "{desk.unreadable.with_noun("client's", "clients'")} saved records can't be read, and are left out of every figure. Restoring a backup will replace them."
+      "{unreadable.with_noun("client's", "clients'")} saved records can't be read, and are left out of every figure. Restoring a backup will replace them."
     </p>
   }
 }

@@ -61,12 +61,12 @@ pub type Account {
   }
   claim every method except [issue] { @issued.size == old @issued.size }
   // No work is lost or changed along the way.
-  claim every method except [log, log_import, amend, withdraw, withdraw_import, restore] {
+  claim every method except [log, log_import, amend, withdraw, withdraw_import, put_back] {
     @entries.size == old @entries.size and every i, entry in old @entries {
       @entries[i].report == entry.report and @entries[i].import_id == entry.import_id
     }
   }
-  claim every method except [amend, withdraw, withdraw_import, restore, issue] {
+  claim every method except [amend, withdraw, withdraw_import, put_back, issue] {
     @withdrawn == old @withdrawn
   }
   // Only a change of terms or of blocks alters what the client has bought.
@@ -340,7 +340,7 @@ pub fn Account.amend(edit self, seen: Entry, report: Report, today: Date) -> ign
 }
 
 // Undoes `withdraw`. If a statement has credited the entry since then, it comes back as late work.
-pub fn Account.restore(edit self, entry: Entry) {
+pub fn Account.put_back(edit self, entry: Entry) {
   claim if fails {
     identical(self, old self)
   } else {

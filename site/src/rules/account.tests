@@ -37,18 +37,18 @@ test "a late entry is a correction on the next statement, and on no later one" {
   expect account.next_statement().corrections() == Balance.zero()
 }
 
-test "withdrawing stated work credits it, and restoring it cancels the credit" {
+test "withdrawing stated work credits it, and putting it back cancels the credit" {
   var account = ten_hours()
   logged = account.log(report("2026-01-10", 660), day("2026-02-01"))
   issue_next(edit account)
   entry = account.withdraw(logged)
   expect figures(account.next_statement().corrections()) == [0, -600, 360, 240, -60]
   expect account.next_statement().cost() == -120
-  account.restore(entry)
+  account.put_back(entry)
   expect not account.next_statement().has_corrections()
-  expect account.restore(entry) fails :out_of_date
+  expect account.put_back(entry) fails :out_of_date
   account = ten_hours()
-  expect account.restore(entry) fails :out_of_date
+  expect account.put_back(entry) fails :out_of_date
 }
 
 test "an edit keeps its turn only if the entry is on no statement, and its day is the same" {
@@ -85,18 +85,18 @@ test "taking back an import leaves what was edited, even back again, and what it
   account.log_import("first", [same, same, same], today)
   account.log_import("second", [same], today)
   account.amend(account.amend(account.entries[1], report("2026-01-10", 45), today), same, today)
-  account.restore(account.withdraw(copy account.entries[2]))
+  account.put_back(account.withdraw(copy account.entries[2]))
   account.withdraw_import("first")
   expect account.entries.map(entry => entry.id) == [1, 2, 5]
 }
 
 // A backup can put another contract under the same id, while Undo is still on offer.
-test "work from before the contract isn't restored" {
+test "work from before the contract isn't put back" {
   var earlier = Account("Acme", :usd, month("2025-12"), Terms { monthly: 600 })
   entry = earlier.log(report("2025-12-31", 30), day("2026-01-15"))
   var account = ten_hours()
   account.withdraw(account.log(report("2026-01-01", 30), day("2026-01-15")))
-  expect account.restore(entry) fails :before_contract(_)
+  expect account.put_back(entry) fails :before_contract(_)
 }
 
 test "what was bought for a stated month can't change" {
@@ -297,7 +297,7 @@ type Step =
   | withdraw_import(Few)
   | amend(Few, Offset?, Worked)
   | withdraw(Few)
-  | restore
+  | put_back
   | add_block(Offset, Offset, Worked)
   | remove_block(Few)
   | change_last_day(Few, Offset)
@@ -322,7 +322,7 @@ fn play(edit account: Account, edit bin: List<Entry>, step: Step) {
     :withdraw(id) => if account.entries.first_where(it => it.id == id) is some(entry) {
       bin.push(account.withdraw(entry))
     }
-    :restore => if bin.pop() is some(entry) { account.restore(entry) }
+    :put_back => if bin.pop() is some(entry) { account.put_back(entry) }
     :add_block(from, through, minutes) =>
       account.add_block("", minutes, days_after(first, from), days_after(first, through))
     :remove_block(id) => if account.contract.blocks.first_where(it => it.id == id) is some(block) {

@@ -12,14 +12,18 @@ pub data Kept { name: Text, month: YearMonth }
 
 // Any client here who isn't spared is erased, and then the `restored` ones are brought in. Those
 // who are left out have the names that the backup gives them.
-pub data Plan { restored: Map<Text, Account>, kept: Map<Text, Kept>, left_out: Map<Text, Text> }
+pub data RestorePlan {
+  restored: Map<Text, Account>,
+  kept: Map<Text, Kept>,
+  left_out: Map<Text, Text>,
+}
 
 // Whether whatever is here for this client stays as it is.
-pub fn Plan.spares(self, id: Str) -> Bool { @kept.has(id) or @left_out.has(id) }
-pub fn Plan.spares_anyone(self) -> Bool { @kept.size + @left_out.size > 0 }
+pub fn RestorePlan.spares(self, id: Str) -> Bool { @kept.has(id) or @left_out.has(id) }
+pub fn RestorePlan.spares_anyone(self) -> Bool { @kept.size + @left_out.size > 0 }
 
 // `here` has the clients in this browser who can be read.
-pub fn plan_restore(here: Map<Text, Account>, backup: Map<Text, Account>) -> Plan {
+pub fn plan_restore(here: Map<Text, Account>, backup: Map<Text, Account>) -> RestorePlan {
   // No real client whose records are sound loses an issued statement.
   claim every id, account in here {
     if not is_sample(id) and account.is_reconciled() and not result.spares(id) {
@@ -67,7 +71,7 @@ pub fn plan_restore(here: Map<Text, Account>, backup: Map<Text, Account>) -> Pla
   }
 
   restored = backup.filter((id, _) => not kept.has(id) and not left_out.has(id))
-  Plan { restored, kept, left_out }
+  RestorePlan { restored, kept, left_out }
 }
 
 fn first_month_lost(account: Account, replacement: read Account?) -> YearMonth? {
@@ -77,7 +81,7 @@ fn first_month_lost(account: Account, replacement: read Account?) -> YearMonth? 
 }
 
 // Two clients with one name couldn't be told apart when work is logged.
-pub fn Plan.refuse_shared_names(self, here: Map<Text, Account>) {
+pub fn RestorePlan.refuse_shared_names(self, here: Map<Text, Account>) {
   spec spared = here.filter((id, _) => @spares(id))
   claim succeeds
     == (are_distinct(@restored, @restored)

@@ -57,7 +57,7 @@ test "a client who's left out is spared, and isn't also said to be kept" {
   expect plan.kept.is_empty() and plan.restored.is_empty()
 }
 
-fn checked_plan(here: Map<Text, Account>, backup: Map<Text, Account>) -> Plan {
+fn checked_plan(here: Map<Text, Account>, backup: Map<Text, Account>) -> RestorePlan {
   plan = plan_restore(here, backup)
   plan.refuse_shared_names(here)
   plan

@@ -9,7 +9,8 @@ import widgets/dialog
 import widgets/toasts
 import ../desk { Backup, Member }
 import ../layout { Layout }
-import ../rules/restore { Plan, altered }
+import ../rules/restore { RestorePlan, altered }
+import ../vault
 import ../words
 
 view Settings() at "/settings" in Layout {
@@ -91,8 +92,8 @@ fn download() {
     )
   }
 
-  if desk.unreadable > 0 {
-    clients = desk.unreadable.with_noun("client", "clients")
+  if not vault.unreadable_accounts.is_empty() {
+    clients = vault.unreadable_accounts.size.with_noun("client", "clients")
     warn("This backup leaves out {clients} whose records can't be read.")
   }
 }
@@ -115,7 +116,7 @@ action restore(file: File) {
     kind: :error,
   )
 
-  plan = desk.plan_for(backup) catch refusal { return words.complain(refusal) }
+  plan = desk.plan_for_restore(backup) catch refusal { return words.complain(refusal) }
   if await dialog.confirm(
     "Restore this backup?",
     detail: question(plan),
@@ -126,7 +127,7 @@ action restore(file: File) {
   }
 }
 
-fn question(plan: Plan) -> Text {
+fn question(plan: RestorePlan) -> Text {
   var said = "{plan.restored.size.with_noun("client", "clients")} will be restored."
   if not plan.kept.is_empty() {
     kept = listed(plan.kept.map((_, it) => "{it.name} ({words.month(it.month)})"))
@@ -153,7 +154,7 @@ fn question(plan: Plan) -> Text {
 }
 
 // A notice that names anyone stays until it's dismissed.
-fn announce(done: Plan) {
+fn announce(done: RestorePlan) {
   var notice = "Restored {done.restored.size.with_noun("client", "clients")}."
   if not done.kept.is_empty() {
     notice += " Kept {listed(done.kept.map((_, it) => it.name))}."
