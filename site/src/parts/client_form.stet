@@ -1,6 +1,7 @@
 import icons { Icon }
 import router
 import unicode
+import ../clock
 import ../desk
 import ../rules/account { Account, Currency }
 import ../rules/calendar { months_after }
@@ -34,10 +35,10 @@ pub fn checked_name(typed: Str, own_id: Str = "") -> Text {
 view ClientForm(on.close) {
   var name = ""
   var currency = Currency.usd
-  var start = desk.today.year_month()
+  var start = clock.today.year_month()
   var terms = TermsDraft {}
   var problem: Text? = none
-  live this_month = desk.today.year_month()
+  live this_month = clock.today.year_month()
 
   fn submit() {
     first_month = FirstMonth.of(@start) else panic("the device's clock is centuries out")

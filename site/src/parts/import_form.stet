@@ -4,6 +4,7 @@ import uploads
 import widgets/dialog
 import widgets/toasts
 import ../desk
+import ../imports
 import ../rules/books { Entry }
 import ../rules/import_plan { ImportPlan }
 import ../rules/timesheet { Row, Unreadable }
@@ -20,7 +21,7 @@ const example = """
 data Draft { rows: List<Row>, ticked: Set<Int>, plan: ImportPlan }
 
 fn draft_of(rows: List<Row>, ticked: Set<Int>) -> Draft {
-  Draft { rows, ticked, plan: desk.plan_for_import(rows, ticked) }
+  Draft { rows, ticked, plan: imports.plan_for_import(rows, ticked) }
 }
 
 pub view ImportButton() {
@@ -62,7 +63,7 @@ view ImportForm(on.close) {
 
   fn save(shown: Draft) {
     (@is_saving, @problem) = (true, none)
-    import_id = await desk.import_work(shown.rows, shown.ticked, shown.plan) catch refusal {
+    import_id = await imports.import_work(shown.rows, shown.ticked, shown.plan) catch refusal {
       @is_saving = false
       @draft = draft_of(shown.rows, shown.ticked)
       @problem = if refusal == :out_of_date {
@@ -132,7 +133,7 @@ action announce(import_id: Text, client_ids: List<Text>, logged: Int, skipped: I
 
   // If Undo is refused, it's offered again.
   while await toasts.show_with_button(notice, "Undo", kind: :success, duration: 0s) {
-    removed = await desk.undo_import(import_id, client_ids) catch refusal {
+    removed = await imports.undo_import(import_id, client_ids) catch refusal {
       words.complain(refusal)
       continue
     }

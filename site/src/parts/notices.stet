@@ -2,11 +2,13 @@
 import icons { Icon }
 import widgets/dialog
 import ../desk
+import ../sample
 import ../vault
 import ../words
 
 pub view StorageNotice() {
   unreadable = vault.unreadable_accounts.size
+
   if vault.is_unavailable {
     <p class="alert danger storage" role="alert">
       "This browser won't let the page save, so changes will be lost when it closes."
@@ -41,7 +43,7 @@ pub view SaveFailed() {
 }
 
 pub view SampleNotice() {
-  if desk.has_sample {
+  if sample.is_loaded {
     <div class="row sample">
       <Icon name={icons.sparkles}/>
       <span>"These clients are made up. Open one, log some late work, or issue a statement."</span>
@@ -60,6 +62,6 @@ action ask_to_clear() {
     accept: "Clear",
     is_destructive: true,
   ) {
-    await desk.clear_sample() catch refusal { words.complain(refusal) }
+    await sample.clear() catch refusal { words.complain(refusal) }
   }
 }

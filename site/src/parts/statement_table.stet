@@ -2,6 +2,7 @@
 import fields
 import time { Date, YearMonth }
 import extra/data_table
+import ../clock
 import ../desk { Client }
 import ../rules/account { Currency }
 import ../rules/lengths { show }
@@ -55,7 +56,7 @@ fn row_of(client: Client, statement: Statement, status: Str) -> StatementRow {
 }
 
 pub view StatementTable(clients: List<Client>, names_clients: Bool) {
-  live rows = clients.flat_map(client => rows_of(client, desk.today))
+  live rows = clients.flat_map(client => rows_of(client, clock.today))
   live columns = [
     data_table.column("month", "Month", also_shows: ["month_name"]),
     data_table.column("client", "Client", filter: true, cell_class: "wrap"),

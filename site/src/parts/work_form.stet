@@ -5,6 +5,7 @@ import time { Date }
 import unicode
 import widgets/combobox
 import widgets/toasts
+import ../clock
 import ../desk { Client }
 import ../rules/books { Entry, Report }
 import ../rules/grading { Grading }
@@ -13,6 +14,7 @@ import ../rules/preview { Preview, preview }
 import ../rules/repeats { Repeat, repeat_among }
 import ../rules/team { consultant_key }
 import ../rules/terms { Worked }
+import ../staff
 import ../vault
 import ../words { Problem }
 import ./draws { Draws }
@@ -36,7 +38,7 @@ pub fn open(client_id: Str = "") {
   @opened_with = Draft {
     client_id: desk.find(client_id)?.id else only_client,
     who: Grading.of_new_work(),
-    day: desk.today,
+    day: clock.today,
   }
 }
 
@@ -109,14 +111,14 @@ view WorkForm(first: Draft, on.close) {
   var problem: Text? = none
   var stays_open = false
   var is_saving = false
-  live names = desk.consultants
+  live names = staff.consultants
     .map(it => it.name)
     .filter(name => text_search.contains(consultant_key(name), consultant_key(@draft.who.name)))
 
-  fn set_consultant(name: Str) { @draft.who.set_name(name, desk.consultants) }
+  fn set_consultant(name: Str) { @draft.who.set_name(name, staff.consultants) }
 
   fn set_senior(is_senior: Bool) {
-    @draft.who.tick(if is_senior { :senior } else { :standard }, desk.consultants)
+    @draft.who.tick(if is_senior { :senior } else { :standard }, staff.consultants)
   }
 
   fn submit() {
@@ -186,7 +188,7 @@ view WorkForm(first: Draft, on.close) {
     }
     <div class="preview" role="status">
       if desk.find(@draft.client_id) is some(client)
-          and @draft.preview(client, desk.today) is some((report, outcome)) {
+          and @draft.preview(client, clock.today) is some((report, outcome)) {
         <Outcome client={client} report={report} outcome={outcome}/>
         // This tab's log has the work as soon as it's sent, even if it then can't be saved.
         if not @is_saving and not vault.has_failed {

@@ -1,4 +1,5 @@
 // A client's chart, the hours that are left, and what's coming at a pace that can be changed.
+import ../clock
 import ../desk { Client }
 import ../parts/chart { Burndown }
 import ../parts/shapes { layer_of }
@@ -11,8 +12,8 @@ import ../words
 pub view BurndownPanel(client: Client) {
   var tried_pace: Int? = none
   live pace = @tried_pace else client.pace
-  live ahead = forecast(client.account.contract, client.account.entries, desk.today, @pace)
-  live monthly = client.account.contract.terms_in(desk.today.year_month()).monthly
+  live ahead = forecast(client.account.contract, client.account.entries, clock.today, @pace)
+  live monthly = client.account.contract.terms_in(clock.today.year_month()).monthly
   live top_pace = max(max(2 * client.pace, @monthly / 2), 600).ceil_div(60) * 60
 
   <div class="card stack">

@@ -1,5 +1,6 @@
 // One client's screen, whose open tab is kept in the address.
 import widgets/tabs
+import ../clock
 import ../desk
 import ../layout { Layout, Missing }
 import ../parts/client_menu { ClientMenu }
@@ -31,7 +32,7 @@ view ClientScreen(id: Text, edit tab: Tab = :burndown) at "/clients/{id}" in Lay
             <OutlookBadge outlook={client.forecast.outlook()}/>
           }
         </h1>
-        <p>{words.allowance(client.account.contract.terms_in(desk.today.year_month()))}</p>
+        <p>{words.allowance(client.account.contract.terms_in(clock.today.year_month()))}</p>
       </hgroup>
       <div class="row"><ClientMenu key={id} client={client}/><LogWorkButton client_id={id}/></div>
     </header>

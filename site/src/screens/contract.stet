@@ -4,6 +4,7 @@ import time { Date, YearMonth }
 import unicode
 import widgets/dialog
 import widgets/toasts
+import ../clock
 import ../desk { Client }
 import ../parts/form_dialog { FormDialog }
 import ../parts/terms_fields { Field, Hours, MonthField, TermsDraft, TermsFields, minutes_in }
@@ -53,11 +54,11 @@ view Period(revision: Revision, currency: Currency) {
 view TermsForm(client: Client, on.close) {
   // The contract as it was when the form was opened. Another tab may change its terms meanwhile.
   var seen = client.account.contract
-  var from = max(client.account.open_month(), desk.today.year_month())
+  var from = max(client.account.open_month(), clock.today.year_month())
   var terms = TermsDraft.of(@seen.terms_in(@from))
   var changed = Set<Field>()
   var problem: Text? = none
-  live last = months_after(max(client.account.open_month(), desk.today.year_month()), 12)
+  live last = months_after(max(client.account.open_month(), clock.today.year_month()), 12)
 
   fn choose(month: YearMonth) {
     @terms = @terms.moved(@seen.terms_in(@from), @seen.terms_in(month), edit @changed)
@@ -170,8 +171,8 @@ action remove(client_id: Text, block: Block) {
 view BlockForm(client: Client, on.close) {
   var label = ""
   var hours: Hours? = none
-  var from: Date? = max(desk.today, client.account.open_month().first_day())
-  var through: Date? = months_after((@from else desk.today).year_month(), 6).last_day()
+  var from: Date? = max(clock.today, client.account.open_month().first_day())
+  var through: Date? = months_after((@from else clock.today).year_month(), 6).last_day()
   var problem: Text? = none
 
   fn save() {

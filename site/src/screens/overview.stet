@@ -1,6 +1,7 @@
 // Every client at a glance, with those who need attention first.
 import icons { Icon }
 import locale
+import ../clock
 import ../desk { Client }
 import ../layout { Layout }
 import ../parts/chart { Legend, Sparkline }
@@ -10,6 +11,7 @@ import ../parts/outlook { OutlookBadge }
 import ../parts/work_form { LogWorkButton }
 import ../rules/forecast { Forecast }
 import ../rules/lengths { show }
+import ../sample
 import ../words
 
 view Overview() at "/" in Layout {
@@ -17,7 +19,7 @@ view Overview() at "/" in Layout {
 
   <title>"Overview · Burndown"</title>
   <header>
-    <hgroup><h1>"Overview"</h1><p>{locale.date(desk.today, :full)}</p></hgroup>
+    <hgroup><h1>"Overview"</h1><p>{locale.date(clock.today, :full)}</p></hgroup>
     if not @clients.is_empty() { <div class="row"><AddClientButton/><LogWorkButton/></div> }
   </header>
   <SampleNotice/>
@@ -43,15 +45,15 @@ view Welcome() {
     <p>"Add a client and their monthly hours, and then log work as it's reported."</p>
     <div class="row">
       <AddClientButton is_primary={true}/>
-      if not desk.has_sample {
-        <button on.click={desk.load_sample()}>"Look at a sample"</button>
+      if not sample.is_loaded {
+        <button on.click={sample.load()}>"Look at a sample"</button>
       }
     </div>
   </div>
 }
 
 view Totals(clients: List<Client>) {
-  live month = words.month_name(desk.today.year_month())
+  live month = words.month_name(clock.today.year_month())
   live left = clients.sum(client => client.forecast.now().left())
   live charged = clients.sum(client => client.forecast.month_so_far().sum(day => day.charged))
   live extra = clients.sum(client => client.forecast.whole_month().sum(day => day.extra))
@@ -95,7 +97,7 @@ view ClientCard(client: Client) {
   <li class="card client">
     <hgroup>
       <h2><a class="cover" href="/clients/{client.id}">{client.account.name}</a></h2>
-      <p>{words.allowance(client.account.contract.terms_in(desk.today.year_month()))}</p>
+      <p>{words.allowance(client.account.contract.terms_in(clock.today.year_month()))}</p>
     </hgroup>
     <div class="figures">
       <p class="left"><strong>{show(client.forecast.now().left())}</strong>" left"</p>

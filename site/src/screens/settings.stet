@@ -7,9 +7,11 @@ import locale
 import uploads
 import widgets/dialog
 import widgets/toasts
-import ../desk { Backup, Member }
+import ../backups { Backup }
+import ../clock
 import ../layout { Layout }
 import ../rules/restore { RestorePlan, altered }
+import ../staff { Member }
 import ../vault
 import ../words
 
@@ -25,9 +27,9 @@ view Settings() at "/settings" in Layout {
         </p>
       </hgroup>
       <ul class="list team">
-        for member in desk.team { <MemberRow member={member}/> }
+        for member in staff.members { <MemberRow member={member}/> }
       </ul>
-      if desk.team.is_empty() { <p class="muted">"Nobody yet."</p> }
+      if staff.members.is_empty() { <p class="muted">"Nobody yet."</p> }
     </section>
     <Backups/>
   </div>
@@ -45,7 +47,7 @@ view MemberRow(member: Member) {
         role="switch"
         aria-label="{@name} is senior"
         checked={member.consultant.grade == :senior}
-        on.change={desk.set_grade(member.id, if checked { :senior } else { :standard })}
+        on.change={staff.set_grade(member.id, if checked { :senior } else { :standard })}
       />
       "Senior"
     </label>
@@ -53,7 +55,7 @@ view MemberRow(member: Member) {
       class="ghost icon small"
       aria-label="Remove {@name}"
       data-tip="Remove"
-      on.click={desk.remove_member(member.id)}
+      on.click={staff.remove_member(member.id)}
     >
       <Icon name={icons.trash_2}/>
     </button>
@@ -83,8 +85,8 @@ view Backups() {
 }
 
 fn download() {
-  backup = desk.backup()
-  Files.download(File([json.encode(backup)], "burndown-{desk.today}.json"))
+  backup = backups.make_backup()
+  Files.download(File([json.encode(backup)], "burndown-{clock.today}.json"))
   names = altered(backup.accounts).values()
   if not names.is_empty() {
     warn(
@@ -116,14 +118,14 @@ action restore(file: File) {
     kind: :error,
   )
 
-  plan = desk.plan_for_restore(backup) catch refusal { return words.complain(refusal) }
+  plan = backups.plan_for_restore(backup) catch refusal { return words.complain(refusal) }
   if await dialog.confirm(
     "Restore this backup?",
     detail: question(plan),
     accept: "Restore",
     is_destructive: true,
   ) {
-    announce(await desk.restore_backup(backup) catch refusal { return words.complain(refusal) })
+    announce(await backups.restore_backup(backup) catch refusal { return words.complain(refusal) })
   }
 }
 
@@ -140,12 +142,12 @@ fn question(plan: RestorePlan) -> Text {
 
   rest = if plan.spares_anyone() { "All else" } else { "All" }
   said += "\n\n{rest} that's here now will be replaced or erased."
-  unsound = desk.altered_lost_to(plan)
+  unsound = backups.altered_lost_to(plan)
   if not unsound.is_empty() {
     said += " That includes {listed(unsound)}, whose records here have been altered, with any statements issued since."
   }
 
-  unreadable = desk.unreadable_lost_to(plan)
+  unreadable = backups.unreadable_lost_to(plan)
   if unreadable > 0 {
     said += " That includes {unreadable.with_noun("client", "clients")} whose records here can't be read."
   }

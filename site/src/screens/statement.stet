@@ -3,6 +3,7 @@ import icons { Icon }
 import time { YearMonth }
 import widgets/dialog
 import widgets/toasts
+import ../clock
 import ../desk { Client }
 import ../layout { Layout, Missing }
 import ../parts/sheet { Sheet }
@@ -45,7 +46,7 @@ view MonthOf(client: Client, month: YearMonth) {
 
 view Draft(client: Client) {
   live statement = client.account.next_statement()
-  live is_due = client.account.is_statement_due(desk.today)
+  live is_due = client.account.is_statement_due(clock.today)
   live is_reconciled = client.account.agrees_with_statements()
   live note = if @is_due {
     "Check it over, and issue it once the month's work is in."
