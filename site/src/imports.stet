@@ -4,7 +4,7 @@ import ./clock
 import ./rules/account { Refusal }
 import ./rules/books { Entry }
 import ./rules/import_plan { ImportPlan, plan_import, reports_for }
-import ./rules/timesheet { Row }
+import ./rules/timesheet/row { Row }
 import ./staff
 import ./vault { Turn, in_turn }
 

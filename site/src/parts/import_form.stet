@@ -7,7 +7,8 @@ import ../desk
 import ../imports
 import ../rules/books { Entry }
 import ../rules/import_plan { ImportPlan }
-import ../rules/timesheet { Row, Unreadable }
+import ../rules/timesheet { Unreadable }
+import ../rules/timesheet/row { Row }
 import ../words
 import ./import_preview { ImportPreview }
 

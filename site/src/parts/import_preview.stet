@@ -4,7 +4,7 @@ import locale
 import extra/data_table { DataTable, Query }
 import ../rules/import_plan { Effect, ImportPlan, Outcome, Reason, Verdict }
 import ../rules/lengths { show }
-import ../rules/timesheet { Flaw }
+import ../rules/timesheet/row { Flaw, Row }
 import ../words
 import ./log_table { Who }
 
@@ -163,7 +163,7 @@ view Rows(outcomes: List<Outcome>, on.toggle: Int) {
 }
 
 // The time as it was understood, or else as it was written.
-fn worked(row: timesheet.Row) -> Text {
+fn worked(row: Row) -> Text {
   show(row.report().worked) catch _ { row.time }
 }
 

@@ -8,12 +8,12 @@ import ../words { Problem }
 pub type Hours = Decimal(2)
 
 // The hours to the nearest minute, if they're within a contract's limits.
-pub fn minutes_in(hours: Hours?) -> Allowance? {
+pub fn allowance_of(hours: Hours?) -> Allowance? {
   hundredths = (try hours).units
   if 0 <= hundredths <= 1_000_000 { (hundredths * 60 + 50) / 100 } else { none }
 }
 
-fn hours_in(minutes: Allowance) -> Hours { Hours.units((minutes * 100 + 30) / 60) }
+fn hours_of(minutes: Allowance) -> Hours { Hours.units((minutes * 100 + 30) / 60) }
 
 pub data TermsDraft {
   monthly: Hours? = none,
@@ -28,8 +28,8 @@ pub data TermsDraft {
 
 pub fn TermsDraft.of(terms: Terms) -> TermsDraft {
   TermsDraft {
-    monthly: hours_in(terms.monthly),
-    rollover: hours_in(terms.rollover),
+    monthly: hours_of(terms.monthly),
+    rollover: hours_of(terms.rollover),
     rollover_months: terms.rollover_months,
     rounding: terms.rounding,
     step: terms.step,
@@ -40,9 +40,9 @@ pub fn TermsDraft.of(terms: Terms) -> TermsDraft {
 }
 
 pub fn TermsDraft.terms(self) -> Terms {
-  monthly = minutes_in(@monthly)
+  monthly = allowance_of(@monthly)
     else fail Problem { message: "Give the hours a month, from 0 to 10,000." }
-  rollover = minutes_in(@rollover else 0) else fail too_much_rollover()
+  rollover = allowance_of(@rollover else 0) else fail too_much_rollover()
   if rollover > monthly { fail too_much_rollover() }
   step = Step.of(@step else 0)
     else fail Problem { message: "The step has to be from 1 to 60 minutes." }

@@ -9,7 +9,7 @@ import ./repeats { Piece, Repeat, find_repeats, piece_of }
 import ./statement { totals_through }
 import ./team { Consultant, consultant_key, member_called }
 import ./terms { Money }
-import ./timesheet { Flaw, Row }
+import ./timesheet/row { Flaw, Row }
 
 // Why a row can't be logged.
 pub type Reason = unreadable(Flaw) | unknown_client | shared_name | archived | bad_day(Refusal)

@@ -2,6 +2,7 @@ import ../fixtures { acme, birch }
 import ./forecast { forecast }
 import ./helpers { ada_and_sam, day, issue_next, month, revise_from }
 import ./terms { Grade, Terms }
+import ./timesheet
 
 const today = Date { year: 2027, month: 3, day: 10 }
 

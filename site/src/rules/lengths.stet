@@ -13,7 +13,8 @@ pub fn show_signed(minutes: Int) -> Text {
 }
 
 // Reads "45", "45m", "1:30", "1h 30m", "1h30" or "1.5h" as minutes. A bare number is minutes if
-// it's whole, and otherwise hours.
+// it's whole, and otherwise hours. This is for the work form. A timesheet's column says what its
+// unit is, so timesheet/row.stet reads that in its own way.
 pub fn parse(typed: Str) -> Int? {
   text = typed.trim().lower_ascii().replace(",", ".")
   if text.cut(':') is (hours, some(minutes)) {

@@ -1,6 +1,9 @@
+import unicode
+import ./books { Report }
 import ./helpers { day }
+import ./timesheet/row { read_hours }
 
-const header = "Day,Client,Consultant,Hours,Note\n"
+const titles = "Day,Client,Consultant,Hours,Note\n"
 
 fn only_row(text: Str) -> Row {
   rows = read(text) catch _ { panic("that's a timesheet") }
@@ -8,7 +11,7 @@ fn only_row(text: Str) -> Row {
   rows[0]
 }
 
-fn report_in(line: Str) -> Report { only_row("{header}{line}").report() }
+fn report_in(line: Str) -> Report { only_row("{titles}{line}").report() }
 
 test "columns are found in any order and case, between any of the separators" {
   lines = [
@@ -27,10 +30,10 @@ test "columns are found in any order and case, between any of the separators" {
 }
 
 test "blank rows are left out, and lines are counted from the header" {
-  rows = read("\n,,\n{header}a\n\n , ,,,\nb,,,,\"two\r\nlines\"\nc\n")
+  rows = read("\n,,\n{titles}a\n\n , ,,,\nb,,,,\"two\r\nlines\"\nc\n")
   expect rows.map(row => (row.line, row.day, row.note))
     == [(2, "a", ""), (5, "b", "two lines"), (7, "c", "")]
-  expect read(header).is_empty()
+  expect read(titles).is_empty()
 }
 
 test "quotes that a spreadsheet copies as they are stay in the note" {
@@ -46,23 +49,23 @@ test "text that can't be read, or lacks a column, is refused whole" {
   expect read("Day,Client,Consultant,Minutes") fails :no_time_column
   expect read("Day,Client,Consultant,Hours,minutes worked") fails :both_time_columns
   expect read("Day,Client,Consultant,Hours,Note,NOTE") fails :repeats(:note)
-  expect read("{header}a,b,c,d,e\na,b,c,d,\"e\na,b,c,d,e\n") fails :malformed(csv.ParseError {
+  expect read("{titles}a,b,c,d,e\na,b,c,d,\"e\na,b,c,d,e\n") fails :malformed(csv.ParseError {
     line: 3,
     kind: :unclosed_quote,
   })
 
-  expect read("{header}a,b,c,d,\"e\na,b,c,d,\"e, f\"\n") fails :malformed(_)
+  expect read("{titles}a,b,c,d,\"e\na,b,c,d,\"e, f\"\n") fails :malformed(_)
 }
 
 const dated = "2027-03-08,Acme,Ada,1"
 
 test "the quote that joins dated lines is the one that's named, whatever comes after it" {
-  expect read("{header}{dated},\"\n{dated},\"\n{dated},\"") fails :joins_rows(2)
-  expect read("{header}{dated},\"\n\n{dated},12\" pipe") fails :joins_rows(2)
-  expect read("{header}{dated},\"\n{dated},\"\"\nend\"") fails :joins_rows(2)
-  expect read("{header}a,\"\n{dated}\n{dated},\"") fails :joins_rows(2)
-  expect read("\n{header}{dated},\"Two\nlines\"\n{dated},\"\n{dated},\"") fails :joins_rows(4)
-  expect read("{header}{dated},\"Two\nlines\",\"\n{dated},\"") fails :joins_rows(3)
+  expect read("{titles}{dated},\"\n{dated},\"\n{dated},\"") fails :joins_rows(2)
+  expect read("{titles}{dated},\"\n\n{dated},12\" pipe") fails :joins_rows(2)
+  expect read("{titles}{dated},\"\n{dated},\"\"\nend\"") fails :joins_rows(2)
+  expect read("{titles}a,\"\n{dated}\n{dated},\"") fails :joins_rows(2)
+  expect read("\n{titles}{dated},\"Two\nlines\"\n{dated},\"\n{dated},\"") fails :joins_rows(4)
+  expect read("{titles}{dated},\"Two\nlines\",\"\n{dated},\"") fails :joins_rows(3)
   expect read("Day,Client,Consultant,Hours,\"\n{dated}\n{dated},\"") fails :joins_rows(1)
 }
 
@@ -73,7 +76,7 @@ test "a note can have several lines and dates, so long as none is in the Day col
     "Moved\nto,2027-03-09,x",
     "2027-03-09,x\n\ny",
   ] {
-    rows = read("{header}{dated},\"{note}\"\n{dated},\"{note}\"")
+    rows = read("{titles}{dated},\"{note}\"\n{dated},\"{note}\"")
     expect rows.map(it => it.note) == List.filled(2, note.replace("\n", " "))
   }
 
@@ -90,7 +93,7 @@ test "digits after the time are in doubt only after whole hours, between commas"
     expect only_row("Day,Client,Consultant,{text}").report().worked == 120
   }
 
-  expect only_row("{header}{dated},5,".replace(",", each(";", "\t"))).report().note == "5"
+  expect only_row("{titles}{dated},5,".replace(",", each(";", "\t"))).report().note == "5"
   expect report_in("{dated},75") fails :split_hours
   expect only_row("Hours,Day,Client,Consultant\n1,5,2027-03-08,Acme,Ada")
     .report() fails :split_hours
@@ -116,25 +119,6 @@ test "each flaw in a row is told apart" {
   expect only_row("{start},2,junior").report() fails :bad_grade
   report = only_row("{start},2,").report()
   expect (report.worked, report.grade) == (2, :standard)
-}
-
-test "hours are read as the ticket writes them, and in no other way" {
-  expect ["2", "1.5", "1,5", "1:30", "0.1", ".25", "0.025", "1.3333333333333333333333"].map(
-    minutes_in
-  ) == [120, 90, 90, 90, 6, 15, 2, 80]
-  for written in [
-    "", ".", "2.", "-1", "+1", "1:5", "1:60", ":30", "1:30:00", "1.5h", "1. 5", "1,5.0", "1e1",
-  ] {
-    expect minutes_in(written) is none
-  }
-
-  expect minutes_in("9".repeat(18)) is none
-}
-
-test "decimal hours go to the nearest minute" (hours: u8, places: u32) {
-  millionths = Int(places % 1_000_000)
-  expect minutes_in("{hours}.{millionths.zero_pad(6)}")
-    == Int(hours) * 60 + (millionths * 60 + 500_000) / 1_000_000
 }
 
 type Fragment = Int where 0 <= it <= 11
@@ -223,21 +207,21 @@ test "a row that has all its cells is logged with the hours that were meant, or 
     ("{hours},{fraction}", ";", false),
     ("{hours}", ",", false),
   ] {
-    titles = "Day|Client|Consultant|Hours{after.map(it => "|{it.0}").join("")}"
+    top = "Day|Client|Consultant|Hours{after.map(it => "|{it.0}").join("")}"
     cells = "2027-03-08|Acme|Ada|{written}{after.map(it => "|{it.1}").join("")}"
-    worked: Int? = only_row("{titles}\n{cells}".replace("|", separator)).report().worked catch _ {
+    worked: Int? = only_row("{top}\n{cells}".replace("|", separator)).report().worked catch _ {
       none
     }
 
-    expect worked == if is_split { none } else { minutes_in(written.replace("\"", "")) }
+    expect worked == if is_split { none } else { read_hours(written.replace("\"", "")) }
   }
 }
 
 test "no text makes the reader panic" (text: Text, has_header: Bool) {
-  rows = read(if has_header { "{header}{text}" } else { text }) catch _ { return }
+  rows = read(if has_header { "{titles}{text}" } else { text }) catch _ { return }
   for row in rows {
     _ = row.report() catch _ { continue }
   }
 
-  _ = minutes_in(text)
+  _ = read_hours(text)
 }

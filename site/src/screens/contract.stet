@@ -7,7 +7,7 @@ import widgets/toasts
 import ../clock
 import ../desk { Client }
 import ../parts/form_dialog { FormDialog }
-import ../parts/terms_fields { Field, Hours, MonthField, TermsDraft, TermsFields, minutes_in }
+import ../parts/terms_fields { Field, Hours, MonthField, TermsDraft, TermsFields, allowance_of }
 import ../rules/account { Currency }
 import ../rules/calendar { months_after }
 import ../rules/contract { Block, Revision }
@@ -176,7 +176,7 @@ view BlockForm(client: Client, on.close) {
   var problem: Text? = none
 
   fn save() {
-    minutes = minutes_in(@hours) else 0
+    minutes = allowance_of(@hours) else 0
     if minutes == 0 {
       fail Problem { message: "Give the block's hours, up to 10,000." }
     }
