@@ -49,10 +49,7 @@ pub fn log(client_id: Text, typed: Report) {
 // The entry may move to another client. It's only withdrawn once its replacement has been accepted.
 pub fn amend(old_client_id: Text, entry: Entry, client_id: Text, typed: Report) {
   await in_turn([old_client_id, client_id], turn => {
-    is_there = vault.accounts.get(old_client_id)?.entries
-        .any(it => it.id == entry.id and it.report == entry.report)
-      else false
-    if not is_there { fail Refusal.out_of_date }
+    if vault.accounts.get(old_client_id)?.position_of(entry) is none { fail Refusal.out_of_date }
     report = if typed.consultant == entry.report.consultant {
       typed
     } else {

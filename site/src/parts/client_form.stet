@@ -3,7 +3,7 @@ import router
 import unicode
 import ../clock
 import ../desk
-import ../rules/account { Account, Currency }
+import ../rules/account { Account, Currency, client_key }
 import ../rules/calendar { months_after }
 import ../rules/contract { FirstMonth }
 import ../words { Problem }
@@ -23,9 +23,7 @@ pub view AddClientButton(is_primary: Bool = false) {
 pub fn checked_name(typed: Str, own_id: Str = "") -> Text {
   name = unicode.trim(typed)
   if name.is_empty() { fail Problem { message: "Give the client a name." } }
-  if desk.clients.any(
-    it => it.id != own_id and unicode.name_key(it.account.name) == unicode.name_key(name)
-  ) {
+  if desk.clients.any(it => it.id != own_id and client_key(it.account.name) == client_key(name)) {
     fail Problem { message: "There's already a client called {name}." }
   }
 

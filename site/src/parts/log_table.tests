@@ -109,7 +109,7 @@ test "two tabs share the log, and one can't edit what the other has removed" {
   first = open_desk("/clients/birch?tab=work")
   second = open_tab("/clients/birch?tab=work")
   first.click("Edit 1h 40m by Ada on Mar 5")
-  first.type("Time worked", "3h")
+  if each(true, false) { first.type("Time worked", "3h") }
   second.click("Remove 1h 40m by Ada on Mar 5")
   log_work(second, "Ada", "2027-03-09", "25")
   first.click("Save")

@@ -2,6 +2,7 @@
 // the methods here, and each of those has to keep the claims on the type.
 import json { Json }
 import time { Date, YearMonth }
+import unicode
 import ./books { Entry, Line, Report, books_through, charged, charged_through }
 import ./calendar { end_of_time, month_before, months_after }
 import ./contract { Block, Contract, FirstMonth, moves_one_block, same_hours }
@@ -138,6 +139,12 @@ spec fn stated_work(entries: [Entry], withdrawn: [Entry]) -> [Entry] {
   entries.filter(entry => entry.stated_in is not none) + withdrawn
 }
 
+fn Account.gather_stated_work(self) -> List<Entry> {
+  claim result == stated_work(@entries, @withdrawn)
+
+  @entries.filter(entry => entry.stated_in is not none) + @withdrawn
+}
+
 spec fn cents_billed(issued: [Issued]) -> Int {
   issued.sum(it => it.statement.month_cost.units + it.statement.correction_cost.units)
 }
@@ -153,8 +160,7 @@ pub fn Account.agrees_with_statements(self) -> Bool {
 
   if not @issued.all(it => it.statement.adds_up()) { return false }
   last = @issued.last()?.statement else return true
-  work = @entries.filter(entry => entry.stated_in is not none) + @withdrawn
-  totals = totals_through(@contract, work, last.month)
+  totals = totals_through(@contract, @gather_stated_work(), last.month)
   totals.balance == last.closing and totals.cost == total_billed(@issued)
 }
 
@@ -163,6 +169,10 @@ pub fn Account.new(name: Str, currency: Currency, start: FirstMonth, terms: Term
 
   Account { name, currency, contract: Contract { start, first_terms: terms } }
 }
+
+// Clients' names match if they have the same key, which ignores case. Unlike `consultant_key`, it
+// tells ’ from ', and minds the spaces between words.
+pub fn client_key(name: Str) -> Text { unicode.name_key(name) }
 
 pub fn Account.rename(edit self, name: Str) { @name = name }
 pub fn Account.set_archived(edit self, is_archived: Bool) { @is_archived = is_archived }
@@ -277,6 +287,10 @@ pub fn Account.withdraw_import(edit self, import_id: Str) {
 
 // An id alone doesn't say which entry is meant, since ids are given out again after a backup is
 // restored. The entry may have been stated since the person saw it.
+pub fn Account.position_of(self, seen: Entry) -> Int? {
+  @entries.find_where(entry => entry.id == seen.id and entry.report == seen.report)
+}
+
 pub fn Account.withdraw(edit self, seen: Entry) -> ignorable Entry {
   claim succeeds == any it in old @entries { it.id == seen.id and it.report == seen.report }
   claim if fails {
@@ -291,8 +305,7 @@ pub fn Account.withdraw(edit self, seen: Entry) -> ignorable Entry {
       and is_permutation(@entries + [result], old @entries)
   }
 
-  position = @entries.find_where(entry => entry.id == seen.id and entry.report == seen.report)
-    else fail Refusal.out_of_date
+  position = @position_of(seen) else fail Refusal.out_of_date
   entry = @entries.remove(position)
   if entry.stated_in is not none { @withdrawn.push(entry) }
   proof same_stated_work(@contract, old @entries, old @withdrawn, @entries, @withdrawn, @issued)
@@ -325,8 +338,7 @@ pub fn Account.amend(edit self, seen: Entry, report: Report, today: Date) -> ign
     @withdrawn == if was.stated_in is none { old @withdrawn } else { old @withdrawn + [was] }
   }
 
-  position = @entries.find_where(entry => entry.id == seen.id and entry.report == seen.report)
-    else fail Refusal.out_of_date
+  position = @position_of(seen) else fail Refusal.out_of_date
   if @entries[position].stated_in is not none or report.day != seen.report.day {
     entry = @log(report, today)
     @withdraw(seen)
@@ -441,7 +453,7 @@ pub fn Account.change_last_day(edit self, seen: Block, through: Date) {
   if through < seen.from { fail Refusal.ends_before_it_begins }
   if through == seen.through { return }
   changed = @contract.with_last_day(position, through)
-  work = @entries.filter(entry => entry.stated_in is not none) + @withdrawn
+  work = @gather_stated_work()
   for done, it in @issued {
     invariant every earlier in @issued[..done] {
       reckoning.end_alike(@contract, changed, work, earlier.statement.month)

@@ -1,8 +1,7 @@
 // What importing a timesheet would do. The preview shows a plan, and a yes carries out the same
 // one.
 import time { Date, YearMonth }
-import unicode
-import ./account { Account, Currency, Refusal }
+import ./account { Account, Currency, Refusal, client_key }
 import ./books { Report, books_through, charged }
 import ./reckoning
 import ./repeats { Piece, Repeat, find_repeats, piece_of }
@@ -127,7 +126,7 @@ fn read_against(rows: [Row], accounts: Map<Text, Account>) -> List<Reading> {
 
   var ids_by_name = Map<Text, List<Text>>()
   for id, account in accounts {
-    ids_by_name.get_or_insert(unicode.name_key(account.name), []).push(id)
+    ids_by_name.get_or_insert(client_key(account.name), []).push(id)
   }
 
   var readings = rows.map(row => identify(row, ids_by_name))
@@ -146,7 +145,7 @@ fn read_against(rows: [Row], accounts: Map<Text, Account>) -> List<Reading> {
 
 fn identify(row: Row, ids_by_name: Map<Text, List<Text>>) -> Reading {
   report = row.report() catch flaw { return :refused(:unreadable(flaw)) }
-  ids = ids_by_name.get(unicode.name_key(row.client)) else return :refused(:unknown_client)
+  ids = ids_by_name.get(client_key(row.client)) else return :refused(:unknown_client)
   if ids is [id] { :work(id, report, :fresh) } else { :refused(:shared_name) }
 }
 

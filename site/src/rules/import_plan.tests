@@ -1,3 +1,4 @@
+import unicode
 import ../fixtures { acme, birch }
 import ./forecast { forecast }
 import ./helpers { ada_and_sam, day, issue_next, month, revise_from }

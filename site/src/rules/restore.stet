@@ -1,7 +1,7 @@
 // What restoring a backup does to each client. A client is known by their id, whatever their name.
 import time { YearMonth }
 import unicode
-import ./account { Account, Refusal }
+import ./account { Account, Refusal, client_key }
 
 pub const sample_prefix = "sample-"
 
@@ -101,8 +101,8 @@ pub fn RestorePlan.refuse_shared_names(self, here: Map<Text, Account>) {
 }
 
 fn has_namesake(id: Str, account: Account, others: Map<Text, Account>) -> Bool {
-  name = unicode.name_key(account.name)
-  others.any((other_id, other) => other_id != id and unicode.name_key(other.name) == name)
+  name = client_key(account.name)
+  others.any((other_id, other) => other_id != id and client_key(other.name) == name)
 }
 
 spec fn are_distinct(these: Map<Text, Account>, those: Map<Text, Account>) -> Bool {

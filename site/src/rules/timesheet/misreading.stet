@@ -40,7 +40,8 @@ pub fn joining_quote(sheet: Sheet, header: Header) -> Int? {
 
     [_, second, ..] = dated else continue
 
-    // The quote is the last one above the second dated line. If it's never closed, the reader refuses it.
+    // The quote is the last one above the second dated line. If it's never closed, the reader
+    // refuses it.
     is_closed = lines[second..].any(has_lone_quote)
     if is_closed { return lines[..second].last_where(has_lone_quote)?.number }
   }

@@ -51,12 +51,14 @@ pub fn Row.report(self) -> Report fails Flaw {
   Report { day, consultant: @consultant, grade, worked, note: @note }
 }
 
-// Reads hours that are written 2, 1.5, 1,5 or 1:30, to the nearest minute. This isn't the work form's
-// `lengths.parse`: here 2 is two hours, there are no units or spaces, and any number of places will do.
+// Reads hours that are written 2, 1.5, 1,5 or 1:30, to the nearest minute. This isn't the work
+// form's `lengths.parse`. Here 2 is two hours, there are no units or spaces, and there can be any
+// number of places.
 pub fn read_hours(hours: Str) -> Int? {
   if hours.cut(':') is (before, some(after)) {
     minutes = try read_digits(after)
-    return if after.size == 2 and minutes < 60 { try read_digits(before) * 60 + minutes } else { none }
+    if after.size != 2 or minutes >= 60 { return none }
+    return try read_digits(before) * 60 + minutes
   }
 
   decimal = hours.replace(",", ".")
