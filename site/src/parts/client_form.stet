@@ -35,20 +35,15 @@ view ClientForm(on.close) {
   var currency = Currency.usd
   var start = clock.today.year_month()
   var terms = TermsDraft {}
-  var problem: Text? = none
   live this_month = clock.today.year_month()
 
-  fn submit() {
+  fn save() {
     first_month = FirstMonth.of(@start) else panic("the device's clock is centuries out")
-    account = Account(checked_name(@name), @currency, first_month, @terms.terms()) catch found {
-      @problem = found.message
-      return
-    }
-
+    account = Account(checked_name(@name), @currency, first_month, @terms.terms())
     router.push("/clients/{desk.add_client(account)}")
   }
 
-  <FormDialog title="Add a client" problem={@problem} on.submit={submit()} on.close={on.close()}>
+  <FormDialog title="Add a client" save={save} on.close={on.close()}>
     <div class="fields three">
       <label>"Name" <input autocomplete="off" value={edit @name}/></label>
       <MonthField

@@ -32,24 +32,16 @@ pub view ClientMenu(client: Client) {
 
 view RenameForm(client: Client, on.close) {
   var name = client.account.name
-  var problem: Text? = none
 
-  fn submit() {
-    checked = checked_name(@name, own_id: client.id) catch found {
-      @problem = found.message
-      return
-    }
+  fn save() {
+    checked = checked_name(@name, own_id: client.id)
 
+    // Another name wouldn't help with a refusal, so that closes the form too.
     await desk.rename(client.id, checked) catch refusal { words.complain(refusal) }
     on.close()
   }
 
-  <FormDialog
-    title="Rename client"
-    problem={@problem}
-    on.submit={await submit()}
-    on.close={on.close()}
-  >
+  <FormDialog title="Rename client" save={save} on.close={on.close()}>
     <label>"Name" <input autocomplete="off" value={edit @name}/></label>
     <p class="muted">"Statements that are already issued keep the old name."</p>
     view buttons() { <button class="primary">"Save name"</button> }

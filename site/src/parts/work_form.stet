@@ -89,17 +89,13 @@ fn Draft.repeat(self, client: Client, report: Report) -> Repeat {
   repeat_among(client.account.entries.filter(entry => entry.id != own_id), report)
 }
 
-fn save(draft: Draft) {
+fn log_or_amend(draft: Draft) {
   report = draft.report()
   if report.consultant.is_empty() { fail Problem { message: "Say who did the work." } }
-  {
-    if draft.original is some(it) {
-      await desk.amend(it.client_id, it.entry, draft.client_id, report)
-    } else {
-      await desk.log(draft.client_id, report)
-    }
-  } catch refusal {
-    fail words.refused(refusal)
+  if draft.original is some(it) {
+    await desk.amend(it.client_id, it.entry, draft.client_id, report)
+  } else {
+    await desk.log(draft.client_id, report)
   }
 
   client = desk.find(draft.client_id)?.account.name else ""
@@ -108,7 +104,6 @@ fn save(draft: Draft) {
 
 view WorkForm(first: Draft, on.close) {
   var draft = first
-  var problem: Text? = none
   var stays_open = false
   var is_saving = false
   live names = staff.consultants
@@ -121,24 +116,19 @@ view WorkForm(first: Draft, on.close) {
     @draft.who.tick(if is_senior { :senior } else { :standard }, staff.consultants)
   }
 
-  fn submit() {
+  fn save() {
     @is_saving = true
-    await save(@draft) catch problem {
-      (@problem, @is_saving) = (problem.message, false)
-      return
-    }
-
-    @is_saving = false
+    on_exit(() => @is_saving = false)
+    await log_or_amend(@draft)
     if not @stays_open { return on.close() }
-    (@draft.length, @draft.note, @problem) = ("", "", none)
+    (@draft.length, @draft.note) = ("", "")
     @draft.who.begin_another()
     Window.focus("length")
   }
 
   <FormDialog
     title={if first.original is none { "Log work" } else { "Edit work" }}
-    problem={@problem}
-    on.submit={await submit()}
+    save={save}
     on.close={on.close()}
   >
     <div class="fields">

@@ -57,7 +57,6 @@ view TermsForm(client: Client, on.close) {
   var from = max(client.account.open_month(), clock.today.year_month())
   var terms = TermsDraft.of(@seen.terms_in(@from))
   var changed = Set<Field>()
-  var problem: Text? = none
   live last = months_after(max(client.account.open_month(), clock.today.year_month()), 12)
 
   fn choose(month: YearMonth) {
@@ -67,26 +66,11 @@ view TermsForm(client: Client, on.close) {
 
   fn save() {
     checked = @terms.terms()
-    await desk.revise(client.id, @seen, @from, checked) catch refusal {
-      fail words.refused(refusal)
-    }
-  }
-
-  fn submit() {
-    await save() catch found {
-      @problem = found.message
-      return
-    }
-
+    await desk.revise(client.id, @seen, @from, checked)
     on.close()
   }
 
-  <FormDialog
-    title="Change terms"
-    problem={@problem}
-    on.submit={await submit()}
-    on.close={on.close()}
-  >
+  <FormDialog title="Change terms" save={save} on.close={on.close()}>
     <MonthField
       label="From"
       month={@from}
@@ -173,7 +157,6 @@ view BlockForm(client: Client, on.close) {
   var hours: Hours? = none
   var from: Date? = max(clock.today, client.account.open_month().first_day())
   var through: Date? = months_after((@from else clock.today).year_month(), 6).last_day()
-  var problem: Text? = none
 
   fn save() {
     minutes = allowance_of(@hours) else 0
@@ -184,26 +167,11 @@ view BlockForm(client: Client, on.close) {
     (some(first), some(last)) = (@from, @through)
       else fail Problem { message: "Give the block's first and last days." }
     name = if @label.is_blank() { "Prepaid block" } else { unicode.trim(@label) }
-    await desk.add_block(client.id, name, minutes, first, last) catch refusal {
-      fail words.refused(refusal)
-    }
-  }
-
-  fn submit() {
-    await save() catch found {
-      @problem = found.message
-      return
-    }
-
+    await desk.add_block(client.id, name, minutes, first, last)
     on.close()
   }
 
-  <FormDialog
-    title="Add a prepaid block"
-    problem={@problem}
-    on.submit={await submit()}
-    on.close={on.close()}
-  >
+  <FormDialog title="Add a prepaid block" save={save} on.close={on.close()}>
     <div class="fields">
       <label>"Hours" <input inputmode="decimal" value={edit @hours}/></label>
       <label>
@@ -218,29 +186,15 @@ view BlockForm(client: Client, on.close) {
 
 view LastDayForm(client_id: Text, seen: Block, on.close) {
   var through: Date? = seen.through
-  var problem: Text? = none
 
   fn save() {
     last = @through else fail Problem { message: "Give the block's last day." }
-    await desk.change_last_day(client_id, seen, last) catch refusal { fail words.refused(refusal) }
+    await desk.change_last_day(client_id, seen, last)
     toasts.show("The last day of {seen.label} is {words.full_day(last)}.", kind: :success)
-  }
-
-  fn submit() {
-    await save() catch found {
-      @problem = found.message
-      return
-    }
-
     on.close()
   }
 
-  <FormDialog
-    title="Change last day"
-    problem={@problem}
-    on.submit={await submit()}
-    on.close={on.close()}
-  >
+  <FormDialog title="Change last day" save={save} on.close={on.close()}>
     <label>"Last day" <input type="date" value={edit @through}/></label>
     <p class="muted">
       "{seen.label} has {show(seen.minutes)} from {words.full_day(seen.from)}. Work that's already "
