@@ -29,10 +29,11 @@ claim never uses vault.put except [vault.add]
 claim never uses vault.withdraw_import except [imports.undo_import]
 claim before imports.undo_import(_, _) { toasts.show_with_button(button: "Undo") returned true }
 
-// Any other change to the team goes through `vault.with_team`, and so stands or falls with the
-// accounts that it changes.
+// Only loading the sample and the team's controls under Settings write a member directly. Any other
+// change to the team goes through `vault.with_team`, and so stands or falls with its accounts.
 claim never uses vault.set_consultant except [sample.load]
 claim never uses vault.remove_consultant except [staff.remove_member]
+claim never uses vault.set_grade except [staff.set_grade]
 
 view NotFound(_error: CallError) at else in Layout {
   <Missing what="page"/>

@@ -3,10 +3,11 @@ import locale
 import page
 import time { Date, YearMonth }
 import ./clock
-import ./rules/account { Account, Refusal }
+import ./rules/account { Account }
 import ./rules/books { Entry, Report }
 import ./rules/contract { Block, Contract }
 import ./rules/forecast { Forecast, forecast, recent_pace }
+import ./rules/refusal { Refusal }
 import ./rules/statement { Statement }
 import ./rules/terms { Allowance, Terms }
 import ./staff

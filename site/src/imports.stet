@@ -1,9 +1,9 @@
 // Previews an import, carries it out and undoes it. rules/import_plan.stet decides what it does.
 import page
 import ./clock
-import ./rules/account { Refusal }
 import ./rules/books { Entry }
 import ./rules/import_plan { ImportPlan, plan_import, reports_for }
+import ./rules/refusal { Refusal }
 import ./rules/timesheet/row { Row }
 import ./staff
 import ./vault { Turn, in_turn }

@@ -4,7 +4,8 @@ import browser
 import json
 import page
 import storage
-import ./rules/account { Account, Refusal }
+import ./rules/account { Account }
+import ./rules/refusal { Refusal }
 import ./rules/team { Consultant }
 import ./rules/terms { Grade }
 

@@ -2,9 +2,10 @@
 import locale
 import time { Date, YearMonth }
 import widgets/toasts
-import ./rules/account { Currency, Refusal }
+import ./rules/account { Currency }
 import ./rules/ledger { Source }
 import ./rules/lengths { show }
+import ./rules/refusal { Refusal }
 import ./rules/terms { Money, Terms }
 
 pub fn day(date: Date) -> Text { locale.date(date, :month_and_day) }
@@ -62,7 +63,7 @@ pub fn refused(refusal: Refusal) -> Problem {
       :ends_before_it_begins => "The last day can't be before the first."
       :alters_stated(stated) =>
         "That would change the figures for {month(stated)}, whose statement is out."
-      :block_out_of_date =>
+      :last_day_out_of_date =>
         "This block has been removed or changed, perhaps in another tab. Take another look."
       :terms_out_of_date => "This client's terms have changed since this form was opened, perhaps in another tab. Cancel, and open it again."
       :month_not_over => "A statement can be issued once its month is over."

@@ -1,5 +1,5 @@
 import widgets/dialog
-import ../rules/account { Refusal }
+import ../rules/refusal { Refusal }
 import ../words { Problem }
 
 // A form in a dialog. A stray click outside does nothing, so it can't throw away what's been typed.

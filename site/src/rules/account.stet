@@ -8,6 +8,7 @@ import ./calendar { end_of_time, month_before, months_after }
 import ./contract { Block, Contract, FirstMonth, moves_one_block, same_hours }
 import ./ledger { Balance }
 import ./reckoning
+import ./refusal { Refusal }
 import ./statement { Stated, Statement, draw_up, late_minutes, totals_through }
 import ./terms { Allowance, Money, Terms }
 
@@ -24,26 +25,6 @@ pub table Currency | code: Str {
 
 // The client's name and currency are kept as they were on the day of issue.
 pub data Issued { statement: Statement, on: Date, client: Text, currency: Currency }
-
-pub type Refusal =
-  | in_the_future
-  | before_contract(YearMonth)
-  | already_stated(open_month: YearMonth)
-  | ends_before_it_begins
-  // A block's new last day would change the figures of this month, whose statement is out.
-  | alters_stated(YearMonth)
-  | block_out_of_date
-  | terms_out_of_date
-  | month_not_over
-  | unreconciled
-  // A restore would leave two clients with this name. Either one is here, or both are in the
-  // backup.
-  | name_taken(Text)
-  | name_twice_in_backup(Text)
-  | cant_save
-  | partly_saved
-  // Someone else has already removed or changed what this was about, perhaps in another tab.
-  | out_of_date
 
 pub type Account {
   pub readonly name: Text,
@@ -449,7 +430,7 @@ pub fn Account.change_last_day(edit self, seen: Block, through: Date) {
     }
   }
 
-  position = @contract.blocks.find(seen) else fail Refusal.block_out_of_date
+  position = @contract.blocks.find(seen) else fail Refusal.last_day_out_of_date
   if through < seen.from { fail Refusal.ends_before_it_begins }
   if through == seen.through { return }
   changed = @contract.with_last_day(position, through)

@@ -196,7 +196,7 @@ test "a last day can't be before the first, or be given to a block that isn't as
   expect account.change_last_day(
     seen,
     day(each("2026-01-05", "2026-01-31")),
-  ) fails :block_out_of_date
+  ) fails :last_day_out_of_date
 }
 
 test "an archived client needs statements until all their work is stated" {

@@ -1,4 +1,5 @@
-// What the tests of the rules and of the page share. The page's own are in ../fixtures.tests.
+// What the tests of the rules and of the page share.
+// The page's tests also have ../fixtures.tests and ../steps.tests.
 import time { Date, YearMonth }
 import ./account { Account }
 import ./books { Report }

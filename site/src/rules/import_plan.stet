@@ -1,9 +1,9 @@
-// What importing a timesheet would do. The preview shows a plan, and a yes carries out the same
-// one.
+// What importing a timesheet would do. The preview shows a plan, and a yes carries it out.
 import time { Date, YearMonth }
-import ./account { Account, Currency, Refusal, client_key }
+import ./account { Account, Currency, client_key }
 import ./books { Report, books_through, charged }
 import ./reckoning
+import ./refusal { Refusal }
 import ./repeats { Piece, Repeat, find_repeats, piece_of }
 import ./statement { totals_through }
 import ./team { Consultant, consultant_key, member_called }

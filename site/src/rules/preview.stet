@@ -1,8 +1,9 @@
 // What logging a piece of work would do, so that the desk can see it first.
 import time { Date }
-import ./account { Account, Refusal }
+import ./account { Account }
 import ./books { Entry, Report, books_through }
 import ./ledger { Charge }
+import ./refusal { Refusal }
 import ./terms { Terms }
 
 pub data Preview {

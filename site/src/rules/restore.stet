@@ -1,7 +1,8 @@
 // What restoring a backup does to each client. A client is known by their id, whatever their name.
 import time { YearMonth }
 import unicode
-import ./account { Account, Refusal, client_key }
+import ./account { Account, client_key }
+import ./refusal { Refusal }
 
 pub const sample_prefix = "sample-"
 
